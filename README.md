@@ -1,0 +1,3 @@
+# Notices That Shrink Themselves
+
+`shrink` reads a notice, and prints the most informative version that fits each channel's limit.

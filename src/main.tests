@@ -1,0 +1,75 @@
+// These tests run the real main on a simulated machine.
+import server/scenarios { CommandResult, run_command, start_command }
+
+fn with_tool(scene: fn()) {
+  scenarios.run(main, autostart: false, files: [("plain.txt", "Food at noon.\n")], scene)
+}
+
+test "there are three channels unless limits are given" with scenarios {
+  with_tool(() => {
+    expect run_command("plain.txt") == CommandResult {
+      stdout: """
+        == text: 13 of 160 characters ==
+        Food at noon.
+
+        == banner: 13 of 90 characters ==
+        Food at noon.
+
+        == flyer: 13 of 600 characters ==
+        Food at noon.
+
+        """,
+    }
+  })
+}
+
+test "a notice fits at its exact length in characters, and not at one less" with scenarios {
+  with_tool(() => {
+    expect run_command("-l a=10 --limit b=9", input: "Café\nat 10\n") == CommandResult {
+      exit_code: 1,
+      stdout: """
+        == a: 10 of 10 characters ==
+        Café
+        at 10
+
+        == b: TOO LONG. The shortest version is 1 character over the limit of 9 ==
+        Café
+        at 10
+
+        """,
+    }
+  })
+}
+
+test "a bad limit is refused" with scenarios {
+  limit = each("a", "a=", "=5", "a=0", "a=-1", "a=x", "a=99999999999999999999")
+  with_tool(() => {
+    result = run_command("plain.txt --limit {limit}")
+    expect result.exit_code == 2 and result.stdout == ""
+    expect result.stderr.contains("as in text=160")
+  })
+}
+
+test "two limits can't have one name" with scenarios {
+  with_tool(() => {
+    result = run_command("plain.txt -l a=5 -l a=6")
+    expect result.exit_code == 2 and result.stderr.contains("two limits have the same name")
+  })
+}
+
+test "input that can't be read is reported" with scenarios {
+  with_tool(() => {
+    expect run_command("x")
+      == CommandResult { exit_code: 2, stderr: "shrink: \"x\": no such file or folder\n" }
+    expect run_command("-", input: [0xff])
+      == CommandResult { exit_code: 2, stderr: "shrink: the notice isn't UTF-8 text\n" }
+  })
+}
+
+test "lost output is reported" with scenarios {
+  with_tool(() => {
+    process = start_command("plain.txt")
+    process.close_output()
+    expect process.wait_for_exit(1m) == 3
+  })
+}

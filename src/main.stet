@@ -5,6 +5,8 @@ import cli
 import io
 import system
 import ./channel { Channel }
+import ./markup
+import ./notice
 import ./report
 
 const exit_too_long: u8 = 1
@@ -31,7 +33,11 @@ fn main() -> u8 {
   }
 
   source = bytes.utf8() else return complain(exit_bad_input, "the notice isn't UTF-8 text")
-  text = source.trim()
+  marked = markup.parse(source) catch e {
+    return complain(exit_bad_input, "line {e.line}, column {e.column}: {e.message}")
+  }
+
+  text = notice.full_text(marked.parts)
   io.write_stdout(channels.map(each => report.section(each, text)).join("\n")) catch e {
     return complain(exit_output_lost, "the output is incomplete: {e}")
   }

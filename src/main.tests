@@ -66,6 +66,15 @@ test "input that can't be read is reported" with scenarios {
   })
 }
 
+test "a mistake in the marks is reported, and no version is printed" with scenarios {
+  with_tool(() => {
+    expect run_command("", input: "Food\nat [2: noon") == CommandResult {
+      exit_code: 2,
+      stderr: "shrink: line 2, column 4: this phrase has no closing ]\n",
+    }
+  })
+}
+
 test "lost output is reported" with scenarios {
   with_tool(() => {
     process = start_command("plain.txt")

@@ -1,0 +1,146 @@
+// Reads the marks in a notice:
+//
+//     [3: an optional phrase]
+//     {3: a required phrase | 1: its shorter wording}
+import scan
+import ./notice { Gap, Notice, Part, Phrase, PhraseId, Score, Wording, separators }
+
+const marks = ascii_set(`[]{}|\`)
+const digits = ascii_set("0123456789")
+const white_space = ascii_set(" \t\n")
+
+type Parser {
+  input: scan.Scanner,
+  lines: scan.LineIndex,
+  next_id: PhraseId = 0,
+  total_score: Int = 0,
+}
+
+pub fn parse(source: Str) -> Notice {
+  text = source.trim_prefix("\u{feff}").replace("\r\n", "\n")
+  refuse_controls(text)
+
+  var parser = Parser { input: scan.new(text), lines: scan.LineIndex.new(text) }
+  parts = parser.parts() catch TooDeep(_) {
+    fail parser.input.error("phrases are nested too deeply")
+  }
+
+  if parser.input.peek() is some(mark) {
+    fail parser.input.error("this {mark} is outside any phrase. To print it, write \\{mark}")
+  }
+
+  if parts.is_empty() { fail parser.input.error_at(0, "the notice is empty") }
+  Notice { parts }
+}
+
+// A terminal would act on a control character, so what's printed wouldn't be what was counted.
+fn refuse_controls(text: Str) {
+  var input = scan.new(text)
+  _ = input.eat_chars_while(c => c is '\t' | '\n' | ' '..='~' or c >= '\u{a0}')
+  if not input.is_at_end() { fail input.error("a control character can't be printed") }
+}
+
+// Reads up to the end of a wording or of the notice, and drops the white space at both ends.
+fn Parser.parts(edit self) -> List<Part> {
+  max_depth 500
+
+  var parts = List<Part>()
+  @input.skip_while(white_space)
+  loop {
+    text = @text()
+    if @input.peek() is not some('[' | '{') {
+      add_text(edit parts, text.trim_end())
+      return parts
+    }
+
+    add_text(edit parts, text)
+    parts.push(:phrase(@phrase()))
+  }
+}
+
+// Reads up to the next mark that isn't escaped.
+fn Parser.text(edit self) -> Text {
+  var text = ""
+  loop {
+    text.add(@input.eat_until_one_of(marks))
+    start = @input.offset()
+    if not @input.eat(`\`) { return text }
+
+    match @input.next() {
+      some('\n') => {}
+      some(mark) if mark is '[' | ']' | '{' | '}' | '|' | '\\' => text.push_char(mark)
+      else => fail @input.error_at(start, `a \ goes before one of [ ] { } | \ or at a line's end`)
+    }
+  }
+}
+
+fn add_text(edit parts: List<Part>, text: Str) {
+  rest = text.trim_start_chars(separators)
+  words = rest.trim_end_chars(separators)
+  add_gap(edit parts, text[..text.size - rest.size])
+  if not words.is_empty() { parts.push(:words(words)) }
+  add_gap(edit parts, rest[words.size..])
+}
+
+fn add_gap(edit parts: List<Part>, gap: Str) {
+  if not gap.is_empty() {
+    parts.push(:gap(Gap.of(gap) else panic("only separators were trimmed")))
+  }
+}
+
+fn Parser.phrase(edit self) -> Phrase {
+  start = @input.offset()
+  is_optional = @input.next() == '['
+  closer = if is_optional { "]" } else { "}" }
+  id = @next_id
+  @next_id += 1
+
+  var wordings: List<Wording> = [@wording()]
+  while @input.eat("|") { wordings.push(@wording()) }
+  if not @input.eat(closer) {
+    fail @input.error_at(start, "this phrase has no closing {closer}")
+  }
+
+  Phrase { id, line: @lines.line_at(start), is_optional, wordings }
+}
+
+fn Parser.wording(edit self) -> Wording {
+  @input.skip_while(white_space)
+  start = @input.offset()
+  score = @score()
+
+  // The space tells a score from a time. Without it, [10:30 sharp] would print as "30 sharp".
+  if not @input.eat(":") or @input.eat_while(white_space).is_empty() {
+    fail @input.error_at(start, "a score is followed by a colon and a space, as in [3: words]")
+  }
+
+  parts = @parts()
+  if not parts.any(always_prints) {
+    fail @input.error_at(start, "this wording needs some words that aren't optional")
+  }
+
+  Wording { score, parts }
+}
+
+// Every wording has such a part. Otherwise one could earn its score and print nothing.
+fn always_prints(part: Part) -> Bool {
+  match part {
+    :words(_) => true
+    :gap(_) => false
+    :phrase(phrase) => not phrase.is_optional
+  }
+}
+
+fn Parser.score(edit self) -> Score {
+  start = @input.offset()
+  written = @input.eat_while(digits)
+  if written.is_empty() {
+    fail @input.error("a wording starts with its score, as in [3: words]")
+  }
+
+  // If the sum of all the scores fits in an Int, so does that of any version.
+  number = written.to_int() else fail @input.error_at(start, "this score is too large")
+  @total_score =
+    @total_score.checked_add(number) else fail @input.error_at(start, "this score is too large")
+  Score.of(number) else fail @input.error_at(start, "a score is at least 1")
+}

@@ -1,0 +1,38 @@
+// A notice as staff wrote it, with every phrase and wording that a version could use.
+
+pub const separators = ascii_set(" \t\n,")
+
+// What stands between words. It's the only text that mending may change.
+pub type Gap = Text where it.bytes.all(byte => separators.has(byte))
+
+pub type Score = Int where it >= 1
+
+// Phrases are numbered from 0, in the order that their opening brackets are written.
+pub type PhraseId = Size
+
+pub type Part =
+  | words(Text)  // It starts and ends with something other than a separator.
+  | gap(Gap)
+  | phrase(Phrase)
+
+pub data Wording { score: Score, parts: List<Part> }
+
+// The first wording is the full one, and the rest are its alternatives.
+pub data Phrase { id: PhraseId, line: Int, is_optional: Bool, wordings: List<Wording> }
+  where wordings.size > 0
+
+pub data Notice { parts: List<Part> }
+
+// Returns the text with nothing left out or shortened.
+pub fn full_text(parts: [Part]) -> Text {
+  var text = ""
+  for part in parts {
+    match part {
+      :words(words) => text.add(words)
+      :gap(gap) => text.add(gap)
+      :phrase(phrase) => text.add(full_text(phrase.wordings[0].parts))
+    }
+  }
+
+  text
+}

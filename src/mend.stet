@@ -1,0 +1,114 @@
+// Mends the spaces and commas around omissions. The search and the printer both feed a Mender, so
+// the length that one counts is the length that the other prints.
+import unicode
+import ./notice { Gap }
+
+pub type Piece = words(Text) | gap(Gap) | omission
+
+pub fn join(pieces: [Piece]) -> Text {
+  var mender = Mender.new(), text = ""
+  for piece in pieces {
+    match piece {
+      :words(words) => {
+        text.add(mender.add_words(words))
+        text.add(words)
+      }
+      :gap(gap) => mender.add_gap(gap)
+      :omission => mender.omit()
+    }
+  }
+
+  text + mender.last_gap()
+}
+
+// How the text that has been printed so far ends.
+type Ending =
+  | nothing
+  | opening  // an opening bracket or quote, which no space should follow
+  | pause    // a period, a dash or the like, which no stray comma should follow
+  | word
+
+// It holds a gap back until the next words show what the gap should be.
+pub type Mender {
+  ending: Ending = :nothing,
+  before_omission: Gap? = none,  // the gap as far as its last omission, if it has any
+  gap: Gap = "",                 // the rest of the gap
+}
+
+pub fn Mender.new() -> Mender { Mender {} }
+
+pub fn Mender.add_gap(edit self, gap: Gap) { @gap = @gap + gap }
+
+pub fn Mender.omit(edit self) {
+  @before_omission = @pending_gap()
+  @gap = ""
+}
+
+// Returns the gap to print before these words.
+pub fn Mender.add_words(edit self, words: Str) -> Gap {
+  gap: Gap = if @ends_in_omission() and starts_with_closing(words) { "" } else { @pending_gap() }
+  self = Mender { ending: ending_after(@ending, gap + words) }
+  gap
+}
+
+// Returns the gap to print after the last words.
+pub fn Mender.last_gap(self) -> Gap {
+  if @before_omission is none { @gap } else { "" }
+}
+
+fn Mender.ends_in_omission(self) -> Bool { @before_omission is not none and @gap.is_empty() }
+
+fn Mender.pending_gap(self) -> Gap {
+  if @before_omission is some(before) { close_up(@ending, before, @gap) } else { @gap }
+}
+
+// Makes one gap of the two that stood on either side of an omission.
+fn close_up(ending: Ending, before: Gap, after: Gap) -> Gap {
+  if ending is :nothing or (ending is :opening and before.is_empty()) { return "" }
+
+  keeps_comma_after = ending is :word and first_line(after).has(',')
+  if before.has('\n') or after.has('\n') {
+    // A comma ends a line only if it was written at the end of one.
+    has_comma = if before.has('\n') { first_line(before).has(',') } else { keeps_comma_after }
+    breaks = "\n".repeat(max(before.count("\n"), after.count("\n")))
+    indent = last_line(if after.has('\n') { after } else { before })
+    return if has_comma { ",{breaks}{indent}" } else { "{breaks}{indent}" }
+  }
+
+  both = before + after
+  if before.has(',') or keeps_comma_after {
+    if both.bytes.all(byte => byte == ',') { "," } else { ", " }
+  } else {
+    if both.is_empty() { "" } else { " " }
+  }
+}
+
+fn first_line(text: Str) -> Str { text.cut('\n').0 }
+
+fn last_line(text: Str) -> Str { text.cut_last('\n').1 else text }
+
+// The period of ".5" and the quote of "'tis" belong to what follows them, so they close nothing.
+fn starts_with_closing(words: Str) -> Bool {
+  var rest = words
+  first = rest.next_char() else return false
+  if not `.!?:;…)]}”’»"'`.contains("{first}") { return false }
+  not (rest.next_char() is some(next) and (unicode.is_letter(next) or unicode.is_digit(next)))
+}
+
+fn ending_after(earlier: Ending, printed: Str) -> Ending {
+  var rest = printed
+  last = rest.next_back() else return earlier
+  match last {
+    '(' | '[' | '{' | '“' | '‘' | '«' | '¿' | '¡' => :opening
+    '.' | '!' | '?' | ':' | ';' | '…' | '-' | '–' | '—' | '•' | '*' => :pause
+    '"' | '\'' => if starts_a_word(earlier, rest) { :opening } else { :word }
+    else => :word
+  }
+}
+
+// Returns whether a new word starts after `printed`, which is how a straight quote is known to
+// open.
+fn starts_a_word(earlier: Ending, printed: Str) -> Bool {
+  last = printed.bytes.last() else return earlier is :nothing | :opening
+  last.is_space() or last == '('
+}

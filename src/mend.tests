@@ -1,0 +1,94 @@
+// Mends a text in which each _ stands for an omission.
+fn mended(text: Str) -> Text {
+  var pieces = List<Piece>()
+  for index, run in text.split('_').list() {
+    if index > 0 { pieces.push(:omission) }
+    rest = run.trim_start_chars(notice.separators)
+    words = rest.trim_end_chars(notice.separators)
+    pieces.push(:gap(run[..run.size - rest.size]))
+    if not words.is_empty() { pieces.push(:words(words)) }
+    pieces.push(:gap(rest[words.size..]))
+  }
+
+  join(pieces)
+}
+
+expect mended(" a ,,  b\n\n c ,") == " a ,,  b\n\n c ,"
+
+test "one space and at most one comma are left between words" {
+  expect mended("free _ food") == "free food"
+  expect mended("free _ _  _ food") == "free food"
+  expect mended("bread, _, milk") == "bread, milk"
+  expect mended("bread, _ milk") == "bread, milk"
+  expect mended("bread _, milk") == "bread, milk"
+  expect mended("4,_,9") == "4,9"
+  expect mended("please _register") == "please register"
+  expect mended("Sat_day") == "Satday"
+}
+
+test "nothing is left at either end" {
+  expect mended("_, _ food, _, _") == "food"
+  expect mended("_\n\nfood\n_") == "food"
+  expect mended("_ _") == ""
+}
+
+test "punctuation that followed the omission moves up" {
+  expect mended("bread, _.") == "bread."
+  expect mended("bread, _, _! Come") == "bread! Come"
+  expect mended("(bread _) and") == "(bread) and"
+  expect mended("only _.5 miles") == "only .5 miles"
+  expect mended("come _ :)") == "come :)"
+}
+
+test "no space is left inside a bracket or a quote" {
+  expect mended("hall (_, room 4)") == "hall (room 4)"
+  expect mended("_ ¡_ Comida!") == "¡Comida!"
+  expect mended(`say "_ food _" there`) == `say "food" there`
+  expect mended(`_ "_ food"`) == `"food"`
+  expect mended(`"Harvest"_ stops`) == `"Harvest" stops`
+}
+
+test "a comma follows other punctuation only if it was written there" {
+  expect mended("Come. _, bring bags") == "Come. bring bags"
+  expect mended("Come._,bring bags") == "Come. bring bags"
+  expect mended("Bring: _, bags") == "Bring: bags"
+  expect mended("10 a.m., _, Main St") == "10 a.m., Main St"
+}
+
+test "an omitted line leaves no blank, and paragraphs and indents stay" {
+  expect mended("a\n_\nb") == "a\nb"
+  expect mended("a\n\n_\nb") == "a\n\nb"
+  expect mended("a\n_\n\n_\n\nb") == "a\n\nb"
+  expect mended("a\n  _\n    b") == "a\n    b"
+  expect mended("a\n  _, b") == "a\n  b"
+}
+
+test "a comma ends a line only if it was written at the end of one" {
+  expect mended("bread, _\nBring") == "bread\nBring"
+  expect mended("bread _,\nmilk") == "bread,\nmilk"
+  expect mended("Neighbors,\n_\nFood") == "Neighbors,\nFood"
+}
+
+table Token | text: Str {
+  word      | "a"
+  number    | "5"
+  space     | " "
+  tab       | "\t"
+  comma     | ","
+  new_line  | "\n"
+  period    | "."
+  open      | "("
+  quote     | "\""
+  omission  | "_"
+}
+
+fn words_of(text: Str) -> List<Text> {
+  text.split_in(ascii_set(" \t\n,.(\"")).filter(word => not word.is_empty()).map(word => "{word}")
+}
+
+test "mending never adds length, or joins or splits words" (tokens: List<Token>) {
+  text = tokens.map(token => token.text).join("")
+  unmended = text.replace("_", "")
+  expect mended(text).size <= unmended.size
+  expect words_of(mended(text)) == words_of(unmended)
+}

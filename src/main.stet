@@ -5,8 +5,8 @@ import cli
 import io
 import system
 import ./channel { Channel }
+import ./fitting
 import ./markup
-import ./notice
 import ./report
 
 const exit_too_long: u8 = 1
@@ -37,10 +37,10 @@ fn main() -> u8 {
     return complain(exit_bad_input, "line {e.line}, column {e.column}: {e.message}")
   }
 
-  text = notice.full_text(marked.parts)
-  io.write_stdout(channels.map(each => report.section(each, text)).join("\n")) catch e {
+  outcomes = fitting.fit(marked, channels)
+  io.write_stdout(report.text(outcomes)) catch e {
     return complain(exit_output_lost, "the output is incomplete: {e}")
   }
 
-  if channels.all(each => report.fits(each, text)) { 0 } else { exit_too_long }
+  if outcomes.all(outcome => outcome.excess() is none) { 0 } else { exit_too_long }
 }

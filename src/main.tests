@@ -9,13 +9,13 @@ test "there are three channels unless limits are given" with scenarios {
   with_tool(() => {
     expect run_command("plain.txt") == CommandResult {
       stdout: """
-        == text: 13 of 160 characters ==
+        == text: 13 of 160 characters, score 0 ==
         Food at noon.
 
-        == banner: 13 of 90 characters ==
+        == banner: 13 of 90 characters, score 0 ==
         Food at noon.
 
-        == flyer: 13 of 600 characters ==
+        == flyer: 13 of 600 characters, score 0 ==
         Food at noon.
 
         """,
@@ -28,7 +28,7 @@ test "a notice fits at its exact length in characters, and not at one less" with
     expect run_command("-l a=10 --limit b=9", input: "Café\nat 10\n") == CommandResult {
       exit_code: 1,
       stdout: """
-        == a: 10 of 10 characters ==
+        == a: 10 of 10 characters, score 0 ==
         Café
         at 10
 

@@ -1,16 +1,18 @@
 // What's printed for each channel.
-import ./channel { Channel }
+import ./fitting { Outcome }
 
-pub fn fits(channel: Channel, text: Str) -> Bool { text.char_count() <= channel.limit }
+pub fn text(outcomes: [Outcome]) -> Text { outcomes.map(section).join("\n") }
 
-pub fn section(channel: Channel, text: Str) -> Text {
-  length = text.char_count()
-  verdict = if fits(channel, text) {
-    "{length} of {channel.limit} characters"
-  } else {
-    excess = (length - channel.limit).with_noun("character", "characters")
-    "TOO LONG. The shortest version is {excess} over the limit of {channel.limit}"
+fn section(outcome: Outcome) -> Text {
+  "== {outcome.channel.name}: {verdict(outcome)} ==\n{outcome.version.text}\n"
+}
+
+fn verdict(outcome: Outcome) -> Text {
+  limit = outcome.channel.limit
+  if outcome.excess() is some(excess) {
+    over = excess.with_noun("character", "characters")
+    return "TOO LONG. The shortest version is {over} over the limit of {limit}"
   }
 
-  "== {channel.name}: {verdict} ==\n{text}\n"
+  "{outcome.version.length()} of {limit} characters, score {outcome.version.score}"
 }

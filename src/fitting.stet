@@ -1,0 +1,30 @@
+// Gives each channel its version.
+import ./channel { Channel }
+import ./notice { Notice }
+import ./search { Draft }
+import ./version { Version }
+
+// The best version that fits a channel, or the shortest of all if none does.
+pub data Outcome { channel: Channel, version: Version }
+
+// Returns how many characters too long the version is, or none if it fits.
+pub fn Outcome.excess(self) -> Int? {
+  length = @version.length()
+  if length > @channel.limit { length - @channel.limit } else { none }
+}
+
+pub fn fit(marked: Notice, channels: [Channel]) -> List<Outcome> {
+  max_length = channels.map(each => Int(each.limit)).max() else return []
+  contenders = search.contenders(marked, max_length)
+  channels.map(each => Outcome { channel: each, version: version_for(marked, contenders, each) })
+}
+
+fn version_for(marked: Notice, contenders: [Draft], target: Channel) -> Version {
+  draft = contenders.last_where(each => each.length <= target.limit) else contenders[0]
+  chosen = version.render(marked, draft.selection())
+  if chosen.length() != draft.length or chosen.score != draft.score {
+    panic("the search and the printer disagree about a version")
+  }
+
+  chosen
+}

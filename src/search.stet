@@ -1,0 +1,119 @@
+// Finds the versions that are worth printing, without trying every combination.
+//
+// It goes through the notice once, extending drafts of the text so far. What the rest of the notice
+// adds to a draft depends only on the draft's context. So among drafts with the same context, one
+// that's no shorter than another and scores no more can never win, and is dropped.
+import ./mend { Mender }
+import ./notice { Notice, Part, Phrase, PhraseId }
+import ./version { Selection }
+
+// The wordings that a draft has used, latest first. Drafts share what they have in common.
+type Trail = start | chose(phrase: PhraseId, wording: Size, earlier: Frozen<Trail>)
+
+pub type Draft { pub readonly length: Int, pub readonly score: Int, trail: Frozen<Trail> }
+
+type Context { mender: Mender }
+type Drafts = Map<Context, List<Draft>>
+type Search { max_length: Int }
+
+// Returns the shortest version, and then each longer one that scores more, up to `max_length`.
+pub fn contenders(marked: Notice, max_length: Int) -> List<Draft> {
+  var drafts = Drafts()
+  drafts[Context { mender: Mender.new() }] = [
+    Draft { length: 0, score: 0, trail: Frozen.of(:start) },
+  ]
+
+  var finished = List<Draft>()
+  for context, group in Search { max_length }.add_parts(drafts, marked.parts) {
+    finished.append(lengthened(group, context.mender.last_gap().char_count()))
+  }
+
+  unbeaten(finished, max_length)
+}
+
+pub fn Draft.selection(self) -> Selection {
+  var selection = Selection(), trail = @trail
+  while trail is :chose(phrase, wording, earlier) {
+    selection[phrase] = wording
+    trail = earlier
+  }
+
+  selection
+}
+
+fn Search.add_parts(self, take start: Drafts, parts: [Part]) -> Drafts {
+  var drafts = start
+  for part in parts {
+    drafts = match part {
+      :words(words) => add_text(drafts, (edit mender) => {
+        mender.add_words(words).char_count() + words.char_count()
+      })
+      :gap(gap) => add_text(drafts, (edit mender) => {
+        mender.add_gap(gap)
+        0
+      })
+      :phrase(phrase) => @add_phrase(drafts, phrase)
+    }
+
+    for _, edit group in drafts { group = unbeaten(group, @max_length) }
+  }
+
+  drafts
+}
+
+fn Search.add_phrase(self, drafts: Drafts, phrase: Phrase) -> Drafts {
+  var extended = Drafts()
+  if phrase.is_optional {
+    extended = add_text(drafts, (edit mender) => {
+      mender.omit()
+      0
+    })
+  }
+
+  for index, wording in phrase.wordings {
+    var begun = Drafts()
+    for context, group in drafts {
+      begun[context] = group.map(draft => Draft {
+        length: draft.length,
+        score: draft.score + wording.score,
+        trail: Frozen.of(:chose(phrase.id, index, draft.trail)),
+      })
+    }
+
+    for context, group in @add_parts(begun, wording.parts) {
+      extended.get_or_insert(context, []).extend(group)
+    }
+  }
+
+  extended
+}
+
+// `feed` gives a mender the text, and returns how many characters that prints.
+fn add_text(drafts: Drafts, feed: fn(edit Mender) -> Int) -> Drafts {
+  var extended = Drafts()
+  for context, group in drafts {
+    var next = context
+    printed = feed(edit next.mender)
+    extended.get_or_insert(next, []).append(lengthened(group, printed))
+  }
+
+  extended
+}
+
+fn lengthened(drafts: [Draft], extra: Int) -> List<Draft> {
+  drafts.map(draft => Draft { ..draft, length: draft.length + extra })
+}
+
+// The shortest draft is kept even if it's too long, to say how far over the limit it is.
+fn unbeaten(drafts: [Draft], max_length: Int) -> List<Draft> {
+  var kept = List<Draft>()
+  for draft in drafts.sorted_by(each => (each.length, -each.score)) {
+    if kept.last() is some(last) and (draft.length > max_length or draft.score <= last.score) {
+      continue
+    }
+
+    kept.push(draft)
+  }
+
+  kept
+}

@@ -11,12 +11,15 @@ test "there are three channels unless limits are given" with scenarios {
       stdout: """
         == text: 13 of 160 characters, score 0 ==
         Food at noon.
+        -- nothing left out --
 
         == banner: 13 of 90 characters, score 0 ==
         Food at noon.
+        -- nothing left out --
 
         == flyer: 13 of 600 characters, score 0 ==
         Food at noon.
+        -- nothing left out --
 
         """,
     }
@@ -31,10 +34,40 @@ test "a notice fits at its exact length in characters, and not at one less" with
         == a: 10 of 10 characters, score 0 ==
         Café
         at 10
+        -- nothing left out --
 
         == b: TOO LONG. The shortest version is 1 character over the limit of 9 ==
         Café
         at 10
+        -- nothing left out --
+
+        """,
+    }
+  })
+}
+
+test "each version is printed with what it leaves out" with scenarios {
+  notice = "Free food[2: , no ID\nneeded,] on \{3: Saturday | 1: Sat}."
+  with_tool(() => {
+    expect run_command("-l text=30 -l banner=17 -l watch=10", input: notice) == CommandResult {
+      exit_code: 1,
+      stdout: """
+        == text: 22 of 30 characters, score 3 ==
+        Free food on Saturday.
+        -- left out --
+          line 1: "no ID needed"
+
+        == banner: 17 of 17 characters, score 1 ==
+        Free food on Sat.
+        -- left out --
+          line 1: "no ID needed"
+          line 2: "Saturday" became "Sat"
+
+        == watch: TOO LONG. The shortest version is 7 characters over the limit of 10 ==
+        Free food on Sat.
+        -- left out --
+          line 1: "no ID needed"
+          line 2: "Saturday" became "Sat"
 
         """,
     }

@@ -1,20 +1,26 @@
 // One way of wording a notice.
 import ./mend { Piece }
-import ./notice { Notice, Part, PhraseId }
+import ./notice { Notice, Part, PhraseId, full_text }
 
 // The position of the wording that each phrase appears in. A phrase that's left out has no entry.
 pub type Selection = Map<PhraseId, Size>
 
-pub data Version { text: Text, score: Int }
+// `replacement` is the alternative that was printed, or none if the whole phrase was left out.
+pub data Cut { line: Int, text: Text, replacement: Text? }
+
+pub data Version { text: Text, score: Int, cuts: List<Cut> }
 
 pub fn Version.length(self) -> Int { @text.char_count() }
 
 pub fn render(marked: Notice, selection: Selection) -> Version {
   Version {
-    text: mend.join(pieces_of(marked.parts, selection)),
+    text: text_of(marked.parts, selection),
     score: score_of(marked.parts, selection),
+    cuts: cuts_of(marked.parts, selection),
   }
 }
+
+fn text_of(parts: [Part], selection: Selection) -> Text { mend.join(pieces_of(parts, selection)) }
 
 fn pieces_of(parts: [Part], selection: Selection) -> List<Piece> {
   var pieces = List<Piece>()
@@ -42,4 +48,27 @@ fn score_of(parts: [Part], selection: Selection) -> Int {
   }
 
   score
+}
+
+// Lists the cuts in the order of the notice. A cut covers the phrases that are nested in its text.
+fn cuts_of(parts: [Part], selection: Selection) -> List<Cut> {
+  var cuts = List<Cut>()
+  for part in parts {
+    :phrase(phrase) = part else continue
+    full = phrase.wordings[0].parts
+    chosen = selection.get(phrase.id) else {
+      cuts.push(Cut { line: phrase.line, text: full_text(full), replacement: none })
+      continue
+    }
+
+    printed = phrase.wordings[chosen].parts
+    if chosen > 0 {
+      replacement = text_of(printed, selection)
+      cuts.push(Cut { line: phrase.line, text: full_text(full), replacement })
+    }
+
+    cuts.append(cuts_of(printed, selection))
+  }
+
+  cuts
 }

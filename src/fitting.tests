@@ -1,4 +1,5 @@
 import ./markup
+import ./model
 
 fn outcome_at(source: Str, limit: channel.Limit) -> Outcome {
   fit(markup.parse(source), [Channel { name: "test", limit }])[0]
@@ -38,3 +39,31 @@ test "when nothing fits, the excess is that of the shortest version" {
 }
 
 expect text_at("[1: Hello]", 4) == ""
+
+fn expect_best(outcome: Outcome, readings: [model.Reading]) {
+  limit = outcome.channel.limit
+  chosen = outcome.version
+  expect readings.has(model.Reading {
+    text: chosen.text,
+    score: chosen.score,
+    left_out: chosen.cuts.map(cut => cut.text),
+  })
+
+  fitting = readings.filter(reading => reading.text.char_count() <= limit)
+  if fitting.min_by(reading => (-reading.score, reading.text.char_count())) is some(best) {
+    expect outcome.excess() is none
+    expect chosen.score == best.score and chosen.length() == best.text.char_count()
+  } else {
+    expect outcome.excess() == readings.map(reading => reading.text.char_count() - limit).min()
+  }
+}
+
+test "each limit gets the best of all the versions that the model writes out" (seed: u64) {
+  sample = model.sample(seed)
+  marked = markup.parse(sample.source())
+  readings = sample.readings()
+
+  // The largest limit bounds the search, so it's sometimes below the notice's length.
+  channels = List.filled_by(1 + Int(seed % 90), at => Channel { name: "{at}", limit: at + 1 })
+  for outcome in fit(marked, channels) { expect_best(outcome, readings) }
+}

@@ -1,0 +1,124 @@
+// A slow, plain model that writes out every version of a small, random notice. It calls none of the
+// program's code.
+import random
+
+type Item = text(Text) | marked(Marked)
+type Marked { number: Int, is_optional: Bool, options: List<Alternative> }
+type Alternative { score: Int, items: List<Item> }
+pub type Sample { items: List<Item> }
+
+// `left_out` has the full text of each phrase that was omitted or reworded.
+pub data Reading { text: Text = "", score: Int = 0, left_out: List<Text> = [] }
+
+const max_phrases = 8
+const words = ["a", "to", "café", "bread", "at noon"]
+const joints = [" ", " ", ", ", ",", ". ", "  ", ""]
+
+type Writer { rng: random.Rng, phrase_count: Int = 0 }
+
+pub fn sample(seed: u64) -> Sample {
+  var writer = Writer { rng: random.new(seed) }
+  Sample { items: writer.items(8) }
+}
+
+// One of the items is always plain words, as the marks require.
+fn Writer.items(edit self, most: Int) -> List<Item> {
+  count = 1 + @rng.below(most)
+  plain_at = @rng.below(count)
+  var items = List<Item>()
+  for at in 0..count {
+    if at > 0 { items.push(:text(joints[@rng.below(joints.size)])) }
+    if at == plain_at or @phrase_count == max_phrases or @rng.below(5) == 0 {
+      items.push(:text(words[@rng.below(words.size)]))
+    } else {
+      items.push(:marked(@marked()))
+    }
+  }
+
+  items
+}
+
+fn Writer.marked(edit self) -> Marked {
+  number = @phrase_count
+  @phrase_count += 1
+  var options = List<Alternative>()
+  for _ in 0..=@rng.below(3) {
+    options.push(Alternative { score: 1 + @rng.below(5), items: @items(2) })
+  }
+
+  Marked { number, is_optional: @rng.below(4) > 0, options }
+}
+
+pub fn Sample.source(self) -> Text { source_of(@items) }
+
+fn source_of(items: [Item]) -> Text {
+  items
+    .map(item => match item {
+      :text(text) => text
+      :marked(marked) => {
+        inside = marked.options.map(each => "{each.score}: {source_of(each.items)}").join(" | ")
+        if marked.is_optional { "[{inside}]" } else { "\{{inside}}" }
+      }
+    })
+    .join("")
+}
+
+pub fn Sample.readings(self) -> List<Reading> {
+  readings_of(@items).map(reading => Reading { ..reading, text: mended(reading.text) })
+}
+
+// In these texts, a _ stands for each omission.
+fn readings_of(items: [Item]) -> List<Reading> {
+  [first, ..] = items else return [Reading {}]
+  tails = readings_of(items[1..])
+  heads: List<Reading> = match first {
+    :text(text) => [Reading { text }]
+    :marked(marked) => readings_of_phrase(marked)
+  }
+
+  heads.flat_map(head => tails.map(tail => Reading {
+    text: head.text + tail.text,
+    score: head.score + tail.score,
+    left_out: head.left_out + tail.left_out,
+  }))
+}
+
+fn readings_of_phrase(marked: Marked) -> List<Reading> {
+  full = readings_of(marked.options[0].items)[0].text
+  var readings = List<Reading>()
+  for index, option in marked.options {
+    for inner in readings_of(option.items) {
+      left_out = if index == 0 { inner.left_out } else { [full] + inner.left_out }
+      readings.push(Reading { text: inner.text, score: option.score + inner.score, left_out })
+    }
+  }
+
+  if marked.is_optional { readings.push(Reading { text: "_", left_out: [full] }) }
+  readings
+}
+
+fn mended(text: Str) -> Text {
+  var printed = "", run = ""
+  for c in text.chars {
+    if c is ' ' | ',' | '_' {
+      run.push_char(c)
+      continue
+    }
+
+    printed.add(if run.has('_') { mended_run(printed, run, c) } else { run })
+    printed.push_char(c)
+    run.clear()
+  }
+
+  if run.has('_') { printed } else { printed + run }
+}
+
+fn mended_run(before: Str, run: Str, next: Char) -> Text {
+  if before.is_empty() or (run.ends_with("_") and next == '.') { return "" }
+  has_comma = if before.ends_with(".") { run.cut('_').0.has(',') } else { run.has(',') }
+  if has_comma {
+    return if run.has(' ') { ", " } else { "," }
+  }
+
+  if run.replace("_", "").is_empty() { "" } else { " " }
+}

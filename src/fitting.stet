@@ -13,9 +13,14 @@ pub fn Outcome.excess(self) -> Int? {
   if length > @channel.limit { length - @channel.limit } else { none }
 }
 
+// Required phrases need others that can't appear with them, so there's no version of any length.
+pub data ImpossibleNeeds {}
+
 pub fn fit(marked: Notice, channels: [Channel]) -> List<Outcome> {
   max_length = channels.map(each => Int(each.limit)).max() else return []
   contenders = search.contenders(marked, max_length)
+  if contenders.is_empty() { fail ImpossibleNeeds {} }
+
   channels.map(each => Outcome { channel: each, version: version_for(marked, contenders, each) })
 }
 
@@ -24,6 +29,12 @@ fn version_for(marked: Notice, contenders: [Draft], target: Channel) -> Version 
   chosen = version.render(marked, draft.selection())
   if chosen.length() != draft.length or chosen.score != draft.score {
     panic("the search and the printer disagree about a version")
+  }
+
+  for dependency in marked.dependencies {
+    if chosen.phrases.has(dependency.phrase) and not chosen.phrases.has(dependency.needs) {
+      panic("the search broke a dependency")
+    }
   }
 
   chosen

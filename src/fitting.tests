@@ -40,12 +40,34 @@ test "when nothing fits, the excess is that of the shortest version" {
 
 expect text_at("[1: Hello]", 4) == ""
 
+test "a phrase waits for room for the one it needs, before or after it" {
+  expect text_at("Go [1 #bus: by bus] [9 needs #bus: 12]", 11) == "Go by bus"
+  expect text_at("Go [1 #bus: by bus] [9 needs #bus: 12]", 8) == "Go"
+  expect text_at("Go [9 needs #bus: on a] [1 #bus: city bus]", 10) == "Go"
+}
+
+test "any wording of a phrase meets a need, and every wording has its needs" {
+  source = "[2 #bus: Bus twelve | 1: Bus] [9 needs #bus: is free | 8: $0]"
+  expect text_at(source, 6) == "Bus $0"
+  expect text_at(source, 2) == ""
+}
+
+test "phrases that need each other appear together or not at all" {
+  source = "Go [1 #a needs #b: a] [1 #b needs #a: b]"
+  expect text_at(source, 6) == "Go a b" and text_at(source, 5) == "Go"
+}
+
+test "what a required phrase needs counts toward the shortest version" {
+  expect outcome_at(`[1 #a: aaaa] {1 needs #a: b}`, 2).excess() == 4
+}
+
 fn expect_best(outcome: Outcome, readings: [model.Reading]) {
   limit = outcome.channel.limit
   chosen = outcome.version
   expect readings.has(model.Reading {
     text: chosen.text,
     score: chosen.score,
+    phrases: chosen.phrases.keys().map(id => Int(id)).sorted(),
     left_out: chosen.cuts.map(cut => cut.text),
   })
 
@@ -65,5 +87,9 @@ test "each limit gets the best of all the versions that the model writes out" (s
 
   // The largest limit bounds the search, so it's sometimes below the notice's length.
   channels = List.filled_by(1 + Int(seed % 90), at => Channel { name: "{at}", limit: at + 1 })
-  for outcome in fit(marked, channels) { expect_best(outcome, readings) }
+  if readings.is_empty() {
+    expect fit(marked, channels) fails ImpossibleNeeds {}
+  } else {
+    for outcome in fit(marked, channels) { expect_best(outcome, readings) }
+  }
 }

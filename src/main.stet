@@ -37,7 +37,10 @@ fn main() -> u8 {
     return complain(exit_bad_input, "line {e.line}, column {e.column}: {e.message}")
   }
 
-  outcomes = fitting.fit(marked, channels)
+  outcomes = fitting.fit(marked, channels) catch fitting.ImpossibleNeeds(_) {
+    return complain(exit_bad_input, "no version gives every required phrase the phrases it needs")
+  }
+
   io.write_stdout(report.text(outcomes)) catch e {
     return complain(exit_output_lost, "the output is incomplete: {e}")
   }

@@ -108,6 +108,16 @@ test "a mistake in the marks is reported, and no version is printed" with scenar
   })
 }
 
+test "needs that no version can meet are reported" with scenarios {
+  with_tool(() => {
+    expect run_command("", input: `{1: [1 #a: a] x | 1: [1 #b: b] y} {1 needs #a #b: z}`)
+      == CommandResult {
+        exit_code: 2,
+        stderr: "shrink: no version gives every required phrase the phrases it needs\n",
+      }
+  })
+}
+
 test "lost output is reported" with scenarios {
   with_tool(() => {
     process = start_command("plain.txt")

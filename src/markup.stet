@@ -2,18 +2,26 @@
 //
 //     [3: an optional phrase]
 //     {3: a required phrase | 1: its shorter wording}
+//     [3 #bus: a phrase with a name]
+//     [3 needs #bus: a phrase that depends on it]
 import scan
-import ./notice { Gap, Notice, Part, Phrase, PhraseId, Score, Wording, separators }
+import unicode
+import ./notice { Dependency, Gap, Notice, Part, Phrase, PhraseId, Score, Wording, separators }
 
 const marks = ascii_set(`[]{}|\`)
 const digits = ascii_set("0123456789")
 const white_space = ascii_set(" \t\n")
+
+// A name after `needs`, which may belong to a phrase that hasn't been read yet.
+type Need { phrase: PhraseId, name: Text, offset: Size }
 
 type Parser {
   input: scan.Scanner,
   lines: scan.LineIndex,
   next_id: PhraseId = 0,
   total_score: Int = 0,
+  named: Map<Text, PhraseId> = Map(),
+  needs: List<Need> = [],
 }
 
 pub fn parse(source: Str) -> Notice {
@@ -30,7 +38,7 @@ pub fn parse(source: Str) -> Notice {
   }
 
   if parts.is_empty() { fail parser.input.error_at(0, "the notice is empty") }
-  Notice { parts }
+  Notice { parts, dependencies: parser.dependencies() }
 }
 
 // A terminal would act on a control character, so what's printed wouldn't be what was counted.
@@ -95,19 +103,24 @@ fn Parser.phrase(edit self) -> Phrase {
   id = @next_id
   @next_id += 1
 
-  var wordings: List<Wording> = [@wording()]
+  var wordings: List<Wording> = [@wording(first_of: id)]
   while @input.eat("|") { wordings.push(@wording()) }
   if not @input.eat(closer) {
     fail @input.error_at(start, "this phrase has no closing {closer}")
   }
 
-  Phrase { id, line: @lines.line_at(start), is_optional, wordings }
+  Phrase { id, end: @next_id, line: @lines.line_at(start), is_optional, wordings }
 }
 
-fn Parser.wording(edit self) -> Wording {
+fn Parser.wording(edit self, first_of: PhraseId? = none) -> Wording {
   @input.skip_while(white_space)
   start = @input.offset()
   score = @score()
+  @input.skip_while(white_space)
+  if @input.rest.starts_with("#") or @input.rest.starts_with("needs") {
+    phrase = first_of else fail @input.error("a name or a need goes on a phrase's first wording")
+    @name_and_needs(phrase)
+  }
 
   // The space tells a score from a time. Without it, [10:30 sharp] would print as "30 sharp".
   if not @input.eat(":") or @input.eat_while(white_space).is_empty() {
@@ -143,4 +156,43 @@ fn Parser.score(edit self) -> Score {
   @total_score =
     @total_score.checked_add(number) else fail @input.error_at(start, "this score is too large")
   Score.of(number) else fail @input.error_at(start, "a score is at least 1")
+}
+
+fn Parser.name_and_needs(edit self, phrase: PhraseId) {
+  start = @input.offset()
+  if @name() is some(name) {
+    if @named.has(name) { fail @input.error_at(start, "two phrases are named #{name}") }
+    @named[name] = phrase
+  }
+
+  if not @input.eat("needs") { return }
+
+  @input.skip_while(white_space)
+  if @input.peek() != '#' {
+    fail @input.error("expected a name, as in [2 needs #bus: words]")
+  }
+
+  loop {
+    offset = @input.offset()
+    name = @name() else return
+    @needs.push(Need { phrase, name, offset })
+  }
+}
+
+// Reads a #name and the white space after it, if one comes next.
+fn Parser.name(edit self) -> Text? {
+  if not @input.eat("#") { return none }
+
+  name: Text = @input.eat_chars_while(c => unicode.is_letter(c) or c.is_digit() or c is '-' | '_')
+  if name.is_empty() { fail @input.error("expected a name after the #") }
+  @input.skip_while(white_space)
+  name
+}
+
+fn Parser.dependencies(self) -> List<Dependency> {
+  @needs.map(need => {
+    needs = @named.get(need.name)
+      else fail @input.error_at(need.offset, "no phrase is named #{need.name}")
+    Dependency { phrase: need.phrase, needs }
+  })
 }

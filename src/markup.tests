@@ -57,3 +57,18 @@ test "scores can't overflow" {
 }
 
 expect mistake("[1: a".repeat(100_000)).ends_with("phrases are nested too deeply")
+
+test "a phrase can need any number of others, before or after it" {
+  marked = parse("[1 #a: x] [1 #b needs #a #niño-2: y | 1: z] [1 #niño-2: w]")
+  expect marked.dependencies
+    == [Dependency { phrase: 1, needs: 0 }, Dependency { phrase: 1, needs: 2 }]
+  expect notice.full_text(marked.parts) == "x y w"
+}
+
+test "a mistake in a name or a need is reported" {
+  expect mistake("[1 needs #a: x]") == "1:10 no phrase is named #a"
+  expect mistake("[1 #a: x] [1 #a: y]") == "1:14 two phrases are named #a"
+  expect mistake("[1 needs a: x]") == "1:10 expected a name, as in [2 needs #bus: words]"
+  expect mistake("[1 #: x]") == "1:5 expected a name after the #"
+  expect mistake("[2: x | 1 #a: y]") == "1:11 a name or a need goes on a phrase's first wording"
+}

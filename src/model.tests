@@ -5,10 +5,17 @@ import random
 type Item = text(Text) | marked(Marked)
 type Marked { number: Int, is_optional: Bool, options: List<Alternative> }
 type Alternative { score: Int, items: List<Item> }
-pub type Sample { items: List<Item> }
+
+// In each pair of `needs`, the first phrase depends on the second.
+pub type Sample { items: List<Item>, needs: List<(Int, Int)> }
 
 // `left_out` has the full text of each phrase that was omitted or reworded.
-pub data Reading { text: Text = "", score: Int = 0, left_out: List<Text> = [] }
+pub data Reading {
+  text: Text = "",
+  score: Int = 0,
+  phrases: List<Int> = [],
+  left_out: List<Text> = [],
+}
 
 const max_phrases = 8
 const words = ["a", "to", "café", "bread", "at noon"]
@@ -18,7 +25,14 @@ type Writer { rng: random.Rng, phrase_count: Int = 0 }
 
 pub fn sample(seed: u64) -> Sample {
   var writer = Writer { rng: random.new(seed) }
-  Sample { items: writer.items(8) }
+  items = writer.items(8)
+  count = writer.phrase_count
+  var needs = List<(Int, Int)>()
+  for _ in 0..writer.rng.below(count + 1) {
+    needs.push((writer.rng.below(count), writer.rng.below(count)))
+  }
+
+  Sample { items, needs }
 }
 
 // One of the items is always plain words, as the marks require.
@@ -49,22 +63,43 @@ fn Writer.marked(edit self) -> Marked {
   Marked { number, is_optional: @rng.below(4) > 0, options }
 }
 
-pub fn Sample.source(self) -> Text { source_of(@items) }
+pub fn Sample.source(self) -> Text { @source_of(@items) }
 
-fn source_of(items: [Item]) -> Text {
-  items
-    .map(item => match item {
-      :text(text) => text
+fn Sample.source_of(self, items: [Item]) -> Text {
+  var source = ""
+  for item in items {
+    match item {
+      :text(text) => source.add(text)
       :marked(marked) => {
-        inside = marked.options.map(each => "{each.score}: {source_of(each.items)}").join(" | ")
-        if marked.is_optional { "[{inside}]" } else { "\{{inside}}" }
+        source.add(if marked.is_optional { "[" } else { "\{" })
+        for index, option in marked.options {
+          source.add(
+            if index == 0 { "{option.score} {@heading(marked)}" } else { " | {option.score}" }
+          )
+          source.add(": {@source_of(option.items)}")
+        }
+
+        source.add(if marked.is_optional { "]" } else { "}" })
       }
-    })
-    .join("")
+    }
+  }
+
+  source
+}
+
+fn Sample.heading(self, marked: Marked) -> Text {
+  names = @needs.filter(need => need.0 == marked.number).map(need => "#p{need.1}").join(" ")
+  if names.is_empty() { "#p{marked.number}" } else { "#p{marked.number} needs {names}" }
 }
 
 pub fn Sample.readings(self) -> List<Reading> {
-  readings_of(@items).map(reading => Reading { ..reading, text: mended(reading.text) })
+  readings_of(@items)
+    .filter(
+      reading => @needs.all(
+        ((phrase, needed)) => reading.phrases.has(needed) or not reading.phrases.has(phrase)
+      )
+    )
+    .map(reading => Reading { ..reading, text: mended(reading.text) })
 }
 
 // In these texts, a _ stands for each omission.
@@ -79,6 +114,7 @@ fn readings_of(items: [Item]) -> List<Reading> {
   heads.flat_map(head => tails.map(tail => Reading {
     text: head.text + tail.text,
     score: head.score + tail.score,
+    phrases: head.phrases + tail.phrases,
     left_out: head.left_out + tail.left_out,
   }))
 }
@@ -89,7 +125,12 @@ fn readings_of_phrase(marked: Marked) -> List<Reading> {
   for index, option in marked.options {
     for inner in readings_of(option.items) {
       left_out = if index == 0 { inner.left_out } else { [full] + inner.left_out }
-      readings.push(Reading { text: inner.text, score: option.score + inner.score, left_out })
+      readings.push(Reading {
+        text: inner.text,
+        score: option.score + inner.score,
+        phrases: [marked.number] + inner.phrases,
+        left_out,
+      })
     }
   }
 

@@ -17,11 +17,19 @@ pub type Part =
 
 pub data Wording { score: Score, parts: List<Part> }
 
-// The first wording is the full one, and the rest are its alternatives.
-pub data Phrase { id: PhraseId, line: Int, is_optional: Bool, wordings: List<Wording> }
-  where wordings.size > 0
+// The first wording is the full one, and the rest are its alternatives. The phrases that are nested
+// in them have the ids between `id` and `end`.
+pub data Phrase {
+  id: PhraseId,
+  end: PhraseId,
+  line: Int,
+  is_optional: Bool,
+  wordings: List<Wording>,
+} where wordings.size > 0
 
-pub data Notice { parts: List<Part> }
+pub data Dependency { phrase: PhraseId, needs: PhraseId }
+
+pub data Notice { parts: List<Part>, dependencies: List<Dependency> }
 
 // Returns the text with nothing left out or shortened.
 pub fn full_text(parts: [Part]) -> Text {

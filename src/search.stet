@@ -3,6 +3,7 @@
 // It goes through the notice once, extending drafts of the text so far. What the rest of the notice
 // adds to a draft depends only on the draft's context. So among drafts with the same context, one
 // that's no shorter than another and scores no more can never win, and is dropped.
+import ./dependencies { Obligations, Rules }
 import ./mend { Mender }
 import ./notice { Notice, Part, Phrase, PhraseId }
 import ./version { Selection }
@@ -12,19 +13,21 @@ type Trail = start | chose(phrase: PhraseId, wording: Size, earlier: Frozen<Trai
 
 pub type Draft { pub readonly length: Int, pub readonly score: Int, trail: Frozen<Trail> }
 
-type Context { mender: Mender }
+type Context { mender: Mender, obligations: Obligations }
 type Drafts = Map<Context, List<Draft>>
-type Search { max_length: Int }
+type Search { rules: Rules, max_length: Int }
 
 // Returns the shortest version, and then each longer one that scores more, up to `max_length`.
+// There are none if the dependencies can't be met.
 pub fn contenders(marked: Notice, max_length: Int) -> List<Draft> {
   var drafts = Drafts()
-  drafts[Context { mender: Mender.new() }] = [
+  drafts[Context { mender: Mender.new(), obligations: Obligations.new() }] = [
     Draft { length: 0, score: 0, trail: Frozen.of(:start) },
   ]
 
+  search = Search { rules: Rules.new(marked.dependencies), max_length }
   var finished = List<Draft>()
-  for context, group in Search { max_length }.add_parts(drafts, marked.parts) {
+  for context, group in search.add_parts(drafts, marked.parts) {
     finished.append(lengthened(group, context.mender.last_gap().char_count()))
   }
 
@@ -64,28 +67,46 @@ fn Search.add_parts(self, take start: Drafts, parts: [Part]) -> Drafts {
 fn Search.add_phrase(self, drafts: Drafts, phrase: Phrase) -> Drafts {
   var extended = Drafts()
   if phrase.is_optional {
-    extended = add_text(drafts, (edit mender) => {
+    omitted = add_text(drafts, (edit mender) => {
       mender.omit()
       0
     })
+
+    @end_phrase(edit extended, omitted, phrase)
   }
 
   for index, wording in phrase.wordings {
-    var begun = Drafts()
-    for context, group in drafts {
-      begun[context] = group.map(draft => Draft {
-        length: draft.length,
-        score: draft.score + wording.score,
-        trail: Frozen.of(:chose(phrase.id, index, draft.trail)),
-      })
-    }
-
-    for context, group in @add_parts(begun, wording.parts) {
-      extended.get_or_insert(context, []).extend(group)
-    }
+    begun = @begin_wording(drafts, phrase, index)
+    @end_phrase(edit extended, @add_parts(begun, wording.parts), phrase)
   }
 
   extended
+}
+
+fn Search.begin_wording(self, drafts: Drafts, phrase: Phrase, index: Size) -> Drafts {
+  var begun = Drafts()
+  for context, group in drafts {
+    var next = context
+    if not next.obligations.keep(@rules, phrase.id) { continue }
+
+    begun.get_or_insert(next, []).append(group.map(draft => Draft {
+      length: draft.length,
+      score: draft.score + phrase.wordings[index].score,
+      trail: Frozen.of(:chose(phrase.id, index, draft.trail)),
+    }))
+  }
+
+  begun
+}
+
+// Adds to `extended` the drafts that can do without the rest of the phrase.
+fn Search.end_phrase(self, edit extended: Drafts, drafts: Drafts, phrase: Phrase) {
+  for context, group in drafts {
+    var next = context
+    if next.obligations.leave_out_before(@rules, phrase.end) {
+      extended.get_or_insert(next, []).extend(group)
+    }
+  }
 }
 
 // `feed` gives a mender the text, and returns how many characters that prints.

@@ -8,14 +8,17 @@ pub type Selection = Map<PhraseId, Size>
 // `replacement` is the alternative that was printed, or none if the whole phrase was left out.
 pub data Cut { line: Int, text: Text, replacement: Text? }
 
-pub data Version { text: Text, score: Int, cuts: List<Cut> }
+// `phrases` are those that appear in the text.
+pub data Version { text: Text, score: Int, phrases: Set<PhraseId>, cuts: List<Cut> }
 
 pub fn Version.length(self) -> Int { @text.char_count() }
 
 pub fn render(marked: Notice, selection: Selection) -> Version {
+  scores = scores_of(marked.parts, selection)
   Version {
     text: text_of(marked.parts, selection),
-    score: score_of(marked.parts, selection),
+    score: scores.sum(((_, score)) => score),
+    phrases: Set.of(scores.map(((phrase, _)) => phrase)),
     cuts: cuts_of(marked.parts, selection),
   }
 }
@@ -38,16 +41,18 @@ fn pieces_of(parts: [Part], selection: Selection) -> List<Piece> {
   pieces
 }
 
-fn score_of(parts: [Part], selection: Selection) -> Int {
-  var score = 0
+// Returns the score of each phrase that appears.
+fn scores_of(parts: [Part], selection: Selection) -> List<(PhraseId, Int)> {
+  var scores = List<(PhraseId, Int)>()
   for part in parts {
     if part is :phrase(phrase) and selection.get(phrase.id) is some(chosen) {
       wording = phrase.wordings[chosen]
-      score += wording.score + score_of(wording.parts, selection)
+      scores.push((phrase.id, wording.score))
+      scores.append(scores_of(wording.parts, selection))
     }
   }
 
-  score
+  scores
 }
 
 // Lists the cuts in the order of the notice. A cut covers the phrases that are nested in its text.

@@ -1,13 +1,34 @@
 // Mends the spaces and commas around omissions. The search and the printer both feed a Mender, so
 // the length that one counts is the length that the other prints.
 import unicode
-import ./notice { Gap }
+import ./notice { Gap, separators }
 
 pub type Piece = words(Text) | gap(Gap) | omission
 
+spec fn without_separators(text: [u8]) -> [u8] { text.filter(byte => not separators.has(byte)) }
+
+spec fn words_in(pieces: [Piece]) -> [u8] {
+  last = pieces.last() else return []
+  earlier = words_in(pieces[..pieces.size - 1])
+  if last is :words(words) { earlier + words.bytes } else { earlier }
+}
+
 pub fn join(pieces: [Piece]) -> Text {
+  // Mending never reaches inside a run of words, and adds or removes nothing but separators.
+  claim every piece in pieces {
+    if piece is :words(words) { result.contains(words) }
+  }
+
+  claim without_separators(result.bytes) == without_separators(words_in(pieces))
+
   var mender = Mender.new(), text = ""
-  for piece in pieces {
+  for at, piece in pieces {
+    invariant every done in pieces[..at] {
+      if done is :words(words) { text.contains(words) }
+    }
+
+    invariant without_separators(text.bytes) == without_separators(words_in(pieces[..at]))
+
     match piece {
       :words(words) => {
         text.add(mender.add_words(words))

@@ -125,10 +125,28 @@ fn lengthened(drafts: [Draft], extra: Int) -> List<Draft> {
   drafts.map(draft => Draft { ..draft, length: draft.length + extra })
 }
 
+// Returns whether `winner` leaves no use for `draft`. Past `max_length`, only shortness matters.
+spec fn outdoes(winner: Draft, draft: Draft, max_length: Int) -> Bool {
+  winner.length <= draft.length and (winner.score >= draft.score or draft.length > max_length)
+}
+
 // The shortest draft is kept even if it's too long, to say how far over the limit it is.
 fn unbeaten(drafts: [Draft], max_length: Int) -> List<Draft> {
+  claim every draft in drafts {
+    any winner in result { outdoes(winner, draft, max_length) }
+  }
+
+  in_order = drafts.sorted_by(each => (each.length, -each.score))
   var kept = List<Draft>()
-  for draft in drafts.sorted_by(each => (each.length, -each.score)) {
+  for at, draft in in_order {
+    invariant every done in in_order[..at] {
+      any winner in kept { outdoes(winner, done, max_length) }
+    }
+
+    invariant every winner in kept {
+      every later in in_order[at..] { winner.length <= later.length }
+    }
+
     if kept.last() is some(last) and (draft.length > max_length or draft.score <= last.score) {
       continue
     }

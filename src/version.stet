@@ -13,7 +13,15 @@ pub data Version { text: Text, score: Int, phrases: Set<PhraseId>, cuts: List<Cu
 
 pub fn Version.length(self) -> Int { @text.char_count() }
 
+pub spec fn has_unmarked_text(marked: Notice, text: Str) -> Bool {
+  every part in marked.parts {
+    if part is :words(words) { text.contains(words) }
+  }
+}
+
 pub fn render(marked: Notice, selection: Selection) -> Version {
+  claim has_unmarked_text(marked, result.text)
+
   scores = scores_of(marked.parts, selection)
   Version {
     text: text_of(marked.parts, selection),
@@ -26,6 +34,10 @@ pub fn render(marked: Notice, selection: Selection) -> Version {
 fn text_of(parts: [Part], selection: Selection) -> Text { mend.join(pieces_of(parts, selection)) }
 
 fn pieces_of(parts: [Part], selection: Selection) -> List<Piece> {
+  claim every part in parts {
+    if part is :words(words) { result.has(:words(words)) }
+  }
+
   var pieces = List<Piece>()
   for part in parts {
     match part {

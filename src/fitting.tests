@@ -93,3 +93,29 @@ test "each limit gets the best of all the versions that the model writes out" (s
     for outcome in fit(marked, channels) { expect_best(outcome, readings) }
   }
 }
+
+// With these, a notice has every kind of mark and of punctuation, and often a mistake.
+table Token | text: Str {
+  word      | "é5"
+  space     | " "
+  comma     | ", "
+  new_line  | "\n"
+  period    | "."
+  bracket   | "("
+  quote     | "\""
+  optional  | "[2: ab]"
+  leading   | "[1: , c,]"
+  choice    | "\{3: long\n[1: er] | 1: (}"
+  named     | "[1 #n: n]"
+  dependent | "[4 needs #n: d]"
+  open      | "[1: x"
+  close     | "]"
+  backslash | "\\"
+}
+
+// `fit` panics if the length that it searched by isn't the length of the text.
+test "any notice is refused or fitted, and more room never scores less" (tokens: List<Token>) {
+  marked = markup.parse(tokens.map(token => token.text).join("")) catch _ { return }
+  outcomes = fit(marked, List.filled_by(40, at => Channel { name: "{at}", limit: at + 1 }))
+  expect outcomes.map(outcome => outcome.version.score).is_sorted()
+}

@@ -1,0 +1,29 @@
+#!/bin/sh
+# Gives the built program, $PROGRAM, notices with far too many versions to try one by one.
+set -eu
+
+expect_heading() {
+  "$PROGRAM" --limit "$1" notice > out
+  [ "$(head -n 1 out)" = "$2" ] || { echo "expected '$2', but got: $(head -n 1 out)"; exit 1; }
+}
+
+# Each phrase takes 5 characters with its space, so 100 fit, and 1,000 have the top score.
+awk 'BEGIN { printf "Go"; for (i = 0; i < 5000; i++) printf " [%d: food]", 1 + i % 5 }' > notice
+expect_heading flyer=505 '== flyer: 502 of 505 characters, score 500 =='
+[ "$(sed -n 2p out | tr -d '\n' | wc -c)" -eq 502 ]
+[ "$(grep -c '^  line 1: "food"$' out)" -eq 4900 ]
+
+# Each phrase needs the one before it, so only the first 100 can appear.
+awk 'BEGIN {
+  printf "Go [1 #p0: food]"
+  for (i = 1; i < 5000; i++) printf " [%d #p%d needs #p%d: food]", 1 + i, i, i - 1
+}' > notice
+expect_heading flyer=505 '== flyer: 502 of 505 characters, score 5050 =='
+
+# This is the costly shape: 14 phrases, and after all of them, one that needs each.
+awk 'BEGIN {
+  printf "Go"
+  for (i = 0; i < 14; i++) printf " [1 #p%d: food]", i
+  for (i = 0; i < 14; i++) printf " [9 needs #p%d: here]", i
+}' > notice
+expect_heading text=77 '== text: 77 of 77 characters, score 71 =='

@@ -17,4 +17,26 @@
 3. A phrase never appears without the phrase it depends on.
 4. No other version that fits has a higher score than the one we're given.
 5. Mending changes only the spaces and commas beside an omission, and never runs two words together.
-6. The list under a version names all that was left out of it, and nothing that's still there.
+6. The list under a version names every phrase that was left out or reworded, and no other.
+
+## Other rules
+- A score is a whole number from 1 up. A colon and a space follow it, so `[10:30 sharp]` is refused.
+- Of two versions with the same score, the shorter wins. If they're the same length too, the choice
+  is arbitrary, but the same notice and limits always give the same one.
+- Each wording has to print something whenever it's chosen, so `[5: [1: a] [1: b]]` is refused.
+- A name and needs go on a phrase's first wording, and cover all its wordings. A phrase may need a
+  later one, and two may need each other. What a required phrase needs is required with it.
+- A notice is refused if it's empty, if no version can meet its needs, if it has a control character
+  other than a tab or a line break, or if its phrases nest 500 deep.
+- CR LF is one line break. A byte-order mark, and white space at the notice's ends, are dropped.
+- If everything is optional and nothing fits, the version is empty, and that counts as fitting.
+- Spaces and commas that touch no omission are printed as written. Those around an omission become
+  one space, with one comma if there was any, except that:
+  - None are left at the notice's ends, just inside an opening bracket or quote, or before closing
+    punctuation that came straight after the omitted phrase.
+  - No space is added where there was none, so `4,[1: 7],9` gives `4,9`.
+  - A comma from after the omission isn't moved up to a period, a colon, a dash or the like.
+  - Where there are line breaks, the side that has more keeps them, and the next line keeps its
+    indent. A comma ends a line only if it was written at the end of one.
+- The list of what was left out gives each phrase's line in the notice, and its first wording in
+  full. Phrases that are nested in that wording aren't listed again.

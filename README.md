@@ -1,3 +1,71 @@
 # Notices That Shrink Themselves
 
-`shrink` reads a notice, and prints the most informative version that fits each channel's limit.
+`shrink` reads a notice that's marked with optional phrases and shorter wordings. For each channel,
+it prints the highest-scoring version that fits the character limit, and lists what was left out.
+
+Build it with `stet release -o out/shrink`, and then:
+
+    out/shrink examples/saturday.txt                  # text=160, banner=90 and flyer=600
+    out/shrink examples/saturday.txt --limit text=140 --limit sign=70
+
+With no file, it reads standard input:
+
+    $ echo 'Free food[2: , no ID needed,] on {3: Saturday | 1: Sat}.' | out/shrink -l text=20 -l watch=10
+    == text: 17 of 20 characters, score 1 ==
+    Free food on Sat.
+    -- left out --
+      line 1: "no ID needed"
+      line 1: "Saturday" became "Sat"
+
+    == watch: TOO LONG. The shortest version is 7 characters over the limit of 10 ==
+    Free food on Sat.
+    -- left out --
+      line 1: "no ID needed"
+      line 1: "Saturday" became "Sat"
+
+A version is the lines between its `==` heading and its `--` line, without the last line break.
+The exit code is 0 if every version fits, 1 if one is too long, 2 for a mistake in the notice or the
+command, and 3 if the output couldn't be written.
+
+## Marking a notice
+| Write | It means |
+|-|-|
+| `at Grace Hall` | Unmarked text, which is in every version. |
+| `[3: Bring a bag.]` | An optional phrase with a score of 3. A higher score is more important. |
+| `{3: Saturday \| 1: Sat}` | A required phrase. Exactly one of its wordings appears. |
+| `[4: Call 555-0142. \| 3: 555-0142]` | An optional phrase with a shorter wording. |
+| `[3: [1: fresh] fruit]` | Nested phrases. The inner one appears only with the wording around it. |
+| `[5 #bus: Bus 12 stops here.]` | A phrase with a name. |
+| `[6 needs #bus: Rides are free.]` | A phrase that never appears without that one. |
+| `[2 #home needs #bus #van: …]` | A phrase with a name and several needs. |
+
+- A version's score is the sum of the scores of the wordings in it. Give the full wording first, and
+  give a shorter one a lower score.
+- Spaces at the ends of a wording are ignored, so put the space between two phrases outside them.
+- Only spaces, commas and emptied lines are mended. Put a sentence's period inside its brackets, and
+  both commas of an aside, as in `The van[1: , run by volunteers,] stops here.`
+- Line breaks are printed and counted. A `\` at the end of a line joins it to the next, and a `\`
+  before one of `[ ] { } | \` prints that character.
+
+The search is exact, and takes a few seconds for 10,000 phrases. One shape is costly: each
+dependency that's open at the same point of the notice, between its own two phrases, can double the
+time and memory. 14 at once take 0.1 s, and 18 take 3 s and 240 MB. In a notice with more than that,
+move dependent phrases next to the ones they need.
+
+## How it's checked
+**Proved**, for any notice once its marks have been read:
+- Each run of unmarked words is in every version, with the spaces and commas inside it unchanged.
+- Mending adds, removes and reorders nothing but spaces, tabs, commas and line breaks.
+- Each channel gets a version. It counts as fitting exactly when its mended text is within the
+  limit, and otherwise its excess is the exact difference.
+- When the search thins a list of drafts, it drops one that could fit only for another that's no
+  longer and scores no less.
+
+**Checked on every run**, which stops before printing anything if one fails:
+- No version has a phrase without the phrases that it needs.
+- A version has the length and the score that the search chose it for.
+
+**Only tested:** that the version is the best that fits, or the shortest if none does, and that the
+list of what was left out is right. Those are compared with a model that writes out every version of
+random notices. Reading the marks, where mending puts spaces and commas, and the printed report are
+tested too.

@@ -4,7 +4,9 @@ import random
 
 type Item = text(Text) | marked(Marked)
 type Marked { number: Int, is_optional: Bool, options: List<Alternative> }
-type Alternative { score: Int, items: List<Item> }
+
+// `lead` and `trail` are the spaces at the ends of a wording, apart from the one after its colon.
+type Alternative { score: Int, lead: Text, items: List<Item>, trail: Text }
 
 // In each pair of `needs`, the first phrase depends on the second.
 pub type Sample { items: List<Item>, needs: List<(Int, Int)> }
@@ -19,7 +21,8 @@ pub data Reading {
 
 const max_phrases = 8
 const words = ["a", "to", "café", "bread", "at noon"]
-const joints = [" ", " ", ", ", ",", ". ", "  ", ""]
+const joints = [" ", " ", ", ", ",", ". ", "  ", "", ""]
+const margins = ["", "", " "]
 
 type Writer { rng: random.Rng, phrase_count: Int = 0 }
 
@@ -57,7 +60,12 @@ fn Writer.marked(edit self) -> Marked {
   @phrase_count += 1
   var options = List<Alternative>()
   for _ in 0..=@rng.below(3) {
-    options.push(Alternative { score: 1 + @rng.below(5), items: @items(2) })
+    options.push(Alternative {
+      score: 1 + @rng.below(5),
+      lead: margins[@rng.below(margins.size)],
+      items: @items(2),
+      trail: margins[@rng.below(margins.size)],
+    })
   }
 
   Marked { number, is_optional: @rng.below(4) > 0, options }
@@ -74,9 +82,9 @@ fn Sample.source_of(self, items: [Item]) -> Text {
         source.add(if marked.is_optional { "[" } else { "\{" })
         for index, option in marked.options {
           source.add(
-            if index == 0 { "{option.score} {@heading(marked)}" } else { " | {option.score}" }
+            if index == 0 { "{option.score} {@heading(marked)}" } else { "| {option.score}" }
           )
-          source.add(": {@source_of(option.items)}")
+          source.add(": {option.lead}{@source_of(option.items)}{option.trail}")
         }
 
         source.add(if marked.is_optional { "]" } else { "}" })
@@ -102,7 +110,7 @@ pub fn Sample.readings(self) -> List<Reading> {
     .map(reading => Reading { ..reading, text: mended(reading.text) })
 }
 
-// In these texts, a _ stands for each omission.
+// In these texts, a _ stands for each omission, and a ~ for a space that came out of a bracket.
 fn readings_of(items: [Item]) -> List<Reading> {
   [first, ..] = items else return [Reading {}]
   tails = readings_of(items[1..])
@@ -120,13 +128,13 @@ fn readings_of(items: [Item]) -> List<Reading> {
 }
 
 fn readings_of_phrase(marked: Marked) -> List<Reading> {
-  full = readings_of(marked.options[0].items)[0].text
+  full = mended(readings_of(marked.options[0].items)[0].text)
   var readings = List<Reading>()
   for index, option in marked.options {
     for inner in readings_of(option.items) {
       left_out = if index == 0 { inner.left_out } else { [full] + inner.left_out }
       readings.push(Reading {
-        text: inner.text,
+        text: inner.text.trim_chars("~"),
         score: option.score + inner.score,
         phrases: [marked.number] + inner.phrases,
         left_out,
@@ -135,12 +143,28 @@ fn readings_of_phrase(marked: Marked) -> List<Reading> {
   }
 
   if marked.is_optional { readings.push(Reading { text: "_", left_out: [full] }) }
+
+  first = marked.options[0]
+  last = marked.options[marked.options.size - 1]
+  has_lead = first.lead == " " or readings_of(first.items)[0].text.starts_with("~")
+  has_trail = last.trail == " " or readings_of(last.items)[0].text.ends_with("~")
+  for edit reading in readings {
+    if has_lead { reading.text = "~{reading.text}" }
+    if has_trail { reading.text.add("~") }
+  }
+
   readings
+}
+
+fn without_padding(text: Str) -> Text {
+  var kept: Text = text.trim_chars("~")
+  while kept.contains("~~") { kept = kept.replace("~~", "~") }
+  kept.replace(" ~", " ").replace("~ ", " ").replace("~,", ",").replace("~.", ".").replace("~", " ")
 }
 
 fn mended(text: Str) -> Text {
   var printed = "", run = ""
-  for c in text.chars {
+  for c in without_padding(text).chars {
     if c is ' ' | ',' | '_' {
       run.push_char(c)
       continue

@@ -22,3 +22,53 @@ test "a shortened phrase is listed with what was printed in its place" {
     Cut { line: 2, text: "ripe", replacement: none },
   ]
 }
+
+type Key = word | space | new_line | open_optional | open_required | close
+
+type OpenPhrase { closer: Text, has_word: Bool = false }
+
+// Types a notice in which every word is "w", and white space comes between each word and the next.
+// The brackets fall anywhere. A key that would break those rules, or the marks, is skipped.
+type Typist { source: Text = "", open: List<OpenPhrase> = [], needs_space: Bool = false }
+
+fn Typist.press(edit self, key: Key) {
+  match key {
+    :word => if not @needs_space {
+      @source.add("w")
+      @needs_space = true
+      if edit @open.last() is some(phrase) { phrase.has_word = true }
+    }
+    :space | :new_line => {
+      @source.add(if key is :space { " " } else { "\n" })
+      @needs_space = false
+    }
+    :open_optional | :open_required => {
+      @source.add(if key is :open_optional { "[1: " } else { "\{1: " })
+      @open.push(OpenPhrase { closer: if key is :open_optional { "]" } else { "}" } })
+    }
+    :close => if @open.last() is some(phrase) and phrase.has_word {
+      @source.add(phrase.closer)
+      _ = @open.pop()
+    }
+  }
+}
+
+fn typed(keys: [Key]) -> Text {
+  var typist = Typist {}
+  for key in keys { typist.press(key) }
+  while not typist.open.is_empty() {
+    for key in [Key.space, :word, :close] { typist.press(key) }
+  }
+
+  typist.source + " w"
+}
+
+test "words typed with white space between them never run together" (keys: List<Key>, kept: u64) {
+  marked = markup.parse(typed(keys))
+  var selection = Selection()
+  for id in 0..64 {
+    if (kept >> id) & 1 == 1 { selection[id] = 0 }
+  }
+
+  expect not render(marked, selection).text.contains("ww")
+}

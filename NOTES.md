@@ -9,6 +9,8 @@
 - **May mending touch more than spaces and commas?** The spec names only those, and says that
   unmarked text is never cut. So a period, a capital letter or an "and" that an omission strands is
   left as it is, and staff have to put it inside the phrase's brackets.
+- **Is a line break straight after the colon "the one space that follows" it?** Here only a space is.
+  So `Hall[1:` with `Rear door]` on the next line keeps its line break, and so does a tab there.
 
 ## Rules that must always hold
 1. Unmarked text, such as the place and time, is in every version, word for word.
@@ -18,6 +20,8 @@
 4. No other version that fits has a higher score than the one we're given.
 5. Mending changes only the spaces and commas beside an omission, and never runs two words together.
 6. The list under a version names every phrase that was left out or reworded, and no other.
+7. Two words that were typed with a space between them, inside a phrase's brackets or outside, never
+   run together in any version. White space around a `|` doesn't count, since it's always padding.
 
 ## Other rules
 - A score is a whole number from 1 up. A colon and a space follow it, so `[10:30 sharp]` is refused.
@@ -38,5 +42,11 @@
   - A comma from after the omission isn't moved up to a period, a colon, a dash or the like.
   - Where there are line breaks, the side that has more keeps them, and the next line keeps its
     indent. A comma ends a line only if it was written at the end of one.
+- White space that moves out of a nested phrase is read as if typed there. So it moves on through an
+  outer bracket that it touches, and it's padding if it lands beside a `|`.
+- Where two runs of white space from inside brackets meet, they give one space, or the line breaks of
+  the run that has more.
+- Such white space isn't padding just because there's more on the far side of an omission. The two
+  are mended, so a line break that ends a left-out phrase still ends the line.
 - The list of what was left out gives each phrase's line in the notice, and its first wording in
   full. Phrases that are nested in that wording aren't listed again.

@@ -41,7 +41,16 @@ command, and 3 if the output couldn't be written.
 
 - A version's score is the sum of the scores of the wordings in it. Give the full wording first, and
   give a shorter one a lower score.
-- Spaces at the ends of a wording are ignored, so put the space between two phrases outside them.
+- The space between a phrase and its neighbor can go outside the brackets or inside them. White space
+  just before the closing bracket is read as if it stood after it, as in `Free [1: fresh ]fruit`.
+  White space that starts the first wording, beyond the one space that follows the colon, is read as
+  if it stood before the opening bracket, as in `Saturday[2:  and Sunday]`. Either way it stays when
+  the phrase is reworded or left out, and counts toward the limit.
+- Such white space is dropped where it's only padding: where there's white space already, at either
+  end of the version, before a comma or closing punctuation, and after an opening bracket or quote.
+  Two that meet give one. White space around a `|`, or starting a later wording, is always padding.
+- Where no space was typed, none is added. `Sat[1: urday]` is one word, and so, unhappily, is
+  `Saturday[2: and Sunday]`, which prints `Saturdayand Sunday`.
 - Only spaces, commas and emptied lines are mended. Put a sentence's period inside its brackets, and
   both commas of an aside, as in `The van[1: , run by volunteers,] stops here.`
 - Line breaks are printed and counted. A `\` at the end of a line joins it to the next, and a `\`

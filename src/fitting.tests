@@ -106,6 +106,7 @@ table Token | text: Str {
   optional  | "[2: ab]"
   leading   | "[1: , c,]"
   choice    | "\{3: long\n[1: er] | 1: (}"
+  spaced    | "[3:  e\n]"
   named     | "[1 #n: n]"
   dependent | "[4 needs #n: d]"
   open      | "[1: x"

@@ -29,6 +29,7 @@ pub fn parse(source: Str) -> Notice {
   refuse_controls(text)
 
   var parser = Parser { input: scan.new(text), lines: scan.LineIndex.new(text) }
+  parser.input.skip_while(white_space)
   parts = parser.parts() catch TooDeep(_) {
     fail parser.input.error("phrases are nested too deeply")
   }
@@ -37,7 +38,7 @@ pub fn parse(source: Str) -> Notice {
     fail parser.input.error("this {mark} is outside any phrase. To print it, write \\{mark}")
   }
 
-  if parts.is_empty() { fail parser.input.error_at(0, "the notice is empty") }
+  if parts.all(is_margin) { fail parser.input.error_at(0, "the notice is empty") }
   Notice { parts, dependencies: parser.dependencies() }
 }
 
@@ -48,21 +49,22 @@ fn refuse_controls(text: Str) {
   if not input.is_at_end() { fail input.error("a control character can't be printed") }
 }
 
-// Reads up to the end of a wording or of the notice, and drops the white space at both ends.
+// Reads up to the end of a wording or of the notice, and makes a margin of any white space there.
 fn Parser.parts(edit self) -> List<Part> {
   max_depth 500
 
   var parts = List<Part>()
-  @input.skip_while(white_space)
   loop {
     text = @text()
     if @input.peek() is not some('[' | '{') {
-      add_text(edit parts, text.trim_end())
+      trimmed = text.trim_end()
+      add_text(edit parts, trimmed)
+      add_margin(edit parts, text[trimmed.size..])
       return parts
     }
 
     add_text(edit parts, text)
-    parts.push(:phrase(@phrase()))
+    parts.append(with_margins_outside(@phrase()))
   }
 }
 
@@ -96,6 +98,29 @@ fn add_gap(edit parts: List<Part>, gap: Str) {
   }
 }
 
+fn add_margin(edit parts: List<Part>, margin: Str) {
+  if not margin.is_empty() {
+    parts.push(:margin(Gap.of(margin) else panic("a margin is white space")))
+  }
+}
+
+fn is_margin(part: Part) -> Bool { part is :margin(_) }
+
+// Moves the margins that touch the phrase's brackets outside them, and drops those around a |.
+// One that came out of a nested phrase is treated alike, so it can move through several brackets.
+fn with_margins_outside(take phrase: Phrase) -> List<Part> {
+  var before = List<Part>(), after = List<Part>()
+  for index, edit wording in phrase.wordings {
+    first = wording.parts.find_where(part => not is_margin(part)) else panic("it has words")
+    last = wording.parts.find_last_where(part => not is_margin(part)) else panic("it has words")
+    after = wording.parts.split_off(last + 1)
+    if index == 0 { before.extend(wording.parts[..first]) }
+    wording.parts.remove_range(0, first)
+  }
+
+  before + [:phrase(phrase)] + after
+}
+
 fn Parser.phrase(edit self) -> Phrase {
   start = @input.offset()
   is_optional = @input.next() == '['
@@ -123,11 +148,14 @@ fn Parser.wording(edit self, first_of: PhraseId? = none) -> Wording {
   }
 
   // The space tells a score from a time. Without it, [10:30 sharp] would print as "30 sharp".
-  if not @input.eat(":") or @input.eat_while(white_space).is_empty() {
+  if not @input.eat(":") or @input.peek() is not some(' ' | '\t' | '\n') {
     fail @input.error_at(start, "a score is followed by a colon and a space, as in [3: words]")
   }
 
-  parts = @parts()
+  _ = @input.eat(" ")
+  var parts = List<Part>()
+  add_margin(edit parts, @leading_space())
+  parts.append(@parts())
   if not parts.any(always_prints) {
     fail @input.error_at(start, "this wording needs some words that aren't optional")
   }
@@ -135,11 +163,18 @@ fn Parser.wording(edit self, first_of: PhraseId? = none) -> Wording {
   Wording { score, parts }
 }
 
+// Reads white space, which a \ at a line's end doesn't interrupt.
+fn Parser.leading_space(edit self) -> Text {
+  var space: Text = @input.eat_while(white_space)
+  while @input.eat("\\\n") { space.add(@input.eat_while(white_space)) }
+  space
+}
+
 // Every wording has such a part. Otherwise one could earn its score and print nothing.
 fn always_prints(part: Part) -> Bool {
   match part {
     :words(_) => true
-    :gap(_) => false
+    :gap(_) | :margin(_) => false
     :phrase(phrase) => not phrase.is_optional
   }
 }

@@ -1,4 +1,9 @@
-fn full(source: Str) -> Text { notice.full_text(parse(source).parts) }
+import ./version
+
+// Returns the version in which each of the first 9 phrases has its first wording.
+fn full(source: Str) -> Text {
+  version.render(parse(source), Map.of_pairs(List.filled_by(9, id => (Size(id), Size(0))))).text
+}
 
 fn mistake(source: Str) -> Text {
   _ = parse(source) catch e { return "{e.line}:{e.column} {e.message}" }
@@ -16,9 +21,27 @@ test "phrases nest, and have alternatives" {
   expect inner.wordings.map(wording => wording.score) == [2, 1]
 }
 
-test "white space at the ends of a wording or the notice is only layout" {
+test "white space that only lays the marks out isn't printed" {
   expect full("\n a [ 2:\n  b  c \n | 1: d ]! \n") == "a b  c!"
   expect full("a[1: , b,] c") == "a, b, c"
+}
+
+test "white space just inside a bracket is read as if it stood outside" {
+  expect full("a[1:  b ]c") == "a b c"
+  expect full(`a{2:  b | 1: x }c`) == "a b c"
+  expect full("a[1: \n\nb\n  ]c") == "a\n\nb\n  c"
+  expect full("a[1: \\\n b \\\n]c") == "a b c"
+  expect full("a[1: b]c") == "abc"
+}
+
+test "a line break or a tab isn't the space that follows the colon" {
+  expect full("a[1:\nb]") == "a\nb"
+  expect full("a[1:\tb]") == "a\tb"
+}
+
+test "white space around a | is padding, even from a nested phrase" {
+  expect full(`a{2: b | 1:  x}c`) == "abc"
+  expect full(`a{2: {1: b }| 1: {1:  x}}c`) == "abc"
 }
 
 test "a backslash escapes a mark, or joins two lines" {
@@ -29,7 +52,7 @@ test "a backslash escapes a mark, or joins two lines" {
 expect full("\u{feff}a\r\n\r\nb\r\n") == "a\n\nb"
 
 test "a mistake is reported where it is" {
-  expect mistake(" \n") == "1:1 the notice is empty"
+  expect mistake(each(" \n", "\\\n ")) == "1:1 the notice is empty"
   expect mistake("a\né [1: b") == "2:3 this phrase has no closing ]"
   expect mistake(`{1: b]`) == "1:1 this phrase has no closing }"
   expect mistake("a | b") == `1:3 this | is outside any phrase. To print it, write \|`
@@ -59,10 +82,10 @@ test "scores can't overflow" {
 expect mistake("[1: a".repeat(100_000)).ends_with("phrases are nested too deeply")
 
 test "a phrase can need any number of others, before or after it" {
-  marked = parse("[1 #a: x] [1 #b needs #a #niño-2: y | 1: z] [1 #niño-2: w]")
-  expect marked.dependencies
+  source = "[1 #a: x] [1 #b needs #a #niño-2: y | 1: z] [1 #niño-2: w]"
+  expect parse(source).dependencies
     == [Dependency { phrase: 1, needs: 0 }, Dependency { phrase: 1, needs: 2 }]
-  expect notice.full_text(marked.parts) == "x y w"
+  expect full(source) == "x y w"
 }
 
 test "a mistake in a name or a need is reported" {

@@ -1,9 +1,10 @@
-// Mends the spaces and commas around omissions. The search and the printer both feed a Mender, so
-// the length that one counts is the length that the other prints.
+// Mends the spaces and commas around omissions, and drops the margins that are only padding. The
+// search and the printer both feed a Mender, so the length that one counts is the length that the
+// other prints.
 import unicode
 import ./notice { Gap, separators }
 
-pub type Piece = words(Text) | gap(Gap) | omission
+pub type Piece = words(Text) | gap(Gap) | margin(Gap) | omission
 
 spec fn without_separators(text: [u8]) -> [u8] { text.filter(byte => not separators.has(byte)) }
 
@@ -35,6 +36,7 @@ pub fn join(pieces: [Piece]) -> Text {
         text.add(words)
       }
       :gap(gap) => mender.add_gap(gap)
+      :margin(margin) => mender.add_margin(margin)
       :omission => mender.omit()
     }
   }
@@ -54,20 +56,41 @@ pub type Mender {
   ending: Ending = :nothing,
   before_omission: Gap? = none,  // the gap as far as its last omission, if it has any
   gap: Gap = "",                 // the rest of the gap
+  margin: Gap = "",              // what follows the gap, unless it turns out to be padding
 }
 
 pub fn Mender.new() -> Mender { Mender {} }
 
-pub fn Mender.add_gap(edit self, gap: Gap) { @gap = @gap + gap }
+// A gap starts with white space or a comma, and a margin is padding before either.
+pub fn Mender.add_gap(edit self, gap: Gap) {
+  if not gap.is_empty() { @margin = "" }
+  @gap = @gap + gap
+}
+
+pub fn Mender.add_margin(edit self, margin: Gap) {
+  is_padding = if @gap.is_empty() {
+    @ending is :nothing | :opening
+  } else {
+    not @gap.ends_with(",")
+  }
+
+  if is_padding { return }
+
+  @margin = if @margin.is_empty() { margin } else { close_up(:word, @margin, margin) }
+}
 
 pub fn Mender.omit(edit self) {
+  @add_gap(@margin)
   @before_omission = @pending_gap()
   @gap = ""
 }
 
 // Returns the gap to print before these words.
 pub fn Mender.add_words(edit self, words: Str) -> Gap {
-  gap: Gap = if @ends_in_omission() and starts_with_closing(words) { "" } else { @pending_gap() }
+  is_closing = starts_with_closing(words)
+  if not is_closing { @add_gap(@margin) }
+
+  gap: Gap = if @ends_in_omission() and is_closing { "" } else { @pending_gap() }
   self = Mender { ending: ending_after(@ending, gap + words) }
   gap
 }
@@ -83,7 +106,7 @@ fn Mender.pending_gap(self) -> Gap {
   if @before_omission is some(before) { close_up(@ending, before, @gap) } else { @gap }
 }
 
-// Makes one gap of the two that stood on either side of an omission.
+// Makes one gap of two margins that meet, or of the gaps on either side of an omission.
 fn close_up(ending: Ending, before: Gap, after: Gap) -> Gap {
   if ending is :nothing or (ending is :opening and before.is_empty()) { return "" }
 

@@ -1,13 +1,23 @@
-// Mends a text in which each _ stands for an omission.
+// Mends a text in which each _ stands for an omission, each ~ for a margin of one space, and each ^
+// for a margin of one line break.
 fn mended(text: Str) -> Text {
   var pieces = List<Piece>()
-  for index, run in text.split('_').list() {
-    if index > 0 { pieces.push(:omission) }
+  var at = 0
+  for run in text.split_in(ascii_set("_~^")) {
     rest = run.trim_start_chars(notice.separators)
     words = rest.trim_end_chars(notice.separators)
     pieces.push(:gap(run[..run.size - rest.size]))
     if not words.is_empty() { pieces.push(:words(words)) }
     pieces.push(:gap(rest[words.size..]))
+    at += run.size
+    match text.get(at) {
+      some('_') => pieces.push(:omission)
+      some('~') => pieces.push(:margin(" "))
+      some('^') => pieces.push(:margin("\n"))
+      else => {}
+    }
+
+    at += 1
   }
 
   join(pieces)
@@ -67,6 +77,28 @@ test "a comma ends a line only if it was written at the end of one" {
   expect mended("bread, _\nBring") == "bread\nBring"
   expect mended("bread _,\nmilk") == "bread,\nmilk"
   expect mended("Neighbors,\n_\nFood") == "Neighbors,\nFood"
+}
+
+test "a margin is printed between words, and two that meet give one" {
+  expect mended(each("a~b", "a~~b", "a~_b", "a_~b", "a~_~b")) == "a b"
+  expect mended(each("a^b", "a^^b", "a~^b", "a^~b")) == "a\nb"
+  expect mended("a,~b") == "a, b"
+  expect mended("only~.5 miles") == "only .5 miles"
+}
+
+test "a margin is dropped where it's only padding" {
+  expect mended(each("a ~b", "a~ b", "a ^b", "a^ b", "~a b~", "^_^a b^_^")) == "a b"
+  expect mended(each("a\n~b", "a~\nb", "a\n^b")) == "a\nb"
+  expect mended(each("a~, b", "a^, b", "a~_~, b")) == "a, b"
+  expect mended(each("a~.", "a^.", "a~_.", "a, _~.")) == "a."
+  expect mended(each("(~a~)", "(~_~a~_~)", "(^_ a)")) == "(a)"
+  expect mended(`say "~a~" now`) == `say "a" now`
+}
+
+test "beside an omission, a margin is mended like any other space" {
+  expect mended("a _^b") == "a\nb"
+  expect mended("a\n\n_^b") == "a\n\nb"
+  expect mended("Come._~,bring") == "Come. bring"
 }
 
 table Token | text: Str {

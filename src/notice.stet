@@ -13,6 +13,7 @@ pub type PhraseId = Size
 pub type Part =
   | words(Text)  // It starts and ends with something other than a separator.
   | gap(Gap)
+  | margin(Gap)  // white space that was typed just inside a bracket of the phrase beside it
   | phrase(Phrase)
 
 pub data Wording { score: Score, parts: List<Part> }
@@ -30,17 +31,3 @@ pub data Phrase {
 pub data Dependency { phrase: PhraseId, needs: PhraseId }
 
 pub data Notice { parts: List<Part>, dependencies: List<Dependency> }
-
-// Returns the text with nothing left out or shortened.
-pub fn full_text(parts: [Part]) -> Text {
-  var text = ""
-  for part in parts {
-    match part {
-      :words(words) => text.add(words)
-      :gap(gap) => text.add(gap)
-      :phrase(phrase) => text.add(full_text(phrase.wordings[0].parts))
-    }
-  }
-
-  text
-}

@@ -55,6 +55,10 @@ fn Search.add_parts(self, take start: Drafts, parts: [Part]) -> Drafts {
         mender.add_gap(gap)
         0
       })
+      :margin(margin) => add_text(drafts, (edit mender) => {
+        mender.add_margin(margin)
+        0
+      })
       :phrase(phrase) => @add_phrase(drafts, phrase)
     }
 

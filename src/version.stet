@@ -1,6 +1,6 @@
 // One way of wording a notice.
 import ./mend { Piece }
-import ./notice { Notice, Part, PhraseId, full_text }
+import ./notice { Notice, Part, Phrase, PhraseId }
 
 // The position of the wording that each phrase appears in. A phrase that's left out has no entry.
 pub type Selection = Map<PhraseId, Size>
@@ -33,6 +33,13 @@ pub fn render(marked: Notice, selection: Selection) -> Version {
 
 fn text_of(parts: [Part], selection: Selection) -> Text { mend.join(pieces_of(parts, selection)) }
 
+// Returns the phrase with nothing left out or shortened.
+fn full_text(phrase: Phrase) -> Text {
+  var first_wordings = Selection()
+  for id in phrase.id..phrase.end { first_wordings[id] = 0 }
+  text_of(phrase.wordings[0].parts, first_wordings)
+}
+
 fn pieces_of(parts: [Part], selection: Selection) -> List<Piece> {
   claim every part in parts {
     if part is :words(words) { result.has(:words(words)) }
@@ -43,6 +50,7 @@ fn pieces_of(parts: [Part], selection: Selection) -> List<Piece> {
     match part {
       :words(words) => pieces.push(:words(words))
       :gap(gap) => pieces.push(:gap(gap))
+      :margin(margin) => pieces.push(:margin(margin))
       :phrase(phrase) => match selection.get(phrase.id) {
         some(chosen) => pieces.append(pieces_of(phrase.wordings[chosen].parts, selection))
         none => pieces.push(:omission)
@@ -72,16 +80,15 @@ fn cuts_of(parts: [Part], selection: Selection) -> List<Cut> {
   var cuts = List<Cut>()
   for part in parts {
     :phrase(phrase) = part else continue
-    full = phrase.wordings[0].parts
     chosen = selection.get(phrase.id) else {
-      cuts.push(Cut { line: phrase.line, text: full_text(full), replacement: none })
+      cuts.push(Cut { line: phrase.line, text: full_text(phrase), replacement: none })
       continue
     }
 
     printed = phrase.wordings[chosen].parts
     if chosen > 0 {
       replacement = text_of(printed, selection)
-      cuts.push(Cut { line: phrase.line, text: full_text(full), replacement })
+      cuts.push(Cut { line: phrase.line, text: full_text(phrase), replacement })
     }
 
     cuts.append(cuts_of(printed, selection))

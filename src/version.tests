@@ -23,7 +23,14 @@ test "a shortened phrase is listed with what was printed in its place" {
   ]
 }
 
+test "a listed phrase has the spaces that were typed inside its nested brackets" {
+  marked = markup.parse("Get[2:  [1: fresh ]fruit[1:  too ], now ]please")
+  expect render(marked, Selection()).cuts.map(cut => cut.text) == ["fresh fruit too, now"]
+}
+
 type Key = word | space | new_line | open_optional | open_required | close
+
+const deepest_nesting = 499  // Any deeper, and the notice is refused.
 
 type OpenPhrase { closer: Text, has_word: Bool = false }
 
@@ -42,7 +49,7 @@ fn Typist.press(edit self, key: Key) {
       @source.add(if key is :space { " " } else { "\n" })
       @needs_space = false
     }
-    :open_optional | :open_required => {
+    :open_optional | :open_required => if @open.size < deepest_nesting {
       @source.add(if key is :open_optional { "[1: " } else { "\{1: " })
       @open.push(OpenPhrase { closer: if key is :open_optional { "]" } else { "}" } })
     }

@@ -38,6 +38,13 @@ test "when nothing fits, the excess is that of the shortest version" {
   expect outcome.version.text == "Come Sat." and outcome.excess() == 4
 }
 
+test "a space inside a bracket stays before an opening quote" {
+  source = `Get [1: our ]"{2: Harvest Share | 1: Harvest}" box`
+  expect text_at(source, 99) == `Get our "Harvest Share" box`
+  expect text_at(source, 17) == `Get "Harvest" box`
+  expect text_at(`Ask[1:  for ]"$5 off"`, 12) == `Ask "$5 off"`
+}
+
 expect text_at("[1: Hello]", 4) == ""
 
 test "a phrase waits for room for the one it needs, before or after it" {

@@ -101,6 +101,18 @@ test "beside an omission, a margin is mended like any other space" {
   expect mended("Come._~,bring") == "Come. bring"
 }
 
+test "a margin stays outside a quotation, and is dropped just inside it" {
+  quote = each(`"`, "'")
+  start = each("", "$", "¡", "(", "...", "_", "~", "_~")
+  earlier = each("", "{quote}a{quote} ", "Joe's 12\" kids' ")
+  later = each("", ".", " now")
+  expect mended("{earlier}say~{quote}{start}it's~{quote}{later}")
+    == "{earlier}say {quote}{start.trim_chars(ascii_set("_~"))}it's{quote}{later}"
+}
+
+expect mended(`say "a 'b~' c~".`) == `say "a 'b' c".`
+expect mended("the kids~' table") == "the kids' table"
+
 table Token | text: Str {
   word      | "a"
   number    | "5"

@@ -48,5 +48,8 @@
   the run that has more.
 - Such white space isn't padding just because there's more on the far side of an omission. The two
   are mended, so a line break that ends a left-out phrase still ends the line.
+- Punctuation isn't closing if a letter or digit is typed straight after it, as in `.5`.
+- White space from inside a bracket stays before a straight quote, unless that ends a quotation or
+  plainly opens none, as in `[1: kids ]' table`.
 - The list of what was left out gives each phrase's line in the notice, and its first wording in
   full. Phrases that are nested in that wording aren't listed again.

@@ -4,6 +4,8 @@
 import unicode
 import ./notice { Gap, separators }
 
+const straight_quotes = ascii_set(`"'`)
+
 pub type Piece = words(Text) | gap(Gap) | margin(Gap) | omission
 
 spec fn without_separators(text: [u8]) -> [u8] { text.filter(byte => not separators.has(byte)) }
@@ -54,6 +56,7 @@ type Ending =
 // It holds a gap back until the next words show what the gap should be.
 pub type Mender {
   ending: Ending = :nothing,
+  open_quotes: Text = "",        // the straight quotes that have opened and not yet closed
   before_omission: Gap? = none,  // the gap as far as its last omission, if it has any
   gap: Gap = "",                 // the rest of the gap
   margin: Gap = "",              // what follows the gap, unless it turns out to be padding
@@ -88,16 +91,40 @@ pub fn Mender.omit(edit self) {
 // Returns the gap to print before these words.
 pub fn Mender.add_words(edit self, words: Str) -> Gap {
   is_closing = starts_with_closing(words)
-  if not is_closing { @add_gap(@margin) }
+  if not is_closing or @may_open_quotation(words) { @add_gap(@margin) }
 
   gap: Gap = if @ends_in_omission() and is_closing { "" } else { @pending_gap() }
-  self = Mender { ending: ending_after(@ending, gap + words) }
+  printed = gap + words
+  self = Mender { ending: ending_after(@ending, printed), open_quotes: @open_quotes_after(printed) }
   gap
 }
 
 // Returns the gap to print after the last words.
 pub fn Mender.last_gap(self) -> Gap {
   if @before_omission is none { @gap } else { "" }
+}
+
+// A straight quote looks the same at both ends, and what it opens may be in the next phrase.
+fn Mender.may_open_quotation(self, words: Str) -> Bool {
+  some(quote) = words.get(0) else return false
+  if not straight_quotes.has(quote) or @open_quotes.has(quote) { return false }
+  not (words.get(1) is some(next) and separators.has(next))
+}
+
+fn Mender.open_quotes_after(self, printed: Str) -> Text {
+  var open = @open_quotes
+  for at, byte in printed.bytes {
+    if not straight_quotes.has(byte) { continue }
+
+    quote = printed[at..at + 1]
+    if not open.contains(quote) {
+      if starts_a_word(@ending, printed[..at]) { open.add(quote) }
+    } else if not starts_with_letter_or_digit(printed[at + 1..]) {
+      open = open.replace(quote, "")
+    }
+  }
+
+  open
 }
 
 fn Mender.ends_in_omission(self) -> Bool { @before_omission is not none and @gap.is_empty() }
@@ -136,7 +163,12 @@ fn starts_with_closing(words: Str) -> Bool {
   var rest = words
   first = rest.next_char() else return false
   if not `.!?:;…)]}”’»"'`.contains("{first}") { return false }
-  not (rest.next_char() is some(next) and (unicode.is_letter(next) or unicode.is_digit(next)))
+  not starts_with_letter_or_digit(rest)
+}
+
+fn starts_with_letter_or_digit(text: Str) -> Bool {
+  var rest = text
+  rest.next_char() is some(first) and (unicode.is_letter(first) or unicode.is_digit(first))
 }
 
 fn ending_after(earlier: Ending, printed: Str) -> Ending {

@@ -45,6 +45,18 @@ test "a space inside a bracket stays before an opening quote" {
   expect text_at(`Ask[1:  for ]"$5 off"`, 12) == `Ask "$5 off"`
 }
 
+test "leaving out an aside doesn't join the words on either side of it" {
+  aside = each("[1: , rear door,]", "[1: (rear door)]", "[1: , \{1: rear },]")
+  expect text_at("Room 4{aside}10am", 11) == "Room 4 10am"
+  expect outcome_at("Room 4{aside}10am", 10).excess() == 1
+}
+
+test "leaving out part of a word, or a phrase with no space, adds no space" {
+  expect text_at("9[1: :00 to 9:30]am", 5) == "9am"
+  expect text_at("10[1: :00 a.m.]–2", 5) == "10–2"
+  expect text_at("book[1: (let)]s", 6) == "books"
+}
+
 expect text_at("[1: Hello]", 4) == ""
 
 test "a phrase waits for room for the one it needs, before or after it" {

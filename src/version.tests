@@ -28,29 +28,41 @@ test "a listed phrase has the spaces that were typed inside its nested brackets"
   expect render(marked, Selection()).cuts.map(cut => cut.text) == ["fresh fruit too, now"]
 }
 
-type Key = word | space | new_line | open_optional | open_required | close
+table Key       | text: Str {
+  word          | "w"
+  space         | " "
+  new_line      | "\n"
+  comma         | ","
+  period        | "."
+  bracket       | "("
+  quote         | "\""
+  open_optional | "[1: "
+  open_required | "\{1: "
+  close         | ""
+}
 
 const deepest_nesting = 499  // Any deeper, and the notice is refused.
 
 type OpenPhrase { closer: Text, has_word: Bool = false }
 
 // Types a notice in which every word is "w", and white space comes between each word and the next.
-// The brackets fall anywhere. A key that would break those rules, or the marks, is skipped.
+// Brackets and punctuation fall anywhere. A key that would break that, or the marks, is skipped.
 type Typist { source: Text = "", open: List<OpenPhrase> = [], needs_space: Bool = false }
 
 fn Typist.press(edit self, key: Key) {
   match key {
     :word => if not @needs_space {
-      @source.add("w")
+      @source.add(key.text)
       @needs_space = true
       if edit @open.last() is some(phrase) { phrase.has_word = true }
     }
     :space | :new_line => {
-      @source.add(if key is :space { " " } else { "\n" })
+      @source.add(key.text)
       @needs_space = false
     }
+    :comma | :period | :bracket | :quote => @source.add(key.text)
     :open_optional | :open_required => if @open.size < deepest_nesting {
-      @source.add(if key is :open_optional { "[1: " } else { "\{1: " })
+      @source.add(key.text)
       @open.push(OpenPhrase { closer: if key is :open_optional { "]" } else { "}" } })
     }
     :close => if @open.last() is some(phrase) and phrase.has_word {
@@ -78,4 +90,17 @@ test "words typed with white space between them never run together" (keys: List<
   }
 
   expect not render(marked, selection).text.contains("ww")
+}
+
+const edges = ["", " ", "\n", ",", ", ", " ,", ". ", " (", ")", " - ", "\"", " \""]
+
+// The typist seldom puts punctuation at both ends of a phrase, so this tries every pair of edges.
+test "leaving out a word never joins the two that were typed around it" {
+  pairs = edges.flat_map(left => edges.map(right => (left, right)))
+  spaced = pairs.filter(((left, right)) => "{left}{right}".bytes.any(byte => byte.is_space()))
+  (before, start) = each(spaced)
+  for (end, after) in spaced {
+    marked = markup.parse("w{before}[1: {start}w{end}]{after}w")
+    expect not render(marked, Selection()).text.contains("ww")
+  }
 }

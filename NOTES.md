@@ -11,6 +11,9 @@
   left as it is, and staff have to put it inside the phrase's brackets.
 - **Is a line break straight after the colon "the one space that follows" it?** Here only a space is.
   So `Hall[1:` with `Rear door]` on the next line keeps its line break, and so does a tab there.
+- **Does a space in the middle of a left-out phrase keep its neighbors apart?** Here it does only if
+  they were typed as whole words. `Room 4[1: , rear door,]10am` shrinks to `Room 4 10am`, but
+  `9[1: :00 to 9:30]am` to `9am`, and so `Room 4[1: , rear door]10am` to `Room 410am`.
 
 ## Rules that must always hold
 1. Unmarked text, such as the place and time, is in every version, word for word.
@@ -38,7 +41,8 @@
   one space, with one comma if there was any, except that:
   - None are left at the notice's ends, just inside an opening bracket or quote, or before closing
     punctuation that came straight after the omitted phrase.
-  - No space is added where there was none, so `4,[1: 7],9` gives `4,9`.
+  - No space is added where there was none, so `4,[1: 7],9` gives `4,9`. But if the phrase has
+    white space in it and punctuation at both ends, a space keeps the words around it apart.
   - A comma from after the omission isn't moved up to a period, a colon, a dash or the like.
   - Where there are line breaks, the side that has more keeps them, and the next line keeps its
     indent. A comma ends a line only if it was written at the end of one.

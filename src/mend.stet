@@ -1,12 +1,11 @@
 // Mends the spaces and commas around omissions, and drops the margins that are only padding. The
 // search and the printer both feed a Mender, so the length that one counts is the length that the
 // other prints.
-import unicode
-import ./notice { Gap, separators }
+import ./notice { Gap, is_letter_or_digit, separators }
 
 const straight_quotes = ascii_set(`"'`)
 
-pub type Piece = words(Text) | gap(Gap) | margin(Gap) | omission
+pub type Piece = words(Text) | gap(Gap) | margin(Gap) | omission(is_aside: Bool)
 
 spec fn without_separators(text: [u8]) -> [u8] { text.filter(byte => not separators.has(byte)) }
 
@@ -39,7 +38,7 @@ pub fn join(pieces: [Piece]) -> Text {
       }
       :gap(gap) => mender.add_gap(gap)
       :margin(margin) => mender.add_margin(margin)
-      :omission => mender.omit()
+      :omission(is_aside) => mender.omit(is_aside)
     }
   }
 
@@ -60,6 +59,7 @@ pub type Mender {
   before_omission: Gap? = none,  // the gap as far as its last omission, if it has any
   gap: Gap = "",                 // the rest of the gap
   margin: Gap = "",              // what follows the gap, unless it turns out to be padding
+  omits_aside: Bool = false,     // whether the gap has an omission that took a space with it
 }
 
 pub fn Mender.new() -> Mender { Mender {} }
@@ -82,7 +82,8 @@ pub fn Mender.add_margin(edit self, margin: Gap) {
   @margin = if @margin.is_empty() { margin } else { close_up(:word, @margin, margin) }
 }
 
-pub fn Mender.omit(edit self) {
+pub fn Mender.omit(edit self, is_aside: Bool) {
+  @omits_aside = @omits_aside or is_aside
   @add_gap(@margin)
   @before_omission = @pending_gap()
   @gap = ""
@@ -93,7 +94,11 @@ pub fn Mender.add_words(edit self, words: Str) -> Gap {
   is_closing = starts_with_closing(words)
   if not is_closing or @may_open_quotation(words) { @add_gap(@margin) }
 
-  gap: Gap = if @ends_in_omission() and is_closing { "" } else { @pending_gap() }
+  var gap: Gap = if @ends_in_omission() and is_closing { "" } else { @pending_gap() }
+  if gap.is_empty() and @omits_aside and @ending is :word and starts_with_letter_or_digit(words) {
+    gap = " "
+  }
+
   printed = gap + words
   self = Mender { ending: ending_after(@ending, printed), open_quotes: @open_quotes_after(printed) }
   gap
@@ -168,7 +173,7 @@ fn starts_with_closing(words: Str) -> Bool {
 
 fn starts_with_letter_or_digit(text: Str) -> Bool {
   var rest = text
-  rest.next_char() is some(first) and (unicode.is_letter(first) or unicode.is_digit(first))
+  is_letter_or_digit(rest.next_char())
 }
 
 fn ending_after(earlier: Ending, printed: Str) -> Ending {

@@ -1,4 +1,5 @@
 // A notice as staff wrote it, with every phrase and wording that a version could use.
+import unicode
 
 pub const separators = ascii_set(" \t\n,")
 
@@ -28,6 +29,31 @@ pub data Phrase {
   wordings: List<Wording>,
 } where wordings.size > 0
 
+// An aside, such as ", rear door,", has white space in it and punctuation at both ends. So the
+// words on either side of it are whole ones, and were typed with a space between them.
+pub fn Phrase.is_aside(self) -> Bool {
+  var text = ""
+  add_as_typed(edit text, @wordings[0].parts)
+  var rest: Str = text
+  not is_letter_or_digit(rest.next_char())
+    and not is_letter_or_digit(rest.next_back())
+    and rest.bytes.any(byte => byte.is_space())
+}
+
+fn add_as_typed(edit text: Text, parts: [Part]) {
+  for part in parts {
+    match part {
+      :words(words) => text.add(words)
+      :gap(gap) | :margin(gap) => text.add(gap)
+      :phrase(phrase) => add_as_typed(edit text, phrase.wordings[0].parts)
+    }
+  }
+}
+
 pub data Dependency { phrase: PhraseId, needs: PhraseId }
 
 pub data Notice { parts: List<Part>, dependencies: List<Dependency> }
+
+pub fn is_letter_or_digit(char: Char?) -> Bool {
+  char is some(c) and (unicode.is_letter(c) or unicode.is_digit(c))
+}

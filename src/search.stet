@@ -71,8 +71,9 @@ fn Search.add_parts(self, take start: Drafts, parts: [Part]) -> Drafts {
 fn Search.add_phrase(self, drafts: Drafts, phrase: Phrase) -> Drafts {
   var extended = Drafts()
   if phrase.is_optional {
+    is_aside = phrase.is_aside()
     omitted = add_text(drafts, (edit mender) => {
-      mender.omit()
+      mender.omit(is_aside)
       0
     })
 

@@ -53,7 +53,7 @@ fn pieces_of(parts: [Part], selection: Selection) -> List<Piece> {
       :margin(margin) => pieces.push(:margin(margin))
       :phrase(phrase) => match selection.get(phrase.id) {
         some(chosen) => pieces.append(pieces_of(phrase.wordings[chosen].parts, selection))
-        none => pieces.push(:omission)
+        none => pieces.push(:omission(phrase.is_aside()))
       }
     }
   }

@@ -3,7 +3,7 @@
 // other prints.
 import ./notice { Gap, is_letter_or_digit, separators }
 
-const straight_quotes = ascii_set(`"'`)
+const straight_quotes = [u8('"'), '\'']
 
 pub type Piece = words(Text) | gap(Gap) | margin(Gap) | omission(is_aside: Bool)
 
@@ -55,18 +55,18 @@ type Ending =
 // It holds a gap back until the next words show what the gap should be.
 pub type Mender {
   ending: Ending = :nothing,
-  open_quotes: Text = "",        // the straight quotes that have opened and not yet closed
+  open_quotes: [Bool; 2] = [false, false],  // whether each of the straight quotes is open
   before_omission: Gap? = none,  // the gap as far as its last omission, if it has any
-  gap: Gap = "",                 // the rest of the gap
-  margin: Gap = "",              // what follows the gap, unless it turns out to be padding
-  omits_aside: Bool = false,     // whether the gap has an omission that took a space with it
+  gap: Gap = "",  // the rest of the gap
+  margin: Gap? = none,  // what follows the gap, unless it turns out to be padding
+  omits_aside: Bool = false,  // whether the gap has an omission that took a space with it
 }
 
 pub fn Mender.new() -> Mender { Mender {} }
 
 // A gap starts with white space or a comma, and a margin is padding before either.
 pub fn Mender.add_gap(edit self, gap: Gap) {
-  if not gap.is_empty() { @margin = "" }
+  if not gap.is_empty() { @margin = none }
   @gap = @gap + gap
 }
 
@@ -79,12 +79,12 @@ pub fn Mender.add_margin(edit self, margin: Gap) {
 
   if is_padding { return }
 
-  @margin = if @margin.is_empty() { margin } else { close_up(:word, @margin, margin) }
+  @margin = if @margin is some(earlier) { close_up(:word, earlier, margin) } else { margin }
 }
 
 pub fn Mender.omit(edit self, is_aside: Bool) {
   @omits_aside = @omits_aside or is_aside
-  @add_gap(@margin)
+  @keep_margin()
   @before_omission = @pending_gap()
   @gap = ""
 }
@@ -92,7 +92,7 @@ pub fn Mender.omit(edit self, is_aside: Bool) {
 // Returns the gap to print before these words.
 pub fn Mender.add_words(edit self, words: Str) -> Gap {
   is_closing = starts_with_closing(words)
-  if not is_closing or @may_open_quotation(words) { @add_gap(@margin) }
+  if not is_closing or @may_open_quotation(words) { @keep_margin() }
 
   var gap: Gap = if @ends_in_omission() and is_closing { "" } else { @pending_gap() }
   if gap.is_empty() and @omits_aside and @ending is :word and starts_with_letter_or_digit(words) {
@@ -109,23 +109,26 @@ pub fn Mender.last_gap(self) -> Gap {
   if @before_omission is none { @gap } else { "" }
 }
 
-// A straight quote looks the same at both ends, and what it opens may be in the next phrase.
-fn Mender.may_open_quotation(self, words: Str) -> Bool {
-  some(quote) = words.get(0) else return false
-  if not straight_quotes.has(quote) or @open_quotes.has(quote) { return false }
-  not (words.get(1) is some(next) and separators.has(next))
+fn Mender.keep_margin(edit self) {
+  if @margin.take() is some(margin) { @add_gap(margin) }
 }
 
-fn Mender.open_quotes_after(self, printed: Str) -> Text {
+// A straight quote looks the same at both ends, and what it opens may be in the next phrase.
+fn Mender.may_open_quotation(self, words: Str) -> Bool {
+  kind = straight_quotes.find(words[0]) else return false
+  not @open_quotes[kind] and not (words.get(1) is some(next) and separators.has(next))
+}
+
+fn Mender.open_quotes_after(self, printed: Str) -> [Bool; 2] {
   var open = @open_quotes
   for at, byte in printed.bytes {
-    if not straight_quotes.has(byte) { continue }
+    kind = straight_quotes.find(byte) else continue
 
-    quote = printed[at..at + 1]
-    if not open.contains(quote) {
-      if starts_a_word(@ending, printed[..at]) { open.add(quote) }
-    } else if not starts_with_letter_or_digit(printed[at + 1..]) {
-      open = open.replace(quote, "")
+    // The apostrophe in "it's" neither closes a quotation nor opens one.
+    open[kind] = if open[kind] {
+      starts_with_letter_or_digit(printed[at + 1..])
+    } else {
+      starts_a_word(@ending, printed[..at])
     }
   }
 

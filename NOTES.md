@@ -37,8 +37,8 @@
   other than a tab or a line break, or if its phrases nest 500 deep.
 - CR LF is one line break. A byte-order mark, and white space at the notice's ends, are dropped.
 - If everything is optional and nothing fits, the version is empty, and that counts as fitting.
-- Spaces and commas that touch no omission are printed as written. Those around an omission become
-  one space, with one comma if there was any, except that:
+- Padding apart, spaces and commas that touch no omission are printed as written. Those around one
+  become one space, with one comma if there was any, except that:
   - None are left at the notice's ends, just inside an opening bracket or quote, or before closing
     punctuation that came straight after the omitted phrase.
   - No space is added where there was none, so `4,[1: 7],9` gives `4,9`. But if the phrase has

@@ -50,7 +50,9 @@ command, and 3 if the output couldn't be written.
   end of the version, before a comma or closing punctuation, and after an opening bracket or quote.
   Two that meet give one. White space around a `|`, or starting a later wording, is always padding.
 - Where no space was typed, none is added. `Sat[1: urday]` is one word, and so, unhappily, is
-  `Saturday[2: and Sunday]`, which prints `Saturdayand Sunday`.
+  `Saturday[2: and Sunday]`, which prints `Saturdayand Sunday`. A space in the middle of a phrase is
+  left out with it, unless the phrase also has punctuation at both ends: `Room 4[1: , rear door,]10am`
+  shrinks to `Room 4 10am`.
 - Only spaces, commas and emptied lines are mended. Put a sentence's period inside its brackets, and
   both commas of an aside, as in `The van[1: , run by volunteers,] stops here.`
 - Line breaks are printed and counted. A `\` at the end of a line joins it to the next, and a `\`
@@ -76,5 +78,6 @@ move dependent phrases next to the ones they need.
 
 **Only tested:** that the version is the best that fits, or the shortest if none does, and that the
 list of what was left out is right. Those are compared with a model that writes out every version of
-random notices. Reading the marks, where mending puts spaces and commas, and the printed report are
-tested too.
+random notices. That words typed with a space between them never run together is tested on notices
+with brackets in random places. Reading the marks, where mending puts spaces and commas, and the
+printed report are tested too.

@@ -27,3 +27,8 @@ awk 'BEGIN {
   for (i = 0; i < 14; i++) printf " [9 needs #p%d: here]", i
 }' > notice
 expect_heading text=77 '== text: 77 of 77 characters, score 71 =='
+
+# These are the first notice's phrases, twice as many, with their spaces inside the brackets.
+awk 'BEGIN { printf "Go"; for (i = 0; i < 10000; i++) printf "[%d:  food ]", 1 + i % 5 }' > notice
+expect_heading flyer=505 '== flyer: 502 of 505 characters, score 500 =='
+sed -n 2p out | grep -qE '^Go( food){100}$'

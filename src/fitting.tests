@@ -87,7 +87,11 @@ fn expect_best(outcome: Outcome, readings: [model.Reading]) {
     text: chosen.text,
     score: chosen.score,
     phrases: chosen.phrases.keys().map(id => Int(id)).sorted(),
-    left_out: chosen.cuts.map(cut => cut.text),
+    left_out: chosen.cuts.map(cut => model.Entry {
+      line: cut.line,
+      text: cut.text,
+      became: cut.replacement,
+    }),
   })
 
   fitting = readings.filter(reading => reading.text.char_count() <= limit)

@@ -1,33 +1,46 @@
 // A slow, plain model that writes out every version of a small, random notice. It calls none of the
 // program's code.
 import random
+import ./model_mending { as_margin, is_letter_or_digit, margin_marks, mended }
 
-type Item = text(Text) | marked(Marked)
-type Marked { number: Int, is_optional: Bool, options: List<Alternative> }
+type Item = text(Text) | joined_line | marked(Marked)
+type Marked { number: Int, line: Int, is_optional: Bool, options: List<Alternative> }
 
-// `lead` and `trail` are the spaces at the ends of a wording, apart from the one after its colon.
+// `lead` and `trail` are the white space at a wording's ends, apart from the space after its colon.
 type Alternative { score: Int, lead: Text, items: List<Item>, trail: Text }
 
 // In each pair of `needs`, the first phrase depends on the second.
 pub type Sample { items: List<Item>, needs: List<(Int, Int)> }
 
-// `left_out` has the full text of each phrase that was omitted or reworded.
+// The full text of a phrase that was omitted or reworded, and what was printed in its place.
+pub data Entry { line: Int, text: Text, became: Text? = none }
+
 pub data Reading {
   text: Text = "",
   score: Int = 0,
   phrases: List<Int> = [],
-  left_out: List<Text> = [],
+  left_out: List<Entry> = [],
 }
 
 const max_phrases = 8
-const words = ["a", "to", "café", "bread", "at noon"]
-const joints = [" ", " ", ", ", ",", ". ", "  ", "", ""]
-const margins = ["", "", " "]
+const words = ["a", "to", "café", "bread", "at noon", "it's", ".5", "$5", "[x]", `a|{b}\`]
 
-type Writer { rng: random.Rng, phrase_count: Int = 0 }
+const joints = [
+  " ", " ", " ", ", ", ", ", ",", ". ", "  ", "\t", "", "", "", "\n", ",\n", "\n\n", "\n  ", ": ",
+  " (", ") ", " \"", "\" ", " '", "' ", " “", "” ", " - ",
+]
+
+const starts = ["", "", "", "", ", ", ",", "(", "\""]
+const ends = ["", "", "", "", ",", " ,", ".", ")", "\""]
+const margins = ["", "", "", " ", " ", "\n"]
+
+type Writer { rng: random.Rng, optional_in_four: Int, phrase_count: Int = 0, line: Int = 1 }
 
 pub fn sample(seed: u64) -> Sample {
-  var writer = Writer { rng: random.new(seed) }
+  // Needs can seldom be impossible to meet unless the phrases are required.
+  var rng = random.new(seed)
+  optional_in_four = if rng.below(4) == 0 { 0 } else { 3 }
+  var writer = Writer { rng, optional_in_four }
   items = writer.items(8)
   count = writer.phrase_count
   var needs = List<(Int, Int)>()
@@ -38,15 +51,27 @@ pub fn sample(seed: u64) -> Sample {
   Sample { items, needs }
 }
 
+// The notice is drawn in the order that it's typed, so its lines can be counted on the way.
+fn Writer.one_of(edit self, texts: [Str]) -> Text {
+  text = texts[@rng.below(texts.size)]
+  @line += text.count("\n")
+  text
+}
+
 // One of the items is always plain words, as the marks require.
 fn Writer.items(edit self, most: Int) -> List<Item> {
   count = 1 + @rng.below(most)
   plain_at = @rng.below(count)
   var items = List<Item>()
   for at in 0..count {
-    if at > 0 { items.push(:text(joints[@rng.below(joints.size)])) }
+    if at > 0 { items.push(:text(@one_of(joints))) }
+    if at > 0 and @rng.below(10) == 0 {
+      items.push(:joined_line)
+      @line += 1
+    }
+
     if at == plain_at or @phrase_count == max_phrases or @rng.below(5) == 0 {
-      items.push(:text(words[@rng.below(words.size)]))
+      items.push(:text(@one_of(words)))
     } else {
       items.push(:marked(@marked()))
     }
@@ -57,18 +82,18 @@ fn Writer.items(edit self, most: Int) -> List<Item> {
 
 fn Writer.marked(edit self) -> Marked {
   number = @phrase_count
+  line = @line
   @phrase_count += 1
   var options = List<Alternative>()
   for _ in 0..=@rng.below(3) {
-    options.push(Alternative {
-      score: 1 + @rng.below(5),
-      lead: margins[@rng.below(margins.size)],
-      items: @items(2),
-      trail: margins[@rng.below(margins.size)],
-    })
+    lead = @one_of(margins)
+    var items: List<Item> = [:text(@one_of(starts))]
+    items.append(@items(2))
+    items.push(:text(@one_of(ends)))
+    options.push(Alternative { score: 1 + @rng.below(5), lead, items, trail: @one_of(margins) })
   }
 
-  Marked { number, is_optional: @rng.below(4) > 0, options }
+  Marked { number, line, is_optional: @rng.below(4) < @optional_in_four, options }
 }
 
 pub fn Sample.source(self) -> Text { @source_of(@items) }
@@ -77,7 +102,11 @@ fn Sample.source_of(self, items: [Item]) -> Text {
   var source = ""
   for item in items {
     match item {
-      :text(text) => source.add(text)
+      :text(text) => for c in text.chars {
+        if c is '[' | ']' | '{' | '}' | '|' | '\\' { source.add(`\`) }
+        source.push_char(c)
+      }
+      :joined_line => source.add("\\\n")
       :marked(marked) => {
         source.add(if marked.is_optional { "[" } else { "\{" })
         for index, option in marked.options {
@@ -110,12 +139,13 @@ pub fn Sample.readings(self) -> List<Reading> {
     .map(reading => Reading { ..reading, text: mended(reading.text) })
 }
 
-// In these texts, a _ stands for each omission, and a ~ for a space that came out of a bracket.
+// These texts are unmended, and have the stand-ins that model_mending.tests lists.
 fn readings_of(items: [Item]) -> List<Reading> {
   [first, ..] = items else return [Reading {}]
   tails = readings_of(items[1..])
   heads: List<Reading> = match first {
     :text(text) => [Reading { text }]
+    :joined_line => [Reading {}]
     :marked(marked) => readings_of_phrase(marked)
   }
 
@@ -128,62 +158,47 @@ fn readings_of(items: [Item]) -> List<Reading> {
 }
 
 fn readings_of_phrase(marked: Marked) -> List<Reading> {
-  full = mended(readings_of(marked.options[0].items)[0].text)
+  opening = in_full(marked.options[0])
+  closing = in_full(marked.options[marked.options.size - 1])
+  full = opening.trim_chars(margin_marks)
+  entry = Entry { line: marked.line, text: mended(full) }
+
   var readings = List<Reading>()
   for index, option in marked.options {
     for inner in readings_of(option.items) {
-      left_out = if index == 0 { inner.left_out } else { [full] + inner.left_out }
+      text = inner.text.trim_chars(margin_marks)
+      reworded: List<Entry> = if index == 0 {
+        []
+      } else {
+        [Entry { ..entry, became: mended(text) }]
+      }
+
       readings.push(Reading {
-        text: inner.text.trim_chars("~"),
+        text: "/{text}/",
         score: option.score + inner.score,
         phrases: [marked.number] + inner.phrases,
-        left_out,
+        left_out: reworded + inner.left_out,
       })
     }
   }
 
-  if marked.is_optional { readings.push(Reading { text: "_", left_out: [full] }) }
-
-  first = marked.options[0]
-  last = marked.options[marked.options.size - 1]
-  has_lead = first.lead == " " or readings_of(first.items)[0].text.starts_with("~")
-  has_trail = last.trail == " " or readings_of(last.items)[0].text.ends_with("~")
-  for edit reading in readings {
-    if has_lead { reading.text = "~{reading.text}" }
-    if has_trail { reading.text.add("~") }
+  if marked.is_optional {
+    readings.push(Reading { text: if is_aside(full) { "=" } else { "_" }, left_out: [entry] })
   }
 
-  readings
+  lead = opening[..opening.size - opening.trim_start_chars(margin_marks).size]
+  trail = closing[closing.trim_end_chars(margin_marks).size..]
+  readings.map(reading => Reading { ..reading, text: "{lead}{reading.text}{trail}" })
 }
 
-fn without_padding(text: Str) -> Text {
-  var kept: Text = text.trim_chars("~")
-  while kept.contains("~~") { kept = kept.replace("~~", "~") }
-  kept.replace(" ~", " ").replace("~ ", " ").replace("~,", ",").replace("~.", ".").replace("~", " ")
+// Returns a wording with its margins, and with the first wording of each phrase in it.
+fn in_full(option: Alternative) -> Text {
+  "{as_margin(option.lead)}{readings_of(option.items)[0].text}{as_margin(option.trail)}"
 }
 
-fn mended(text: Str) -> Text {
-  var printed = "", run = ""
-  for c in without_padding(text).chars {
-    if c is ' ' | ',' | '_' {
-      run.push_char(c)
-      continue
-    }
-
-    printed.add(if run.has('_') { mended_run(printed, run, c) } else { run })
-    printed.push_char(c)
-    run.clear()
-  }
-
-  if run.has('_') { printed } else { printed + run }
-}
-
-fn mended_run(before: Str, run: Str, next: Char) -> Text {
-  if before.is_empty() or (run.ends_with("_") and next == '.') { return "" }
-  has_comma = if before.ends_with(".") { run.cut('_').0.has(',') } else { run.has(',') }
-  if has_comma {
-    return if run.has(' ') { ", " } else { "," }
-  }
-
-  if run.replace("_", "").is_empty() { "" } else { " " }
+fn is_aside(full: Str) -> Bool {
+  typed = full.replace("/", "").char_list()
+  not is_letter_or_digit(typed.first())
+    and not is_letter_or_digit(typed.last())
+    and typed.any(c => c is ' ' | '\t' | '\n' | '~' | '^')
 }

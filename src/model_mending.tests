@@ -1,0 +1,109 @@
+// The model's mending, which follows the rules in NOTES.md and README.md. Where the program keeps a
+// little state and takes a piece at a time, this looks at each whole run between two characters.
+//
+// Its input has these stand-ins:
+//
+//     _  an omission            ~  a space that came out of a bracket        /  a phrase's edge
+//     =  an omitted aside       ^  a line break that came out of a bracket
+
+pub const margin_marks = ascii_set("~^")
+const omission_marks = ascii_set("_=")
+const run_marks = ascii_set(" \t\n,_=~^/")
+
+pub fn as_margin(space: Str) -> Text { space.replace(" ", "~").replace("\n", "^") }
+
+// This is the only letter beyond ASCII in the model's notices.
+pub fn is_letter_or_digit(char: Char?) -> Bool {
+  char is some('a'..='z' | 'A'..='Z' | '0'..='9' | 'é')
+}
+
+pub fn mended(text: Str) -> Text {
+  var printed = "", open_quotes = Set<Char>(), rest = text
+  loop {
+    after_run = rest.trim_start_chars(run_marks)
+    run = rest[..rest.size - after_run.size].replace("/", "")
+    is_plain = run.find_in(omission_marks) is none and run.find_in(margin_marks) is none
+    printed.add(if is_plain { run } else { mended_run(printed, run, after_run, open_quotes) })
+
+    rest = after_run
+    next = rest.next_char() else return printed
+    printed.push_char(next)
+    if next is not '"' | '\'' { continue }
+
+    if not open_quotes.has(next) {
+      if ends_with_opening(printed) { open_quotes.add(next) }
+    } else if not is_letter_or_digit(char_at(rest, 0)) {
+      _ = open_quotes.swap_remove(next)
+    }
+  }
+}
+
+fn mended_run(before: Str, run: Str, after: Str, open_quotes: Set<Char>) -> Text {
+  typed = run.split_in(omission_marks).list()
+  sides = List.filled_by(
+    typed.size,
+    at => without_padding(
+      typed[at],
+      is_padded_at_start: before.is_empty() or ends_with_opening(before),
+      is_padded_at_end: at == typed.size - 1 and needs_no_margin(after, open_quotes),
+    ),
+  )
+
+  if sides.size == 1 { return sides[0] }
+  if before.is_empty() or after.is_empty() { return "" }
+  if sides[0].is_empty() and ends_with_opening(before) { return "" }
+  if sides[sides.size - 1].is_empty() and starts_with_closing(after) { return "" }
+
+  follows_word = not ends_with_opening(before) and not ".:-".has(before[before.size - 1])
+  if sides.find_where(side => side.has('\n')) is some(first) {
+    has_comma = sides[first].cut('\n').0.has(',') and (first == 0 or follows_word)
+    breaks = "\n".repeat(sides.map(side => side.count("\n")).max() else 0)
+    indent = (sides.last_where(side => side.has('\n')) else "").cut_last('\n').1 else ""
+    return if has_comma { ",{breaks}{indent}" } else { "{breaks}{indent}" }
+  }
+
+  all = sides.join("")
+  if sides[0].has(',') or (follows_word and all.has(',')) {
+    return if all.trim_chars(",").is_empty() { "," } else { ", " }
+  }
+
+  is_parted_by_aside = run.has('=') and follows_word and is_letter_or_digit(char_at(after, 0))
+  if all.is_empty() and not is_parted_by_aside { "" } else { " " }
+}
+
+// A margin is padding before a comma and beside white space, so only one that ends the side counts.
+fn without_padding(side: Str, is_padded_at_start: Bool, is_padded_at_end: Bool) -> Text {
+  margin = side[side.trim_end_chars(margin_marks).size..]
+  gap = side.replace("~", "").replace("^", "")
+  is_padding = if gap.is_empty() { is_padded_at_start } else { not gap.ends_with(",") }
+  if margin.is_empty() or is_padding or is_padded_at_end { return gap }
+  gap + if margin.has('^') { "\n" } else { " " }
+}
+
+fn needs_no_margin(after: Str, open_quotes: Set<Char>) -> Bool {
+  first = char_at(after, 0) else return true
+  if not starts_with_closing(after) { return false }
+  if first is not '"' | '\'' { return true }
+
+  // A quote that's followed by a space opens nothing, unless the space belongs to something else.
+  words = after[..after.find_in_or_end(ascii_set("_=~^/"))].trim_end_chars(ascii_set(" \t\n,"))
+  open_quotes.has(first) or char_at(words, 1) is some(' ' | '\t' | '\n' | ',')
+}
+
+fn starts_with_closing(text: Str) -> Bool {
+  char_at(text, 0) is some('.' | ':' | ')' | ']' | '}' | '”' | '"' | '\'')
+    and not is_letter_or_digit(char_at(text, 1))
+}
+
+fn ends_with_opening(printed: Str) -> Bool { opens(printed.char_list()) }
+
+// Returns whether the last character is an opening bracket or quote.
+fn opens(chars: [Char]) -> Bool {
+  [.., last] = chars else return false
+  if last is not '"' | '\'' { return last is '(' | '[' | '{' | '“' }
+
+  earlier = chars[..chars.size - 1]
+  earlier.last() is none | some(' ' | '\t' | '\n') or opens(earlier)
+}
+
+fn char_at(text: Str, at: Int) -> Char? { text.first_bytes(8).char_list().get(at) }

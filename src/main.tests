@@ -1,5 +1,6 @@
 // These tests run the real main on a simulated machine.
 import server/scenarios { CommandResult, run_command, start_command }
+import ./model
 
 fn with_tool(scene: fn()) {
   scenarios.run(main, autostart: false, files: [("plain.txt", "Food at noon.\n")], scene)
@@ -233,6 +234,52 @@ test "a space inside a bracket is dropped where it's only padding" with scenario
 
         """,
     }
+  })
+}
+
+// What README.md says is printed for a reading of the model's.
+fn section_for(name: Str, limit: Int, reading: model.Reading) -> Text {
+  length = reading.text.char_count()
+  verdict = match length - limit {
+    1 => "TOO LONG. The shortest version is 1 character over the limit of {limit}"
+    over if over > 1 =>
+      "TOO LONG. The shortest version is {over} characters over the limit of {limit}"
+    else => "{length} of {limit} characters, score {reading.score}"
+  }
+
+  entries = reading.left_out.map(entry => {
+    became = if entry.became is some(text) { " became {on_one_line(text)}" } else { "" }
+    "  line {entry.line}: {on_one_line(entry.text)}{became}\n"
+  })
+
+  heading = if entries.is_empty() { "nothing left out" } else { "left out" }
+  "== {name}: {verdict} ==\n{reading.text}\n-- {heading} --\n{entries.join("")}"
+}
+
+fn on_one_line(phrase: Str) -> Text {
+  var line = phrase.replace("\n", " ").replace("\t", " ")
+  while line.contains("  ") { line = line.replace("  ", " ") }
+  "\"{line.trim_chars(ascii_set(" ,"))}\""
+}
+
+test "the whole output and the exit code are the model's" (seed: u64, room: u8) with scenarios {
+  sample = model.sample(seed)
+  readings = sample.readings()
+  limit = 1 + Int(room) % 90
+  with_tool(() => {
+    result = run_command("-l a={limit} -l b=600", input: sample.source())
+    if readings.is_empty() {
+      expect result.exit_code == 2 and result.stdout == ""
+      return
+    }
+
+    best = model.best_of(readings, limit)
+    first = best.map(reading => section_for("a", limit, reading) + "\n")
+    rest = first.filter_map(section => result.stdout.strip_prefix(section))
+    second = model.best_of(readings, 600).map(reading => section_for("b", 600, reading))
+    expect rest.any(printed => second.has(printed))
+    expect result.exit_code == if best[0].text.char_count() <= limit { 0 } else { 1 }
+    expect result.stderr == ""
   })
 }
 

@@ -139,6 +139,17 @@ pub fn Sample.readings(self) -> List<Reading> {
     .map(reading => Reading { ..reading, text: mended(reading.text) })
 }
 
+// Returns the readings that tie for best within the limit, or for shortest if none is within it.
+pub fn best_of(readings: [Reading], limit: Int) -> List<Reading> {
+  best = readings.map(reading => rank(reading, limit)).min()
+  readings.filter(reading => rank(reading, limit) == best)
+}
+
+fn rank(reading: Reading, limit: Int) -> (Int, Int) {
+  length = reading.text.char_count()
+  (if length <= limit { -reading.score } else { 1 }, length)
+}
+
 // These texts are unmended, and have the stand-ins that model_mending.tests lists.
 fn readings_of(items: [Item]) -> List<Reading> {
   [first, ..] = items else return [Reading {}]

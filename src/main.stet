@@ -25,12 +25,51 @@ fn complain(exit_code: u8, message: Str) -> u8 {
   io.report(exit_code, "shrink: {system.unquoted_line(message)}")
 }
 
+// Nothing else is written to standard output, apart from the text of --help.
+claim never uses Stdout except [print_versions, cli.read, cli.report]
+
 fn main() -> u8 {
+  // What's printed is for the notice that was read, and for the limits that were given.
+  claim before print_versions(bytes, channels) {
+    (any io.Reader.read_all(_, _) returned contents { contents == bytes })
+      and any cli.read<Options>(_, _, _, _, _) returned given {
+        channels == if given.limits.is_empty() { channel.defaults } else { given.limits }
+      }
+  }
+
+  claim print_versions.calls.size <= 1
+  claim after io.Reader.read_all(_, _) returned _ { print_versions called }
+  claim every print_versions(_, _) returned exit_code { result == exit_code }
+
   options = cli.read<Options>("shrink") catch e { return cli.report(e) }
   channels = if options.limits.is_empty() { channel.defaults } else { options.limits }
   bytes = io.reader_or_stdin(options.file?.path()).read_all() catch e {
     return complain(exit_bad_input, "{e}")
   }
+
+  print_versions(bytes, channels)
+}
+
+// Returns the exit code.
+fn print_versions(bytes: [u8], channels: [Channel]) -> u8 {
+  // With an exit code of 0 or 1, the whole report was printed, and 0 means that every version fits.
+  claim if result == 0 or result == 1 {
+    bytes.utf8() is some(source)
+      and markup.parse(source) returns marked
+      and fitting.fit(marked, channels) returns outcomes
+      and io.printed() is some(printed)
+      and report.is_report(printed, outcomes)
+      and (result == 0)
+        == every outcome in outcomes { outcome.version.text.char_count() <= outcome.channel.limit }
+  }
+
+  // Only a mistake in the notice gives 2, and then nothing is printed.
+  claim if bytes.utf8() is some(source) and markup.parse(source) returns marked {
+    if fitting.fit(marked, channels) returns _ { result != 2 }
+  }
+
+  claim if result == 2 { io.write_stdout never called }
+  claim result <= 3 and (result == 3) == (io.write_stdout failed _)
 
   source = bytes.utf8() else return complain(exit_bad_input, "the notice isn't UTF-8 text")
   marked = markup.parse(source) catch e {

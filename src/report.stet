@@ -3,14 +3,48 @@ import ./fitting { Outcome }
 import ./notice
 import ./version { Cut }
 
-pub fn text(outcomes: [Outcome]) -> Text { outcomes.map(section).join("\n") }
+// Each version is printed unchanged, under a heading that's true of the text as it's printed.
+// - What the list under it says is only tested.
+pub spec fn is_report(printed: [u8], outcomes: [Outcome]) -> Bool {
+  printed == outcomes.map(outcome => true_section(outcome)).join("\n")
+}
+
+spec fn true_section(outcome: Outcome) -> [u8] {
+  heading = "== " + outcome.channel.name + ": " + true_verdict(outcome) + " =="
+  heading + "\n" + outcome.version.text + "\n" + (known_cut_list(outcome.version.cuts) else "")
+}
+
+spec fn true_verdict(outcome: Outcome) -> [u8] {
+  length = outcome.version.text.char_count()
+  limit = outcome.channel.limit
+  if length <= limit {
+    return "{length} of {limit} characters, score {outcome.version.score}"
+  }
+
+  noun = if length - limit == 1 { " character" } else { " characters" }
+  over = decimal_with_commas(length - limit) + noun
+  "TOO LONG. The shortest version is " + over + " over the limit of {limit}"
+}
+
+// To a proof, this is none for a call that doesn't return.
+fn known_cut_list(cuts: [Cut]) -> Text? { cut_list(cuts) }
+
+pub fn text(outcomes: [Outcome]) -> Text {
+  claim is_report(result.bytes, outcomes)
+
+  outcomes.map(section).join("\n")
+}
 
 fn section(outcome: Outcome) -> Text {
+  claim result.bytes == true_section(outcome)
+
   heading = "== {outcome.channel.name}: {verdict(outcome)} =="
   "{heading}\n{outcome.version.text}\n{cut_list(outcome.version.cuts)}"
 }
 
 fn verdict(outcome: Outcome) -> Text {
+  claim result.bytes == true_verdict(outcome)
+
   limit = outcome.channel.limit
   if outcome.excess() is some(excess) {
     over = excess.with_noun("character", "characters")

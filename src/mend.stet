@@ -1,7 +1,10 @@
 // Mends the spaces and commas around omissions, and drops the margins that are only padding. The
 // search and the printer both feed a Mender, so the length that one counts is the length that the
 // other prints.
+part proofs/mend
+
 import ./notice { Gap, is_letter_or_digit, separators }
+import ./spelling { Typed, followed_by, has_white_space, is_fair_gap, since_words }
 
 const straight_quotes = [u8('"'), '\'']
 
@@ -22,6 +25,7 @@ pub fn join(pieces: [Piece]) -> Text {
   }
 
   claim without_separators(result.bytes) == without_separators(words_in(pieces))
+  claim spelling.spells(result.bytes, pieces)
 
   var mender = Mender.new(), text = ""
   for at, piece in pieces {
@@ -30,10 +34,14 @@ pub fn join(pieces: [Piece]) -> Text {
     }
 
     invariant without_separators(text.bytes) == without_separators(words_in(pieces[..at]))
+    invariant spelling.spells_words(text.bytes, pieces[..at])
+    invariant mender.reflects(since_words(pieces[..at]))
 
     match piece {
       :words(words) => {
-        text.add(mender.add_words(words))
+        gap = mender.add_words(words)
+        proof spells_one_more(text.bytes, gap.bytes, words, pieces, at)
+        text.add(gap)
         text.add(words)
       }
       :gap(gap) => mender.add_gap(gap)
@@ -42,6 +50,7 @@ pub fn join(pieces: [Piece]) -> Text {
     }
   }
 
+  proof spells_to_the_end(text.bytes, mender.last_gap().bytes, pieces)
   text + mender.last_gap()
 }
 
@@ -66,11 +75,19 @@ pub fn Mender.new() -> Mender { Mender {} }
 
 // A gap starts with white space or a comma, and a margin is padding before either.
 pub fn Mender.add_gap(edit self, gap: Gap) {
+  claim every typed: Typed {
+    if (old self).reflects(typed) { @reflects(followed_by(typed, :gap(gap))) }
+  }
+
   if not gap.is_empty() { @margin = none }
   @gap = @gap + gap
 }
 
 pub fn Mender.add_margin(edit self, margin: Gap) {
+  claim every typed: Typed {
+    if (old self).reflects(typed) { @reflects(followed_by(typed, :margin(margin))) }
+  }
+
   is_padding = if @gap.is_empty() {
     @ending is :nothing | :opening
   } else {
@@ -83,6 +100,10 @@ pub fn Mender.add_margin(edit self, margin: Gap) {
 }
 
 pub fn Mender.omit(edit self, is_aside: Bool) {
+  claim every typed: Typed {
+    if (old self).reflects(typed) { @reflects(followed_by(typed, :omission(is_aside))) }
+  }
+
   @omits_aside = @omits_aside or is_aside
   @keep_margin()
   @before_omission = @pending_gap()
@@ -91,6 +112,11 @@ pub fn Mender.omit(edit self, is_aside: Bool) {
 
 // Returns the gap to print before these words.
 pub fn Mender.add_words(edit self, words: Str) -> Gap {
+  claim @reflects(Typed { last: spelling.last_char(words) })
+  claim every typed: Typed {
+    if (old self).reflects(typed) { is_fair_gap(result.bytes, typed, spelling.first_char(words)) }
+  }
+
   is_closing = starts_with_closing(words)
   if not is_closing or @may_open_quotation(words) { @keep_margin() }
 
@@ -143,6 +169,14 @@ fn Mender.pending_gap(self) -> Gap {
 
 // Makes one gap of two margins that meet, or of the gaps on either side of an omission.
 fn close_up(ending: Ending, before: Gap, after: Gap) -> Gap {
+  claim if before.is_empty() and after.is_empty() { result.is_empty() }
+  claim if ending is :word | :pause {
+    result.is_empty() == (before.is_empty() and after.is_empty())
+      and if has_white_space(before.bytes) or has_white_space(after.bytes) {
+        has_white_space(result.bytes)
+      }
+  }
+
   if ending is :nothing or (ending is :opening and before.is_empty()) { return "" }
 
   keeps_comma_after = ending is :word and first_line(after).has(',')
@@ -168,6 +202,10 @@ fn last_line(text: Str) -> Str { text.cut_last('\n').1 else text }
 
 // The period of ".5" and the quote of "'tis" belong to what follows them, so they close nothing.
 fn starts_with_closing(words: Str) -> Bool {
+  claim if result {
+    spelling.first_char(words) is some(first) and spelling.may_close(first)
+  }
+
   var rest = words
   first = rest.next_char() else return false
   if not `.!?:;…)]}”’»"'`.contains("{first}") { return false }

@@ -1,6 +1,7 @@
 // One way of wording a notice.
 import ./mend { Piece }
 import ./notice { Notice, Part, Phrase, PhraseId }
+import ./spelling
 
 // The position of the wording that each phrase appears in. A phrase that's left out has no entry.
 pub type Selection = Map<PhraseId, Size>
@@ -19,8 +20,32 @@ pub spec fn has_unmarked_text(marked: Notice, text: Str) -> Bool {
   }
 }
 
+// The notice in the order that it was typed, with each phrase replaced by its selected wording, or
+// else by an omission. Unmarked text is the same whatever is selected.
+pub spec fn selected_pieces(parts: [Part], selection: Selection) -> [Piece] {
+  parts.flat_map(part => part_pieces(part, selection))
+}
+
+pub spec fn part_pieces(part: Part, selection: Selection) -> [Piece] {
+  match part {
+    :words(words) => [:words(words)]
+    :gap(gap) => [:gap(gap)]
+    :margin(margin) => [:margin(margin)]
+    :phrase(phrase) => if selection.get(phrase.id) is some(chosen)
+        and chosen < phrase.wordings.size {
+      selected_pieces(phrase.wordings[chosen].parts, selection)
+    } else {
+      [:omission(known_is_aside(phrase) == true)]
+    }
+  }
+}
+
+// To a proof, this is none for a call that doesn't return.
+pub fn known_is_aside(phrase: Phrase) -> Bool? { phrase.is_aside() }
+
 pub fn render(marked: Notice, selection: Selection) -> Version {
   claim has_unmarked_text(marked, result.text)
+  claim spelling.spells(result.text.bytes, selected_pieces(marked.parts, selection))
 
   scores = scores_of(marked.parts, selection)
   Version {
@@ -45,8 +70,12 @@ fn pieces_of(parts: [Part], selection: Selection) -> List<Piece> {
     if part is :words(words) { result.has(:words(words)) }
   }
 
+  claim result == selected_pieces(parts, selection)
+
   var pieces = List<Piece>()
-  for part in parts {
+  for at, part in parts {
+    invariant pieces == selected_pieces(parts[..at], selection)
+
     match part {
       :words(words) => pieces.push(:words(words))
       :gap(gap) => pieces.push(:gap(gap))

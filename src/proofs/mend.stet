@@ -1,0 +1,48 @@
+part of mend
+
+// What a Mender's fields say about the pieces that it has been given.
+spec fn Mender.reflects(self, typed: Typed) -> Bool {
+  (@before_omission is not none) == typed.has_omission
+    and @omits_aside == typed.has_aside
+    and (if typed.has_aside { typed.has_omission })
+    and (if not typed.has_omission { @gap.bytes == typed.gap })
+    and (if not typed.has_margin { @margin_text().is_empty() })
+    and (if typed.gap.is_empty() and not typed.has_margin { @holds_nothing() })
+    and (if typed.last is some(last) and not spelling.may_open(last) {
+      @ending == (if spelling.is_pause(last) { Ending.pause } else { Ending.word })
+        and (if not typed.gap.is_empty() or typed.has_margin { not @holds_nothing() })
+        and (if has_white_space(typed.gap) {
+          has_white_space(@gap.bytes) or has_white_space(@earlier_text())
+        })
+    })
+}
+
+spec fn Mender.margin_text(self) -> [u8] {
+  if @margin is some(margin) { margin.bytes } else { [] }
+}
+
+spec fn Mender.earlier_text(self) -> [u8] {
+  if @before_omission is some(gap) { gap.bytes } else { [] }
+}
+
+spec fn Mender.holds_nothing(self) -> Bool {
+  @earlier_text().is_empty() and @gap.is_empty() and @margin_text().is_empty()
+}
+
+proof fn spells_one_more(text: [u8], gap: [u8], words: Text, pieces: [Piece], at: Size) {
+  require at < pieces.size and pieces[at] == :words(words)
+  require spelling.spells_words(text, pieces[..at])
+  require is_fair_gap(gap, since_words(pieces[..at]), spelling.first_char(words))
+  claim spelling.spells_words(text + gap + words.bytes, pieces[..at + 1])
+
+  longer = text + gap + words.bytes
+  prove pieces[..at + 1][..at] == pieces[..at]
+  prove longer[..text.size] == text and longer[text.size..longer.size - words.size] == gap
+}
+
+proof fn spells_to_the_end(text: [u8], gap: [u8], pieces: [Piece]) {
+  require spelling.spells_words(text, pieces), is_fair_gap(gap, since_words(pieces), none)
+  claim spelling.spells(text + gap, pieces)
+
+  prove (text + gap)[..text.size] == text and (text + gap)[text.size..] == gap
+}

@@ -1,0 +1,104 @@
+// What mending may and may not do to a text. It's only for claims, and doesn't rely on the Mender.
+import ./mend { Piece }
+import ./notice { is_letter_or_digit, separators }
+
+// The text is each run of words in turn, once and unchanged, with a fair gap before it and at the
+// end.
+pub spec fn spells(text: [u8], pieces: [Piece]) -> Bool {
+  any end in 0..=text.size {
+    spells_words(text[..end], pieces) and is_fair_gap(text[end..], since_words(pieces), none)
+  }
+}
+
+pub spec fn spells_words(text: [u8], pieces: [Piece]) -> Bool {
+  last = pieces.last() else return text.is_empty()
+  earlier = pieces[..pieces.size - 1]
+  :words(words) = last else return spells_words(text, earlier)
+
+  start = text.size - words.size
+  start >= 0 and text[start..] == words.bytes and any end in 0..=start {
+    spells_words(text[..end], earlier)
+      and is_fair_gap(text[end..start], since_words(earlier), first_char(words))
+  }
+}
+
+// The last character of the latest run of words, and what has been typed after it.
+pub spec data Typed {
+  last: Char? = none,
+  gap: [u8] = [],
+  has_margin: Bool = false,
+  has_omission: Bool = false,
+  has_aside: Bool = false,
+}
+
+pub spec fn since_words(pieces: [Piece]) -> Typed {
+  last = pieces.last() else return Typed {}
+  followed_by(since_words(pieces[..pieces.size - 1]), last)
+}
+
+pub spec fn followed_by(typed: Typed, piece: Piece) -> Typed {
+  match piece {
+    :words(words) => Typed { last: last_char(words) }
+    :gap(gap) => Typed { ..typed, gap: typed.gap + gap.bytes }
+    :margin(margin) => Typed { ..typed, has_margin: typed.has_margin or not margin.is_empty() }
+    :omission(is_aside) => Typed {
+      ..typed,
+      has_omission: true,
+      has_aside: typed.has_aside or is_aside,
+    }
+  }
+}
+
+pub spec fn is_fair_gap(gap: [u8], typed: Typed, next: Char?) -> Bool {
+  (every byte in gap { separators.has(byte) })
+    and is_only_mended_at_omissions(gap, typed)
+    and keeps_words_apart(gap, typed, next)
+    and splits_no_word(gap, typed)
+}
+
+// Where nothing is left out, a gap is printed as it was typed, and at most a margin is added.
+pub spec fn is_only_mended_at_omissions(gap: [u8], typed: Typed) -> Bool {
+  typed.has_omission
+    or if typed.has_margin { typed.gap.is_prefix_of(gap) } else { gap == typed.gap }
+}
+
+// A gap may close up only after an opening bracket or quote, or before closing punctuation.
+pub spec fn keeps_words_apart(gap: [u8], typed: Typed, next: Char?) -> Bool {
+  last = typed.last else return true
+  first = next else return true
+  if may_open(last) or may_close(first) { return true }
+
+  is_across_aside = typed.has_aside and not is_pause(last) and is_letter_or_digit(first)
+  (if has_white_space(typed.gap) { has_white_space(gap) })
+    and if not typed.gap.is_empty() or typed.has_margin or is_across_aside { not gap.is_empty() }
+}
+
+pub spec fn splits_no_word(gap: [u8], typed: Typed) -> Bool {
+  gap.is_empty() or not typed.gap.is_empty() or typed.has_margin or typed.has_aside
+}
+
+pub spec fn has_white_space(gap: [u8]) -> Bool {
+  any byte in gap { byte != ',' }
+}
+
+pub spec fn may_open(c: Char) -> Bool {
+  c is '(' | '[' | '{' | '“' | '‘' | '«' | '¿' | '¡' | '"' | '\''
+}
+
+pub spec fn may_close(c: Char) -> Bool {
+  c is '.' | '!' | '?' | ':' | ';' | '…' | ')' | ']' | '}' | '”' | '’' | '»' | '"' | '\''
+}
+
+pub spec fn is_pause(c: Char) -> Bool {
+  c is '.' | '!' | '?' | ':' | ';' | '…' | '-' | '–' | '—' | '•' | '*'
+}
+
+pub fn first_char(text: Str) -> Char? {
+  var rest = text
+  rest.next_char()
+}
+
+pub fn last_char(text: Str) -> Char? {
+  var rest = text
+  rest.next_back()
+}

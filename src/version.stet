@@ -1,6 +1,6 @@
 // One way of wording a notice.
 import ./mend { Piece }
-import ./notice { Notice, Part, Phrase, PhraseId }
+import ./notice { Dependency, Notice, Part, Phrase, PhraseId }
 import ./spelling
 
 // The position of the wording that each phrase appears in. A phrase that's left out has no entry.
@@ -17,6 +17,12 @@ pub fn Version.length(self) -> Int { @text.char_count() }
 pub spec fn has_unmarked_text(marked: Notice, text: Str) -> Bool {
   every part in marked.parts {
     if part is :words(words) { text.contains(words) }
+  }
+}
+
+pub spec fn meets_needs(dependencies: [Dependency], selection: Selection) -> Bool {
+  every dependency in dependencies {
+    if selection.has(dependency.phrase) { selection.has(dependency.needs) }
   }
 }
 

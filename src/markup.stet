@@ -7,6 +7,7 @@
 import scan
 import unicode
 import ./notice { Dependency, Gap, Notice, Part, Phrase, PhraseId, Score, Wording, separators }
+import ./notice { are_between, are_in_order, holds_its_ids, reaches }
 
 const marks = ascii_set(`[]{}|\`)
 const digits = ascii_set("0123456789")
@@ -24,7 +25,14 @@ type Parser {
   needs: List<Need> = [],
 }
 
+spec fn Parser.knows_only_read_phrases(self) -> Bool {
+  (every _, phrase in @named { phrase < @next_id })
+    and every need in @needs { need.phrase < @next_id }
+}
+
 pub fn parse(source: Str) -> Notice {
+  claim if succeeds { result.is_well_numbered() }
+
   text = source.trim_prefix("\u{feff}").replace("\r\n", "\n")
   refuse_controls(text)
 
@@ -52,9 +60,22 @@ fn refuse_controls(text: Str) {
 // Reads up to the end of a wording or of the notice, and makes a margin of any white space there.
 fn Parser.parts(edit self) -> List<Part> {
   max_depth 500
+  claim if succeeds {
+    are_in_order(result)
+      and are_between(result, old @next_id, @next_id)
+      and old @next_id <= @next_id
+      and (@next_id == old @next_id or reaches(result, @next_id - 1))
+  }
+
+  claim if succeeds and (old self).knows_only_read_phrases() { @knows_only_read_phrases() }
 
   var parts = List<Part>()
   loop {
+    invariant are_in_order(parts) and are_between(parts, old @next_id, @next_id)
+    invariant old @next_id <= @next_id
+      and (@next_id == old @next_id or reaches(parts, @next_id - 1))
+    invariant if (old self).knows_only_read_phrases() { @knows_only_read_phrases() }
+
     text = @text()
     if @input.peek() is not some('[' | '{') {
       trimmed = text.trim_end()
@@ -109,6 +130,11 @@ fn is_margin(part: Part) -> Bool { part is :margin(_) }
 // Moves the margins that touch the phrase's brackets outside them, and drops those around a |.
 // One that came out of a nested phrase is treated alike, so it can move through several brackets.
 fn with_margins_outside(take phrase: Phrase) -> List<Part> {
+  proved require holds_its_ids(phrase)
+  claim are_in_order(result)
+    and are_between(result, old phrase.id, old phrase.end)
+    and reaches(result, old phrase.end - 1)
+
   var before = List<Part>(), after = List<Part>()
   for index, edit wording in phrase.wordings {
     first = wording.parts.find_where(part => not is_margin(part)) else panic("it has words")
@@ -122,6 +148,12 @@ fn with_margins_outside(take phrase: Phrase) -> List<Part> {
 }
 
 fn Parser.phrase(edit self) -> Phrase {
+  claim if succeeds {
+    result.id == old @next_id and result.end == @next_id and holds_its_ids(result)
+  }
+
+  claim if succeeds and (old self).knows_only_read_phrases() { @knows_only_read_phrases() }
+
   start = @input.offset()
   is_optional = @input.next() == '['
   closer = if is_optional { "]" } else { "}" }
@@ -129,7 +161,16 @@ fn Parser.phrase(edit self) -> Phrase {
   @next_id += 1
 
   var wordings: List<Wording> = [@wording(first_of: id)]
-  while @input.eat("|") { wordings.push(@wording()) }
+  while @input.eat("|") {
+    invariant id < @next_id and every wording in wordings {
+      are_in_order(wording.parts) and are_between(wording.parts, id + 1, @next_id)
+    }
+
+    invariant if (old self).knows_only_read_phrases() { @knows_only_read_phrases() }
+
+    wordings.push(@wording())
+  }
+
   if not @input.eat(closer) {
     fail @input.error_at(start, "this phrase has no closing {closer}")
   }
@@ -138,6 +179,15 @@ fn Parser.phrase(edit self) -> Phrase {
 }
 
 fn Parser.wording(edit self, first_of: PhraseId? = none) -> Wording {
+  proved require if first_of is some(id) { id < @next_id }
+  claim if succeeds {
+    are_in_order(result.parts)
+      and are_between(result.parts, old @next_id, @next_id)
+      and old @next_id <= @next_id
+  }
+
+  claim if succeeds and (old self).knows_only_read_phrases() { @knows_only_read_phrases() }
+
   @input.skip_while(white_space)
   start = @input.offset()
   score = @score()
@@ -194,6 +244,9 @@ fn Parser.score(edit self) -> Score {
 }
 
 fn Parser.name_and_needs(edit self, phrase: PhraseId) {
+  proved require phrase < @next_id
+  claim if (old self).knows_only_read_phrases() { @knows_only_read_phrases() }
+
   start = @input.offset()
   if @name() is some(name) {
     if @named.has(name) { fail @input.error_at(start, "two phrases are named #{name}") }

@@ -54,6 +54,40 @@ pub data Dependency { phrase: PhraseId, needs: PhraseId }
 
 pub data Notice { parts: List<Part>, dependencies: List<Dependency> }
 
+// What the search relies on: ids go up through the notice, and no dependency is past its end.
+pub spec fn Notice.is_well_numbered(self) -> Bool {
+  are_in_order(@parts) and every dependency in @dependencies {
+    reaches(@parts, dependency.phrase) and reaches(@parts, dependency.needs)
+  }
+}
+
+pub spec fn reaches(parts: [Part], id: Int) -> Bool {
+  any part in parts { part is :phrase(phrase) and id < phrase.end }
+}
+
+pub spec fn are_in_order(parts: [Part]) -> Bool {
+  (every part in parts {
+    if part is :phrase(phrase) { holds_its_ids(phrase) }
+  })
+    and every later in 0..parts.size {
+      every earlier in 0..later {
+        if parts[earlier] is :phrase(a) and parts[later] is :phrase(b) { a.end <= b.id }
+      }
+    }
+}
+
+pub spec fn holds_its_ids(phrase: Phrase) -> Bool {
+  phrase.id < phrase.end and every wording in phrase.wordings {
+    are_in_order(wording.parts) and are_between(wording.parts, phrase.id + 1, phrase.end)
+  }
+}
+
+pub spec fn are_between(parts: [Part], first: Int, end: Int) -> Bool {
+  every part in parts {
+    if part is :phrase(phrase) { first <= phrase.id and phrase.end <= end }
+  }
+}
+
 pub fn is_letter_or_digit(char: Char?) -> Bool {
   char is some(c) and (unicode.is_letter(c) or unicode.is_digit(c))
 }

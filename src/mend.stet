@@ -10,6 +10,33 @@ const straight_quotes = [u8('"'), '\'']
 
 pub type Piece = words(Text) | gap(Gap) | margin(Gap) | omission(is_aside: Bool)
 
+pub fn Piece.words_or_nothing(self) -> Str {
+  if self is :words(words) { words } else { "" }
+}
+
+// What `join` returns, for any number of pieces.
+pub spec fn joined(pieces: [Piece]) -> [u8] {
+  done = progress(pieces)
+  done.text + done.mender.last_gap().bytes
+}
+
+// A Mender that has been given some pieces, and what has been printed so far.
+pub spec data Progress { mender: Mender, text: [u8] }
+
+pub spec fn progress(pieces: [Piece]) -> Progress {
+  last = pieces.last() else return Progress { mender: Mender.new(), text: [] }
+  earlier = progress(pieces[..pieces.size - 1])
+  (mender, gap) = step(earlier.mender, last) else return earlier
+  Progress { mender, text: earlier.text + gap.bytes + last.words_or_nothing().bytes }
+}
+
+// To a proof, this is none for a call that doesn't return.
+pub fn step(mender: Mender, piece: Piece) -> (Mender, Gap)? {
+  var next = copy mender
+  gap = next.add(piece)
+  (next, gap)
+}
+
 spec fn without_separators(text: [u8]) -> [u8] { text.filter(byte => not separators.has(byte)) }
 
 spec fn words_in(pieces: [Piece]) -> [u8] {
@@ -26,6 +53,7 @@ pub fn join(pieces: [Piece]) -> Text {
 
   claim without_separators(result.bytes) == without_separators(words_in(pieces))
   claim spelling.spells(result.bytes, pieces)
+  claim result.bytes == joined(pieces)
 
   var mender = Mender.new(), text = ""
   for at, piece in pieces {
@@ -36,18 +64,12 @@ pub fn join(pieces: [Piece]) -> Text {
     invariant without_separators(text.bytes) == without_separators(words_in(pieces[..at]))
     invariant spelling.spells_words(text.bytes, pieces[..at])
     invariant mender.reflects(since_words(pieces[..at]))
+    invariant progress(pieces[..at]) == Progress { mender, text: text.bytes }
 
-    match piece {
-      :words(words) => {
-        gap = mender.add_words(words)
-        proof spells_one_more(text.bytes, gap.bytes, words, pieces, at)
-        text.add(gap)
-        text.add(words)
-      }
-      :gap(gap) => mender.add_gap(gap)
-      :margin(margin) => mender.add_margin(margin)
-      :omission(is_aside) => mender.omit(is_aside)
-    }
+    gap = mender.add(piece)
+    proof spells_one_more(text.bytes, gap.bytes, pieces, at)
+    text.add(gap)
+    text.add(piece.words_or_nothing())
   }
 
   proof spells_to_the_end(text.bytes, mender.last_gap().bytes, pieces)
@@ -73,8 +95,30 @@ pub type Mender {
 
 pub fn Mender.new() -> Mender { Mender {} }
 
+// Returns the gap to print before the piece, which is empty unless the piece is words.
+pub fn Mender.add(edit self, piece: Piece) -> Gap {
+  claim piece is :words(_) or result.is_empty()
+  claim every typed: Typed {
+    if (old self).reflects(typed) {
+      @reflects(followed_by(typed, piece))
+        and if piece is :words(words) {
+          is_fair_gap(result.bytes, typed, spelling.first_char(words))
+        }
+    }
+  }
+
+  match piece {
+    :words(words) => return @add_words(words)
+    :gap(gap) => @add_gap(gap)
+    :margin(margin) => @add_margin(margin)
+    :omission(is_aside) => @omit(is_aside)
+  }
+
+  ""
+}
+
 // A gap starts with white space or a comma, and a margin is padding before either.
-pub fn Mender.add_gap(edit self, gap: Gap) {
+fn Mender.add_gap(edit self, gap: Gap) {
   claim every typed: Typed {
     if (old self).reflects(typed) { @reflects(followed_by(typed, :gap(gap))) }
   }
@@ -83,7 +127,7 @@ pub fn Mender.add_gap(edit self, gap: Gap) {
   @gap = @gap + gap
 }
 
-pub fn Mender.add_margin(edit self, margin: Gap) {
+fn Mender.add_margin(edit self, margin: Gap) {
   claim every typed: Typed {
     if (old self).reflects(typed) { @reflects(followed_by(typed, :margin(margin))) }
   }
@@ -99,7 +143,7 @@ pub fn Mender.add_margin(edit self, margin: Gap) {
   @margin = if @margin is some(earlier) { close_up(:word, earlier, margin) } else { margin }
 }
 
-pub fn Mender.omit(edit self, is_aside: Bool) {
+fn Mender.omit(edit self, is_aside: Bool) {
   claim every typed: Typed {
     if (old self).reflects(typed) { @reflects(followed_by(typed, :omission(is_aside))) }
   }
@@ -110,8 +154,7 @@ pub fn Mender.omit(edit self, is_aside: Bool) {
   @gap = ""
 }
 
-// Returns the gap to print before these words.
-pub fn Mender.add_words(edit self, words: Str) -> Gap {
+fn Mender.add_words(edit self, words: Str) -> Gap {
   claim @reflects(Typed { last: spelling.last_char(words) })
   claim every typed: Typed {
     if (old self).reflects(typed) { is_fair_gap(result.bytes, typed, spelling.first_char(words)) }

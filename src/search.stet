@@ -4,7 +4,7 @@
 // adds to a draft depends only on the draft's context. So among drafts with the same context, one
 // that's no shorter than another and scores no more can never win, and is dropped.
 import ./dependencies { Obligations, Rules }
-import ./mend { Mender }
+import ./mend { Mender, Piece }
 import ./notice { Notice, Part, Phrase, PhraseId }
 import ./version { Selection }
 
@@ -48,17 +48,9 @@ fn Search.add_parts(self, take start: Drafts, parts: [Part]) -> Drafts {
   var drafts = start
   for part in parts {
     drafts = match part {
-      :words(words) => add_text(drafts, (edit mender) => {
-        mender.add_words(words).char_count() + words.char_count()
-      })
-      :gap(gap) => add_text(drafts, (edit mender) => {
-        mender.add_gap(gap)
-        0
-      })
-      :margin(margin) => add_text(drafts, (edit mender) => {
-        mender.add_margin(margin)
-        0
-      })
+      :words(words) => add_piece(drafts, :words(words))
+      :gap(gap) => add_piece(drafts, :gap(gap))
+      :margin(margin) => add_piece(drafts, :margin(margin))
       :phrase(phrase) => @add_phrase(drafts, phrase)
     }
 
@@ -71,12 +63,7 @@ fn Search.add_parts(self, take start: Drafts, parts: [Part]) -> Drafts {
 fn Search.add_phrase(self, drafts: Drafts, phrase: Phrase) -> Drafts {
   var extended = Drafts()
   if phrase.is_optional {
-    is_aside = phrase.is_aside()
-    omitted = add_text(drafts, (edit mender) => {
-      mender.omit(is_aside)
-      0
-    })
-
+    omitted = add_piece(drafts, :omission(phrase.is_aside()))
     @end_phrase(edit extended, omitted, phrase)
   }
 
@@ -114,12 +101,12 @@ fn Search.end_phrase(self, edit extended: Drafts, drafts: Drafts, phrase: Phrase
   }
 }
 
-// `feed` gives a mender the text, and returns how many characters that prints.
-fn add_text(drafts: Drafts, feed: fn(edit Mender) -> Int) -> Drafts {
+fn add_piece(drafts: Drafts, piece: Piece) -> Drafts {
+  words_length = piece.words_or_nothing().char_count()
   var extended = Drafts()
   for context, group in drafts {
     var next = context
-    printed = feed(edit next.mender)
+    printed = next.mender.add(piece).char_count() + words_length
     extended.get_or_insert(next, []).append(lengthened(group, printed))
   }
 

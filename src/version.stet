@@ -46,12 +46,46 @@ pub spec fn part_pieces(part: Part, selection: Selection) -> [Piece] {
   }
 }
 
+// The phrases that appear, which leaves out any that are nested in a wording that doesn't.
+pub spec fn selected_phrases(parts: [Part], selection: Selection) -> [PhraseId] {
+  parts.flat_map(part => part_phrases(part, selection))
+}
+
+pub spec fn part_phrases(part: Part, selection: Selection) -> [PhraseId] {
+  if part is :phrase(phrase)
+      and selection.get(phrase.id) is some(chosen)
+      and chosen < phrase.wordings.size {
+    [phrase.id] + selected_phrases(phrase.wordings[chosen].parts, selection)
+  } else {
+    []
+  }
+}
+
+pub spec fn selected_score(parts: [Part], selection: Selection) -> Int {
+  parts.sum(part => part_score(part, selection))
+}
+
+pub spec fn part_score(part: Part, selection: Selection) -> Int {
+  if part is :phrase(phrase)
+      and selection.get(phrase.id) is some(chosen)
+      and chosen < phrase.wordings.size {
+    phrase.wordings[chosen].score + selected_score(phrase.wordings[chosen].parts, selection)
+  } else {
+    0
+  }
+}
+
 // To a proof, this is none for a call that doesn't return.
 pub fn known_is_aside(phrase: Phrase) -> Bool? { phrase.is_aside() }
 
 pub fn render(marked: Notice, selection: Selection) -> Version {
   claim has_unmarked_text(marked, result.text)
   claim spelling.spells(result.text.bytes, selected_pieces(marked.parts, selection))
+  claim result.text.bytes == mend.joined(selected_pieces(marked.parts, selection))
+  claim result.score == selected_score(marked.parts, selection)
+  claim every id: PhraseId {
+    result.phrases.has(id) == selected_phrases(marked.parts, selection).has(id)
+  }
 
   scores = scores_of(marked.parts, selection)
   Version {
@@ -98,8 +132,14 @@ fn pieces_of(parts: [Part], selection: Selection) -> List<Piece> {
 
 // Returns the score of each phrase that appears.
 fn scores_of(parts: [Part], selection: Selection) -> List<(PhraseId, Int)> {
+  claim result.map(((phrase, _)) => phrase) == selected_phrases(parts, selection)
+  claim result.sum(((_, score)) => score) == selected_score(parts, selection)
+
   var scores = List<(PhraseId, Int)>()
-  for part in parts {
+  for at, part in parts {
+    invariant scores.map(((phrase, _)) => phrase) == selected_phrases(parts[..at], selection)
+    invariant scores.sum(((_, score)) => score) == selected_score(parts[..at], selection)
+
     if part is :phrase(phrase) and selection.get(phrase.id) is some(chosen) {
       wording = phrase.wordings[chosen]
       scores.push((phrase.id, wording.score))

@@ -29,12 +29,17 @@ spec fn Mender.holds_nothing(self) -> Bool {
   @earlier_text().is_empty() and @gap.is_empty() and @margin_text().is_empty()
 }
 
-proof fn spells_one_more(text: [u8], gap: [u8], words: Text, pieces: [Piece], at: Size) {
-  require at < pieces.size and pieces[at] == :words(words)
-  require spelling.spells_words(text, pieces[..at])
-  require is_fair_gap(gap, since_words(pieces[..at]), spelling.first_char(words))
-  claim spelling.spells_words(text + gap + words.bytes, pieces[..at + 1])
+proof fn spells_one_more(text: [u8], gap: [u8], pieces: [Piece], at: Size) {
+  require at < pieces.size and spelling.spells_words(text, pieces[..at])
+  require if pieces[at] is :words(words) {
+    is_fair_gap(gap, since_words(pieces[..at]), spelling.first_char(words))
+  } else {
+    gap.is_empty()
+  }
 
+  claim spelling.spells_words(text + gap + pieces[at].words_or_nothing().bytes, pieces[..at + 1])
+
+  words = pieces[at].words_or_nothing()
   longer = text + gap + words.bytes
   prove pieces[..at + 1][..at] == pieces[..at]
   prove longer[..text.size] == text and longer[text.size..longer.size - words.size] == gap

@@ -20,6 +20,26 @@ pub spec fn has_unmarked_text(marked: Notice, text: Str) -> Bool {
   }
 }
 
+// The selections that stand for a version of the notice. Each names just the phrases that appear.
+pub spec fn is_allowed(marked: Notice, selection: Selection) -> Bool {
+  is_complete(marked.parts, selection)
+    and (every id, _ in selection { selected_phrases(marked.parts, selection).has(id) })
+    and meets_needs(marked.dependencies, selection)
+}
+
+// Each phrase that's reached has one of its own wordings, unless it's optional and left out.
+pub spec fn is_complete(parts: [Part], selection: Selection) -> Bool {
+  every part in parts {
+    if part is :phrase(phrase) {
+      if selection.get(phrase.id) is some(chosen) {
+        chosen < phrase.wordings.size and is_complete(phrase.wordings[chosen].parts, selection)
+      } else {
+        phrase.is_optional
+      }
+    }
+  }
+}
+
 pub spec fn meets_needs(dependencies: [Dependency], selection: Selection) -> Bool {
   every dependency in dependencies {
     if selection.has(dependency.phrase) { selection.has(dependency.needs) }

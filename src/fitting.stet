@@ -26,6 +26,7 @@ spec fn is_faithful(marked: Notice, chosen: Version) -> Bool {
 }
 
 pub fn fit(marked: Notice, channels: [Channel]) -> List<Outcome> {
+  proved require marked.is_well_numbered()
   claim if succeeds { result.map(outcome => outcome.channel) == channels }
   claim if succeeds {
     every outcome in result { is_faithful(marked, outcome.version) }

@@ -2,7 +2,7 @@
 // It's only for proofs: what the search keeps true of every Rival, it keeps true of every version.
 import ./dependencies { leaves_out }
 import ./mend { Piece }
-import ./notice { Part, Phrase, are_between, are_in_order, holds_its_ids, reaches }
+import ./notice { Notice, Part, Phrase, are_between, are_in_order, holds_its_ids, reaches }
 import ./version { Selection, is_complete, selected_phrases, selected_pieces, selected_score }
 
 // The phrases before `next` are decided. A rival goes off course if its selection names a phrase
@@ -40,6 +40,7 @@ pub spec fn Rival.omitting(self, phrase: Phrase) -> Rival {
 
 pub spec fn through(parts: [Part], start: Rival) -> Rival {
   claim identical(result.selection, start.selection)
+  claim start.is_on_course or not result.is_on_course
 
   last = parts.last() else return start
   past(last, through(parts[..parts.size - 1], start))
@@ -47,6 +48,7 @@ pub spec fn through(parts: [Part], start: Rival) -> Rival {
 
 pub spec fn past(part: Part, start: Rival) -> Rival {
   claim identical(result.selection, start.selection)
+  claim start.is_on_course or not result.is_on_course
 
   match part {
     :words(words) => start.given(:words(words))
@@ -85,7 +87,7 @@ pub proof fn where_it_ends(parts: [Part], start: Rival) {
 }
 
 // Going a step at a time gives the version that the selection stands for.
-pub spec fn arrives(start: Rival, end: Rival, parts: [Part]) -> Bool {
+spec fn arrives(start: Rival, end: Rival, parts: [Part]) -> Bool {
   phrases = selected_phrases(parts, start.selection)
   end.pieces == start.pieces + selected_pieces(parts, start.selection)
     and end.score == start.score + selected_score(parts, start.selection)
@@ -98,7 +100,27 @@ pub spec fn arrives(start: Rival, end: Rival, parts: [Part]) -> Bool {
         })
 }
 
-pub proof fn arrives_through(parts: [Part], start: Rival) {
+// At the end of a notice, the rivals that are still on course and meet its needs are its versions.
+pub proof fn follows_the_notice(marked: Notice, selection: Selection) {
+  require marked.is_well_numbered()
+
+  spec end = through(marked.parts, Rival { selection })
+  claim end.pieces == selected_pieces(marked.parts, selection)
+  claim end.score == selected_score(marked.parts, selection)
+  claim every dependency in marked.dependencies {
+    dependency.phrase < end.next and dependency.needs < end.next
+  }
+
+  claim version.is_allowed(marked, selection)
+    == (end.is_on_course
+      and version.meets_needs(marked.dependencies, selection)
+      and every id, _ in selection { id < end.next })
+
+  where_it_ends(marked.parts, Rival { selection })
+  arrives_through(marked.parts, Rival { selection })
+}
+
+proof fn arrives_through(parts: [Part], start: Rival) {
   require are_in_order(parts), start.is_before(parts)
   claim arrives(start, through(parts, start), parts)
 

@@ -3,10 +3,13 @@
 // It goes through the notice once, extending drafts of the text so far. What the rest of the notice
 // adds to a draft depends only on the draft's context. So among drafts with the same context, one
 // that's no shorter than another and scores no more can never win, and is dropped.
+part proofs/search
+
 import ./dependencies { Obligations, Rules }
 import ./mend { Mender, Piece }
-import ./notice { Notice, Part, Phrase, PhraseId }
-import ./version { Selection }
+import ./notice { Notice, Part, Phrase, PhraseId, are_in_order, holds_its_ids }
+import ./rival { Rival, follows_the_notice, past, through, where_it_ends }
+import ./version { Selection, meets_needs }
 
 // The wordings that a draft has used, latest first. Drafts share what they have in common.
 type Trail = start | chose(phrase: PhraseId, wording: Size, earlier: Frozen<Trail>)
@@ -20,23 +23,104 @@ type Search { rules: Rules, max_length: Int }
 // Returns the shortest version, and then each longer one that scores more, up to `max_length`.
 // There are none if the dependencies can't be met.
 pub fn contenders(marked: Notice, max_length: Int) -> List<Draft> {
+  proved require marked.is_well_numbered()
+  claim are_contenders(result, marked, max_length)
+
   var drafts = Drafts()
   drafts[Context { mender: Mender.new(), obligations: Obligations.new() }] = [
     Draft { length: 0, score: 0, trail: Frozen.of(:start) },
   ]
 
   search = Search { rules: Rules.new(marked.dependencies), max_length }
+  prove every selection: Selection { search.tracks(drafts, Rival { selection }) }
+
+  searched = search.add_parts(drafts, marked.parts)
+  prove every selection: Selection {
+    if version.is_allowed(marked, selection) {
+      search.answers(searched, through(marked.parts, Rival { selection }))
+    }
+  } by {
+    follows_the_notice(marked, selection)
+  }
+
   var finished = List<Draft>()
-  for context, group in search.add_parts(drafts, marked.parts) {
-    finished.append(lengthened(group, context.mender.last_gap().char_count()))
+  for context, group in searched {
+    invariant every draft in finished { draft.is_version_of(marked) }
+    invariant every selection: Selection {
+      if version.is_allowed(marked, selection) {
+        has_winner(finished, marked, selection, max_length)
+          or search.will_answer(_rest, through(marked.parts, Rival { selection }))
+      }
+    }
+
+    prove every selection: Selection {
+      search.group_records(context, group, through(marked.parts, Rival { selection }))
+    }
+
+    whole = lengthened(group, context.mender.last_gap().char_count())
+    prove every selection: Selection {
+      search.finishes(context, group, whole, marked, selection)
+    } by {
+      group_finishes(search, context, group, whole, marked, selection)
+    }
+
+    finished.append(whole)
   }
 
   unbeaten(finished, max_length)
 }
 
+// Each draft is a version of the notice, and every version is outdone by one of them.
+pub spec fn are_contenders(drafts: [Draft], marked: Notice, max_length: Int) -> Bool {
+  is_rising(drafts)
+    and (every draft in drafts { draft.is_version_of(marked) })
+    and every selection: Selection {
+      if version.is_allowed(marked, selection) { has_winner(drafts, marked, selection, max_length) }
+    }
+}
+
+pub spec fn has_winner(
+  drafts: [Draft],
+  marked: Notice,
+  selection: Selection,
+  max_length: Int,
+) -> Bool {
+  length = version.selected_length(marked.parts, selection)
+  any winner in drafts {
+    outdoes(winner, length, version.selected_score(marked.parts, selection), max_length)
+  }
+}
+
+pub spec fn Draft.is_version_of(self, marked: Notice) -> Bool {
+  every selection: Selection {
+    if @selects(selection) { @measures(marked, selection) }
+  }
+}
+
+pub spec fn Draft.measures(self, marked: Notice, selection: Selection) -> Bool {
+  version.is_allowed(marked, selection)
+    and @length == version.selected_length(marked.parts, selection)
+    and @score == version.selected_score(marked.parts, selection)
+}
+
+pub spec fn Draft.selects(self, selection: Selection) -> Bool {
+  every id: PhraseId { selection.get(id) == wording_in(@trail, id) }
+}
+
+spec fn wording_in(trail: Trail, id: PhraseId) -> Size? {
+  :chose(phrase, wording, earlier) = trail else return none
+  if wording_in(earlier, id) is some(found) { found } else if phrase == id { wording } else { none }
+}
+
 pub fn Draft.selection(self) -> Selection {
+  claim @selects(result)
+
   var selection = Selection(), trail = @trail
   while trail is :chose(phrase, wording, earlier) {
+    invariant every id: PhraseId {
+      wording_in(@trail, id) == (wording_in(trail, id) else selection.get(id))
+    }
+
     selection[phrase] = wording
     trail = earlier
   }
@@ -45,47 +129,130 @@ pub fn Draft.selection(self) -> Selection {
 }
 
 fn Search.add_parts(self, take start: Drafts, parts: [Part]) -> Drafts {
+  proved require are_in_order(parts)
+  claim every rival: Rival {
+    if @tracks(old start, rival) and rival.is_before(parts) {
+      @tracks(result, through(parts, rival))
+    }
+  }
+
   var drafts = start
-  for part in parts {
+  for at, part in parts {
+    invariant every rival: Rival {
+      if @tracks(old start, rival) and rival.is_before(parts) {
+        @tracks(drafts, through(parts[..at], rival))
+      }
+    }
+
+    prove every rival: Rival {
+      if rival.is_before(parts) { steps_on(parts, at, rival) }
+    } by {
+      takes_a_step(parts, at, rival)
+    }
+
     drafts = match part {
-      :words(words) => add_piece(drafts, :words(words))
-      :gap(gap) => add_piece(drafts, :gap(gap))
-      :margin(margin) => add_piece(drafts, :margin(margin))
+      :words(words) => @add_piece(drafts, :words(words))
+      :gap(gap) => @add_piece(drafts, :gap(gap))
+      :margin(margin) => @add_piece(drafts, :margin(margin))
       :phrase(phrase) => @add_phrase(drafts, phrase)
     }
 
-    for _, edit group in drafts { group = unbeaten(group, @max_length) }
+    @thin(edit drafts)
   }
 
   drafts
 }
 
+fn Search.thin(self, edit drafts: Drafts) {
+  claim every rival: Rival {
+    if @tracks(old drafts, rival) { @tracks(drafts, rival) }
+  }
+
+  for _, edit group in drafts { group = unbeaten(group, @max_length) }
+}
+
 fn Search.add_phrase(self, drafts: Drafts, phrase: Phrase) -> Drafts {
+  proved require holds_its_ids(phrase)
+  claim every rival: Rival {
+    if @tracks(drafts, rival) and rival.next <= phrase.id {
+      @tracks(result, past(:phrase(phrase), rival))
+    }
+  }
+
   var extended = Drafts()
   if phrase.is_optional {
-    omitted = add_piece(drafts, :omission(phrase.is_aside()))
+    omitted = @add_piece(drafts, :omission(phrase.is_aside()))
     @end_phrase(edit extended, omitted, phrase)
+    prove every rival: Rival {
+      if @tracks(drafts, rival) and rival.next <= phrase.id {
+        @adds_branch(Drafts(), extended, rival.omitting(phrase))
+      }
+    }
   }
 
   for index, wording in phrase.wordings {
+    invariant every rival: Rival {
+      if @tracks(drafts, rival) and rival.next <= phrase.id {
+        @tracks_wordings(extended, phrase, index, rival)
+      }
+    }
+
+    spec was = extended
     begun = @begin_wording(drafts, phrase, index)
-    @end_phrase(edit extended, @add_parts(begun, wording.parts), phrase)
+    finished = @add_parts(begun, wording.parts)
+    @end_phrase(edit extended, finished, phrase)
+    prove every rival: Rival {
+      if @tracks(drafts, rival) and rival.next <= phrase.id {
+        @tracks_wordings(extended, phrase, index + 1, rival)
+      }
+    } by {
+      wording_is_a_branch(phrase, index, rival)
+      prove @tracks(finished, through(wording.parts, rival.choosing(phrase, index)))
+      prove @adds_branch(
+        was,
+        extended,
+        through(wording.parts, rival.choosing(phrase, index)).skipping_to(phrase.end),
+      )
+    }
   }
 
   extended
 }
 
 fn Search.begin_wording(self, drafts: Drafts, phrase: Phrase, index: Size) -> Drafts {
+  proved require index < phrase.wordings.size
+  claim every rival: Rival {
+    if @tracks(drafts, rival) and rival.next <= phrase.id {
+      @tracks(result, rival.choosing(phrase, index))
+    }
+  }
+
   var begun = Drafts()
   for context, group in drafts {
+    invariant every rival: Rival {
+      if @tracks(drafts, rival) and rival.next <= phrase.id {
+        @tracks_so_far(begun, rival.choosing(phrase, index), _rest, rival)
+      }
+    }
+
     var next = context
     if not next.obligations.keep(@rules, phrase.id) { continue }
 
-    begun.get_or_insert(next, []).append(group.map(draft => Draft {
+    chosen = group.map(draft => Draft {
       length: draft.length,
       score: draft.score + phrase.wordings[index].score,
       trail: Frozen.of(:chose(phrase.id, index, draft.trail)),
-    }))
+    })
+
+    prove every rival: Rival {
+      if rival.next <= phrase.id {
+        @carries(context, group, rival, next, chosen, rival.choosing(phrase, index))
+      }
+    } by {
+      wording_is_carried(self, context, group, rival, next, chosen, phrase, index)
+    }
+
+    @add_group(edit begun, next, chosen)
   }
 
   begun
@@ -93,51 +260,131 @@ fn Search.begin_wording(self, drafts: Drafts, phrase: Phrase, index: Size) -> Dr
 
 // Adds to `extended` the drafts that can do without the rest of the phrase.
 fn Search.end_phrase(self, edit extended: Drafts, drafts: Drafts, phrase: Phrase) {
+  claim every rival: Rival {
+    if @tracks(drafts, rival) and rival.next <= phrase.end {
+      @adds_branch(old extended, extended, rival.skipping_to(phrase.end))
+    }
+  }
+
   for context, group in drafts {
+    invariant every rival: Rival {
+      every whole: Rival {
+        if @tracks(drafts, rival)
+            and rival.next <= phrase.end
+            and is_branch_of(rival.skipping_to(phrase.end), whole) {
+          (if @records(old extended, whole) { @records(extended, whole) })
+            and (if @answers(old extended, whole) { @answers(extended, whole) })
+            and if @is_running(rival.skipping_to(phrase.end)) {
+              @answers(extended, whole) or @will_answer(_rest, rival)
+            }
+        }
+      }
+    }
+
     var next = context
     if next.obligations.leave_out_before(@rules, phrase.end) {
-      extended.get_or_insert(next, []).extend(group)
+      prove every rival: Rival {
+        every whole: Rival {
+          if @group_records(context, group, rival)
+              and rival.next <= phrase.end
+              and is_branch_of(rival.skipping_to(phrase.end), whole) {
+            @group_records(next, group, whole)
+              and if @is_running(rival.skipping_to(phrase.end))
+                  and @group_answers(context, group, rival) {
+                    @group_answers(next, group, whole)
+                  }
+          }
+        }
+      }
+
+      @add_group(edit extended, next, group)
     }
   }
 }
 
-fn add_piece(drafts: Drafts, piece: Piece) -> Drafts {
+fn Search.add_piece(self, drafts: Drafts, piece: Piece) -> Drafts {
+  claim every rival: Rival {
+    if @tracks(drafts, rival) { @tracks(result, rival.given(piece)) }
+  }
+
   words_length = piece.words_or_nothing().char_count()
   var extended = Drafts()
   for context, group in drafts {
+    invariant every rival: Rival {
+      if @tracks(drafts, rival) { @tracks_so_far(extended, rival.given(piece), _rest, rival) }
+    }
+
     var next = context
-    printed = next.mender.add(piece).char_count() + words_length
-    extended.get_or_insert(next, []).append(lengthened(group, printed))
+    gap = next.mender.add(piece)
+    longer = lengthened(group, gap.char_count() + words_length)
+    prove every rival: Rival {
+      @carries(context, group, rival, next, longer, rival.given(piece))
+    } by {
+      piece_is_carried(self, context, group, rival, next, longer, piece, gap)
+    }
+
+    @add_group(edit extended, next, longer)
   }
 
   extended
+}
+
+fn Search.add_group(self, edit drafts: Drafts, context: Context, take group: List<Draft>) {
+  claim every rival: Rival {
+    if @records(old drafts, rival) and @group_records(context, old group, rival) {
+      @records(drafts, rival)
+    }
+  }
+
+  claim every rival: Rival {
+    if @answers(old drafts, rival) or @group_answers(context, old group, rival) {
+      @answers(drafts, rival)
+    }
+  }
+
+  drafts.get_or_insert(context, []).append(group)
 }
 
 fn lengthened(drafts: [Draft], extra: Int) -> List<Draft> {
   drafts.map(draft => Draft { ..draft, length: draft.length + extra })
 }
 
-// Returns whether `winner` leaves no use for `draft`. Past `max_length`, only shortness matters.
-spec fn outdoes(winner: Draft, draft: Draft, max_length: Int) -> Bool {
-  winner.length <= draft.length and (winner.score >= draft.score or draft.length > max_length)
+// Returns whether `winner` leaves no use for a draft of this length and score. Past `max_length`,
+// only shortness matters.
+pub spec fn outdoes(winner: Draft, length: Int, score: Int, max_length: Int) -> Bool {
+  winner.length <= length and (winner.score >= score or length > max_length)
+}
+
+// Each draft scores more than those before it, and is no shorter.
+pub spec fn is_rising(drafts: [Draft]) -> Bool {
+  every later in 0..drafts.size {
+    every earlier in 0..later {
+      drafts[earlier].length <= drafts[later].length and drafts[earlier].score < drafts[later].score
+    }
+  }
 }
 
 // The shortest draft is kept even if it's too long, to say how far over the limit it is.
 fn unbeaten(drafts: [Draft], max_length: Int) -> List<Draft> {
   claim every draft in drafts {
-    any winner in result { outdoes(winner, draft, max_length) }
+    any winner in result { outdoes(winner, draft.length, draft.score, max_length) }
   }
+
+  claim every winner in result { drafts.has(winner) }
+  claim is_rising(result)
 
   in_order = drafts.sorted_by(each => (each.length, -each.score))
   var kept = List<Draft>()
   for at, draft in in_order {
     invariant every done in in_order[..at] {
-      any winner in kept { outdoes(winner, done, max_length) }
+      any winner in kept { outdoes(winner, done.length, done.score, max_length) }
     }
 
     invariant every winner in kept {
       every later in in_order[at..] { winner.length <= later.length }
     }
+
+    invariant is_rising(kept) and every winner in kept { drafts.has(winner) }
 
     if kept.last() is some(last) and (draft.length > max_length or draft.score <= last.score) {
       continue

@@ -81,6 +81,10 @@ pub spec fn part_phrases(part: Part, selection: Selection) -> [PhraseId] {
   }
 }
 
+pub spec fn selected_length(parts: [Part], selection: Selection) -> Int {
+  mend.joined(selected_pieces(parts, selection)).char_count()
+}
+
 pub spec fn selected_score(parts: [Part], selection: Selection) -> Int {
   parts.sum(part => part_score(part, selection))
 }

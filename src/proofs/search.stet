@@ -1,0 +1,324 @@
+part of search
+
+// The search keeps this true of every rival: a draft that has made the rival's choices is an exact
+// record of it, and if the rival could still be a version, some draft will do at least as well.
+spec fn Search.tracks(self, drafts: Drafts, rival: Rival) -> Bool {
+  @records(drafts, rival) and if @is_running(rival) { @answers(drafts, rival) }
+}
+
+spec fn Search.is_running(self, rival: Rival) -> Bool {
+  rival.is_on_course and meets_needs(@rules.dependencies, rival.selection)
+}
+
+spec fn Search.records(self, drafts: Drafts, rival: Rival) -> Bool {
+  every context, group in drafts { @group_records(context, group, rival) }
+}
+
+spec fn Search.group_records(self, context: Context, group: [Draft], rival: Rival) -> Bool {
+  every draft in group { @is_record(context, draft, rival) }
+}
+
+spec fn Search.is_record(self, context: Context, draft: Draft, rival: Rival) -> Bool {
+  context.obligations.next == rival.next
+    and end_of(draft.trail) <= rival.next
+    and if follows(draft.trail, rival) {
+      rival.is_on_course
+        and context.mender == mend.progress(rival.pieces).mender
+        and draft.length == length_of(rival)
+        and draft.score == rival.score
+        and context.obligations.enforce(@rules, rival.selection)
+    }
+}
+
+spec fn Search.answers(self, drafts: Drafts, rival: Rival) -> Bool {
+  any context, group in drafts { @group_answers(context, group, rival) }
+}
+
+spec fn Search.group_answers(self, context: Context, group: [Draft], rival: Rival) -> Bool {
+  any draft in group { @is_answer(context, draft, rival) }
+}
+
+spec fn Search.is_answer(self, context: Context, draft: Draft, rival: Rival) -> Bool {
+  context.mender == mend.progress(rival.pieces).mender
+    and context.obligations.allow(rival.selection)
+    and outdoes(draft, length_of(rival), rival.score, @max_length)
+}
+
+spec fn length_of(rival: Rival) -> Int { mend.progress(rival.pieces).text.char_count() }
+
+spec fn follows(trail: Trail, rival: Rival) -> Bool {
+  every id: PhraseId {
+    if id < rival.next { rival.selection.get(id) == wording_in(trail, id) }
+  }
+}
+
+// The trail has no phrase from this one on.
+spec fn end_of(trail: Trail) -> Int {
+  claim result >= 0
+  claim every id: PhraseId {
+    if id >= result { wording_in(trail, id) is none }
+  }
+
+  if trail is :chose(phrase, _, earlier) { max(phrase + 1, end_of(earlier)) } else { 0 }
+}
+
+// A phrase's branches all end at one place, and the rival takes at most one of them.
+spec fn is_branch_of(branch: Rival, whole: Rival) -> Bool {
+  identical(branch.selection, whole.selection)
+    and branch.next == whole.next
+    and if branch.is_on_course {
+      whole.is_on_course and whole.pieces == branch.pieces and whole.score == branch.score
+    }
+}
+
+// `now` has the drafts of `was`, and those of one more branch.
+spec fn Search.adds_branch(self, was: Drafts, now: Drafts, branch: Rival) -> Bool {
+  every whole: Rival {
+    if is_branch_of(branch, whole) {
+      (if @records(was, whole) { @records(now, whole) })
+        and if @answers(was, whole) or @is_running(branch) { @answers(now, whole) }
+    }
+  }
+}
+
+// Partway through a step, the answer to a rival may still be among the drafts that are `waiting`.
+spec fn Search.tracks_so_far(
+  self,
+  done: Drafts,
+  after: Rival,
+  waiting: SpecMap<Context, List<Draft>>,
+  before: Rival,
+) -> Bool {
+  @records(done, after)
+    and if @is_running(after) { @answers(done, after) or @will_answer(waiting, before) }
+}
+
+spec fn Search.will_answer(self, waiting: SpecMap<Context, List<Draft>>, rival: Rival) -> Bool {
+  any context, group in waiting { @group_answers(context, group, rival) }
+}
+
+// The phrase's omission has been searched, and so have its first `count` wordings.
+spec fn Search.tracks_wordings(
+  self,
+  drafts: Drafts,
+  phrase: Phrase,
+  count: Int,
+  rival: Rival,
+) -> Bool {
+  whole = past(:phrase(phrase), rival)
+  is_searched = if rival.selection.get(phrase.id) is some(chosen) { chosen < count } else { true }
+  @records(drafts, whole) and if @is_running(whole) and is_searched { @answers(drafts, whole) }
+}
+
+// A group that has taken the same step as a rival is to it what it was before.
+spec fn Search.carries(
+  self,
+  context: Context,
+  group: [Draft],
+  before: Rival,
+  next: Context,
+  stepped: [Draft],
+  after: Rival,
+) -> Bool {
+  if @group_records(context, group, before) {
+    @group_records(next, stepped, after)
+      and if @is_running(after) and @group_answers(context, group, before) {
+        @group_answers(next, stepped, after)
+      }
+  }
+}
+
+proof fn piece_is_carried(
+  search: Search,
+  context: Context,
+  group: [Draft],
+  rival: Rival,
+  next: Context,
+  longer: [Draft],
+  piece: Piece,
+  gap: Text,
+) {
+  require mend.step(context.mender, piece) is some((mender, printed))
+    and mender == next.mender
+    and printed == gap
+  require next.obligations == context.obligations and longer.size == group.size
+  require every at, draft in group {
+    longer[at].trail == draft.trail
+      and longer[at].score == draft.score
+      and longer[at].length
+        == draft.length + gap.char_count() + piece.words_or_nothing().char_count()
+  }
+
+  claim search.carries(context, group, rival, next, longer, rival.given(piece))
+
+  prove (rival.pieces + [piece])[..rival.pieces.size] == rival.pieces
+  prove if context.mender == mend.progress(rival.pieces).mender {
+    next.mender == mend.progress(rival.given(piece).pieces).mender
+      and length_of(rival.given(piece))
+        == length_of(rival) + gap.char_count() + piece.words_or_nothing().char_count()
+  }
+
+  prove every at, draft in group {
+    if search.is_record(context, draft, rival) {
+      search.is_record(next, longer[at], rival.given(piece))
+    }
+  }
+
+  prove every at, draft in group {
+    if search.is_answer(context, draft, rival) {
+      search.is_answer(next, longer[at], rival.given(piece))
+    }
+  }
+}
+
+proof fn wording_is_carried(
+  search: Search,
+  context: Context,
+  group: [Draft],
+  rival: Rival,
+  next: Context,
+  chosen: [Draft],
+  phrase: Phrase,
+  index: Size,
+) {
+  require index < phrase.wordings.size and rival.next <= phrase.id
+  require next.mender == context.mender and chosen.size == group.size
+  require if context.obligations.next == rival.next {
+    next.obligations.next == phrase.id + 1
+      and if dependencies.leaves_out(rival.selection, rival.next, phrase.id)
+          and rival.selection.has(phrase.id) {
+            dependencies.judges_fairly(
+              search.rules, rival.selection, context.obligations, next.obligations, true,
+            )
+          }
+  }
+
+  require every at, draft in group {
+    chosen[at].trail is :chose(id, wording, earlier)
+      and id == phrase.id
+      and wording == index
+      and earlier == draft.trail
+      and chosen[at].length == draft.length
+      and chosen[at].score == draft.score + phrase.wordings[index].score
+  }
+
+  claim search.carries(context, group, rival, next, chosen, rival.choosing(phrase, index))
+
+  after = rival.choosing(phrase, index)
+  prove every at, draft in group {
+    if search.is_record(context, draft, rival) { search.is_record(next, chosen[at], after) }
+  } by {
+    prove every id: PhraseId {
+      wording_in(chosen[at].trail, id)
+        == if id == phrase.id { some(index) } else { wording_in(draft.trail, id) }
+    }
+
+    prove if follows(chosen[at].trail, after) {
+      follows(draft.trail, rival)
+        and dependencies.leaves_out(rival.selection, rival.next, phrase.id)
+        and rival.selection.get(phrase.id) == index
+    }
+  }
+
+  prove every at, draft in group {
+    if search.is_record(context, draft, rival)
+        and search.is_running(after)
+        and search.is_answer(context, draft, rival) {
+      search.is_answer(next, chosen[at], after)
+    }
+  }
+}
+
+spec fn steps_on(parts: [Part], at: Int, rival: Rival) -> Bool {
+  require 0 <= at < parts.size
+
+  before = through(parts[..at], rival)
+  identical(through(parts[..at + 1], rival), past(parts[at], before))
+    and if parts[at] is :phrase(phrase) { before.next <= phrase.id }
+}
+
+proof fn takes_a_step(parts: [Part], at: Size, rival: Rival) {
+  require at < parts.size and are_in_order(parts) and rival.is_before(parts)
+  claim steps_on(parts, at, rival)
+
+  where_it_ends(parts[..at], rival)
+  prove parts[..at + 1][..at] == parts[..at]
+}
+
+proof fn wording_is_a_branch(phrase: Phrase, index: Size, rival: Rival) {
+  require index < phrase.wordings.size and holds_its_ids(phrase)
+
+  spec parts = phrase.wordings[index].parts
+  spec begun = rival.choosing(phrase, index)
+  spec branch = through(parts, begun).skipping_to(phrase.end)
+  claim begun.is_before(parts) and through(parts, begun).next <= phrase.end
+  claim is_branch_of(branch, past(:phrase(phrase), rival))
+  claim if rival.selection.get(phrase.id) == index {
+    identical(branch, past(:phrase(phrase), rival))
+  }
+
+  where_it_ends(parts, begun)
+}
+
+// What's known of a group at the end of the notice, once its last gap has made it `whole`.
+spec fn Search.finishes(
+  self,
+  context: Context,
+  group: [Draft],
+  whole: [Draft],
+  marked: Notice,
+  selection: Selection,
+) -> Bool {
+  (every draft in whole {
+    if draft.selects(selection) { draft.measures(marked, selection) }
+  })
+    and if @group_answers(context, group, through(marked.parts, Rival { selection })) {
+      has_winner(whole, marked, selection, @max_length)
+    }
+}
+
+proof fn group_finishes(
+  search: Search,
+  context: Context,
+  group: [Draft],
+  whole: [Draft],
+  marked: Notice,
+  selection: Selection,
+) {
+  spec end = through(marked.parts, Rival { selection })
+  spec last_gap = context.mender.last_gap().char_count()
+
+  require marked.is_well_numbered() and search.rules.dependencies == marked.dependencies
+  require search.group_records(context, group, end) and whole.size == group.size
+  require every at, draft in group {
+    whole[at].trail == draft.trail
+      and whole[at].score == draft.score
+      and whole[at].length == draft.length + last_gap
+  }
+
+  claim search.finishes(context, group, whole, marked, selection)
+
+  follows_the_notice(marked, selection)
+  prove if context.mender == mend.progress(end.pieces).mender {
+    version.selected_length(marked.parts, selection) == length_of(end) + last_gap
+  }
+
+  prove every at, draft in whole {
+    if draft.selects(selection) { draft.measures(marked, selection) }
+  } by {
+    prove search.is_record(context, group[at], end) and follows(group[at].trail, end)
+    prove every id, _ in selection { id < end.next }
+    prove meets_needs(marked.dependencies, selection)
+  }
+
+  prove every at, draft in group {
+    if search.is_answer(context, draft, end) {
+      outdoes(
+        whole[at],
+        version.selected_length(marked.parts, selection),
+        version.selected_score(marked.parts, selection),
+        search.max_length,
+      )
+    }
+  }
+}

@@ -2,7 +2,7 @@
 import ./channel { Channel }
 import ./notice { Notice }
 import ./search { Draft }
-import ./version { Version }
+import ./version { Selection, Version, is_allowed, selected_length, selected_score }
 
 // The best version that fits a channel, or the shortest of all if none does.
 pub data Outcome { channel: Channel, version: Version }
@@ -25,11 +25,47 @@ spec fn is_faithful(marked: Notice, chosen: Version) -> Bool {
   }
 }
 
+// No version that fits scores more, or scores the same and is shorter. One that doesn't fit is only
+// chosen if it's the shortest of all.
+spec fn is_best(marked: Notice, chosen: Version, limit: Int) -> Bool {
+  every other: Selection {
+    if is_allowed(marked, other) {
+      length = selected_length(marked.parts, other)
+      score = selected_score(marked.parts, other)
+      if chosen.text.char_count() > limit {
+        chosen.text.char_count() <= length
+      } else {
+        length > limit
+          or score < chosen.score
+          or (score == chosen.score and chosen.text.char_count() <= length)
+      }
+    }
+  }
+}
+
+spec fn is_version_of(marked: Notice, chosen: Version) -> Bool {
+  any selection: Selection {
+    is_allowed(marked, selection) and chosen.renders(marked, selection)
+  }
+}
+
 pub fn fit(marked: Notice, channels: [Channel]) -> List<Outcome> {
   proved require marked.is_well_numbered()
   claim if succeeds { result.map(outcome => outcome.channel) == channels }
   claim if succeeds {
     every outcome in result { is_faithful(marked, outcome.version) }
+  }
+
+  claim if succeeds {
+    every outcome in result {
+      is_version_of(marked, outcome.version)
+        and is_best(marked, outcome.version, outcome.channel.limit)
+    }
+  }
+
+  // A notice is only refused if it has no version at all.
+  claim if fails {
+    every selection: Selection { not is_allowed(marked, selection) }
   }
 
   max_length = channels.map(each => Int(each.limit)).max() else return []
@@ -40,19 +76,12 @@ pub fn fit(marked: Notice, channels: [Channel]) -> List<Outcome> {
 }
 
 fn version_for(marked: Notice, contenders: [Draft], target: Channel) -> Version {
+  proved require search.are_contenders(contenders, marked, target.limit)
   claim is_faithful(marked, result)
+  claim is_version_of(marked, result) and is_best(marked, result, target.limit)
 
   draft = contenders.last_where(each => each.length <= target.limit) else contenders[0]
-  chosen = version.render(marked, draft.selection())
-  if chosen.length() != draft.length or chosen.score != draft.score {
-    panic("the search and the printer disagree about a version")
-  }
-
-  for dependency in marked.dependencies {
-    if chosen.phrases.has(dependency.phrase) and not chosen.phrases.has(dependency.needs) {
-      panic("the search broke a dependency")
-    }
-  }
-
-  chosen
+  selection = draft.selection()
+  proof version.only_selected_phrases_appear(marked.parts, selection)
+  version.render(marked, selection)
 }

@@ -137,7 +137,6 @@ table Token | text: Str {
   backslash | "\\"
 }
 
-// `fit` panics if the length that it searched by isn't the length of the text.
 test "any notice is refused or fitted, and more room never scores less" (tokens: List<Token>) {
   marked = markup.parse(tokens.map(token => token.text).join("")) catch _ { return }
   outcomes = fit(marked, List.filled_by(40, at => Channel { name: "{at}", limit: at + 1 }))

@@ -81,6 +81,20 @@ pub spec fn part_phrases(part: Part, selection: Selection) -> [PhraseId] {
   }
 }
 
+pub proof fn only_selected_phrases_appear(parts: [Part], selection: Selection) {
+  claim every id in selected_phrases(parts, selection) { selection.has(id) }
+
+  prove every part in parts {
+    every id in part_phrases(part, selection) { selection.has(id) }
+  } by {
+    if part is :phrase(phrase)
+        and selection.get(phrase.id) is some(chosen)
+        and chosen < phrase.wordings.size {
+      only_selected_phrases_appear(phrase.wordings[chosen].parts, selection)
+    }
+  }
+}
+
 pub spec fn selected_length(parts: [Part], selection: Selection) -> Int {
   mend.joined(selected_pieces(parts, selection)).char_count()
 }
@@ -102,14 +116,20 @@ pub spec fn part_score(part: Part, selection: Selection) -> Int {
 // To a proof, this is none for a call that doesn't return.
 pub fn known_is_aside(phrase: Phrase) -> Bool? { phrase.is_aside() }
 
+// The version has the selection's text, score and phrases.
+pub spec fn Version.renders(self, marked: Notice, selection: Selection) -> Bool {
+  pieces = selected_pieces(marked.parts, selection)
+  @text.bytes == mend.joined(pieces)
+    and spelling.spells(@text.bytes, pieces)
+    and @score == selected_score(marked.parts, selection)
+    and every id: PhraseId {
+      @phrases.has(id) == selected_phrases(marked.parts, selection).has(id)
+    }
+}
+
 pub fn render(marked: Notice, selection: Selection) -> Version {
   claim has_unmarked_text(marked, result.text)
-  claim spelling.spells(result.text.bytes, selected_pieces(marked.parts, selection))
-  claim result.text.bytes == mend.joined(selected_pieces(marked.parts, selection))
-  claim result.score == selected_score(marked.parts, selection)
-  claim every id: PhraseId {
-    result.phrases.has(id) == selected_phrases(marked.parts, selection).has(id)
-  }
+  claim result.renders(marked, selection)
 
   scores = scores_of(marked.parts, selection)
   Version {

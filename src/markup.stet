@@ -37,7 +37,7 @@ pub fn parse(source: Str) -> Notice {
   refuse_controls(text)
 
   var parser = Parser { input: scan.new(text), lines: scan.LineIndex.new(text) }
-  parser.input.skip_while(white_space)
+  _ = parser.leading_space()
   parts = parser.parts() catch TooDeep(_) {
     fail parser.input.error("phrases are nested too deeply")
   }

@@ -49,6 +49,10 @@ test "a backslash escapes a mark, or joins two lines" {
   expect full("a \\\nb") == "a b"
 }
 
+test "white space at the notice's start is dropped, even after a joined line" {
+  expect full(each("\\\n  a", " \\\n\n\\\n a")) == "a"
+}
+
 expect full("\u{feff}a\r\n\r\nb\r\n") == "a\n\nb"
 
 test "a mistake is reported where it is" {

@@ -4,10 +4,16 @@
 //     {3: a required phrase | 1: its shorter wording}
 //     [3 #bus: a phrase with a name]
 //     [3 needs #bus: a phrase that depends on it]
+part proofs/markup
+
 import scan
 import unicode
 import ./notice { Dependency, Gap, Notice, Part, Phrase, PhraseId, Score, Wording, separators }
 import ./notice { are_between, are_in_order, holds_its_ids, reaches }
+import ./transcript {
+  Token, after_colon, after_run, after_space, bytes, from_mark, lead, lead_size, without_lead,
+  margins, moved_out, parsed, run_of, space_of, typed, typed_wording,
+}
 
 const marks = ascii_set(`[]{}|\`)
 const digits = ascii_set("0123456789")
@@ -32,6 +38,9 @@ spec fn Parser.knows_only_read_phrases(self) -> Bool {
 
 pub fn parse(source: Str) -> Notice {
   claim if succeeds { result.is_well_numbered() }
+  claim if succeeds {
+    parsed(result.parts) == typed(transcript.notice_in(source), 0)
+  }
 
   text = source.trim_prefix("\u{feff}").replace("\r\n", "\n")
   refuse_controls(text)
@@ -69,30 +78,59 @@ fn Parser.parts(edit self) -> List<Part> {
 
   claim if succeeds and (old self).knows_only_read_phrases() { @knows_only_read_phrases() }
 
+  claim if succeeds {
+    typed(old @unread(), old @next_id) == continued(parsed(result), @ahead())
+  }
+
+  claim if succeeds {
+    have_text(result) and @unread().first() is none | some(']' | '}' | '|')
+  }
+
   var parts = List<Part>()
   loop {
+    invariant have_text(parts)
+    invariant typed(old @unread(), old @next_id)
+      == continued(parsed(parts), typed(@unread(), @next_id))
     invariant are_in_order(parts) and are_between(parts, old @next_id, @next_id)
     invariant old @next_id <= @next_id
       and (@next_id == old @next_id or reaches(parts, @next_id - 1))
     invariant if (old self).knows_only_read_phrases() { @knows_only_read_phrases() }
 
+    spec earlier = parsed(parts)
+    spec later = typed(@unread(), @next_id)
     text = @text()
     if @input.peek() is not some('[' | '{') {
-      trimmed = text.trim_end()
+      trimmed = text.trim_end_chars(white_space)
       add_text(edit parts, trimmed)
       add_margin(edit parts, text[trimmed.size..])
+      proof ends_wording(earlier, trimmed.bytes, text[trimmed.size..].bytes, @ahead())
+      prove later == bytes(trimmed.bytes) + moved_out(margins(text[trimmed.size..].bytes), @ahead())
       return parts
     }
 
     add_text(edit parts, text)
-    parts.append(with_margins_outside(@phrase()))
+    prove later == bytes(text.bytes) + @ahead()
+    phrase = @phrase()
+    proof continues_with_phrase(earlier, text.bytes, phrase, typed(@unread(), @next_id))
+    parts.append(with_margins_outside(phrase))
   }
 }
 
 // Reads up to the next mark that isn't escaped.
 fn Parser.text(edit self) -> Text {
+  claim if succeeds {
+    result.bytes == run_of(old @unread()) and @unread() == after_run(old @unread())
+  }
+
+  claim if succeeds {
+    @unread().first() is none | some('[' | ']' | '{' | '}' | '|')
+  }
+
   var text = ""
   loop {
+    invariant run_of(old @unread()) == text.bytes + run_of(@unread())
+    invariant after_run(old @unread()) == after_run(@unread())
+
     text.add(@input.eat_until_one_of(marks))
     start = @input.offset()
     if not @input.eat(`\`) { return text }
@@ -106,6 +144,9 @@ fn Parser.text(edit self) -> Text {
 }
 
 fn add_text(edit parts: List<Part>, text: Str) {
+  claim parsed(parts) == parsed(old parts) + bytes(text.bytes)
+  claim if have_text(old parts) { have_text(parts) }
+
   rest = text.trim_start_chars(separators)
   words = rest.trim_end_chars(separators)
   add_gap(edit parts, text[..text.size - rest.size])
@@ -120,6 +161,8 @@ fn add_gap(edit parts: List<Part>, gap: Str) {
 }
 
 fn add_margin(edit parts: List<Part>, margin: Str) {
+  claim parsed(parts) == parsed(old parts) + margins(margin.bytes)
+
   if not margin.is_empty() {
     parts.push(:margin(Gap.of(margin) else panic("a margin is white space")))
   }
@@ -131,28 +174,57 @@ fn is_margin(part: Part) -> Bool { part is :margin(_) }
 // One that came out of a nested phrase is treated alike, so it can move through several brackets.
 fn with_margins_outside(take phrase: Phrase) -> List<Part> {
   proved require holds_its_ids(phrase)
+  proved require every wording in phrase.wordings { have_text(wording.parts) }
   claim are_in_order(result)
     and are_between(result, old phrase.id, old phrase.end)
     and reaches(result, old phrase.end - 1)
 
+  claim have_text(result) and parsed(result) == with_margins_moved(old phrase)
+
+  spec typed_wordings = phrase.wordings
   var before = List<Part>(), after = List<Part>()
   for index, edit wording in phrase.wordings {
+    invariant every at in 0..index {
+      phrase.wordings[at].score == typed_wordings[at].score
+        and parsed(phrase.wordings[at].parts) == core(parsed(typed_wordings[at].parts))
+    }
+
+    invariant have_text(before) and have_text(after)
+    invariant if index == 0 {
+      before.is_empty()
+    } else {
+      parsed(before) == lead(parsed(typed_wordings[0].parts))
+        and parsed(after) == trail(parsed(typed_wordings[index - 1].parts))
+    }
+
     first = wording.parts.find_where(part => not is_margin(part)) else panic("it has words")
     last = wording.parts.find_last_where(part => not is_margin(part)) else panic("it has words")
+    proof margins_split_off(wording.parts, first, last)
     after = wording.parts.split_off(last + 1)
     if index == 0 { before.extend(wording.parts[..first]) }
     wording.parts.remove_range(0, first)
   }
 
+  proof same_wordings(phrase.wordings, typed_wordings)
   before + [:phrase(phrase)] + after
 }
 
 fn Parser.phrase(edit self) -> Phrase {
+  proved require transcript.starts_phrase(@unread())
+
   claim if succeeds {
     result.id == old @next_id and result.end == @next_id and holds_its_ids(result)
   }
 
   claim if succeeds and (old self).knows_only_read_phrases() { @knows_only_read_phrases() }
+
+  claim if succeeds {
+    old @ahead() == continued(with_margins_moved(result), typed(@unread(), @next_id))
+  }
+
+  claim if succeeds {
+    every wording in result.wordings { have_text(wording.parts) }
+  }
 
   start = @input.offset()
   is_optional = @input.next() == '['
@@ -161,20 +233,32 @@ fn Parser.phrase(edit self) -> Phrase {
   @next_id += 1
 
   var wordings: List<Wording> = [@wording(first_of: id)]
+  proof first_wording_opens(old @unread(), id, wordings[0], @ahead())
   while @input.eat("|") {
+    invariant wordings.size > 0 and every wording in wordings { have_text(wording.parts) }
+    invariant old @ahead()
+      == opened(id, is_optional, wordings) + moved_out(last_trail(wordings), @ahead())
     invariant id < @next_id and every wording in wordings {
       are_in_order(wording.parts) and are_between(wording.parts, id + 1, @next_id)
     }
 
     invariant if (old self).knows_only_read_phrases() { @knows_only_read_phrases() }
 
-    wordings.push(@wording())
+    spec (after_bar, count) = (@unread(), @next_id)
+    wording = @wording()
+    proof next_wording_follows(after_bar, count, id, is_optional, wordings, wording, @ahead())
+    wordings.push(wording)
   }
 
   if not @input.eat(closer) {
     fail @input.error_at(start, "this phrase has no closing {closer}")
   }
 
+  proof phrase_closes(
+    opened(id, is_optional, wordings),
+    last_trail(wordings),
+    typed(@unread(), @next_id),
+  )
   Phrase { id, end: @next_id, line: @lines.line_at(start), is_optional, wordings }
 }
 
@@ -188,10 +272,12 @@ fn Parser.wording(edit self, first_of: PhraseId? = none) -> Wording {
 
   claim if succeeds and (old self).knows_only_read_phrases() { @knows_only_read_phrases() }
 
-  @input.skip_while(white_space)
+  claim if succeeds { is_wording_of(result, old @unread(), old @next_id, @ahead()) }
+
+  @skip_space()
   start = @input.offset()
   score = @score()
-  @input.skip_while(white_space)
+  @skip_space()
   if @input.rest.starts_with("#") or @input.rest.starts_with("needs") {
     phrase = first_of else fail @input.error("a name or a need goes on a phrase's first wording")
     @name_and_needs(phrase)
@@ -202,21 +288,44 @@ fn Parser.wording(edit self, first_of: PhraseId? = none) -> Wording {
     fail @input.error_at(start, "a score is followed by a colon and a space, as in [3: words]")
   }
 
+  prove @unread() == after_colon(old @unread())
   _ = @input.eat(" ")
+  prove @unread() == transcript.after_heading(old @unread())
   var parts = List<Part>()
   add_margin(edit parts, @leading_space())
-  parts.append(@parts())
+  spec space = parsed(parts)
+  rest = @parts()
+  spec later = rest
+  parts.append(rest)
   if not parts.any(always_prints) {
     fail @input.error_at(start, "this wording needs some words that aren't optional")
   }
 
+  proof has_a_core_if_it_prints(later)
+  proof continued_after(space, parsed(later), @ahead())
   Wording { score, parts }
+}
+
+fn Parser.skip_space(edit self) {
+  claim @unread() == (old @unread()).trim_start_chars(white_space)
+  claim after_colon(@unread()) == after_colon(old @unread())
+
+  @input.skip_while(white_space)
 }
 
 // Reads white space, which a \ at a line's end doesn't interrupt.
 fn Parser.leading_space(edit self) -> Text {
+  claim result.bytes == space_of(old @unread()) and @unread() == after_space(old @unread())
+
   var space: Text = @input.eat_while(white_space)
-  while @input.eat("\\\n") { space.add(@input.eat_while(white_space)) }
+  while @input.eat("\\\n") {
+    invariant @unread().skip(0, white_space) == 0
+    invariant space_of(old @unread()) == space.bytes + space_of(@unread())
+    invariant after_space(old @unread()) == after_space(@unread())
+
+    space.add(@input.eat_while(white_space))
+  }
+
   space
 }
 
@@ -230,6 +339,13 @@ fn always_prints(part: Part) -> Bool {
 }
 
 fn Parser.score(edit self) -> Score {
+  claim if succeeds {
+    parsed_int((old @unread())[..(old @unread()).skip(0, digits)]) == result
+      and @unread() == (old @unread()).trim_start_chars(digits)
+  }
+
+  claim after_colon(@unread()) == after_colon(old @unread())
+
   start = @input.offset()
   written = @input.eat_while(digits)
   if written.is_empty() {
@@ -246,6 +362,7 @@ fn Parser.score(edit self) -> Score {
 fn Parser.name_and_needs(edit self, phrase: PhraseId) {
   proved require phrase < @next_id
   claim if (old self).knows_only_read_phrases() { @knows_only_read_phrases() }
+  claim after_colon(@unread()) == after_colon(old @unread())
 
   start = @input.offset()
   if @name() is some(name) {
@@ -255,7 +372,7 @@ fn Parser.name_and_needs(edit self, phrase: PhraseId) {
 
   if not @input.eat("needs") { return }
 
-  @input.skip_while(white_space)
+  @skip_space()
   if @input.peek() != '#' {
     fail @input.error("expected a name, as in [2 needs #bus: words]")
   }
@@ -269,12 +386,25 @@ fn Parser.name_and_needs(edit self, phrase: PhraseId) {
 
 // Reads a #name and the white space after it, if one comes next.
 fn Parser.name(edit self) -> Text? {
+  claim after_colon(@unread()) == after_colon(old @unread())
+
   if not @input.eat("#") { return none }
 
-  name: Text = @input.eat_chars_while(c => unicode.is_letter(c) or c.is_digit() or c is '-' | '_')
+  spec start = @unread()
+  name: Text = @input.eat_chars_while(is_name_char)
+  prove every byte in name.bytes { byte is not ':' | '#' | ' ' | '\t' | '\n' }
+  prove start == name.bytes + @unread()
+  proof skips_no_colon(start, name.size)
   if name.is_empty() { fail @input.error("expected a name after the #") }
-  @input.skip_while(white_space)
+  @skip_space()
   name
+}
+
+fn is_name_char(c: Char) -> Bool {
+  claim if c is ':' | '#' | ' ' | '\t' | '\n' { not result }
+  claim if c == 'n' { result }
+
+  unicode.is_letter(c) or c.is_digit() or c is '-' | '_'
 }
 
 fn Parser.dependencies(self) -> List<Dependency> {

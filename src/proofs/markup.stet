@@ -1,0 +1,234 @@
+part of markup
+
+spec fn Parser.unread(self) -> [u8] { @input.rest.bytes }
+
+proof fn skips_no_colon(text: [u8], count: Int) {
+  require 0 <= count <= text.size and not text[..count].has(':')
+  claim after_colon(text[count..]) == after_colon(text)
+}
+
+// The tokens that are still to come, when the parser is at a mark.
+spec fn Parser.ahead(self) -> [Token] { from_mark(@unread(), @next_id) }
+
+// Each part but a margin has at least one token.
+spec fn have_text(parts: [Part]) -> Bool {
+  every part in parts { part is not :words("") | :gap("") }
+}
+
+// A wording's tokens are its lead, its core and its trail. The first and the last are margins.
+spec fn trail_start(tokens: [Token]) -> Int {
+  if tokens.find_last_where(token => token is not :margin(_)) is some(last) { last + 1 } else { 0 }
+}
+
+spec fn trail(tokens: [Token]) -> [Token] { tokens[trail_start(tokens)..] }
+
+spec fn has_core(tokens: [Token]) -> Bool {
+  any token in tokens { token is not :margin(_) }
+}
+
+spec fn core(tokens: [Token]) -> [Token] {
+  if has_core(tokens) { tokens[lead_size(tokens)..trail_start(tokens)] } else { [] }
+}
+
+// What has been parsed, followed by what's to come. Only then is it known where its trail goes.
+spec fn continued(tokens: [Token], later: [Token]) -> [Token] {
+  tokens[..trail_start(tokens)] + moved_out(trail(tokens), later)
+}
+
+spec fn is_wording_of(wording: Wording, text: [u8], count: Int, later: [Token]) -> Bool {
+  have_text(wording.parts)
+    and has_core(parsed(wording.parts))
+    and wording.score == transcript.score_of(text)
+    and typed_wording(text, count) == continued(parsed(wording.parts), later)
+}
+
+// A phrase's tokens as far as its closing bracket.
+spec fn opened(id: Int, is_optional: Bool, wordings: [Wording]) -> [Token] {
+  first = wordings.first() else return []
+  lead(parsed(first.parts)) + [Token.open(id, is_optional)] + cores(wordings)
+}
+
+spec fn cores(wordings: [Wording]) -> [Token] {
+  wordings.flat_map(wording => [Token.wording(wording.score)] + core(parsed(wording.parts)))
+}
+
+spec fn last_trail(wordings: [Wording]) -> [Token] {
+  claim not has_core(result)
+
+  if wordings.last() is some(last) { trail(parsed(last.parts)) } else { [] }
+}
+
+spec fn with_margins_moved(phrase: Phrase) -> [Token] {
+  opened(phrase.id, phrase.is_optional, phrase.wordings)
+    + [Token.close]
+    + last_trail(phrase.wordings)
+}
+
+proof fn continued_from(start: [Token], space: [Token], later: [Token]) {
+  require start.last() is not some(:margin(_)) and not has_core(space)
+  claim continued(start + space, later) == start + moved_out(space, later)
+
+  prove trail_start(start + space) == start.size
+}
+
+proof fn continued_after(earlier: [Token], tokens: [Token], later: [Token]) {
+  require has_core(tokens)
+  claim continued(earlier + tokens, later) == earlier + continued(tokens, later)
+  claim has_core(earlier + tokens)
+
+  start = tokens[..trail_start(tokens)]
+  continued_from(earlier + start, trail(tokens), later)
+  prove earlier + start + trail(tokens) == earlier + tokens
+}
+
+proof fn moved_out_twice(first: [Token], second: [Token], later: [Token]) {
+  require not has_core(second)
+  claim moved_out(first, moved_out(second, later)) == moved_out(first + second, later)
+
+  if later.first() is some(:close) { moved_out_twice(first, second, later[1..]) }
+}
+
+proof fn continued_twice(earlier: [Token], tokens: [Token], later: [Token]) {
+  require tokens.first() is not some(:close | :wording(_))
+  claim continued(earlier, continued(tokens, later)) == continued(earlier + tokens, later)
+
+  start = earlier[..trail_start(earlier)]
+  prove earlier == start + trail(earlier)
+  if has_core(tokens) {
+    continued_after(earlier, tokens, later)
+    prove continued(tokens, later).first() == tokens.first()
+  } else {
+    moved_out_twice(trail(earlier), tokens, later)
+    continued_from(start, trail(earlier) + tokens, later)
+    prove continued(tokens, later) == moved_out(tokens, later)
+  }
+}
+
+proof fn ends_wording(earlier: [Token], words: [u8], space: [u8], later: [Token]) {
+  claim continued(earlier, bytes(words) + moved_out(margins(space), later))
+    == continued(earlier + bytes(words) + margins(space), later)
+
+  continued_from(bytes(words), margins(space), later)
+  continued_twice(earlier, bytes(words) + margins(space), later)
+}
+
+proof fn continues_with_phrase(earlier: [Token], run: [u8], phrase: Phrase, later: [Token]) {
+  spec tokens = with_margins_moved(phrase)
+  claim continued(earlier, bytes(run) + continued(tokens, later))
+    == continued(earlier + bytes(run) + tokens, later)
+
+  prove tokens[opened(phrase.id, phrase.is_optional, phrase.wordings).size] is :close
+  prove tokens[0] is :margin(_) | :open(_, _)
+  continued_after(bytes(run), tokens, later)
+  continued_twice(earlier, bytes(run) + tokens, later)
+}
+
+proof fn lead_comes_off(tokens: [Token], later: [Token]) {
+  require has_core(tokens)
+  claim lead(continued(tokens, later)) == lead(tokens)
+  claim without_lead(continued(tokens, later)) == core(tokens) + moved_out(trail(tokens), later)
+
+  prove lead_size(tokens) < trail_start(tokens)
+  prove continued(tokens, later)[lead_size(tokens)] == tokens[lead_size(tokens)]
+  prove lead_size(continued(tokens, later)) == lead_size(tokens)
+}
+
+proof fn first_wording_opens(text: [u8], id: Int, wording: Wording, later: [Token]) {
+  require transcript.starts_phrase(text) and is_wording_of(wording, text[1..], id + 1, later)
+  claim from_mark(text, id)
+    == opened(id, text[0] == '[', [wording]) + moved_out(last_trail([wording]), later)
+
+  lead_comes_off(parsed(wording.parts), later)
+}
+
+proof fn next_wording_follows(
+  after_bar: [u8],
+  count: Int,
+  id: Int,
+  is_optional: Bool,
+  wordings: [Wording],
+  wording: Wording,
+  later: [Token],
+) {
+  require wordings.size > 0 and is_wording_of(wording, after_bar, count, later)
+  claim opened(id, is_optional, wordings)
+      + moved_out(last_trail(wordings), from_mark(['|'] + after_bar, count))
+    == opened(id, is_optional, wordings + [wording])
+      + moved_out(last_trail(wordings + [wording]), later)
+
+  lead_comes_off(parsed(wording.parts), later)
+  prove (['|'] + after_bar)[1..] == after_bar
+}
+
+proof fn phrase_closes(start: [Token], space: [Token], later: [Token]) {
+  require not has_core(space)
+  claim start + moved_out(space, [Token.close] + later)
+    == continued(start + [Token.close] + space, later)
+
+  continued_from(start + [Token.close], space, later)
+}
+
+proof fn has_core_unless_margin(part: Part) {
+  require have_text([part])
+  claim if part is :margin(_) {
+    not has_core(transcript.parsed_part(part))
+  } else {
+    tokens = transcript.parsed_part(part)
+    tokens.size > 0 and tokens[0] is not :margin(_) and tokens[tokens.size - 1] is not :margin(_)
+  }
+}
+
+proof fn has_a_core_if_it_prints(parts: [Part]) {
+  require have_text(parts)
+  claim has_core(parsed(parts)) == any part in parts { part is not :margin(_) }
+
+  if parts.last() is some(last) {
+    has_a_core_if_it_prints(parts[..parts.size - 1])
+    has_core_unless_margin(last)
+    prove parsed(parts) == parsed(parts[..parts.size - 1]) + transcript.parsed_part(last)
+  }
+}
+
+proof fn margins_split_off(parts: [Part], first: Size, last: Size) {
+  require have_text(parts) and first <= last < parts.size
+  require parts[first] is not :margin(_) and parts[last] is not :margin(_)
+  require every at, part in parts { first <= at <= last or part is :margin(_) }
+  claim parsed(parts[..first]) == lead(parsed(parts))
+  claim parsed(parts[first..last + 1]) == core(parsed(parts))
+  claim parsed(parts[last + 1..]) == trail(parsed(parts))
+
+  before = parsed(parts[..first])
+  middle = parsed(parts[first..last + 1])
+  after = parsed(parts[last + 1..])
+  has_a_core_if_it_prints(parts[..first])
+  has_a_core_if_it_prints(parts[last + 1..])
+  has_core_unless_margin(parts[first])
+  has_core_unless_margin(parts[last])
+  prove parts == parts[..first] + parts[first..last + 1] + parts[last + 1..]
+  prove middle == transcript.parsed_part(parts[first]) + parsed(parts[first + 1..last + 1])
+  prove middle == parsed(parts[first..last]) + transcript.parsed_part(parts[last])
+  prove parsed(parts) == before + middle + after
+  three_parts(before, middle, after)
+}
+
+proof fn three_parts(before: [Token], middle: [Token], after: [Token]) {
+  require not has_core(before) and not has_core(after) and middle.size > 0
+  require middle[0] is not :margin(_) and middle[middle.size - 1] is not :margin(_)
+
+  spec whole = before + middle + after
+  claim lead(whole) == before and core(whole) == middle and trail(whole) == after
+
+  prove whole[before.size] == middle[0]
+    and whole[before.size + middle.size - 1] == middle[middle.size - 1]
+  prove lead_size(whole) == before.size and trail_start(whole) == before.size + middle.size
+}
+
+proof fn same_wordings(trimmed: [Wording], wordings: [Wording]) {
+  require trimmed.size == wordings.size
+  require every at, wording in wordings {
+    trimmed[at].score == wording.score and parsed(trimmed[at].parts) == core(parsed(wording.parts))
+  }
+
+  claim trimmed.flat_map(wording => [Token.wording(wording.score)] + parsed(wording.parts))
+    == cores(wordings)
+}

@@ -1,0 +1,147 @@
+// What a notice says, read from left to right by the rules in README.md, with no tree and no
+// Scanner. It's only for claims, and says nothing useful about a notice that has a mistake.
+import ./notice { Part, Phrase, Wording }
+
+const marks = ascii_set(`[]{}|\`)
+const digits = ascii_set("0123456789")
+const white_space = ascii_set(" \t\n")
+
+// A `margin` is a byte of white space from just inside a bracket, or from the notice's end.
+pub spec type Token =
+  | byte(u8)
+  | margin(u8)
+  | open(id: Int, is_optional: Bool)
+  | wording(score: Int)
+  | close
+
+// A byte-order mark and white space at the start are dropped, and CR LF is one line break.
+pub spec fn notice_in(source: Str) -> [u8] {
+  after_space(source.trim_prefix("\u{feff}").replace("\r\n", "\n"))
+}
+
+// `count` is the number of phrases that were opened before the text.
+pub spec fn typed(text: [u8], count: Int) -> [Token] {
+  decreases (text.size, 1)
+
+  run = run_of(text)
+  rest = after_run(text)
+  if starts_phrase(rest) { return bytes(run) + from_mark(rest, count) }
+
+  words = run.trim_end_chars(white_space)
+  bytes(words) + moved_out(margins(run[words.size..]), from_mark(rest, count))
+}
+
+pub spec fn starts_phrase(text: [u8]) -> Bool { text.first() is some('[' | '{') }
+
+// White space that starts a first wording stands before the bracket, and that of a later one is
+// padding.
+pub spec fn from_mark(text: [u8], count: Int) -> [Token] {
+  decreases (text.size, 0)
+
+  mark = text.first() else return []
+  rest = text[1..]
+  if mark is ']' | '}' { return [Token.close] + typed(rest, count) }
+
+  body = typed_wording(rest, if mark == '|' { count } else { count + 1 })
+  wording = [Token.wording(score_of(rest))] + without_lead(body)
+  if mark == '|' { wording } else { lead(body) + [Token.open(count, mark == '[')] + wording }
+}
+
+pub spec fn typed_wording(text: [u8], count: Int) -> [Token] {
+  decreases (text.size, 2)
+
+  body = after_heading(text)
+  margins(space_of(body)) + typed(after_space(body), count)
+}
+
+// White space moves out through each closing bracket that it touches, and is padding before a |.
+pub spec fn moved_out(space: [Token], later: [Token]) -> [Token] {
+  match later.first() {
+    some(:close) => [Token.close] + moved_out(space, later[1..])
+    some(:wording(_)) => later
+    else => space + later
+  }
+}
+
+// The text up to the next mark that isn't escaped, as it's printed.
+pub spec fn run_of(text: [u8]) -> [u8] {
+  decreases text.size
+
+  end = text.find_in_or_end(marks)
+  if end + 2 > text.size or text[end] != '\\' { return text[..end] }
+  text[..end] + (if text[end + 1] == '\n' { [] } else { [text[end + 1]] }) + run_of(text[end + 2..])
+}
+
+pub spec fn after_run(text: [u8]) -> [u8] {
+  decreases text.size
+  claim result.size <= text.size
+
+  end = text.find_in_or_end(marks)
+  if end + 2 > text.size or text[end] != '\\' { text[end..] } else { after_run(text[end + 2..]) }
+}
+
+// The white space that the text starts with, across any joined lines.
+pub spec fn space_of(text: [u8]) -> [u8] {
+  decreases text.size
+
+  end = text.skip(0, white_space)
+  if text[end..].starts_with("\\\n") {
+    text[..end] + space_of(text[end + 2..])
+  } else {
+    text[..end]
+  }
+}
+
+pub spec fn after_space(text: [u8]) -> [u8] {
+  decreases text.size
+  claim result.size <= text.size
+
+  rest = text.trim_start_chars(white_space)
+  if rest.starts_with("\\\n") { after_space(rest[2..]) } else { rest }
+}
+
+pub spec fn score_of(heading: [u8]) -> Int {
+  text = heading.trim_start_chars(white_space)
+  parsed_int(text[..text.skip(0, digits)]) else 0
+}
+
+// A heading ends with its colon, and the one space that follows.
+pub spec fn after_heading(text: [u8]) -> [u8] {
+  claim result.size <= text.size
+
+  rest = after_colon(text)
+  if rest.first() == ' ' { rest[1..] } else { rest }
+}
+
+pub spec fn after_colon(text: [u8]) -> [u8] {
+  claim result.size <= text.size
+
+  at = text.find(':') else return []
+  text[at + 1..]
+}
+
+// The same tokens, for a notice that has been parsed.
+pub spec fn parsed(parts: [Part]) -> [Token] { parts.flat_map(part => parsed_part(part)) }
+
+pub spec fn parsed_part(part: Part) -> [Token] {
+  match part {
+    :words(words) => bytes(words.bytes)
+    :gap(gap) => bytes(gap.bytes)
+    :margin(margin) => margins(margin.bytes)
+    :phrase(phrase) => [Token.open(phrase.id, phrase.is_optional)]
+      + phrase.wordings.flat_map(wording => [Token.wording(wording.score)] + parsed(wording.parts))
+      + [Token.close]
+  }
+}
+
+pub spec fn bytes(text: [u8]) -> [Token] { text.map(byte => Token.byte(byte)) }
+
+pub spec fn margins(space: [u8]) -> [Token] { space.map(byte => Token.margin(byte)) }
+
+pub spec fn lead(tokens: [Token]) -> [Token] { tokens[..lead_size(tokens)] }
+
+pub spec fn without_lead(tokens: [Token]) -> [Token] { tokens[lead_size(tokens)..] }
+
+pub spec fn lead_size(tokens: [Token]) -> Int {
+  tokens.find_where(token => token is not :margin(_)) else tokens.size
+}

@@ -11,8 +11,9 @@ import unicode
 import ./notice { Dependency, Gap, Notice, Part, Phrase, PhraseId, Score, Wording, separators }
 import ./notice { are_between, are_in_order, holds_its_ids, reaches }
 import ./transcript {
-  Token, after_colon, after_run, after_space, bytes, from_mark, lead, lead_size, without_lead,
-  margins, moved_out, parsed, run_of, space_of, typed, typed_wording,
+  Label, labels, heading_labels, labels_from_mark, after_heading, Token, after_colon, after_run,
+  after_space, bytes, from_mark, lead, lead_size, without_lead, margins, moved_out, parsed, run_of,
+  space_of, typed, typed_wording,
 }
 
 const marks = ascii_set(`[]{}|\`)
@@ -29,17 +30,20 @@ type Parser {
   total_score: Int = 0,
   named: Map<Text, PhraseId> = Map(),
   needs: List<Need> = [],
+  labels: ProofOnly<List<Label>> = proof_only([]),  // those that have been read
 }
-
-spec fn Parser.knows_only_read_phrases(self) -> Bool {
-  (every _, phrase in @named { phrase < @next_id })
-    and every need in @needs { need.phrase < @next_id }
-}
+  claim every _, phrase in @named { phrase < @next_id }
+  claim every need in @needs { need.phrase < @next_id }
+  claim are_recorded(@labels, @named, @needs)
 
 pub fn parse(source: Str) -> Notice {
   claim if succeeds { result.is_well_numbered() }
   claim if succeeds {
     parsed(result.parts) == typed(transcript.notice_in(source), 0)
+  }
+
+  claim if succeeds {
+    transcript.are_typed_needs(result.dependencies, labels(transcript.notice_in(source), 0))
   }
 
   text = source.trim_prefix("\u{feff}").replace("\r\n", "\n")
@@ -76,8 +80,6 @@ fn Parser.parts(edit self) -> List<Part> {
       and (@next_id == old @next_id or reaches(result, @next_id - 1))
   }
 
-  claim if succeeds and (old self).knows_only_read_phrases() { @knows_only_read_phrases() }
-
   claim if succeeds {
     typed(old @unread(), old @next_id) == continued(parsed(result), @ahead())
   }
@@ -86,15 +88,17 @@ fn Parser.parts(edit self) -> List<Part> {
     have_text(result) and @unread().first() is none | some(']' | '}' | '|')
   }
 
+  claim if succeeds { (old self).labels_at_text() == @labels_at_mark() }
+
   var parts = List<Part>()
   loop {
+    invariant (old self).labels_at_text() == @labels_at_text()
     invariant have_text(parts)
     invariant typed(old @unread(), old @next_id)
       == continued(parsed(parts), typed(@unread(), @next_id))
     invariant are_in_order(parts) and are_between(parts, old @next_id, @next_id)
     invariant old @next_id <= @next_id
       and (@next_id == old @next_id or reaches(parts, @next_id - 1))
-    invariant if (old self).knows_only_read_phrases() { @knows_only_read_phrases() }
 
     spec earlier = parsed(parts)
     spec later = typed(@unread(), @next_id)
@@ -112,7 +116,10 @@ fn Parser.parts(edit self) -> List<Part> {
     prove later == bytes(text.bytes) + @ahead()
     phrase = @phrase()
     proof continues_with_phrase(earlier, text.bytes, phrase, typed(@unread(), @next_id))
+    spec tokens = with_margins_moved(phrase)
+    prove later == bytes(text.bytes) + continued(tokens, typed(@unread(), @next_id))
     parts.append(with_margins_outside(phrase))
+    prove parsed(parts) == earlier + bytes(text.bytes) + tokens
   }
 }
 
@@ -216,8 +223,6 @@ fn Parser.phrase(edit self) -> Phrase {
     result.id == old @next_id and result.end == @next_id and holds_its_ids(result)
   }
 
-  claim if succeeds and (old self).knows_only_read_phrases() { @knows_only_read_phrases() }
-
   claim if succeeds {
     old @ahead() == continued(with_margins_moved(result), typed(@unread(), @next_id))
   }
@@ -225,6 +230,8 @@ fn Parser.phrase(edit self) -> Phrase {
   claim if succeeds {
     every wording in result.wordings { have_text(wording.parts) }
   }
+
+  claim if succeeds { (old self).labels_at_mark() == @labels_at_text() }
 
   start = @input.offset()
   is_optional = @input.next() == '['
@@ -235,14 +242,13 @@ fn Parser.phrase(edit self) -> Phrase {
   var wordings: List<Wording> = [@wording(first_of: id)]
   proof first_wording_opens(old @unread(), id, wordings[0], @ahead())
   while @input.eat("|") {
+    invariant (old self).labels_at_mark() == @labels_at_mark()
     invariant wordings.size > 0 and every wording in wordings { have_text(wording.parts) }
     invariant old @ahead()
       == opened(id, is_optional, wordings) + moved_out(last_trail(wordings), @ahead())
     invariant id < @next_id and every wording in wordings {
       are_in_order(wording.parts) and are_between(wording.parts, id + 1, @next_id)
     }
-
-    invariant if (old self).knows_only_read_phrases() { @knows_only_read_phrases() }
 
     spec (after_bar, count) = (@unread(), @next_id)
     wording = @wording()
@@ -270,27 +276,18 @@ fn Parser.wording(edit self, first_of: PhraseId? = none) -> Wording {
       and old @next_id <= @next_id
   }
 
-  claim if succeeds and (old self).knows_only_read_phrases() { @knows_only_read_phrases() }
-
   claim if succeeds { is_wording_of(result, old @unread(), old @next_id, @ahead()) }
+
+  claim if succeeds {
+    @labels_at_mark()
+      == old @labels
+        + labels_of(old @unread(), first_of)
+        + labels(after_space(after_heading(old @unread())), old @next_id)
+  }
 
   @skip_space()
   start = @input.offset()
-  score = @score()
-  @skip_space()
-  if @input.rest.starts_with("#") or @input.rest.starts_with("needs") {
-    phrase = first_of else fail @input.error("a name or a need goes on a phrase's first wording")
-    @name_and_needs(phrase)
-  }
-
-  // The space tells a score from a time. Without it, [10:30 sharp] would print as "30 sharp".
-  if not @input.eat(":") or @input.peek() is not some(' ' | '\t' | '\n') {
-    fail @input.error_at(start, "a score is followed by a colon and a space, as in [3: words]")
-  }
-
-  prove @unread() == after_colon(old @unread())
-  _ = @input.eat(" ")
-  prove @unread() == transcript.after_heading(old @unread())
+  score = @heading(first_of)
   var parts = List<Part>()
   add_margin(edit parts, @leading_space())
   spec space = parsed(parts)
@@ -306,10 +303,38 @@ fn Parser.wording(edit self, first_of: PhraseId? = none) -> Wording {
   Wording { score, parts }
 }
 
+// Reads a wording's score, any name and needs, and the colon and the one space that end them.
+fn Parser.heading(edit self, first_of: PhraseId?) -> Score {
+  proved require if first_of is some(id) { id < @next_id }
+  claim if succeeds {
+    parsed_int((old @unread())[..(old @unread()).skip(0, digits)]) == result
+      and @unread() == after_heading(old @unread())
+      and @labels == old @labels + labels_of(old @unread(), first_of)
+  }
+
+  start = @input.offset()
+  score = @score()
+  @skip_space()
+  if @input.rest.starts_with("#") or @input.rest.starts_with("needs") {
+    phrase = first_of else fail @input.error("a name or a need goes on a phrase's first wording")
+    @name_and_needs(phrase)
+  }
+
+  // The space tells a score from a time. Without it, [10:30 sharp] would print as "30 sharp".
+  if not @input.eat(":") or @input.peek() is not some(' ' | '\t' | '\n') {
+    fail @input.error_at(start, "a score is followed by a colon and a space, as in [3: words]")
+  }
+
+  prove @unread() == after_colon(old @unread())
+  _ = @input.eat(" ")
+  score
+}
+
 fn Parser.skip_space(edit self) {
   claim @unread() == (old @unread()).trim_start_chars(white_space)
-  claim after_colon(@unread()) == after_colon(old @unread())
+  claim is_same_heading(@unread(), old @unread())
 
+  proof skips_nothing_of_note(@unread(), @unread().skip(0, white_space))
   @input.skip_while(white_space)
 }
 
@@ -344,8 +369,9 @@ fn Parser.score(edit self) -> Score {
       and @unread() == (old @unread()).trim_start_chars(digits)
   }
 
-  claim after_colon(@unread()) == after_colon(old @unread())
+  claim is_same_heading(@unread(), old @unread())
 
+  proof skips_nothing_of_note(@unread(), @unread().skip(0, digits))
   start = @input.offset()
   written = @input.eat_while(digits)
   if written.is_empty() {
@@ -361,25 +387,36 @@ fn Parser.score(edit self) -> Score {
 
 fn Parser.name_and_needs(edit self, phrase: PhraseId) {
   proved require phrase < @next_id
-  claim if (old self).knows_only_read_phrases() { @knows_only_read_phrases() }
   claim after_colon(@unread()) == after_colon(old @unread())
+  claim if succeeds and @unread().starts_with(":") {
+    @labels == old @labels + heading_labels(old @unread(), phrase, false)
+  }
 
   start = @input.offset()
   if @name() is some(name) {
     if @named.has(name) { fail @input.error_at(start, "two phrases are named #{name}") }
+    @labels = proof_only(@labels + [Label { phrase, name: name.bytes, is_need: false }])
     @named[name] = phrase
   }
 
+  spec before_needs = @unread()
   if not @input.eat("needs") { return }
 
+  proof skips_needs(before_needs, phrase)
   @skip_space()
   if @input.peek() != '#' {
     fail @input.error("expected a name, as in [2 needs #bus: words]")
   }
 
   loop {
+    invariant if may_follow_name(@unread()) {
+      @labels + heading_labels(@unread(), phrase, true)
+        == old @labels + heading_labels(old @unread(), phrase, false)
+    }
+
     offset = @input.offset()
     name = @name() else return
+    @labels = proof_only(@labels + [Label { phrase, name: name.bytes, is_need: true }])
     @needs.push(Need { phrase, name, offset })
   }
 }
@@ -387,6 +424,11 @@ fn Parser.name_and_needs(edit self, phrase: PhraseId) {
 // Reads a #name and the white space after it, if one comes next.
 fn Parser.name(edit self) -> Text? {
   claim after_colon(@unread()) == after_colon(old @unread())
+  claim if succeeds { (result is none) == not (old @unread()).starts_with("#") }
+  claim if succeeds and result is none { @unread() == old @unread() }
+  claim if succeeds and result is some(name) and may_follow_name(@unread()) {
+    is_label(old @unread(), name.bytes, @unread())
+  }
 
   if not @input.eat("#") { return none }
 
@@ -396,7 +438,10 @@ fn Parser.name(edit self) -> Text? {
   prove start == name.bytes + @unread()
   proof skips_no_colon(start, name.size)
   if name.is_empty() { fail @input.error("expected a name after the #") }
+  spec after_name = @unread()
   @skip_space()
+  prove if may_follow_name(@unread()) { start.find_in_or_end(transcript.name_ends) == name.size }
+  prove (old @unread())[1..] == start and start[name.size..] == after_name
   name
 }
 
@@ -408,6 +453,11 @@ fn is_name_char(c: Char) -> Bool {
 }
 
 fn Parser.dependencies(self) -> List<Dependency> {
+  claim if succeeds { transcript.are_typed_needs(result, @labels) }
+  claim if succeeds {
+    every dependency in result { dependency.phrase < @next_id and dependency.needs < @next_id }
+  }
+
   @needs.map(need => {
     needs = @named.get(need.name)
       else fail @input.error_at(need.offset, "no phrase is named #{need.name}")

@@ -1,10 +1,11 @@
 // What a notice says, read from left to right by the rules in README.md, with no tree and no
 // Scanner. It's only for claims, and says nothing useful about a notice that has a mistake.
-import ./notice { Part, Phrase, Wording }
+import ./notice { Dependency, Part }
 
 const marks = ascii_set(`[]{}|\`)
 const digits = ascii_set("0123456789")
 const white_space = ascii_set(" \t\n")
+pub const name_ends = ascii_set(" \t\n#:")
 
 // A `margin` is a byte of white space from just inside a bracket, or from the notice's end.
 pub spec type Token =
@@ -118,6 +119,58 @@ pub spec fn after_colon(text: [u8]) -> [u8] {
 
   at = text.find(':') else return []
   text[at + 1..]
+}
+
+// A #name in a phrase's heading. It's the phrase's own, unless it comes after `needs`.
+pub spec data Label { phrase: Int, name: [u8], is_need: Bool }
+
+// A label on a later wording is a mistake, so this belongs to no phrase.
+pub const no_phrase = -1
+
+pub spec fn labels(text: [u8], count: Int) -> [Label] {
+  decreases (text.size, 1)
+
+  labels_from_mark(after_run(text), count)
+}
+
+pub spec fn labels_from_mark(text: [u8], count: Int) -> [Label] {
+  decreases (text.size, 0)
+
+  mark = text.first() else return []
+  rest = text[1..]
+  body = after_space(after_heading(rest))
+  match mark {
+    '[' | '{' => heading_labels(rest, count, false) + labels(body, count + 1)
+    '|' => heading_labels(rest, no_phrase, false) + labels(body, count)
+    else => labels(rest, count)
+  }
+}
+
+pub spec fn heading_labels(text: [u8], phrase: Int, is_need: Bool) -> [Label] {
+  decreases text.size
+
+  if text.first() is none | some(':') { return [] }
+  rest = text[1..]
+  if text[0] != '#' {
+    return heading_labels(rest, phrase, is_need or text.starts_with("needs"))
+  }
+
+  end = rest.find_in_or_end(name_ends)
+  [Label { phrase, name: rest[..end], is_need }] + heading_labels(rest[end..], phrase, is_need)
+}
+
+// There's a dependency for each need, on the one phrase that has that name, and there are no
+// others.
+pub spec fn are_typed_needs(dependencies: [Dependency], typed_labels: [Label]) -> Bool {
+  needs = typed_labels.filter(label => label.is_need)
+  names = typed_labels.filter(label => not label.is_need)
+  dependencies.size == needs.size and every at, need in needs {
+    dependencies[at].phrase == need.phrase
+      and (any label in names { label.name == need.name })
+      and every label in names {
+        if label.name == need.name { label.phrase == dependencies[at].needs }
+      }
+  }
 }
 
 // The same tokens, for a notice that has been parsed.

@@ -7,6 +7,66 @@ proof fn skips_no_colon(text: [u8], count: Int) {
   claim after_colon(text[count..]) == after_colon(text)
 }
 
+spec fn are_recorded(typed_labels: [Label], named: Map<Text, PhraseId>, needs: [Need]) -> Bool {
+  opaque
+
+  names = typed_labels.filter(label => not label.is_need)
+  typed_labels.filter(label => label.is_need)
+      == needs.map(need => Label { phrase: need.phrase, name: need.name.bytes, is_need: true })
+    and names == named.entry_list()
+      .map(entry => Label { phrase: entry.value, name: entry.key.bytes, is_need: false })
+}
+
+// All of a notice's labels: those that have been read, and those that are still to come.
+spec fn Parser.labels_at_text(self) -> [Label] { @labels + labels(@unread(), @next_id) }
+
+spec fn Parser.labels_at_mark(self) -> [Label] { @labels + labels_from_mark(@unread(), @next_id) }
+
+spec fn labels_of(heading: [u8], first_of: PhraseId?) -> [Label] {
+  heading_labels(heading, if first_of is some(id) { id } else { transcript.no_phrase }, false)
+}
+
+spec fn is_same_heading(a: [u8], b: [u8]) -> Bool {
+  after_colon(a) == after_colon(b) and every phrase: Int {
+    heading_labels(a, phrase, false) == heading_labels(b, phrase, false)
+      and heading_labels(a, phrase, true) == heading_labels(b, phrase, true)
+  }
+}
+
+// Anything else is a mistake, which the parser is about to find.
+spec fn may_follow_name(text: [u8]) -> Bool { text.first() is some('#' | ':' | 'n') }
+
+spec fn is_label(text: [u8], name: [u8], rest: [u8]) -> Bool {
+  every phrase: Int {
+    every is_need: Bool {
+      heading_labels(text, phrase, is_need)
+        == [Label { phrase, name, is_need }] + heading_labels(rest, phrase, is_need)
+    }
+  }
+}
+
+proof fn skips_nothing_of_note(text: [u8], count: Int) {
+  require 0 <= count <= text.size
+  require every at in 0..count { text[at] is not '#' | ':' | 'n' }
+  claim is_same_heading(text[count..], text)
+
+  skips_no_colon(text, count)
+  if count > 0 {
+    skips_nothing_of_note(text[1..], count - 1)
+    prove text[1..][count - 1..] == text[count..]
+  }
+}
+
+proof fn skips_needs(text: [u8], phrase: PhraseId) {
+  require text.starts_with("needs")
+  claim heading_labels(text, phrase, false) == heading_labels(text[5..], phrase, true)
+  claim after_colon(text[5..]) == after_colon(text)
+
+  skips_nothing_of_note(text[1..], 4)
+  skips_no_colon(text, 5)
+  prove text[1..][4..] == text[5..]
+}
+
 // The tokens that are still to come, when the parser is at a mark.
 spec fn Parser.ahead(self) -> [Token] { from_mark(@unread(), @next_id) }
 
@@ -32,6 +92,8 @@ spec fn core(tokens: [Token]) -> [Token] {
 
 // What has been parsed, followed by what's to come. Only then is it known where its trail goes.
 spec fn continued(tokens: [Token], later: [Token]) -> [Token] {
+  opaque
+
   tokens[..trail_start(tokens)] + moved_out(trail(tokens), later)
 }
 
@@ -59,6 +121,8 @@ spec fn last_trail(wordings: [Wording]) -> [Token] {
 }
 
 spec fn with_margins_moved(phrase: Phrase) -> [Token] {
+  opaque
+
   opened(phrase.id, phrase.is_optional, phrase.wordings)
     + [Token.close]
     + last_trail(phrase.wordings)

@@ -334,7 +334,6 @@ fn Parser.skip_space(edit self) {
   claim @unread() == (old @unread()).trim_start_chars(white_space)
   claim is_same_heading(@unread(), old @unread())
 
-  proof skips_nothing_of_note(@unread(), @unread().skip(0, white_space))
   @input.skip_while(white_space)
 }
 

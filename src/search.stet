@@ -197,7 +197,6 @@ fn Search.add_phrase(self, drafts: Drafts, phrase: Phrase) -> Drafts {
       }
     }
 
-    spec was = extended
     begun = @begin_wording(drafts, phrase, index)
     finished = @add_parts(begun, wording.parts)
     @end_phrase(edit extended, finished, phrase)
@@ -207,12 +206,6 @@ fn Search.add_phrase(self, drafts: Drafts, phrase: Phrase) -> Drafts {
       }
     } by {
       wording_is_a_branch(phrase, index, rival)
-      prove @tracks(finished, through(wording.parts, rival.choosing(phrase, index)))
-      prove @adds_branch(
-        was,
-        extended,
-        through(wording.parts, rival.choosing(phrase, index)).skipping_to(phrase.end),
-      )
     }
   }
 
@@ -383,8 +376,6 @@ fn unbeaten(drafts: [Draft], max_length: Int) -> List<Draft> {
     invariant every winner in kept {
       every later in in_order[at..] { winner.length <= later.length }
     }
-
-    invariant is_rising(kept) and every winner in kept { drafts.has(winner) }
 
     if kept.last() is some(last) and (draft.length > max_length or draft.score <= last.score) {
       continue

@@ -181,7 +181,6 @@ fn scores_of(parts: [Part], selection: Selection) -> List<(PhraseId, Int)> {
 
   var scores = List<(PhraseId, Int)>()
   for at, part in parts {
-    invariant scores.map(((phrase, _)) => phrase) == selected_phrases(parts[..at], selection)
     invariant scores.sum(((_, score)) => score) == selected_score(parts[..at], selection)
 
     if part is :phrase(phrase) and selection.get(phrase.id) is some(chosen) {

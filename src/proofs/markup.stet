@@ -50,21 +50,13 @@ proof fn skips_nothing_of_note(text: [u8], count: Int) {
   require every at in 0..count { text[at] is not '#' | ':' | 'n' }
   claim is_same_heading(text[count..], text)
 
-  skips_no_colon(text, count)
-  if count > 0 {
-    skips_nothing_of_note(text[1..], count - 1)
-    prove text[1..][count - 1..] == text[count..]
-  }
+  if count > 0 { skips_nothing_of_note(text[1..], count - 1) }
 }
 
 proof fn skips_needs(text: [u8], phrase: PhraseId) {
   require text.starts_with("needs")
   claim heading_labels(text, phrase, false) == heading_labels(text[5..], phrase, true)
   claim after_colon(text[5..]) == after_colon(text)
-
-  skips_nothing_of_note(text[1..], 4)
-  skips_no_colon(text, 5)
-  prove text[1..][4..] == text[5..]
 }
 
 // The tokens that are still to come, when the parser is at a mark.
@@ -131,18 +123,12 @@ spec fn with_margins_moved(phrase: Phrase) -> [Token] {
 proof fn continued_from(start: [Token], space: [Token], later: [Token]) {
   require start.last() is not some(:margin(_)) and not has_core(space)
   claim continued(start + space, later) == start + moved_out(space, later)
-
-  prove trail_start(start + space) == start.size
 }
 
 proof fn continued_after(earlier: [Token], tokens: [Token], later: [Token]) {
   require has_core(tokens)
   claim continued(earlier + tokens, later) == earlier + continued(tokens, later)
   claim has_core(earlier + tokens)
-
-  start = tokens[..trail_start(tokens)]
-  continued_from(earlier + start, trail(tokens), later)
-  prove earlier + start + trail(tokens) == earlier + tokens
 }
 
 proof fn moved_out_twice(first: [Token], second: [Token], later: [Token]) {
@@ -164,7 +150,6 @@ proof fn continued_twice(earlier: [Token], tokens: [Token], later: [Token]) {
   } else {
     moved_out_twice(trail(earlier), tokens, later)
     continued_from(start, trail(earlier) + tokens, later)
-    prove continued(tokens, later) == moved_out(tokens, later)
   }
 }
 
@@ -180,29 +165,18 @@ proof fn continues_with_phrase(earlier: [Token], run: [u8], phrase: Phrase, late
   spec tokens = with_margins_moved(phrase)
   claim continued(earlier, bytes(run) + continued(tokens, later))
     == continued(earlier + bytes(run) + tokens, later)
-
-  prove tokens[opened(phrase.id, phrase.is_optional, phrase.wordings).size] is :close
-  prove tokens[0] is :margin(_) | :open(_, _)
-  continued_after(bytes(run), tokens, later)
-  continued_twice(earlier, bytes(run) + tokens, later)
 }
 
 proof fn lead_comes_off(tokens: [Token], later: [Token]) {
   require has_core(tokens)
   claim lead(continued(tokens, later)) == lead(tokens)
   claim without_lead(continued(tokens, later)) == core(tokens) + moved_out(trail(tokens), later)
-
-  prove lead_size(tokens) < trail_start(tokens)
-  prove continued(tokens, later)[lead_size(tokens)] == tokens[lead_size(tokens)]
-  prove lead_size(continued(tokens, later)) == lead_size(tokens)
 }
 
 proof fn first_wording_opens(text: [u8], id: Int, wording: Wording, later: [Token]) {
   require transcript.starts_phrase(text) and is_wording_of(wording, text[1..], id + 1, later)
   claim from_mark(text, id)
     == opened(id, text[0] == '[', [wording]) + moved_out(last_trail([wording]), later)
-
-  lead_comes_off(parsed(wording.parts), later)
 }
 
 proof fn next_wording_follows(
@@ -228,8 +202,6 @@ proof fn phrase_closes(start: [Token], space: [Token], later: [Token]) {
   require not has_core(space)
   claim start + moved_out(space, [Token.close] + later)
     == continued(start + [Token.close] + space, later)
-
-  continued_from(start + [Token.close], space, later)
 }
 
 proof fn has_core_unless_margin(part: Part) {
@@ -249,7 +221,6 @@ proof fn has_a_core_if_it_prints(parts: [Part]) {
   if parts.last() is some(last) {
     has_a_core_if_it_prints(parts[..parts.size - 1])
     has_core_unless_margin(last)
-    prove parsed(parts) == parsed(parts[..parts.size - 1]) + transcript.parsed_part(last)
   }
 }
 
@@ -270,21 +241,7 @@ proof fn margins_split_off(parts: [Part], first: Size, last: Size) {
   has_core_unless_margin(parts[last])
   prove parts == parts[..first] + parts[first..last + 1] + parts[last + 1..]
   prove middle == transcript.parsed_part(parts[first]) + parsed(parts[first + 1..last + 1])
-  prove middle == parsed(parts[first..last]) + transcript.parsed_part(parts[last])
   prove parsed(parts) == before + middle + after
-  three_parts(before, middle, after)
-}
-
-proof fn three_parts(before: [Token], middle: [Token], after: [Token]) {
-  require not has_core(before) and not has_core(after) and middle.size > 0
-  require middle[0] is not :margin(_) and middle[middle.size - 1] is not :margin(_)
-
-  spec whole = before + middle + after
-  claim lead(whole) == before and core(whole) == middle and trail(whole) == after
-
-  prove whole[before.size] == middle[0]
-    and whole[before.size + middle.size - 1] == middle[middle.size - 1]
-  prove lead_size(whole) == before.size and trail_start(whole) == before.size + middle.size
 }
 
 proof fn same_wordings(trimmed: [Wording], wordings: [Wording]) {

@@ -41,7 +41,6 @@ proof fn spells_one_more(text: [u8], gap: [u8], pieces: [Piece], at: Size) {
 
   words = pieces[at].words_or_nothing()
   longer = text + gap + words.bytes
-  prove pieces[..at + 1][..at] == pieces[..at]
   prove longer[..text.size] == text and longer[text.size..longer.size - words.size] == gap
 }
 

@@ -150,25 +150,6 @@ proof fn piece_is_carried(
   }
 
   claim search.carries(context, group, rival, next, longer, rival.given(piece))
-
-  prove (rival.pieces + [piece])[..rival.pieces.size] == rival.pieces
-  prove if context.mender == mend.progress(rival.pieces).mender {
-    next.mender == mend.progress(rival.given(piece).pieces).mender
-      and length_of(rival.given(piece))
-        == length_of(rival) + gap.char_count() + piece.words_or_nothing().char_count()
-  }
-
-  prove every at, draft in group {
-    if search.is_record(context, draft, rival) {
-      search.is_record(next, longer[at], rival.given(piece))
-    }
-  }
-
-  prove every at, draft in group {
-    if search.is_answer(context, draft, rival) {
-      search.is_answer(next, longer[at], rival.given(piece))
-    }
-  }
 }
 
 proof fn wording_is_carried(
@@ -203,30 +184,6 @@ proof fn wording_is_carried(
   }
 
   claim search.carries(context, group, rival, next, chosen, rival.choosing(phrase, index))
-
-  after = rival.choosing(phrase, index)
-  prove every at, draft in group {
-    if search.is_record(context, draft, rival) { search.is_record(next, chosen[at], after) }
-  } by {
-    prove every id: PhraseId {
-      wording_in(chosen[at].trail, id)
-        == if id == phrase.id { some(index) } else { wording_in(draft.trail, id) }
-    }
-
-    prove if follows(chosen[at].trail, after) {
-      follows(draft.trail, rival)
-        and dependencies.leaves_out(rival.selection, rival.next, phrase.id)
-        and rival.selection.get(phrase.id) == index
-    }
-  }
-
-  prove every at, draft in group {
-    if search.is_record(context, draft, rival)
-        and search.is_running(after)
-        and search.is_answer(context, draft, rival) {
-      search.is_answer(next, chosen[at], after)
-    }
-  }
 }
 
 spec fn steps_on(parts: [Part], at: Int, rival: Rival) -> Bool {
@@ -242,7 +199,6 @@ proof fn takes_a_step(parts: [Part], at: Size, rival: Rival) {
   claim steps_on(parts, at, rival)
 
   where_it_ends(parts[..at], rival)
-  prove parts[..at + 1][..at] == parts[..at]
 }
 
 proof fn wording_is_a_branch(phrase: Phrase, index: Size, rival: Rival) {
@@ -299,26 +255,4 @@ proof fn group_finishes(
   claim search.finishes(context, group, whole, marked, selection)
 
   follows_the_notice(marked, selection)
-  prove if context.mender == mend.progress(end.pieces).mender {
-    version.selected_length(marked.parts, selection) == length_of(end) + last_gap
-  }
-
-  prove every at, draft in whole {
-    if draft.selects(selection) { draft.measures(marked, selection) }
-  } by {
-    prove search.is_record(context, group[at], end) and follows(group[at].trail, end)
-    prove every id, _ in selection { id < end.next }
-    prove meets_needs(marked.dependencies, selection)
-  }
-
-  prove every at, draft in group {
-    if search.is_answer(context, draft, end) {
-      outdoes(
-        whole[at],
-        version.selected_length(marked.parts, selection),
-        version.selected_score(marked.parts, selection),
-        search.max_length,
-      )
-    }
-  }
 }

@@ -11,9 +11,9 @@ import unicode
 import ./notice { Dependency, Gap, Notice, Part, Phrase, PhraseId, Score, Wording, separators }
 import ./notice { are_between, are_in_order, holds_its_ids, reaches }
 import ./transcript {
-  Label, labels, heading_labels, labels_from_mark, after_heading, Token, after_colon, after_run,
-  after_space, bytes, from_mark, lead, lead_size, without_lead, margins, moved_out, parsed, run_of,
-  space_of, typed, typed_wording,
+  Label, Token, after_colon, after_heading, after_run, after_space, bytes, from_mark,
+  heading_labels, labels, labels_from_mark, lead, lead_size, margins, moved_out, parsed, run_of,
+  space_of, typed, typed_wording, without_lead,
 }
 
 const marks = ascii_set(`[]{}|\`)
@@ -38,6 +38,8 @@ type Parser {
 
 pub fn parse(source: Str) -> Notice {
   claim if succeeds { result.is_well_numbered() }
+
+  // No text, phrase, wording, score or need that was typed is lost, moved or made up.
   claim if succeeds {
     parsed(result.parts) == typed(transcript.notice_in(source), 0)
   }
@@ -74,52 +76,37 @@ fn refuse_controls(text: Str) {
 fn Parser.parts(edit self) -> List<Part> {
   max_depth 500
   claim if succeeds {
-    are_in_order(result)
-      and are_between(result, old @next_id, @next_id)
-      and old @next_id <= @next_id
-      and (@next_id == old @next_id or reaches(result, @next_id - 1))
+    are_numbered(result, old @next_id, @next_id) and have_text(result)
   }
 
   claim if succeeds {
     typed(old @unread(), old @next_id) == continued(parsed(result), @ahead())
   }
 
-  claim if succeeds {
-    have_text(result) and @unread().first() is none | some(']' | '}' | '|')
-  }
-
   claim if succeeds { (old self).labels_at_text() == @labels_at_mark() }
+  claim if succeeds { @unread().first() is none | some(']' | '}' | '|') }
 
+  spec whole = typed(@unread(), @next_id)
   var parts = List<Part>()
   loop {
+    invariant are_numbered(parts, old @next_id, @next_id) and have_text(parts)
+    invariant whole == continued(parsed(parts), typed(@unread(), @next_id))
     invariant (old self).labels_at_text() == @labels_at_text()
-    invariant have_text(parts)
-    invariant typed(old @unread(), old @next_id)
-      == continued(parsed(parts), typed(@unread(), @next_id))
-    invariant are_in_order(parts) and are_between(parts, old @next_id, @next_id)
-    invariant old @next_id <= @next_id
-      and (@next_id == old @next_id or reaches(parts, @next_id - 1))
 
-    spec earlier = parsed(parts)
-    spec later = typed(@unread(), @next_id)
+    proof reads_a_run(parsed(parts), @unread(), @next_id)
     text = @text()
     if @input.peek() is not some('[' | '{') {
       trimmed = text.trim_end_chars(white_space)
       add_text(edit parts, trimmed)
       add_margin(edit parts, text[trimmed.size..])
-      proof ends_wording(earlier, trimmed.bytes, text[trimmed.size..].bytes, @ahead())
-      prove later == bytes(trimmed.bytes) + moved_out(margins(text[trimmed.size..].bytes), @ahead())
       return parts
     }
 
     add_text(edit parts, text)
-    prove later == bytes(text.bytes) + @ahead()
+    prove whole == continued(parsed(parts), @ahead())
     phrase = @phrase()
-    proof continues_with_phrase(earlier, text.bytes, phrase, typed(@unread(), @next_id))
-    spec tokens = with_margins_moved(phrase)
-    prove later == bytes(text.bytes) + continued(tokens, typed(@unread(), @next_id))
+    proof reads_a_phrase(parsed(parts), phrase, typed(@unread(), @next_id))
     parts.append(with_margins_outside(phrase))
-    prove parsed(parts) == earlier + bytes(text.bytes) + tokens
   }
 }
 
@@ -218,7 +205,6 @@ fn with_margins_outside(take phrase: Phrase) -> List<Part> {
 
 fn Parser.phrase(edit self) -> Phrase {
   proved require transcript.starts_phrase(@unread())
-
   claim if succeeds {
     result.id == old @next_id and result.end == @next_id and holds_its_ids(result)
   }

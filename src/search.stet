@@ -3,6 +3,9 @@
 // It goes through the notice once, extending drafts of the text so far. What the rest of the notice
 // adds to a draft depends only on the draft's context. So among drafts with the same context, one
 // that's no shorter than another and scores no more can never win, and is dropped.
+//
+// To prove that, each function claims that its drafts keep up with any one selection, which is
+// called a rival. proofs/search.stet says what that means.
 part proofs/search
 
 import ./dependencies { Obligations, Rules }
@@ -61,7 +64,7 @@ pub fn contenders(marked: Notice, max_length: Int) -> List<Draft> {
     prove every selection: Selection {
       search.finishes(context, group, whole, marked, selection)
     } by {
-      group_finishes(search, context, group, whole, marked, selection)
+      follows_the_notice(marked, selection)
     }
 
     finished.append(whole)
@@ -241,8 +244,6 @@ fn Search.begin_wording(self, drafts: Drafts, phrase: Phrase, index: Size) -> Dr
       if rival.next <= phrase.id {
         @carries(context, group, rival, next, chosen, rival.choosing(phrase, index))
       }
-    } by {
-      wording_is_carried(self, context, group, rival, next, chosen, phrase, index)
     }
 
     @add_group(edit begun, next, chosen)
@@ -261,32 +262,16 @@ fn Search.end_phrase(self, edit extended: Drafts, drafts: Drafts, phrase: Phrase
 
   for context, group in drafts {
     invariant every rival: Rival {
-      every whole: Rival {
-        if @tracks(drafts, rival)
-            and rival.next <= phrase.end
-            and is_branch_of(rival.skipping_to(phrase.end), whole) {
-          (if @records(old extended, whole) { @records(extended, whole) })
-            and (if @answers(old extended, whole) { @answers(extended, whole) })
-            and if @is_running(rival.skipping_to(phrase.end)) {
-              @answers(extended, whole) or @will_answer(_rest, rival)
-            }
-        }
+      if @tracks(drafts, rival) and rival.next <= phrase.end {
+        @adds_branch_so_far(old extended, extended, rival.skipping_to(phrase.end), _rest, rival)
       }
     }
 
     var next = context
     if next.obligations.leave_out_before(@rules, phrase.end) {
       prove every rival: Rival {
-        every whole: Rival {
-          if @group_records(context, group, rival)
-              and rival.next <= phrase.end
-              and is_branch_of(rival.skipping_to(phrase.end), whole) {
-            @group_records(next, group, whole)
-              and if @is_running(rival.skipping_to(phrase.end))
-                  and @group_answers(context, group, rival) {
-                    @group_answers(next, group, whole)
-                  }
-          }
+        if rival.next <= phrase.end {
+          @carries(context, group, rival, next, group, rival.skipping_to(phrase.end))
         }
       }
 
@@ -312,8 +297,6 @@ fn Search.add_piece(self, drafts: Drafts, piece: Piece) -> Drafts {
     longer = lengthened(group, gap.char_count() + words_length)
     prove every rival: Rival {
       @carries(context, group, rival, next, longer, rival.given(piece))
-    } by {
-      piece_is_carried(self, context, group, rival, next, longer, piece, gap)
     }
 
     @add_group(edit extended, next, longer)

@@ -1,6 +1,16 @@
+// Why the parser agrees with transcript.stet. Each of its functions claims that what it has read,
+// followed by the transcript of what's still unread, is the transcript that it started with.
 part of markup
 
 spec fn Parser.unread(self) -> [u8] { @input.rest.bytes }
+
+// The phrases have ids from `first` up to `end`, and the last of them reaches that end.
+spec fn are_numbered(parts: [Part], first: Int, end: Int) -> Bool {
+  are_in_order(parts)
+    and are_between(parts, first, end)
+    and first <= end
+    and (first == end or reaches(parts, end - 1))
+}
 
 proof fn skips_no_colon(text: [u8], count: Int) {
   require 0 <= count <= text.size and not text[..count].has(':')
@@ -153,18 +163,32 @@ proof fn continued_twice(earlier: [Token], tokens: [Token], later: [Token]) {
   }
 }
 
-proof fn ends_wording(earlier: [Token], words: [u8], space: [u8], later: [Token]) {
-  claim continued(earlier, bytes(words) + moved_out(margins(space), later))
+proof fn reads_a_run(earlier: [Token], text: [u8], count: Int) {
+  spec run = run_of(text)
+  spec words = if transcript.starts_phrase(after_run(text)) {
+    run
+  } else {
+    run.trim_end_chars(white_space)
+  }
+
+  spec space = run[words.size..]
+  spec later = from_mark(after_run(text), count)
+  claim continued(earlier, typed(text, count))
     == continued(earlier + bytes(words) + margins(space), later)
 
+  moves_nothing(later)
+  prove typed(text, count) == bytes(words) + moved_out(margins(space), later)
   continued_from(bytes(words), margins(space), later)
   continued_twice(earlier, bytes(words) + margins(space), later)
 }
 
-proof fn continues_with_phrase(earlier: [Token], run: [u8], phrase: Phrase, later: [Token]) {
+proof fn moves_nothing(later: [Token]) { claim moved_out([], later) == later }
+
+proof fn reads_a_phrase(earlier: [Token], phrase: Phrase, later: [Token]) {
   spec tokens = with_margins_moved(phrase)
-  claim continued(earlier, bytes(run) + continued(tokens, later))
-    == continued(earlier + bytes(run) + tokens, later)
+  claim continued(earlier, continued(tokens, later)) == continued(earlier + tokens, later)
+
+  continued_twice(earlier, tokens, later)
 }
 
 proof fn lead_comes_off(tokens: [Token], later: [Token]) {

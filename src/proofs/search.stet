@@ -93,6 +93,23 @@ spec fn Search.tracks_so_far(
     and if @is_running(after) { @answers(done, after) or @will_answer(waiting, before) }
 }
 
+spec fn Search.adds_branch_so_far(
+  self,
+  was: Drafts,
+  now: Drafts,
+  branch: Rival,
+  waiting: SpecMap<Context, List<Draft>>,
+  before: Rival,
+) -> Bool {
+  every whole: Rival {
+    if is_branch_of(branch, whole) {
+      (if @records(was, whole) { @records(now, whole) })
+        and (if @answers(was, whole) { @answers(now, whole) })
+        and if @is_running(branch) { @answers(now, whole) or @will_answer(waiting, before) }
+    }
+  }
+}
+
 spec fn Search.will_answer(self, waiting: SpecMap<Context, List<Draft>>, rival: Rival) -> Bool {
   any context, group in waiting { @group_answers(context, group, rival) }
 }
@@ -126,64 +143,6 @@ spec fn Search.carries(
         @group_answers(next, stepped, after)
       }
   }
-}
-
-proof fn piece_is_carried(
-  search: Search,
-  context: Context,
-  group: [Draft],
-  rival: Rival,
-  next: Context,
-  longer: [Draft],
-  piece: Piece,
-  gap: Text,
-) {
-  require mend.step(context.mender, piece) is some((mender, printed))
-    and mender == next.mender
-    and printed == gap
-  require next.obligations == context.obligations and longer.size == group.size
-  require every at, draft in group {
-    longer[at].trail == draft.trail
-      and longer[at].score == draft.score
-      and longer[at].length
-        == draft.length + gap.char_count() + piece.words_or_nothing().char_count()
-  }
-
-  claim search.carries(context, group, rival, next, longer, rival.given(piece))
-}
-
-proof fn wording_is_carried(
-  search: Search,
-  context: Context,
-  group: [Draft],
-  rival: Rival,
-  next: Context,
-  chosen: [Draft],
-  phrase: Phrase,
-  index: Size,
-) {
-  require index < phrase.wordings.size and rival.next <= phrase.id
-  require next.mender == context.mender and chosen.size == group.size
-  require if context.obligations.next == rival.next {
-    next.obligations.next == phrase.id + 1
-      and if dependencies.leaves_out(rival.selection, rival.next, phrase.id)
-          and rival.selection.has(phrase.id) {
-            dependencies.judges_fairly(
-              search.rules, rival.selection, context.obligations, next.obligations, true,
-            )
-          }
-  }
-
-  require every at, draft in group {
-    chosen[at].trail is :chose(id, wording, earlier)
-      and id == phrase.id
-      and wording == index
-      and earlier == draft.trail
-      and chosen[at].length == draft.length
-      and chosen[at].score == draft.score + phrase.wordings[index].score
-  }
-
-  claim search.carries(context, group, rival, next, chosen, rival.choosing(phrase, index))
 }
 
 spec fn steps_on(parts: [Part], at: Int, rival: Rival) -> Bool {
@@ -231,28 +190,4 @@ spec fn Search.finishes(
     and if @group_answers(context, group, through(marked.parts, Rival { selection })) {
       has_winner(whole, marked, selection, @max_length)
     }
-}
-
-proof fn group_finishes(
-  search: Search,
-  context: Context,
-  group: [Draft],
-  whole: [Draft],
-  marked: Notice,
-  selection: Selection,
-) {
-  spec end = through(marked.parts, Rival { selection })
-  spec last_gap = context.mender.last_gap().char_count()
-
-  require marked.is_well_numbered() and search.rules.dependencies == marked.dependencies
-  require search.group_records(context, group, end) and whole.size == group.size
-  require every at, draft in group {
-    whole[at].trail == draft.trail
-      and whole[at].score == draft.score
-      and whole[at].length == draft.length + last_gap
-  }
-
-  claim search.finishes(context, group, whole, marked, selection)
-
-  follows_the_notice(marked, selection)
 }

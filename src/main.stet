@@ -40,6 +40,7 @@ fn main() -> u8 {
   claim print_versions.calls.size <= 1
   claim after io.Reader.read_all(_, _) returned _ { print_versions called }
   claim every print_versions(_, _) returned exit_code { result == exit_code }
+  claim print_versions called or cli.read failed _ or result == 2
 
   options = cli.read<Options>("shrink") catch e { return cli.report(e) }
   channels = if options.limits.is_empty() { channel.defaults } else { options.limits }

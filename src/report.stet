@@ -4,14 +4,15 @@ import ./notice
 import ./version { Cut }
 
 // Each version is printed unchanged, under a heading that's true of the text as it's printed.
-// - What the list under it says is only tested.
+// The list under it has a line for each cut.
+// - Putting a cut's text on one line is only tested.
 pub spec fn is_report(printed: [u8], outcomes: [Outcome]) -> Bool {
   printed == outcomes.map(outcome => true_section(outcome)).join("\n")
 }
 
 spec fn true_section(outcome: Outcome) -> [u8] {
   heading = "== " + outcome.channel.name + ": " + true_verdict(outcome) + " =="
-  heading + "\n" + outcome.version.text + "\n" + (known_cut_list(outcome.version.cuts) else "")
+  heading + "\n" + outcome.version.text + "\n" + true_list(outcome.version.cuts)
 }
 
 spec fn true_verdict(outcome: Outcome) -> [u8] {
@@ -26,8 +27,25 @@ spec fn true_verdict(outcome: Outcome) -> [u8] {
   "TOO LONG. The shortest version is " + over + " over the limit of {limit}"
 }
 
+spec fn true_list(cuts: [Cut]) -> [u8] {
+  if cuts.is_empty() {
+    "-- nothing left out --\n"
+  } else {
+    "-- left out --\n" + cuts.flat_map(cut => true_line(cut))
+  }
+}
+
+spec fn true_line(cut: Cut) -> [u8] {
+  start = "  line " + signed_decimal(cut.line) + ": " + (known_quoted(cut.text) else "")
+  if cut.replacement is some(printed) {
+    start + " became " + (known_quoted(printed) else "") + "\n"
+  } else {
+    start + "\n"
+  }
+}
+
 // To a proof, this is none for a call that doesn't return.
-fn known_cut_list(cuts: [Cut]) -> Text? { cut_list(cuts) }
+fn known_quoted(phrase: Str) -> Text? { quoted(phrase) }
 
 pub fn text(outcomes: [Outcome]) -> Text {
   claim is_report(result.bytes, outcomes)
@@ -55,6 +73,8 @@ fn verdict(outcome: Outcome) -> Text {
 }
 
 fn cut_list(cuts: [Cut]) -> Text {
+  claim result.bytes == true_list(cuts)
+
   if cuts.is_empty() { return "-- nothing left out --\n" }
 
   var lines = "-- left out --\n"

@@ -116,12 +116,47 @@ pub spec fn part_score(part: Part, selection: Selection) -> Int {
 // To a proof, this is none for a call that doesn't return.
 pub fn known_is_aside(phrase: Phrase) -> Bool? { phrase.is_aside() }
 
-// The version has the selection's text, score and phrases.
+// The phrases that are reached, and are left out or reworded, in the order of the notice.
+spec fn changed_phrases(parts: [Part], selection: Selection) -> [Phrase] {
+  parts.flat_map(part => part_changes(part, selection))
+}
+
+spec fn part_changes(part: Part, selection: Selection) -> [Phrase] {
+  :phrase(phrase) = part else return []
+  chosen = selection.get(phrase.id) else return [phrase]
+  if chosen >= phrase.wordings.size { return [phrase] }
+
+  nested = changed_phrases(phrase.wordings[chosen].parts, selection)
+  if chosen == 0 { nested } else { [phrase] + nested }
+}
+
+spec fn are_cuts_of(cuts: [Cut], phrases: [Phrase], selection: Selection) -> Bool {
+  cuts.size == phrases.size and every at, cut in cuts { is_cut_of(cut, phrases[at], selection) }
+}
+
+spec fn is_cut_of(cut: Cut, phrase: Phrase, selection: Selection) -> Bool {
+  cut.line == phrase.line and is_full_text(cut.text, phrase) and match selection.get(phrase.id) {
+    none => cut.replacement is none
+    some(chosen) => phrase.wordings.get(chosen) is some(wording)
+      and cut.replacement is some(printed)
+      and printed.bytes == mend.joined(selected_pieces(wording.parts, selection))
+  }
+}
+
+spec fn is_full_text(text: Str, phrase: Phrase) -> Bool {
+  any firsts: Selection {
+    (every id in phrase.id..phrase.end { firsts.get(id) == 0 })
+      and text.bytes == mend.joined(selected_pieces(phrase.wordings[0].parts, firsts))
+  }
+}
+
+// The version has the selection's text, score and phrases, and lists just what it changes.
 pub spec fn Version.renders(self, marked: Notice, selection: Selection) -> Bool {
   pieces = selected_pieces(marked.parts, selection)
   @text.bytes == mend.joined(pieces)
     and spelling.spells(@text.bytes, pieces)
     and @score == selected_score(marked.parts, selection)
+    and are_cuts_of(@cuts, changed_phrases(marked.parts, selection), selection)
     and every id: PhraseId {
       @phrases.has(id) == selected_phrases(marked.parts, selection).has(id)
     }
@@ -144,6 +179,8 @@ fn text_of(parts: [Part], selection: Selection) -> Text { mend.join(pieces_of(pa
 
 // Returns the phrase with nothing left out or shortened.
 fn full_text(phrase: Phrase) -> Text {
+  claim is_full_text(result, phrase)
+
   var first_wordings = Selection()
   for id in phrase.id..phrase.end { first_wordings[id] = 0 }
   text_of(phrase.wordings[0].parts, first_wordings)
@@ -195,8 +232,12 @@ fn scores_of(parts: [Part], selection: Selection) -> List<(PhraseId, Int)> {
 
 // Lists the cuts in the order of the notice. A cut covers the phrases that are nested in its text.
 fn cuts_of(parts: [Part], selection: Selection) -> List<Cut> {
+  claim are_cuts_of(result, changed_phrases(parts, selection), selection)
+
   var cuts = List<Cut>()
-  for part in parts {
+  for at, part in parts {
+    invariant are_cuts_of(cuts, changed_phrases(parts[..at], selection), selection)
+
     :phrase(phrase) = part else continue
     chosen = selection.get(phrase.id) else {
       cuts.push(Cut { line: phrase.line, text: full_text(phrase), replacement: none })

@@ -14,6 +14,9 @@
 - **Does a space in the middle of a left-out phrase keep its neighbors apart?** Here it does only if
   they were typed as whole words. `Room 4[1: , rear door,]10am` shrinks to `Room 4 10am`, but
   `9[1: :00 to 9:30]am` to `9am`, and so `Room 4[1: , rear door]10am` to `Room 410am`.
+- **Does a lone period just before a phrase end a sentence?** Here it does, so the space before it is
+  padding, and `[1: about ].{2: 50 | 1: 5}` prints `about.50`. Staff have to put such a period inside
+  the wordings.
 
 ## Rules that must always hold
 1. Unmarked text, such as the place and time, is in every version, word for word.

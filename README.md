@@ -64,20 +64,40 @@ time and memory. 14 at once take 0.1 s, and 18 take 3 s and 240 MB. In a notice 
 move dependent phrases next to the ones they need.
 
 ## How it's checked
-**Proved**, for any notice once its marks have been read:
-- Each run of unmarked words is in every version, with the spaces and commas inside it unchanged.
-- Mending adds, removes and reorders nothing but spaces, tabs, commas and line breaks.
-- Each channel gets a version. It counts as fitting exactly when its mended text is within the
-  limit, and otherwise its excess is the exact difference.
-- When the search thins a list of drafts, it drops one that could fit only for another that's no
-  longer and scores no less.
+**Proved**, for any notice whose marks are accepted and any limits:
+- The notice is read as it was typed. No text, phrase, wording or score is lost or made up, and white
+  space inside a bracket moves out as described above. Each `needs` is tied to the phrase it names.
+- A version is the unmarked text and the chosen wordings, each once, in order and word for word. Every
+  required phrase is in it, unless it's nested in a wording that isn't.
+- No phrase appears without the phrases that it needs. A notice is refused for its needs only if no
+  version meets them.
+- No other version that fits scores more, or scores the same and is shorter. If none fits, the one
+  that's printed is the shortest.
+- Mending changes nothing but spaces, tabs, commas and line breaks. Away from an omission, those that
+  were typed between words are printed unchanged, apart from white space just inside a bracket.
+- Words that were typed apart stay apart, except straight after an opening bracket or a quote, or
+  straight before closing punctuation or a quote. That covers a space outside a phrase's brackets or
+  just inside them, but not one in the middle of a phrase that's left out.
+- The list under a version has a line for each phrase that was left out or reworded, and no other.
+  Phrases that are nested in a wording that isn't printed get no line of their own.
+- With an exit code of 0 or 1, `--help` apart, the output is just the report. Each version is printed
+  unchanged, under a heading with its true length and score, or its exact excess. The code is 0 just
+  when every version fits.
 
-**Checked on every run**, which stops before printing anything if one fails:
-- No version has a phrase without the phrases that it needs.
-- A version has the length and the score that the search chose it for.
+**Where the proofs stop.** These are only tested:
+- Which spaces and commas mending leaves at an omission, and beside brackets and quotes. "Best" and
+  "shortest" are proved of the versions as the program mends them.
+- Telling that a left-out phrase such as `, rear door,` has to leave a space behind.
+- Each listed phrase's line number, and putting its text on one line.
+- That a notice with no mistake is accepted, that one with a mistake is refused, and the messages.
+- Reading `--limit`, and the file.
+- That a run ends without crashing. The proofs are about runs that finish, and say nothing of time or
+  memory. Overflow and indexes are checked at run time, and none of the rules above rests on such a
+  check.
 
-**Only tested:** that the version is the best that fits, or the shortest if none does, and that the
-list of what was left out is right. Those are compared with a model that writes out every version of
-random notices. That words typed with a space between them never run together is tested on notices
-with brackets in random places. Reading the marks, where mending puts spaces and commas, and the
-printed report are tested too.
+Tests compare the whole output with a model that writes out every version of random notices, with line
+breaks, brackets, quotes, escapes and commas. Others put brackets in random places to see that words
+never run together, and give the built program notices of up to 10,000 phrases.
+
+The claims are on `markup.parse`, `fitting.fit`, `report.text` and main.stet. transcript.stet says what
+a typed notice means, and spelling.stet what mending may do. `stet prove --list-claims` lists them all.

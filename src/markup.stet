@@ -86,6 +86,8 @@ fn Parser.parts(edit self) -> List<Part> {
   claim if succeeds { (old self).labels_at_text() == @labels_at_mark() }
   claim if succeeds { @unread().first() is none | some(']' | '}' | '|') }
 
+  // This step isn't needed, but it saves the prover a long search.
+  proof moves_nothing(typed(@unread(), @next_id))
   spec whole = typed(@unread(), @next_id)
   var parts = List<Part>()
   loop {

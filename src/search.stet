@@ -38,6 +38,8 @@ pub fn contenders(marked: Notice, max_length: Int) -> List<Draft> {
   prove every selection: Selection { search.tracks(drafts, Rival { selection }) }
 
   searched = search.add_parts(drafts, marked.parts)
+
+  // Each version is a rival that stayed on course to the end, so some draft answers it.
   prove every selection: Selection {
     if version.is_allowed(marked, selection) {
       search.answers(searched, through(marked.parts, Rival { selection }))

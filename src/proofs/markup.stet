@@ -153,7 +153,6 @@ proof fn continued_twice(earlier: [Token], tokens: [Token], later: [Token]) {
   claim continued(earlier, continued(tokens, later)) == continued(earlier + tokens, later)
 
   start = earlier[..trail_start(earlier)]
-  prove earlier == start + trail(earlier)
   if has_core(tokens) {
     continued_after(earlier, tokens, later)
     prove continued(tokens, later).first() == tokens.first()
@@ -177,7 +176,6 @@ proof fn reads_a_run(earlier: [Token], text: [u8], count: Int) {
     == continued(earlier + bytes(words) + margins(space), later)
 
   moves_nothing(later)
-  prove typed(text, count) == bytes(words) + moved_out(margins(space), later)
   continued_from(bytes(words), margins(space), later)
   continued_twice(earlier, bytes(words) + margins(space), later)
 }
@@ -188,6 +186,7 @@ proof fn reads_a_phrase(earlier: [Token], phrase: Phrase, later: [Token]) {
   spec tokens = with_margins_moved(phrase)
   claim continued(earlier, continued(tokens, later)) == continued(earlier + tokens, later)
 
+  // A phrase starts with a margin or its bracket, so no white space moves past its start.
   continued_twice(earlier, tokens, later)
 }
 
@@ -256,16 +255,13 @@ proof fn margins_split_off(parts: [Part], first: Size, last: Size) {
   claim parsed(parts[first..last + 1]) == core(parsed(parts))
   claim parsed(parts[last + 1..]) == trail(parsed(parts))
 
-  before = parsed(parts[..first])
   middle = parsed(parts[first..last + 1])
-  after = parsed(parts[last + 1..])
   has_a_core_if_it_prints(parts[..first])
   has_a_core_if_it_prints(parts[last + 1..])
   has_core_unless_margin(parts[first])
   has_core_unless_margin(parts[last])
   prove parts == parts[..first] + parts[first..last + 1] + parts[last + 1..]
   prove middle == transcript.parsed_part(parts[first]) + parsed(parts[first + 1..last + 1])
-  prove parsed(parts) == before + middle + after
 }
 
 proof fn same_wordings(trimmed: [Wording], wordings: [Wording]) {

@@ -77,7 +77,7 @@ move dependent phrases next to the ones they need.
   were typed between words are printed unchanged, apart from white space just inside a bracket.
 - Words that were typed apart stay apart, except straight after an opening bracket or a quote, or
   straight before closing punctuation or a quote. That covers a space outside a phrase's brackets or
-  just inside them, but not one in the middle of a phrase that's left out.
+  just inside them, but not one around a `|` or in the middle of a phrase that's left out.
 - The list under a version has a line for each phrase that was left out or reworded, and no other.
   Phrases that are nested in a wording that isn't printed get no line of their own.
 - With an exit code of 0 or 1, `--help` apart, the output is just the report. Each version is printed
@@ -92,8 +92,10 @@ move dependent phrases next to the ones they need.
 - That a notice with no mistake is accepted, that one with a mistake is refused, and the messages.
 - Reading `--limit`, and the file.
 - That a run ends without crashing. The proofs are about runs that finish, and say nothing of time or
-  memory. Overflow and indexes are checked at run time, and none of the rules above rests on such a
-  check.
+  memory.
+
+**Checked at run time,** which would stop the program before it prints: overflow, some indexes, and
+that a gap holds only white space and commas when it's read, or mended across a line break.
 
 Tests compare the whole output with a model that writes out every version of random notices, with line
 breaks, brackets, quotes, escapes and commas. Others put brackets in random places to see that words

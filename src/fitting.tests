@@ -51,6 +51,17 @@ test "leaving out an aside doesn't join the words on either side of it" {
   expect outcome_at("Room 4{aside}10am", 10).excess() == 1
 }
 
+test "leaving out a phrase with a space in it doesn't change the room's number" {
+  phrase = each("[1: , rear door]", "[1: B, rear door,]", "[1: B or 5]")
+  expect text_at("Room 4{phrase}10am", 11) == "Room 4 10am"
+}
+
+test "an aside keeps words apart after a period, and before a number's sign" {
+  expect text_at("10 a.m.[1: , rear door,]Room 4", 14) == "10 a.m. Room 4"
+  expect text_at("Room 4[1: , rear door,].5 mi", 12) == "Room 4 .5 mi"
+  expect text_at("Room 4[1: , rear door,]$5", 9) == "Room 4 $5"
+}
+
 test "leaving out part of a word, or a phrase with no space, adds no space" {
   expect text_at("9[1: :00 to 9:30]am", 5) == "9am"
   expect text_at("10[1: :00 a.m.]–2", 5) == "10–2"

@@ -104,3 +104,44 @@ test "leaving out a word never joins the two that were typed around it" {
     expect not render(marked, Selection()).text.contains("ww")
   }
 }
+
+table Filler | text: Str {
+  letter     | "w"
+  digit      | "7"
+  space      | " "
+  new_line   | "\n"
+  comma      | ","
+  colon      | ":"
+  dash       | "-"
+  bracket    | ")"
+  dollar     | "$"
+  nested     | "\{1: w}"
+}
+
+// Types an optional phrase straight between two texts, and returns what's printed without it.
+fn without(left: Str, phrase: Str, right: Str) -> Text {
+  render(markup.parse("{left}[1: {phrase}]{right}"), Selection()).text
+}
+
+test "a left-out phrase never makes one number of two, or lengthens a whole word" (
+  start: List<Filler>,
+  end: List<Filler>,
+) {
+  phrase = (start + [Filler.letter] + end).map(filler => filler.text).join("")
+  in_full = phrase.replace(Filler.nested.text, "w")
+  has_space = in_full.bytes.any(byte => byte.is_space())
+  expect without("Room 4", phrase, "10am").contains("410") == not has_space
+
+  first_word = "Hall{in_full}".words().first() else panic("it starts with a word")
+  if first_word.trim_end_chars(ascii_set(",:-)$")) == "Hall" {
+    expect not without("Hall", phrase, "Sat").contains("HallSat")
+  }
+}
+
+test "an aside leaves a space between anything that ends a word and anything that starts one" {
+  left = each("4", "Hall", "café", "St.", "Come!", "free;", "(4)", "50%")
+  aside = each(", rear door,", "(rear door)", "—all day—")
+  for right in ["10am", "Sat", "él", ".5", "$5", "€5", "#5"] {
+    expect without(left, aside, right) == "{left} {right}"
+  }
+}

@@ -11,9 +11,10 @@
   left as it is, and staff have to put it inside the phrase's brackets.
 - **Is a line break straight after the colon "the one space that follows" it?** Here only a space is.
   So `Hall[1:` with `Rear door]` on the next line keeps its line break, and so does a tab there.
-- **Does a space in the middle of a left-out phrase keep its neighbors apart?** Here it does only if
-  they were typed as whole words. `Room 4[1: , rear door,]10am` shrinks to `Room 4 10am`, but
-  `9[1: :00 to 9:30]am` to `9am`, and so `Room 4[1: , rear door]10am` to `Room 410am`.
+- **Does a space in the middle of a left-out phrase keep its neighbors apart?** Here it does if
+  they're both digits, or if the phrase is an aside. Otherwise they're taken for one word, so
+  `9[1: :00 to 9:30]am` shrinks to `9am`, but also `Hall[1: way or porch,]Sat` to `HallSat`. The
+  alternative is a space every time, which gives `9 am`, and `Mon day` for `Mon[1: day to Fri]day`.
 - **Does a lone period just before a phrase end a sentence?** Here it does, so the space before it is
   padding, and `[1: about ].{2: 50 | 1: 5}` prints `about.50`. Staff have to put such a period inside
   the wordings.
@@ -44,8 +45,9 @@
   become one space, with one comma if there was any, except that:
   - None are left at the notice's ends, just inside an opening bracket or quote, or before closing
     punctuation that came straight after the omitted phrase.
-  - No space is added where there was none, so `4,[1: 7],9` gives `4,9`. But if the phrase has
-    white space in it and punctuation at both ends, a space keeps the words around it apart.
+  - No space is added where there was none, so `4,[1: 7],9` gives `4,9`. The space that an aside
+    leaves doesn't go after a dash or a colon, or before punctuation other than the start of `$5`,
+    `€5`, `£5`, `#5` or `.5`.
   - A comma from after the omission isn't moved up to a period, a colon, a dash or the like.
   - Where there are line breaks, the side that has more keeps them, and the next line keeps its
     indent. A comma ends a line only if it was written at the end of one.

@@ -51,8 +51,9 @@ command, and 3 if the output couldn't be written.
   Two that meet give one. White space around a `|`, or starting a later wording, is always padding.
 - Where no space was typed, none is added. `Sat[1: urday]` is one word, and so, unhappily, is
   `Saturday[2: and Sunday]`, which prints `Saturdayand Sunday`. A space in the middle of a phrase is
-  left out with it, unless the phrase also has punctuation at both ends: `Room 4[1: , rear door,]10am`
-  shrinks to `Room 4 10am`.
+  left out with it, unless that would join two numbers, or the phrase is an aside. An aside starts
+  with punctuation and then a space, or has punctuation at both ends. So `Room 4[1: , rear door]10am`
+  shrinks to `Room 4 10am`, and `9[1: :00 to 9:30]am` to `9am`.
 - Only spaces, commas and emptied lines are mended. Put a sentence's period inside its brackets, and
   both commas of an aside, as in `The van[1: , run by volunteers,] stops here.`
 - Line breaks are printed and counted. A `\` at the end of a line joins it to the next, and a `\`
@@ -87,7 +88,7 @@ move dependent phrases next to the ones they need.
 **Where the proofs stop.** These are only tested:
 - Which spaces and commas mending leaves at an omission, and beside brackets and quotes. "Best" and
   "shortest" are proved of the versions as the program mends them.
-- Telling that a left-out phrase such as `, rear door,` has to leave a space behind.
+- Telling that a left-out phrase such as `, rear door` has to leave a space behind.
 - Each listed phrase's line number, and putting its text on one line.
 - That a notice with no mistake is accepted, that one with a mistake is refused, and the messages.
 - Reading `--limit`, and the file.

@@ -3,12 +3,13 @@
 // other prints.
 part proofs/mend
 
-import ./notice { Gap, is_letter_or_digit, separators }
+import unicode
+import ./notice { Gap, Omission, is_letter_or_digit, separators }
 import ./spelling { Typed, followed_by, has_white_space, is_fair_gap, since_words }
 
 const straight_quotes = [u8('"'), '\'']
 
-pub type Piece = words(Text) | gap(Gap) | margin(Gap) | omission(is_aside: Bool)
+pub type Piece = words(Text) | gap(Gap) | margin(Gap) | omission(Omission)
 
 pub fn Piece.words_or_nothing(self) -> Str {
   if self is :words(words) { words } else { "" }
@@ -80,17 +81,19 @@ pub fn join(pieces: [Piece]) -> Text {
 type Ending =
   | nothing
   | opening  // an opening bracket or quote, which no space should follow
-  | pause    // a period, a dash or the like, which no stray comma should follow
+  | stop     // a period or the like, which no stray comma should follow
+  | link     // a dash, a colon or the like, which is a stop that may join two words
   | word
 
 // It holds a gap back until the next words show what the gap should be.
 pub type Mender {
   ending: Ending = :nothing,
+  ends_in_digit: Bool = false,
   open_quotes: [Bool; 2] = [false, false],  // whether each of the straight quotes is open
   before_omission: Gap? = none,  // the gap as far as its last omission, if it has any
   gap: Gap = "",  // the rest of the gap
   margin: Gap? = none,  // what follows the gap, unless it turns out to be padding
-  omits_aside: Bool = false,  // whether the gap has an omission that took a space with it
+  omitted: Omission = Omission {},  // all that's left out of the gap
 }
 
 pub fn Mender.new() -> Mender { Mender {} }
@@ -111,7 +114,7 @@ pub fn Mender.add(edit self, piece: Piece) -> Gap {
     :words(words) => return @add_words(words)
     :gap(gap) => @add_gap(gap)
     :margin(margin) => @add_margin(margin)
-    :omission(is_aside) => @omit(is_aside)
+    :omission(omission) => @omit(omission)
   }
 
   ""
@@ -143,12 +146,12 @@ fn Mender.add_margin(edit self, margin: Gap) {
   @margin = if @margin is some(earlier) { close_up(:word, earlier, margin) } else { margin }
 }
 
-fn Mender.omit(edit self, is_aside: Bool) {
+fn Mender.omit(edit self, omission: Omission) {
   claim every typed: Typed {
-    if (old self).reflects(typed) { @reflects(followed_by(typed, :omission(is_aside))) }
+    if (old self).reflects(typed) { @reflects(followed_by(typed, :omission(omission))) }
   }
 
-  @omits_aside = @omits_aside or is_aside
+  @omitted = @omitted.merged(omission)
   @keep_margin()
   @before_omission = @pending_gap()
   @gap = ""
@@ -164,13 +167,22 @@ fn Mender.add_words(edit self, words: Str) -> Gap {
   if not is_closing or @may_open_quotation(words) { @keep_margin() }
 
   var gap: Gap = if @ends_in_omission() and is_closing { "" } else { @pending_gap() }
-  if gap.is_empty() and @omits_aside and @ending is :word and starts_with_letter_or_digit(words) {
-    gap = " "
-  }
+  if gap.is_empty() and @omits_space_before(words) { gap = " " }
 
   printed = gap + words
-  self = Mender { ending: ending_after(@ending, printed), open_quotes: @open_quotes_after(printed) }
+  self = Mender {
+    ending: ending_after(@ending, printed),
+    ends_in_digit: ends_with_digit(words),
+    open_quotes: @open_quotes_after(printed),
+  }
+
   gap
+}
+
+// Returns whether a space that was left out with a phrase is needed to keep the words apart.
+fn Mender.omits_space_before(self, words: Str) -> Bool {
+  if @omitted.has_space and @ends_in_digit and starts_with_digit(words) { return true }
+  @omitted.is_aside and @ending is :word | :stop and starts_like_a_word(words)
 }
 
 // Returns the gap to print after the last words.
@@ -213,7 +225,7 @@ fn Mender.pending_gap(self) -> Gap {
 // Makes one gap of two margins that meet, or of the gaps on either side of an omission.
 fn close_up(ending: Ending, before: Gap, after: Gap) -> Gap {
   claim if before.is_empty() and after.is_empty() { result.is_empty() }
-  claim if ending is :word | :pause {
+  claim if ending is not :nothing | :opening {
     result.is_empty() == (before.is_empty() and after.is_empty())
       and if has_white_space(before.bytes) or has_white_space(after.bytes) {
         has_white_space(result.bytes)
@@ -260,12 +272,32 @@ fn starts_with_letter_or_digit(text: Str) -> Bool {
   is_letter_or_digit(rest.next_char())
 }
 
+fn starts_with_digit(text: Str) -> Bool {
+  var rest = text
+  rest.next_char() is some(first) and unicode.is_digit(first)
+}
+
+fn ends_with_digit(text: Str) -> Bool {
+  var rest = text
+  rest.next_back() is some(last) and unicode.is_digit(last)
+}
+
+// "$5" and ".5" are words too, but the dash of "10–2" belongs to both its neighbors.
+fn starts_like_a_word(text: Str) -> Bool {
+  var rest = text
+  first = rest.next_char() else return false
+  is_letter_or_digit(first)
+    or first is '$' | '€' | '£' | '#'
+    or (first == '.' and starts_with_digit(rest))
+}
+
 fn ending_after(earlier: Ending, printed: Str) -> Ending {
   var rest = printed
   last = rest.next_back() else return earlier
   match last {
     '(' | '[' | '{' | '“' | '‘' | '«' | '¿' | '¡' => :opening
-    '.' | '!' | '?' | ':' | ';' | '…' | '-' | '–' | '—' | '•' | '*' => :pause
+    '.' | '!' | '?' | ';' | '…' => :stop
+    ':' | '-' | '–' | '—' | '•' | '*' => :link
     '"' | '\'' => if starts_a_word(earlier, rest) { :opening } else { :word }
     else => :word
   }

@@ -11,7 +11,7 @@ fn mended(text: Str) -> Text {
     pieces.push(:gap(rest[words.size..]))
     at += run.size
     match text.get(at) {
-      some('_') => pieces.push(:omission(is_aside: false))
+      some('_') => pieces.push(:omission(Omission {}))
       some('~') => pieces.push(:margin(" "))
       some('^') => pieces.push(:margin("\n"))
       else => {}

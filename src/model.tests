@@ -23,7 +23,7 @@ pub data Reading {
 }
 
 const max_phrases = 8
-const words = ["a", "to", "café", "bread", "at noon", "it's", ".5", "$5", "[x]", `a|{b}\`]
+const words = ["a", "to", "café", "bread", "at noon", "it's", "40", ".5", "$5", "[x]", `a|{b}\`]
 
 const joints = [
   " ", " ", " ", ", ", ", ", ",", ". ", "  ", "\t", "", "", "", "\n", ",\n", "\n\n", "\n  ", ": ",
@@ -194,7 +194,7 @@ fn readings_of_phrase(marked: Marked) -> List<Reading> {
   }
 
   if marked.is_optional {
-    readings.push(Reading { text: if is_aside(full) { "=" } else { "_" }, left_out: [entry] })
+    readings.push(Reading { text: omission_of(full), left_out: [entry] })
   }
 
   lead = opening[..opening.size - opening.trim_start_chars(margin_marks).size]
@@ -207,9 +207,9 @@ fn in_full(option: Alternative) -> Text {
   "{as_margin(option.lead)}{readings_of(option.items)[0].text}{as_margin(option.trail)}"
 }
 
-fn is_aside(full: Str) -> Bool {
+fn omission_of(full: Str) -> Str {
   typed = full.replace("/", "").char_list()
-  not is_letter_or_digit(typed.first())
-    and not is_letter_or_digit(typed.last())
-    and typed.any(c => c is ' ' | '\t' | '\n' | '~' | '^')
+  space_at = typed.find_where(c => c is ' ' | '\t' | '\n' | '~' | '^') else return "_"
+  is_enclosed = not is_letter_or_digit(typed.first()) and not is_letter_or_digit(typed.last())
+  if is_enclosed or not typed[..space_at].any(c => is_letter_or_digit(c)) { "=" } else { "+" }
 }

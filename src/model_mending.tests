@@ -5,10 +5,11 @@
 //
 //     _  an omission            ~  a space that came out of a bracket        /  a phrase's edge
 //     =  an omitted aside       ^  a line break that came out of a bracket
+//     +  another omission that has white space in it
 
 pub const margin_marks = ascii_set("~^")
-const omission_marks = ascii_set("_=")
-const run_marks = ascii_set(" \t\n,_=~^/")
+const omission_marks = ascii_set("_=+")
+const run_marks = ascii_set(" \t\n,_=+~^/")
 
 pub fn as_margin(space: Str) -> Text { space.replace(" ", "~").replace("\n", "^") }
 
@@ -67,8 +68,11 @@ fn mended_run(before: Str, run: Str, after: Str, open_quotes: Set<Char>) -> Text
     return if all.trim_chars(",").is_empty() { "," } else { ", " }
   }
 
-  is_parted_by_aside = run.has('=') and follows_word and is_letter_or_digit(char_at(after, 0))
-  if all.is_empty() and not is_parted_by_aside { "" } else { " " }
+  last = before[before.size - 1]
+  is_word_next = is_letter_or_digit(char_at(after, 0)) or after[0] == '$' or after.starts_with(".5")
+  is_parted_by_aside = run.has('=') and (follows_word or last == '.') and is_word_next
+  are_two_numbers = run.has('+') and last.is_digit() and after[0].is_digit()
+  if all.is_empty() and not is_parted_by_aside and not are_two_numbers { "" } else { " " }
 }
 
 // A margin is padding before a comma and beside white space, so only one that ends the side counts.
@@ -86,7 +90,7 @@ fn needs_no_margin(after: Str, open_quotes: Set<Char>) -> Bool {
   if first is not '"' | '\'' { return true }
 
   // A quote that's followed by a space opens nothing, unless the space belongs to something else.
-  words = after[..after.find_in_or_end(ascii_set("_=~^/"))].trim_end_chars(ascii_set(" \t\n,"))
+  words = after[..after.find_in_or_end(ascii_set("_=+~^/"))].trim_end_chars(ascii_set(" \t\n,"))
   open_quotes.has(first) or char_at(words, 1) is some(' ' | '\t' | '\n' | ',')
 }
 

@@ -29,16 +29,28 @@ pub data Phrase {
   wordings: List<Wording>,
 } where wordings.size > 0
 
-// An aside, such as ", rear door,", has white space in it and punctuation at both ends. So the
-// words on either side of it are whole ones, and were typed with a space between them.
-pub fn Phrase.is_aside(self) -> Bool {
+// What mending has to know about the phrases that are left out of one gap.
+pub data Omission { has_space: Bool = false, is_aside: Bool = false }
+
+pub fn Omission.merged(self, other: Omission) -> Omission {
+  Omission { has_space: @has_space or other.has_space, is_aside: @is_aside or other.is_aside }
+}
+
+// An aside shows that the word before it is a whole one. It starts with punctuation and then a
+// space, as ", rear door" does, or it has a space and punctuation at both ends, as "(rear door)"
+// does. Any other phrase may be part of a word, like the ":00 to 9:30" that's left out of "9am".
+pub fn Phrase.omission(self) -> Omission {
   var text = ""
   add_as_typed(edit text, @wordings[0].parts)
-  var rest: Str = text
-  not is_letter_or_digit(rest.next_char())
-    and not is_letter_or_digit(rest.next_back())
-    and rest.bytes.any(byte => byte.is_space())
+  (lead, rest) = unicode.split_prefix_where(text, c => not is_letter_or_digit(c))
+  is_enclosed = not lead.is_empty() and not is_letter_or_digit(rest.char_list().last())
+  Omission {
+    has_space: has_space(text),
+    is_aside: has_space(lead) or (is_enclosed and has_space(rest)),
+  }
 }
+
+fn has_space(text: Str) -> Bool { text.bytes.any(byte => byte.is_space()) }
 
 fn add_as_typed(edit text: Text, parts: [Part]) {
   for part in parts {

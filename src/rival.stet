@@ -35,7 +35,7 @@ pub spec fn Rival.choosing(self, phrase: Phrase, index: Int) -> Rival {
 }
 
 pub spec fn Rival.omitting(self, phrase: Phrase) -> Rival {
-  @given(:omission(version.known_is_aside(phrase) == true)).skipping_to(phrase.end)
+  @given(:omission(version.known_omission(phrase) else notice.Omission {})).skipping_to(phrase.end)
 }
 
 pub spec fn through(parts: [Part], start: Rival) -> Rival {

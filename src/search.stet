@@ -186,7 +186,7 @@ fn Search.add_phrase(self, drafts: Drafts, phrase: Phrase) -> Drafts {
 
   var extended = Drafts()
   if phrase.is_optional {
-    omitted = @add_piece(drafts, :omission(phrase.is_aside()))
+    omitted = @add_piece(drafts, :omission(phrase.omission()))
     @end_phrase(edit extended, omitted, phrase)
     prove every rival: Rival {
       if @tracks(drafts, rival) and rival.next <= phrase.id {

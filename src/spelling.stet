@@ -1,6 +1,7 @@
 // What mending may and may not do to a text. It's only for claims, and doesn't rely on the Mender.
+import unicode
 import ./mend { Piece }
-import ./notice { is_letter_or_digit, separators }
+import ./notice { Omission, is_letter_or_digit, separators }
 
 // The text is each run of words in turn, once and unchanged, with a fair gap before it and at the
 // end.
@@ -28,7 +29,7 @@ pub spec data Typed {
   gap: [u8] = [],
   has_margin: Bool = false,
   has_omission: Bool = false,
-  has_aside: Bool = false,
+  omitted: Omission = Omission {},
 }
 
 pub spec fn since_words(pieces: [Piece]) -> Typed {
@@ -41,10 +42,13 @@ pub spec fn followed_by(typed: Typed, piece: Piece) -> Typed {
     :words(words) => Typed { last: last_char(words) }
     :gap(gap) => Typed { ..typed, gap: typed.gap + gap.bytes }
     :margin(margin) => Typed { ..typed, has_margin: typed.has_margin or not margin.is_empty() }
-    :omission(is_aside) => Typed {
+    :omission(omission) => Typed {
       ..typed,
       has_omission: true,
-      has_aside: typed.has_aside or is_aside,
+      omitted: Omission {
+        has_space: typed.omitted.has_space or omission.has_space,
+        is_aside: typed.omitted.is_aside or omission.is_aside,
+      },
     }
   }
 }
@@ -53,7 +57,7 @@ pub spec fn is_fair_gap(gap: [u8], typed: Typed, next: Char?) -> Bool {
   (every byte in gap { separators.has(byte) })
     and is_only_mended_at_omissions(gap, typed)
     and keeps_words_apart(gap, typed, next)
-    and splits_no_word(gap, typed)
+    and splits_no_word(gap, typed, next)
 }
 
 // Where nothing is left out, a gap is printed as it was typed, and at most a margin is added.
@@ -68,13 +72,25 @@ pub spec fn keeps_words_apart(gap: [u8], typed: Typed, next: Char?) -> Bool {
   first = next else return true
   if may_open(last) or may_close(first) { return true }
 
-  is_across_aside = typed.has_aside and not is_pause(last) and is_letter_or_digit(first)
+  is_across_aside = typed.omitted.is_aside and not is_link(last) and is_letter_or_digit(first)
+  is_spaced = not typed.gap.is_empty() or typed.has_margin or is_between_numbers(typed, next)
   (if has_white_space(typed.gap) { has_white_space(gap) })
-    and if not typed.gap.is_empty() or typed.has_margin or is_across_aside { not gap.is_empty() }
+    and if is_spaced or is_across_aside { not gap.is_empty() }
 }
 
-pub spec fn splits_no_word(gap: [u8], typed: Typed) -> Bool {
-  gap.is_empty() or not typed.gap.is_empty() or typed.has_margin or typed.has_aside
+pub spec fn splits_no_word(gap: [u8], typed: Typed, next: Char?) -> Bool {
+  gap.is_empty()
+    or not typed.gap.is_empty()
+    or typed.has_margin
+    or typed.omitted.is_aside
+    or is_between_numbers(typed, next)
+}
+
+// A space was left out from between two digits.
+spec fn is_between_numbers(typed: Typed, next: Char?) -> Bool {
+  typed.omitted.has_space
+    and (typed.last is some(last) and unicode.is_digit(last))
+    and (next is some(first) and unicode.is_digit(first))
 }
 
 pub spec fn has_white_space(gap: [u8]) -> Bool {
@@ -89,9 +105,7 @@ pub spec fn may_close(c: Char) -> Bool {
   c is '.' | '!' | '?' | ':' | ';' | '…' | ')' | ']' | '}' | '”' | '’' | '»' | '"' | '\''
 }
 
-pub spec fn is_pause(c: Char) -> Bool {
-  c is '.' | '!' | '?' | ':' | ';' | '…' | '-' | '–' | '—' | '•' | '*'
-}
+pub spec fn is_link(c: Char) -> Bool { c is ':' | '-' | '–' | '—' | '•' | '*' }
 
 pub fn first_char(text: Str) -> Char? {
   var rest = text

@@ -1,6 +1,6 @@
 // One way of wording a notice.
 import ./mend { Piece }
-import ./notice { Dependency, Notice, Part, Phrase, PhraseId }
+import ./notice { Dependency, Notice, Omission, Part, Phrase, PhraseId }
 import ./spelling
 
 // The position of the wording that each phrase appears in. A phrase that's left out has no entry.
@@ -61,7 +61,7 @@ pub spec fn part_pieces(part: Part, selection: Selection) -> [Piece] {
         and chosen < phrase.wordings.size {
       selected_pieces(phrase.wordings[chosen].parts, selection)
     } else {
-      [:omission(known_is_aside(phrase) == true)]
+      [:omission(known_omission(phrase) else Omission {})]
     }
   }
 }
@@ -114,7 +114,7 @@ pub spec fn part_score(part: Part, selection: Selection) -> Int {
 }
 
 // To a proof, this is none for a call that doesn't return.
-pub fn known_is_aside(phrase: Phrase) -> Bool? { phrase.is_aside() }
+pub fn known_omission(phrase: Phrase) -> Omission? { phrase.omission() }
 
 // The phrases that are reached, and are left out or reworded, in the order of the notice.
 spec fn changed_phrases(parts: [Part], selection: Selection) -> [Phrase] {
@@ -203,7 +203,7 @@ fn pieces_of(parts: [Part], selection: Selection) -> List<Piece> {
       :margin(margin) => pieces.push(:margin(margin))
       :phrase(phrase) => match selection.get(phrase.id) {
         some(chosen) => pieces.append(pieces_of(phrase.wordings[chosen].parts, selection))
-        none => pieces.push(:omission(phrase.is_aside()))
+        none => pieces.push(:omission(phrase.omission()))
       }
     }
   }

@@ -3,13 +3,15 @@ part of mend
 // What a Mender's fields say about the pieces that it has been given.
 spec fn Mender.reflects(self, typed: Typed) -> Bool {
   (@before_omission is not none) == typed.has_omission
-    and @omits_aside == typed.has_aside
-    and (if typed.has_aside { typed.has_omission })
+    and @omitted == typed.omitted
+    and (if typed.omitted != Omission {} { typed.has_omission })
     and (if not typed.has_omission { @gap.bytes == typed.gap })
     and (if not typed.has_margin { @margin_text().is_empty() })
     and (if typed.gap.is_empty() and not typed.has_margin { @holds_nothing() })
+    and @ends_in_digit == (typed.last is some(digit) and unicode.is_digit(digit))
     and (if typed.last is some(last) and not spelling.may_open(last) {
-      @ending == (if spelling.is_pause(last) { Ending.pause } else { Ending.word })
+      @ending is not :nothing | :opening
+        and (@ending is :link) == spelling.is_link(last)
         and (if not typed.gap.is_empty() or typed.has_margin { not @holds_nothing() })
         and (if has_white_space(typed.gap) {
           has_white_space(@gap.bytes) or has_white_space(@earlier_text())

@@ -45,6 +45,16 @@ test "a space inside a bracket stays before an opening quote" {
   expect text_at(`Ask[1:  for ]"$5 off"`, 12) == `Ask "$5 off"`
 }
 
+test "a space stays after a closing quote that looks like an opening one" {
+  expect text_at("„Tafel“[1:  morgen] um 10", 99) == "„Tafel“ morgen um 10"
+  expect text_at(`Say "[9: hello there]"[1:  right] now`, 16) == `Say "" right now`
+}
+
+test "no space is left inside a quotation that opens after a dash" {
+  expect text_at(`Hall—"[1: fresh] food"`, 12) == `Hall—"food"`
+  expect text_at(`Hall—"Free [1: food ]"`, 99) == `Hall—"Free food"`
+}
+
 test "leaving out an aside doesn't join the words on either side of it" {
   aside = each("[1: , rear door,]", "[1: (rear door)]", "[1: , \{1: rear },]")
   expect text_at("Room 4{aside}10am", 11) == "Room 4 10am"

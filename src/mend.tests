@@ -110,6 +110,33 @@ test "a margin stays outside a quotation, and is dropped just inside it" {
     == "{earlier}say {quote}{start.trim_chars(ascii_set("_~"))}it's{quote}{later}"
 }
 
+const quote_pairs = [
+  ("\"", "\""),
+  ("'", "'"),
+  ("“", "”"),
+  ("‘", "’"),
+  ("«", "»"),
+  ("„", "“"),
+  ("‚", "‘"),
+  ("»", "«"),
+]
+
+test "the space after a quotation stays, whatever its quotes are and however it ends" {
+  (open, close) = each(quote_pairs)
+  inside = each("a", "a b!", "4", "a,", "a_", "a ~b.")
+  for space in ["~", "_ ", "~_", "_~", "_, "] {
+    expect mended("say {open}{inside}{close}{space}now").ends_with(" now")
+  }
+}
+
+test "no space is left inside a quotation, whatever leads up to it" {
+  (open, close) = each(quote_pairs[..5])
+  lead = each("", "a ", "a\n", "a (", "a [", "a—", "a--", "a:", "a—_", "¡", "a “")
+  for space in ["~", "_ ", "~_", "_, "] {
+    expect mended("{lead}{open}{space}b c~{close}") == "{lead.replace("_", "")}{open}b c{close}"
+  }
+}
+
 expect mended(`say "a 'b~' c~".`) == `say "a 'b' c".`
 expect mended("the kids~' table") == "the kids' table"
 

@@ -58,6 +58,8 @@
 - Such white space isn't padding just because there's more on the far side of an omission. The two
   are mended, so a line break that ends a left-out phrase still ends the line.
 - Punctuation isn't closing if a letter or digit is typed straight after it, as in `.5`.
+- A straight quote, `“`, `‘` or `«` opens a quotation after white space. It also does at the start, and
+  after a dash, a colon or an opening bracket or quote, unless it ends a quotation in straight quotes.
 - White space from inside a bracket stays before a straight quote, unless that ends a quotation or
   plainly opens none, as in `[1: kids ]' table`.
 - The list of what was left out gives each phrase's line in the notice, and its first wording in

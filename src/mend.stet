@@ -7,7 +7,7 @@ import unicode
 import ./notice { Gap, Omission, is_letter_or_digit, separators }
 import ./spelling { Typed, followed_by, has_white_space, is_fair_gap, since_words }
 
-const straight_quotes = [u8('"'), '\'']
+const straight_quotes = [Char('"'), '\'']
 
 pub type Piece = words(Text) | gap(Gap) | margin(Gap) | omission(Omission)
 
@@ -169,13 +169,13 @@ fn Mender.add_words(edit self, words: Str) -> Gap {
   var gap: Gap = if @ends_in_omission() and is_closing { "" } else { @pending_gap() }
   if gap.is_empty() and @omits_space_before(words) { gap = " " }
 
-  printed = gap + words
   self = Mender {
-    ending: ending_after(@ending, printed),
+    ending: @ending,
     ends_in_digit: ends_with_digit(words),
-    open_quotes: @open_quotes_after(printed),
+    open_quotes: @open_quotes,
   }
 
+  @follow(gap + words)
   gap
 }
 
@@ -196,24 +196,32 @@ fn Mender.keep_margin(edit self) {
 
 // A straight quote looks the same at both ends, and what it opens may be in the next phrase.
 fn Mender.may_open_quotation(self, words: Str) -> Bool {
-  kind = straight_quotes.find(words[0]) else return false
+  kind = straight_quotes.find(Char(words[0])) else return false
   not @open_quotes[kind] and not (words.get(1) is some(next) and separators.has(next))
 }
 
-fn Mender.open_quotes_after(self, printed: Str) -> [Bool; 2] {
-  var open = @open_quotes
-  for at, byte in printed.bytes {
-    kind = straight_quotes.find(byte) else continue
+// Brings the ending and the open quotes up to date with some more printed text.
+fn Mender.follow(edit self, printed: Str) {
+  claim if spelling.last_char(printed) is some(last) { @ending.suits(last) }
 
-    // The apostrophe in "it's" neither closes a quotation nor opens one.
-    open[kind] = if open[kind] {
-      starts_with_letter_or_digit(printed[at + 1..])
-    } else {
-      starts_a_word(@ending, printed[..at])
+  var rest = printed, is_after_space = false
+  while rest.next_char() is some(c) {
+    invariant printed.ends_with(rest)
+    invariant if rest.is_empty() and spelling.last_char(printed) is some(last) {
+      @ending.suits(last)
     }
-  }
 
-  open
+    kind = straight_quotes.find(c)
+    is_open = kind is some(at) and @open_quotes[at]
+    may_open = is_after_space or (not is_open and @ending is :nothing | :opening | :link)
+    if kind is some(at) {
+      // The apostrophe in "it's" neither closes a quotation nor opens one.
+      @open_quotes[at] = if is_open { starts_with_letter_or_digit(rest) } else { may_open }
+    }
+
+    @ending = ending_with(c, may_open)
+    is_after_space = c.is_space()
+  }
 }
 
 fn Mender.ends_in_omission(self) -> Bool { @before_omission is not none and @gap.is_empty() }
@@ -291,21 +299,13 @@ fn starts_like_a_word(text: Str) -> Bool {
     or (first == '.' and starts_with_digit(rest))
 }
 
-fn ending_after(earlier: Ending, printed: Str) -> Ending {
-  var rest = printed
-  last = rest.next_back() else return earlier
+// Only its place tells whether a quote opens: “ starts an English quotation, and ends a German one.
+fn ending_with(last: Char, may_open: Bool) -> Ending {
   match last {
-    '(' | '[' | '{' | '“' | '‘' | '«' | '¿' | '¡' => :opening
+    '(' | '[' | '{' | '¿' | '¡' => :opening
+    '"' | '\'' | '“' | '‘' | '«' => if may_open { :opening } else { :word }
     '.' | '!' | '?' | ';' | '…' => :stop
     ':' | '-' | '–' | '—' | '•' | '*' => :link
-    '"' | '\'' => if starts_a_word(earlier, rest) { :opening } else { :word }
     else => :word
   }
-}
-
-// Returns whether a new word starts after `printed`, which is how a straight quote is known to
-// open.
-fn starts_a_word(earlier: Ending, printed: Str) -> Bool {
-  last = printed.bytes.last() else return earlier is :nothing | :opening
-  last.is_space() or last == '('
 }

@@ -18,44 +18,50 @@ pub fn is_letter_or_digit(char: Char?) -> Bool {
   char is some('a'..='z' | 'A'..='Z' | '0'..='9' | 'é')
 }
 
+// `just_opened` is whether the last character that was printed is an opening bracket or quote.
+type Nesting { just_opened: Bool = false, open_quotes: Set<Char> = Set() }
+
 pub fn mended(text: Str) -> Text {
-  var printed = "", open_quotes = Set<Char>(), rest = text
+  var printed = "", nesting = Nesting {}, rest = text
   loop {
     after_run = rest.trim_start_chars(run_marks)
     run = rest[..rest.size - after_run.size].replace("/", "")
     is_plain = run.find_in(omission_marks) is none and run.find_in(margin_marks) is none
-    printed.add(if is_plain { run } else { mended_run(printed, run, after_run, open_quotes) })
+    gap = if is_plain { run } else { mended_run(printed, run, after_run, nesting) }
+    printed.add(gap)
+    if not gap.is_empty() { nesting.just_opened = false }
 
     rest = after_run
     next = rest.next_char() else return printed
+    nesting.just_opened = opens(printed, next, nesting)
     printed.push_char(next)
     if next is not '"' | '\'' { continue }
 
-    if not open_quotes.has(next) {
-      if ends_with_opening(printed) { open_quotes.add(next) }
+    if not nesting.open_quotes.has(next) {
+      if nesting.just_opened { nesting.open_quotes.add(next) }
     } else if not is_letter_or_digit(char_at(rest, 0)) {
-      _ = open_quotes.swap_remove(next)
+      _ = nesting.open_quotes.swap_remove(next)
     }
   }
 }
 
-fn mended_run(before: Str, run: Str, after: Str, open_quotes: Set<Char>) -> Text {
+fn mended_run(before: Str, run: Str, after: Str, nesting: Nesting) -> Text {
   typed = run.split_in(omission_marks).list()
   sides = List.filled_by(
     typed.size,
     at => without_padding(
       typed[at],
-      is_padded_at_start: before.is_empty() or ends_with_opening(before),
-      is_padded_at_end: at == typed.size - 1 and needs_no_margin(after, open_quotes),
+      is_padded_at_start: before.is_empty() or nesting.just_opened,
+      is_padded_at_end: at == typed.size - 1 and needs_no_margin(after, nesting.open_quotes),
     ),
   )
 
   if sides.size == 1 { return sides[0] }
   if before.is_empty() or after.is_empty() { return "" }
-  if sides[0].is_empty() and ends_with_opening(before) { return "" }
+  if sides[0].is_empty() and nesting.just_opened { return "" }
   if sides[sides.size - 1].is_empty() and starts_with_closing(after) { return "" }
 
-  follows_word = not ends_with_opening(before) and not ".:-".has(before[before.size - 1])
+  follows_word = not nesting.just_opened and not ".:-".has(before[before.size - 1])
   if sides.find_where(side => side.has('\n')) is some(first) {
     has_comma = sides[first].cut('\n').0.has(',') and (first == 0 or follows_word)
     breaks = "\n".repeat(sides.map(side => side.count("\n")).max() else 0)
@@ -99,15 +105,13 @@ fn starts_with_closing(text: Str) -> Bool {
     and not is_letter_or_digit(char_at(text, 1))
 }
 
-fn ends_with_opening(printed: Str) -> Bool { opens(printed.char_list()) }
+// Returns whether `next` is an opening bracket or quote, when it's printed after `before`.
+fn opens(before: Str, next: Char, nesting: Nesting) -> Bool {
+  if next is not '"' | '\'' | '“' { return next is '(' | '[' | '{' }
 
-// Returns whether the last character is an opening bracket or quote.
-fn opens(chars: [Char]) -> Bool {
-  [.., last] = chars else return false
-  if last is not '"' | '\'' { return last is '(' | '[' | '{' | '“' }
-
-  earlier = chars[..chars.size - 1]
-  earlier.last() is none | some(' ' | '\t' | '\n') or opens(earlier)
+  last = before.bytes.last()
+  is_led_up_to = nesting.just_opened or last is none | some(':' | '-')
+  last is some(' ' | '\t' | '\n') or (is_led_up_to and not nesting.open_quotes.has(next))
 }
 
 fn char_at(text: Str, at: Int) -> Char? { text.first_bytes(8).char_list().get(at) }

@@ -78,6 +78,17 @@ test "leaving out part of a word, or a phrase with no space, adds no space" {
   expect text_at("book[1: (let)]s", 6) == "books"
 }
 
+// Word processors and mail programs type these, and they look like any other space.
+test "a no-break space beside a phrase is a space" {
+  expect text_at("Free[1: \u{a0}fresh\u{a0}]fruit", 10) == "Free fruit"
+  expect text_at("Room 4[1: B\u{a0}]10am", 11) == "Room 4 10am"
+  expect text_at("bread,\u{a0}[1: eggs],\u{a0}milk", 14) == "bread, milk"
+}
+
+test "a no-break space that's away from any phrase is printed as it was typed" {
+  expect text_at("At: 10\u{a0}am,\u{a0}Hall [1: B]", 15) == "At: 10\u{a0}am,\u{a0}Hall"
+}
+
 expect text_at("[1: Hello]", 4) == ""
 
 test "a phrase waits for room for the one it needs, before or after it" {

@@ -1,3 +1,4 @@
+import random
 import ./markup
 import ./model
 
@@ -147,6 +148,22 @@ test "each limit gets the best of all the versions that the model writes out" (s
   } else {
     for outcome in fit(marked, channels) { expect_best(outcome, readings) }
   }
+}
+
+test "a notice shrinks alike, whichever kinds of space it's typed with" (seed: u64) {
+  sample = model.sample(seed)
+  if sample.readings().is_empty() { return }
+
+  spaces = ["\u{a0}", "\u{2009}", "\u{202f}", "\u{3000}"]
+  var rng = random.new(seed), pasted = ""
+  for c in sample.source().chars {
+    pasted.add(if c == ' ' and rng.below(2) == 0 { spaces[rng.below(spaces.size)] } else { "{c}" })
+  }
+
+  limit = 1 + rng.below(90)
+  var printed = text_at(pasted, limit)
+  for space in spaces { printed = printed.replace(space, " ") }
+  expect printed == text_at(sample.source(), limit)
 }
 
 // With these, a notice has every kind of mark and of punctuation, and often a mistake.

@@ -40,6 +40,9 @@
 - A notice is refused if it's empty, if no version can meet its needs, if it has a control character
   other than a tab or a line break, or if its phrases nest 500 deep.
 - CR LF is one line break. A byte-order mark, and white space at the notice's ends, are dropped.
+- A no-break space, or any other Unicode space, is read as a plain one in a heading, or if only white
+  space and commas lie between it and a heading, one of `[ ] { } | \` or an end of the notice.
+  Elsewhere it's printed as typed.
 - If everything is optional and nothing fits, the version is empty, and that counts as fitting.
 - Padding apart, spaces and commas that touch no omission are printed as written. Those around one
   become one space, with one comma if there was any, except that:

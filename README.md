@@ -68,6 +68,7 @@ move dependent phrases next to the ones they need.
 **Proved**, for any notice whose marks are accepted and any limits:
 - The notice is read as it was typed. No text, phrase, wording or score is lost or made up, and white
   space inside a bracket moves out as described above. Each `needs` is tied to the phrase it names.
+  A no-break space or the like may become a plain one.
 - A version is the unmarked text and the chosen wordings, each once, in order and word for word. Every
   required phrase is in it, unless it's nested in a wording that isn't.
 - No phrase appears without the phrases that it needs. A notice is refused for its needs only if no
@@ -89,6 +90,7 @@ move dependent phrases next to the ones they need.
 - Which spaces and commas mending leaves at an omission, and beside brackets and quotes. "Best" and
   "shortest" are proved of the versions as the program mends them.
 - Telling that a left-out phrase such as `, rear door` has to leave a space behind.
+- That a no-break space beside a phrase becomes a plain one, and that one elsewhere doesn't.
 - Each listed phrase's line number, and putting its text on one line.
 - That a notice with no mistake is accepted, that one with a mistake is refused, and the messages.
 - Reading `--limit`, and the file.

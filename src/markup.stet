@@ -10,6 +10,7 @@ import scan
 import unicode
 import ./notice { Dependency, Gap, Notice, Part, Phrase, PhraseId, Score, Wording, separators }
 import ./notice { are_between, are_in_order, holds_its_ids, reaches }
+import ./spaces
 import ./transcript {
   Label, Token, after_colon, after_heading, after_run, after_space, bytes, from_mark,
   heading_labels, labels, labels_from_mark, lead, lead_size, margins, moved_out, parsed, run_of,
@@ -48,7 +49,7 @@ pub fn parse(source: Str) -> Notice {
     transcript.are_typed_needs(result.dependencies, labels(transcript.notice_in(source), 0))
   }
 
-  text = source.trim_prefix("\u{feff}").replace("\r\n", "\n")
+  text = spaces.plain_beside_marks(source.trim_prefix("\u{feff}").replace("\r\n", "\n"))
   refuse_controls(text)
 
   var parser = Parser { input: scan.new(text), lines: scan.LineIndex.new(text) }

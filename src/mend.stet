@@ -196,8 +196,11 @@ fn Mender.keep_margin(edit self) {
 
 // A straight quote looks the same at both ends, and what it opens may be in the next phrase.
 fn Mender.may_open_quotation(self, words: Str) -> Bool {
-  kind = straight_quotes.find(Char(words[0])) else return false
-  not @open_quotes[kind] and not (words.get(1) is some(next) and separators.has(next))
+  var rest = words
+  first = rest.next_char() else return false
+  kind = straight_quotes.find(first) else return false
+  not @open_quotes[kind]
+    and not (rest.next_char() is some(next) and (next.is_space() or next == ','))
 }
 
 // Brings the ending and the open quotes up to date with some more printed text.

@@ -50,7 +50,7 @@ pub fn Phrase.omission(self) -> Omission {
   }
 }
 
-fn has_space(text: Str) -> Bool { text.bytes.any(byte => byte.is_space()) }
+fn has_space(text: Str) -> Bool { text.chars.any(c => c.is_space()) }
 
 fn add_as_typed(edit text: Text, parts: [Part]) {
   for part in parts {

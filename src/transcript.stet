@@ -1,6 +1,7 @@
 // What a notice says, read from left to right by the rules in README.md, with no tree and no
 // Scanner. It's only for claims, and says nothing useful about a notice that has a mistake.
 import ./notice { Dependency, Part }
+import ./spaces
 
 const marks = ascii_set(`[]{}|\`)
 const digits = ascii_set("0123456789")
@@ -15,9 +16,10 @@ pub spec type Token =
   | wording(score: Int)
   | close
 
-// A byte-order mark and white space at the start are dropped, and CR LF is one line break.
+// A byte-order mark and white space at the start are dropped, and CR LF is one line break. A
+// no-break space may be made plain, and the claim in spaces.stet says that nothing else changes.
 pub spec fn notice_in(source: Str) -> [u8] {
-  after_space(source.trim_prefix("\u{feff}").replace("\r\n", "\n"))
+  after_space(spaces.plain_beside_marks(source.trim_prefix("\u{feff}").replace("\r\n", "\n")))
 }
 
 // `count` is the number of phrases that were opened before the text.

@@ -15,9 +15,22 @@
   they're both digits, or if the phrase is an aside. Otherwise they're taken for one word, so
   `9[1: :00 to 9:30]am` shrinks to `9am`, but also `Hall[1: way or porch,]Sat` to `HallSat`. The
   alternative is a space every time, which gives `9 am`, and `Mon day` for `Mon[1: day to Fri]day`.
-- **Does a lone period just before a phrase end a sentence?** Here it does, so the space before it is
-  padding, and `[1: about ].{2: 50 | 1: 5}` prints `about.50`. Staff have to put such a period inside
-  the wordings.
+- **Does a lone period or quote just before a phrase close something?** Here a period does, so the
+  space before it is padding, and `Walk [1: about ].{2: 50 | 1: 5}` prints `Walk about.50`. So does a
+  `'` after an earlier `'til` or `'90s`, which looks like an open quotation. This breaks rule 7. Staff
+  have to put the mark inside the wordings. The alternative keeps the space, even before a real period.
+- **Should the comma after a list's first item go with it?** Here it stays, so
+  `We have [1: eggs], milk and tea` shrinks to `We have, milk and tea`. It looks just like
+  `Grace Hall [1: annex], 40 Elm St`, which needs its comma. Staff have to write `[1: eggs,]`.
+- **Should a comma move up to an abbreviation's period?** Here it doesn't, since that looks like a
+  sentence's end. So `40 Elm St.[1: , rear door], Springfield` shrinks to `40 Elm St. Springfield`.
+- **Which languages' punctuation is mended?** Here it's that of English and Spanish. The commas of
+  Chinese and Arabic count as words, so `面包，[1: 鸡蛋]，牛奶` shrinks to `面包，，牛奶`, and a space
+  can be misplaced beside German quotes.
+- **Should a notice with many far-apart needs be refused?** Here it's searched exactly, however long
+  that takes. A list of 22 items, and then a translation in which each item needs its original, takes
+  50 s and 3.5 GB, and each further item doubles that. The alternatives are to refuse it with advice,
+  or to give up rule 4 for it.
 
 ## Rules that must always hold
 1. Unmarked text, such as the place and time, is in every version, word for word.
@@ -29,6 +42,7 @@
 6. The list under a version names every phrase that was left out or reworded, and no other.
 7. Two words that were typed with a space between them, inside a phrase's brackets or outside, never
    run together in any version. White space around a `|` doesn't count, since it's always padding.
+   The open questions have the cases that fall short of this.
 
 ## Other rules
 - A score is a whole number from 1 up. A colon and a space follow it, so `[10:30 sharp]` is refused.

@@ -55,13 +55,15 @@ command, and 3 if the output couldn't be written.
   with punctuation and then a space, or has punctuation at both ends. So `Room 4[1: , rear door]10am`
   shrinks to `Room 4 10am`, and `9[1: :00 to 9:30]am` to `9am`.
 - Only spaces, commas and emptied lines are mended. Put a sentence's period inside its brackets, and
-  both commas of an aside, as in `The van[1: , run by volunteers,] stops here.`
+  both commas of an aside, as in `The van[1: , run by volunteers,] stops here.` The comma after a
+  list's first item goes inside too, as in `We have [1: eggs,] milk and tea.`
 - Line breaks are printed and counted. A `\` at the end of a line joins it to the next, and a `\`
   before one of `[ ] { } | \` prints that character.
 
-The search is exact, and takes a few seconds for 10,000 phrases. One shape is costly: each
+The search is exact. Its time grows with the number of phrases and with the largest limit, so 10,000
+phrases take about a second at a limit of 600, and 15 s at 5,000. One shape is costly: each
 dependency that's open at the same point of the notice, between its own two phrases, can double the
-time and memory. 14 at once take 0.1 s, and 18 take 3 s and 240 MB. In a notice with more than that,
+time and memory. 14 at once take 0.2 s, and 18 take 3 s and 240 MB. In a notice with more than that,
 move dependent phrases next to the ones they need.
 
 ## How it's checked
@@ -78,8 +80,9 @@ move dependent phrases next to the ones they need.
 - Mending changes nothing but spaces, tabs, commas and line breaks. Away from an omission, those that
   were typed between words are printed unchanged, apart from white space just inside a bracket.
 - Words that were typed apart stay apart, except straight after an opening bracket or a quote, or
-  straight before closing punctuation or a quote. That covers a space outside a phrase's brackets or
-  just inside them, but not one around a `|` or in the middle of a phrase that's left out.
+  straight before a quote, a closing bracket or one of `. ! ? : ; …`, even the period of `.5`. That
+  covers a space outside a phrase's brackets or just inside them, but not one around a `|` or in the
+  middle of a phrase that's left out.
 - The list under a version has a line for each phrase that was left out or reworded, and no other.
   Phrases that are nested in a wording that isn't printed get no line of their own.
 - With an exit code of 0 or 1, `--help` apart, the output is just the report. Each version is printed
@@ -87,8 +90,8 @@ move dependent phrases next to the ones they need.
   when every version fits.
 
 **Where the proofs stop.** These are only tested:
-- Which spaces and commas mending leaves at an omission, and beside brackets and quotes. "Best" and
-  "shortest" are proved of the versions as the program mends them.
+- Which spaces and commas mending leaves at an omission, and beside brackets, quotes and periods.
+  "Best" and "shortest" are proved of the versions as the program mends them.
 - Telling that a left-out phrase such as `, rear door` has to leave a space behind.
 - That a no-break space beside a phrase becomes a plain one, and that one elsewhere doesn't.
 - Each listed phrase's line number, and putting its text on one line.

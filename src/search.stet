@@ -45,6 +45,7 @@ pub fn contenders(marked: Notice, max_length: Int) -> List<Draft> {
       search.answers(searched, through(marked.parts, Rival { selection }))
     }
   } by {
+    // A selection that's allowed never goes off course.
     follows_the_notice(marked, selection)
   }
 
@@ -188,6 +189,8 @@ fn Search.add_phrase(self, drafts: Drafts, phrase: Phrase) -> Drafts {
   if phrase.is_optional {
     omitted = @add_piece(drafts, :omission(phrase.omission()))
     @end_phrase(edit extended, omitted, phrase)
+
+    // Leaving the phrase out is one branch, and each wording below is another.
     prove every rival: Rival {
       if @tracks(drafts, rival) and rival.next <= phrase.id {
         @adds_branch(Drafts(), extended, rival.omitting(phrase))

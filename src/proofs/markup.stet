@@ -157,7 +157,10 @@ proof fn continued_twice(earlier: [Token], tokens: [Token], later: [Token]) {
     continued_after(earlier, tokens, later)
     prove continued(tokens, later).first() == tokens.first()
   } else {
+    // The tokens are all white space, so they move out together with what trails the earlier ones.
     moved_out_twice(trail(earlier), tokens, later)
+
+    // What's left is the same text, split at the start of that white space.
     continued_from(start, trail(earlier) + tokens, later)
   }
 }

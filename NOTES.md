@@ -1,32 +1,12 @@
 # Notes
 
 ## Open questions
-- **What is a character?** The spec doesn't say. Here it's a Unicode code point, so a line break is
-  one, and so is "é" or a plain emoji. Carriers count differently: one curly quote or emoji can cut
-  a text message from 160 characters to 70. Staff who use them have to give the lower limit.
-- **What are the limits?** The spec names three channels and no numbers. The defaults are 160 for
-  text, 90 for banner and 600 for flyer. The last two are guesses, and `--limit` replaces them all.
-- **May mending touch more than spaces and commas?** The spec names only those, and says that
-  unmarked text is never cut. So a period, a capital letter or an "and" that an omission strands is
-  left as it is, and staff have to put it inside the phrase's brackets.
-- **Is a line break straight after the colon "the one space that follows" it?** Here only a space is.
-  So `Hall[1:` with `Rear door]` on the next line keeps its line break, and so does a tab there.
-- **Does a space in the middle of a left-out phrase keep its neighbors apart?** Here it does if
-  they're both digits, or if the phrase is an aside. Otherwise they're taken for one word, so
-  `9[1: :00 to 9:30]am` shrinks to `9am`, but also `Hall[1: way or porch,]Sat` to `HallSat`. The
-  alternative is a space every time, which gives `9 am`, and `Mon day` for `Mon[1: day to Fri]day`.
 - **Does a lone period or quote just before a phrase close something?** Here a period does, so the
   space before it is padding, and `Walk [1: about ].{2: 50 | 1: 5}` prints `Walk about.50`. So does a
   `'` after an earlier `'til` or `'90s`, which looks like an open quotation. This breaks rule 7. Staff
   have to put the mark inside the wordings. The alternative keeps the space, even before a real period.
-- **Should the comma after a list's first item go with it?** Here it stays, so
-  `We have [1: eggs], milk and tea` shrinks to `We have, milk and tea`. It looks just like
-  `Grace Hall [1: annex], 40 Elm St`, which needs its comma. Staff have to write `[1: eggs,]`.
 - **Should a comma move up to an abbreviation's period?** Here it doesn't, since that looks like a
   sentence's end. So `40 Elm St.[1: , rear door], Springfield` shrinks to `40 Elm St. Springfield`.
-- **Which languages' punctuation is mended?** Here it's that of English and Spanish. The commas of
-  Chinese and Arabic count as words, so `面包，[1: 鸡蛋]，牛奶` shrinks to `面包，，牛奶`, and a space
-  can be misplaced beside German quotes.
 - **Should a notice with many far-apart needs be refused?** Here it's searched exactly, however long
   that takes. A list of 22 items, and then a translation in which each item needs its original, takes
   50 s and 3.5 GB, and each further item doubles that. The alternatives are to refuse it with advice,
@@ -45,6 +25,18 @@
    The open questions have the cases that fall short of this.
 
 ## Other rules
+- A character is a Unicode code point, so a line break is one, and so is "é" or a plain emoji.
+  Carriers count differently: one curly quote or emoji can cut a text message from 160 characters to
+  70. Staff who use them have to give the lower limit.
+- The default limits are 160 for text, 90 for banner and 600 for flyer. `--limit` replaces them all.
+- Mending touches only white space and commas. A period, a capital letter or an "and" that an
+  omission strands is left as it is.
+- Only a space is "the one space that follows" a colon. A line break or a tab there is kept.
+- A space in the middle of a left-out phrase keeps only two numbers, or an aside's neighbors, apart.
+- The comma after a list's first item stays, unless it's inside the brackets. So
+  `We have [1: eggs], milk and tea` shrinks to `We have, milk and tea`.
+- Only English and Spanish punctuation is mended. The commas of Chinese and Arabic count as words,
+  and a space can be misplaced beside German quotes.
 - A score is a whole number from 1 up. A colon and a space follow it, so `[10:30 sharp]` is refused.
 - Of two versions with the same score, the shorter wins. If they're the same length too, the choice
   is arbitrary, but the same notice and limits always give the same one.

@@ -57,6 +57,8 @@ command, and 3 if the output couldn't be written.
 - Only spaces, commas and emptied lines are mended. Put a sentence's period inside its brackets, and
   both commas of an aside, as in `The van[1: , run by volunteers,] stops here.` The comma after a
   list's first item goes inside too, as in `We have [1: eggs,] milk and tea.`
+- Only English and Spanish punctuation is mended, so `面包，[1: 鸡蛋]，牛奶` shrinks to `面包，，牛奶`.
+  In other languages, put the comma inside the brackets, as in `面包，[1: 鸡蛋，]牛奶`.
 - Line breaks are printed and counted. A `\` at the end of a line joins it to the next, and a `\`
   before one of `[ ] { } | \` prints that character.
 

@@ -90,6 +90,13 @@ test "a no-break space that's away from any phrase is printed as it was typed" {
   expect text_at("At: 10\u{a0}am,\u{a0}Hall [1: B]", 15) == "At: 10\u{a0}am,\u{a0}Hall"
 }
 
+test "a comma that mending would leave behind can go inside the brackets" {
+  expect text_at("We have [1: eggs], milk and tea", 21) == "We have, milk and tea"
+  expect text_at("We have [1: eggs,] milk and tea", 21) == "We have milk and tea"
+  expect text_at("面包，[1: 鸡蛋]，牛奶", 6) == "面包，，牛奶"
+  expect text_at("面包，[1: 鸡蛋，]牛奶", 6) == "面包，牛奶"
+}
+
 expect text_at("[1: Hello]", 4) == ""
 
 test "a phrase waits for room for the one it needs, before or after it" {

@@ -237,6 +237,91 @@ test "a space inside a bracket is dropped where it's only padding" with scenario
   })
 }
 
+test "the comma after an abbreviation stays, and counts" with scenarios {
+  notice = "40 Elm St.[1: , rear door], Springfield\n"
+  with_tool(() => {
+    expect run_command("-l flyer=34 -l text=23 -l watch=22", input: notice) == CommandResult {
+      exit_code: 1,
+      stdout: """
+        == flyer: 34 of 34 characters, score 1 ==
+        40 Elm St., rear door, Springfield
+        -- nothing left out --
+
+        == text: 23 of 23 characters, score 0 ==
+        40 Elm St., Springfield
+        -- left out --
+          line 1: "rear door"
+
+        == watch: TOO LONG. The shortest version is 1 character over the limit of 22 ==
+        40 Elm St., Springfield
+        -- left out --
+          line 1: "rear door"
+
+        """,
+    }
+  })
+}
+
+test "the first phrase that's left out after a period decides on the comma" with scenarios {
+  notice = "Sat 10 a.m. [1: sharp] [2: (doors close at noon)], Grace Hall\n"
+  with_tool(() => {
+    expect run_command("-l flyer=51 -l text=45 -l banner=29 -l watch=23", input: notice)
+      == CommandResult {
+        stdout: """
+          == flyer: 51 of 51 characters, score 3 ==
+          Sat 10 a.m. sharp (doors close at noon), Grace Hall
+          -- nothing left out --
+
+          == text: 45 of 45 characters, score 2 ==
+          Sat 10 a.m. (doors close at noon), Grace Hall
+          -- left out --
+            line 1: "sharp"
+
+          == banner: 29 of 29 characters, score 1 ==
+          Sat 10 a.m. sharp, Grace Hall
+          -- left out --
+            line 1: "(doors close at noon)"
+
+          == watch: 23 of 23 characters, score 0 ==
+          Sat 10 a.m., Grace Hall
+          -- left out --
+            line 1: "sharp"
+            line 1: "(doors close at noon)"
+
+          """,
+      }
+  })
+}
+
+test "a comma moves up to an abbreviation, but not to a sentence's end" with scenarios {
+  notice = "Open today. [1: If you need one], Grace Hall has bags. "
+    + "We close at 2 p.m.[2: , Mon to Fri],\nor at noon on Sat.\n"
+  with_tool(() => {
+    expect run_command("-l flyer=100 -l banner=99 -l text=80", input: notice) == CommandResult {
+      stdout: """
+        == flyer: 100 of 100 characters, score 3 ==
+        Open today. If you need one, Grace Hall has bags. We close at 2 p.m., Mon to Fri,
+        or at noon on Sat.
+        -- nothing left out --
+
+        == banner: 83 of 99 characters, score 2 ==
+        Open today. Grace Hall has bags. We close at 2 p.m., Mon to Fri,
+        or at noon on Sat.
+        -- left out --
+          line 1: "If you need one"
+
+        == text: 71 of 80 characters, score 0 ==
+        Open today. Grace Hall has bags. We close at 2 p.m.,
+        or at noon on Sat.
+        -- left out --
+          line 1: "If you need one"
+          line 1: "Mon to Fri"
+
+        """,
+    }
+  })
+}
+
 // What README.md says is printed for a reading of the model's.
 fn section_for(name: Str, limit: Int, reading: model.Reading) -> Text {
   length = reading.text.char_count()

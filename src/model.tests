@@ -23,7 +23,22 @@ pub data Reading {
 }
 
 const max_phrases = 8
-const words = ["a", "to", "café", "bread", "at noon", "it's", "40", ".5", "$5", "[x]", `a|{b}\`]
+
+const words = [
+  "a",
+  "to",
+  "café",
+  "bread",
+  "at noon",
+  "it's",
+  "40",
+  ".5",
+  "$5",
+  "[x]",
+  `a|{b}\`,
+  "Hall",
+  "St.",
+]
 
 const joints = [
   " ", " ", " ", ", ", ", ", ",", ". ", "  ", "\t", "", "", "", "\n", ",\n", "\n\n", "\n  ", ": ",
@@ -194,7 +209,7 @@ fn readings_of_phrase(marked: Marked) -> List<Reading> {
   }
 
   if marked.is_optional {
-    readings.push(Reading { text: omission_of(full), left_out: [entry] })
+    readings.push(Reading { text: "{sentence_mark(full)}{omission_of(full)}", left_out: [entry] })
   }
 
   lead = opening[..opening.size - opening.trim_start_chars(margin_marks).size]
@@ -212,4 +227,9 @@ fn omission_of(full: Str) -> Str {
   space_at = typed.find_where(c => c is ' ' | '\t' | '\n' | '~' | '^') else return "_"
   is_enclosed = not is_letter_or_digit(typed.first()) and not is_letter_or_digit(typed.last())
   if is_enclosed or not typed[..space_at].any(c => is_letter_or_digit(c)) { "=" } else { "+" }
+}
+
+fn sentence_mark(full: Str) -> Str {
+  first = full.char_list().first_where(c => is_letter_or_digit(c))
+  if full.replace("/", "").starts_with(",") or first is some('a'..='z' | 'é') { "&" } else { "" }
 }

@@ -6,10 +6,11 @@
 //     _  an omission            ~  a space that came out of a bracket        /  a phrase's edge
 //     =  an omitted aside       ^  a line break that came out of a bracket
 //     +  another omission that has white space in it
+//     &  before an omission that starts with a comma, or whose first letter or digit is lowercase
 
 pub const margin_marks = ascii_set("~^")
 const omission_marks = ascii_set("_=+")
-const run_marks = ascii_set(" \t\n,_=+~^/")
+const run_marks = ascii_set(" \t\n,_=+&~^/")
 
 pub fn as_margin(space: Str) -> Text { space.replace(" ", "~").replace("\n", "^") }
 
@@ -46,7 +47,7 @@ pub fn mended(text: Str) -> Text {
 }
 
 fn mended_run(before: Str, run: Str, after: Str, nesting: Nesting) -> Text {
-  typed = run.split_in(omission_marks).list()
+  typed = run.replace("&", "").split_in(omission_marks).list()
   sides = List.filled_by(
     typed.size,
     at => without_padding(
@@ -61,7 +62,9 @@ fn mended_run(before: Str, run: Str, after: Str, nesting: Nesting) -> Text {
   if sides[0].is_empty() and nesting.just_opened { return "" }
   if sides[sides.size - 1].is_empty() and starts_with_closing(after) { return "" }
 
-  follows_word = not nesting.just_opened and not ".:-".has(before[before.size - 1])
+  last = before[before.size - 1]
+  is_abbreviation = last == '.' and run[..run.find_in_or_end(omission_marks)].has('&')
+  follows_word = is_abbreviation or (not nesting.just_opened and not ".:-".has(last))
   if sides.find_where(side => side.has('\n')) is some(first) {
     has_comma = sides[first].cut('\n').0.has(',') and (first == 0 or follows_word)
     breaks = "\n".repeat(sides.map(side => side.count("\n")).max() else 0)
@@ -74,7 +77,6 @@ fn mended_run(before: Str, run: Str, after: Str, nesting: Nesting) -> Text {
     return if all.trim_chars(",").is_empty() { "," } else { ", " }
   }
 
-  last = before[before.size - 1]
   is_word_next = is_letter_or_digit(char_at(after, 0)) or after[0] == '$' or after.starts_with(".5")
   is_parted_by_aside = run.has('=') and (follows_word or last == '.') and is_word_next
   are_two_numbers = run.has('+') and last.is_digit() and after[0].is_digit()
@@ -96,7 +98,7 @@ fn needs_no_margin(after: Str, open_quotes: Set<Char>) -> Bool {
   if first is not '"' | '\'' { return true }
 
   // A quote that's followed by a space opens nothing, unless the space belongs to something else.
-  words = after[..after.find_in_or_end(ascii_set("_=+~^/"))].trim_end_chars(ascii_set(" \t\n,"))
+  words = after[..after.find_in_or_end(ascii_set("_=+&~^/"))].trim_end_chars(ascii_set(" \t\n,"))
   open_quotes.has(first) or char_at(words, 1) is some(' ' | '\t' | '\n' | ',')
 }
 

@@ -145,3 +145,40 @@ test "an aside leaves a space between anything that ends a word and anything tha
     expect without(left, aside, right) == "{left} {right}"
   }
 }
+
+// Returns what's printed after `word`, when all the phrases that follow it are left out.
+fn printed_after(word: Str, rest: Str) -> Text {
+  render(markup.parse("{word}{rest}"), Selection()).text.trim_prefix(word)
+}
+
+// The first phrase is typed in every way beside a second, which never has a say.
+fn with_every_gap(first: Str) -> List<Text> {
+  gaps = ["", " ", ",", ", ", "\n", ",\n"]
+  seconds = ["", "[1: b]", "[1: B]", ", [1: , b]"]
+  gaps.flat_map(
+    before => seconds.flat_map(
+      second => gaps.map(after => "{before}[1: {first}]{second}{after}Hall")
+    )
+  )
+}
+
+test "commas are mended after a period as after a word, if the sentence goes on" {
+  first = each("a", "él", "(a)", ", A", ",4", " , A", "a | 1: A", "[1: a] B", "\{1: , A | 1: B}")
+  for rest in with_every_gap(first) {
+    expect printed_after("St.", rest) == printed_after("St", rest)
+  }
+}
+
+test "no comma moves up to a period that ends a sentence" {
+  first = each("A", "Él", "(A b)", "4th", "(, A)", "—", "面", "A | 1: a", "[1: A] b")
+  for rest in with_every_gap(first) {
+    expect printed_after("Come.", rest) == printed_after("Come!", rest)
+  }
+}
+
+test "no comma moves up to other punctuation, whatever is left out" {
+  mark = each("!", "?", ";", "…", ":", "—")
+  for rest in ["a", ", a", "A"].flat_map(first => with_every_gap(first)) {
+    expect rest.starts_with(",") or not printed_after("Come{mark}", rest).has(',')
+  }
+}

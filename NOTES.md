@@ -5,8 +5,6 @@
   space before it is padding, and `Walk [1: about ].{2: 50 | 1: 5}` prints `Walk about.50`. So does a
   `'` after an earlier `'til` or `'90s`, which looks like an open quotation. This breaks rule 7. Staff
   have to put the mark inside the wordings. The alternative keeps the space, even before a real period.
-- **Should a comma move up to an abbreviation's period?** Here it doesn't, since that looks like a
-  sentence's end. So `40 Elm St.[1: , rear door], Springfield` shrinks to `40 Elm St. Springfield`.
 - **Should a notice with many far-apart needs be refused?** Here it's searched exactly, however long
   that takes. A list of 22 items, and then a translation in which each item needs its original, takes
   50 s and 3.5 GB, and each further item doubles that. The alternatives are to refuse it with advice,
@@ -57,7 +55,8 @@
   - No space is added where there was none, so `4,[1: 7],9` gives `4,9`. The space that an aside
     leaves doesn't go after a dash or a colon, or before punctuation other than the start of `$5`,
     `€5`, `£5`, `#5` or `.5`.
-  - A comma from after the omission isn't moved up to a period, a colon, a dash or the like.
+  - A comma from after the omission isn't moved up to a sentence's end, a colon, a dash or the like.
+    README.md says when a period is taken for an abbreviation's. The last of `...` is a period too.
   - Where there are line breaks, the side that has more keeps them, and the next line keeps its
     indent. A comma ends a line only if it was written at the end of one.
 - White space that moves out of a nested phrase is read as if typed there. So it moves on through an

@@ -57,6 +57,11 @@ command, and 3 if the output couldn't be written.
 - Only spaces, commas and emptied lines are mended. Put a sentence's period inside its brackets, and
   both commas of an aside, as in `The van[1: , run by volunteers,] stops here.` The comma after a
   list's first item goes inside too, as in `We have [1: eggs,] milk and tea.`
+- A period is taken for an abbreviation's if the first phrase that's left out after it, with its first
+  wording in full, starts with a comma, or its first letter or digit is a lowercase letter. Commas are
+  then mended as after any word, so `10 a.m. [1: sharp], Grace Hall` shrinks to `10 a.m., Grace Hall`.
+  Any other period ends a sentence, so `40 Elm St. [1: Suite 4], Springfield` loses its comma. Write
+  `40 Elm St.[1: , Suite 4], Springfield` to keep it.
 - Only English and Spanish punctuation is mended, so `面包，[1: 鸡蛋]，牛奶` shrinks to `面包，，牛奶`.
   In other languages, put the comma inside the brackets, as in `面包，[1: 鸡蛋，]牛奶`.
 - Line breaks are printed and counted. A `\` at the end of a line joins it to the next, and a `\`

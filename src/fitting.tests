@@ -90,6 +90,11 @@ test "a no-break space that's away from any phrase is printed as it was typed" {
   expect text_at("At: 10\u{a0}am,\u{a0}Hall [1: B]", 15) == "At: 10\u{a0}am,\u{a0}Hall"
 }
 
+test "a capital after a period starts a sentence, unless a comma comes first" {
+  expect text_at("40 Elm St. [1: Suite 4], Springfield", 23) == "40 Elm St. Springfield"
+  expect text_at("40 Elm St.[1: , Suite 4], Springfield", 23) == "40 Elm St., Springfield"
+}
+
 test "a comma that mending would leave behind can go inside the brackets" {
   expect text_at("We have [1: eggs], milk and tea", 21) == "We have, milk and tea"
   expect text_at("We have [1: eggs,] milk and tea", 21) == "We have milk and tea"

@@ -81,7 +81,8 @@ pub fn join(pieces: [Piece]) -> Text {
 type Ending =
   | nothing
   | opening  // an opening bracket or quote, which no space should follow
-  | stop     // a period or the like, which no stray comma should follow
+  | period   // a sentence's end or an abbreviation's, until a phrase that's left out says which
+  | stop     // a sentence's end or the like, which no stray comma should follow
   | link     // a dash, a colon or the like, which is a stop that may join two words
   | word
 
@@ -149,6 +150,10 @@ fn Mender.add_margin(edit self, margin: Gap) {
 fn Mender.omit(edit self, omission: Omission) {
   claim every typed: Typed {
     if (old self).reflects(typed) { @reflects(followed_by(typed, :omission(omission))) }
+  }
+
+  if @ending is :period {
+    @ending = if omission.continues_sentence { :word } else { :stop }
   }
 
   @omitted = @omitted.merged(omission)
@@ -307,7 +312,8 @@ fn ending_with(last: Char, may_open: Bool) -> Ending {
   match last {
     '(' | '[' | '{' | '¿' | '¡' => :opening
     '"' | '\'' | '“' | '‘' | '«' => if may_open { :opening } else { :word }
-    '.' | '!' | '?' | ';' | '…' => :stop
+    '.' => :period
+    '!' | '?' | ';' | '…' => :stop
     ':' | '-' | '–' | '—' | '•' | '*' => :link
     else => :word
   }

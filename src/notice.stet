@@ -30,8 +30,13 @@ pub data Phrase {
 } where wordings.size > 0
 
 // What mending has to know about the phrases that are left out of one gap.
-pub data Omission { has_space: Bool = false, is_aside: Bool = false }
+pub data Omission {
+  has_space: Bool = false,
+  is_aside: Bool = false,
+  continues_sentence: Bool = false,
+}
 
+// Only a gap's first phrase says whether the sentence goes on, so that isn't merged.
 pub fn Omission.merged(self, other: Omission) -> Omission {
   Omission { has_space: @has_space or other.has_space, is_aside: @is_aside or other.is_aside }
 }
@@ -47,10 +52,16 @@ pub fn Phrase.omission(self) -> Omission {
   Omission {
     has_space: has_space(text),
     is_aside: has_space(lead) or (is_enclosed and has_space(rest)),
+    continues_sentence: lead.starts_with(",") or starts_in_lowercase(rest),
   }
 }
 
 fn has_space(text: Str) -> Bool { text.chars.any(c => c.is_space()) }
+
+fn starts_in_lowercase(text: Str) -> Bool {
+  var rest = text
+  rest.next_char() is some(first) and unicode.is_lower(first)
+}
 
 fn add_as_typed(edit text: Text, parts: [Part]) {
   for part in parts {

@@ -62,3 +62,58 @@ END
 
 translated_list 30 > notice
 expect_refusal 2
+
+# The limit holds for any channels, and wherever the list is in the notice.
+expect_refusal 2 --limit watch=1
+expect_refusal 2 --limit book=1000000
+{ items 30 '[SCORE: We have FOOD.] {2: No ID needed. | 1: No ID.}'; echo; translated_list 30; } > notice
+expect_refusal 3
+echo "[1: $(translated_list 30) | 1: Food]" > notice
+expect_refusal 2
+
+# Each row is another way to tie the items of one line to those of the next, and the line with needs.
+while IFS=';' read -r first second line; do
+  { items 30 "$first"; echo; items 30 "$second"; } > notice
+  expect_refusal "$line"
+done <<'END'
+[1 needs #FOOD: FOOD];[1 #FOOD: COMIDA];1
+[1 #FOOD: FOOD];{1 needs #FOOD: COMIDA};2
+[2 #FOOD: FOOD | 1: F];[1: y [1 needs #FOOD: COMIDA]];2
+{2: FOOD [1 #FOOD: fresh] | 1: F};[1 needs #FOOD: COMIDA];2
+[1 #FOOD: FOOD] [1 #more-FOOD: more];[1 needs #FOOD #more-FOOD: COMIDA];2
+END
+
+# No more than 16 of these needs are on different phrases at both ends, but they give 3^16 ways.
+{
+  items 16 '[1 #FOOD: FOOD] [1 #more-FOOD: more]'; echo
+  items 16 '[1 needs #FOOD: COMIDA]'; items 16 '[1 needs #FOOD #more-FOOD: más]'
+} > notice
+code=0
+timeout 60 "$PROGRAM" notice > out 2> err || code=$?
+[ "$code" = 2 ] || { echo "expected exit code 2, but got $code"; exit 1; }
+
+expect_full_version() {
+  "$PROGRAM" notice --limit all=1000000 > out
+  [ "$(tail -n 1 out)" = '-- nothing left out --' ] || { echo "got: $(cat out)"; exit 1; }
+}
+
+# A list of 16 is answered with other phrases around it too.
+{
+  echo "[2: Food Bank:] Free {4: groceries | 3: food} [3: today]. $(items 16 '[1 #FOOD: FOOD,]')"
+  echo "and more. [2: Bring a bag[1: , if you can].] [1: Welcome!] $(items 16 '[1 needs #FOOD: COMIDA]')"
+} > notice
+expect_full_version
+
+# Far-apart needs cost nothing if they leave little to choose.
+{ items 30 '{2 #FOOD: FOOD | 1: F}'; items 30 '[1 needs #FOOD: COMIDA]'; } > notice
+expect_full_version
+
+# Needs that are near together, or all on one phrase, are answered at any length.
+awk 'BEGIN {
+  for (i = 0; i < 3000; i++) printf "[1 #p%d needs #p%d: food] ", i, i < 4 ? i : i - 4
+}' > notice
+expect_full_version
+awk 'BEGIN { printf "[1 #bus: Bus]"; for (i = 0; i < 3000; i++) printf " [1 needs #bus: food]" }' > notice
+expect_full_version
+awk 'BEGIN { for (i = 0; i < 3000; i++) printf "[1 needs #bus: food] "; print "[1 #bus: Bus]" }' > notice
+expect_full_version

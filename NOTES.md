@@ -5,17 +5,14 @@
   space before it is padding, and `Walk [1: about ].{2: 50 | 1: 5}` prints `Walk about.50`. So does a
   `'` after an earlier `'til` or `'90s`, which looks like an open quotation. This breaks rule 7. Staff
   have to put the mark inside the wordings. The alternative keeps the space, even before a real period.
-- **Should a notice with many far-apart needs be refused?** Here it's searched exactly, however long
-  that takes. A list of 22 items, and then a translation in which each item needs its original, takes
-  50 s and 3.5 GB, and each further item doubles that. The alternatives are to refuse it with advice,
-  or to give up rule 4 for it.
 
 ## Rules that must always hold
 1. Unmarked text, such as the place and time, is in every version, word for word.
 2. A version that's said to fit does fit, exactly as printed. If none fits, we're told how far over
    the shortest one is.
 3. A phrase never appears without the phrase it depends on.
-4. No other version that fits has a higher score than the one we're given.
+4. No other version that fits has a higher score than the one we're given. A notice that's too costly
+   is refused, never answered with a guess.
 5. Mending changes only the spaces and commas beside an omission, and never runs two words together.
 6. The list under a version names every phrase that was left out or reworded, and no other.
 7. Two words that were typed with a space between them, inside a phrase's brackets or outside, never
@@ -43,6 +40,8 @@
   later one, and two may need each other. What a required phrase needs is required with it.
 - A notice is refused if it's empty, if no version can meet its needs, if it has a control character
   other than a tab or a line break, or if its phrases nest 500 deep.
+- Too many needs are refused even if no version could meet them. The message gives the line where a
+  phrase that has one of them opens.
 - CR LF is one line break. A byte-order mark, and white space at the notice's ends, are dropped.
 - A no-break space, or any other Unicode space, is read as a plain one in a heading, or if only white
   space and commas lie between it and a heading, one of `[ ] { } | \` or an end of the notice.

@@ -25,7 +25,7 @@ With no file, it reads standard input:
 
 A version is the lines between its `==` heading and its `--` line, without the last line break.
 The exit code is 0 if every version fits, 1 if one is too long, 2 for a mistake in the notice or the
-command, and 3 if the output couldn't be written.
+command or for too many needs, and 3 if the output couldn't be written.
 
 ## Marking a notice
 | Write | It means |
@@ -68,10 +68,30 @@ command, and 3 if the output couldn't be written.
   before one of `[ ] { } | \` prints that character.
 
 The search is exact. Its time grows with the number of phrases and with the largest limit, so 10,000
-phrases take about a second at a limit of 600, and 15 s at 5,000. One shape is costly: each
-dependency that's open at the same point of the notice, between its own two phrases, can double the
-time and memory. 14 at once take 0.2 s, and 18 take 3 s and 240 MB. In a notice with more than that,
-move dependent phrases next to the ones they need.
+phrases take about a second at a limit of 600, and 15 s at 5,000.
+
+### Too many needs
+A need spans all that lies between its two phrases, and each one that spans the same place can double
+the time and memory. So in a list of foods that's followed by a translation, in which each item needs
+its original, 16 items are answered, in a second and 60 MB. With 17 or more the notice is refused, in
+half a second and 100 MB. Move each phrase next to the one it needs, as in
+`[2 #bread: bread] [1 needs #bread: (pan)]`.
+
+The exact limit depends only on the notice and its largest channel:
+
+| The most needs that span one place | The notice is refused if the search's size passes |
+|-|-|
+| up to 6 | no limit |
+| 7 to 16 | 6,000,000, which takes up to about 1 GB |
+| 17 or more | 1,000,000 |
+
+- Needs are counted in the order that they start, longest first. One isn't counted if it starts or
+  ends at the same phrase as one that's counted at that place, so any number on one phrase count as 1.
+- The search's size at a place is the number of partial versions that it holds there, plus the later
+  phrases that each group of them has to keep or leave out. The list of 16 reaches about 600,000. Other
+  optional phrases multiply that, so it has room for about 20 before it, or 10 between its halves.
+- That's a limit at each place. A long or deeply nested stretch between far-apart needs can still be
+  slow, and take more memory.
 
 ## How it's checked
 **Proved**, for any notice whose marks are accepted and any limits:
@@ -80,8 +100,8 @@ move dependent phrases next to the ones they need.
   A no-break space or the like may become a plain one.
 - A version is the unmarked text and the chosen wordings, each once, in order and word for word. Every
   required phrase is in it, unless it's nested in a wording that isn't.
-- No phrase appears without the phrases that it needs. A notice is refused for its needs only if no
-  version meets them.
+- No phrase appears without the phrases that it needs. They're called impossible only if no version
+  meets them.
 - No other version that fits scores more, or scores the same and is shorter. If none fits, the one
   that's printed is the shortest.
 - Mending changes nothing but spaces, tabs, commas and line breaks. Away from an omission, those that

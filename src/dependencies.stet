@@ -59,6 +59,8 @@ pub type Obligations { pub readonly next: PhraseId = 0, forced: List<Decision> =
 
 pub fn Obligations.new() -> Obligations { Obligations {} }
 
+pub fn Obligations.count(self) -> Int { @forced.size }
+
 // Nothing is owed but what the selection does anyway.
 pub spec fn Obligations.allow(self, selection: Selection) -> Bool {
   every decision in @forced { selection.has(decision.phrase) == decision.appears }

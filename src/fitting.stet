@@ -1,5 +1,6 @@
 // Gives each channel its version.
 import ./channel { Channel }
+import ./crowding
 import ./notice { Notice }
 import ./search { Draft }
 import ./version { Selection, Version, is_allowed, selected_length, selected_score }
@@ -18,6 +19,9 @@ pub fn Outcome.excess(self) -> Int? {
 
 // Required phrases need others that can't appear with them, so there's no version of any length.
 pub data ImpossibleNeeds {}
+
+// So many needs span one place that the search is too costly. One of them is typed on this line.
+pub data TooManyNeeds { line: Int }
 
 spec fn is_faithful(marked: Notice, chosen: Version) -> Bool {
   version.has_unmarked_text(marked, chosen.text) and every dependency in marked.dependencies {
@@ -63,13 +67,20 @@ pub fn fit(marked: Notice, channels: [Channel]) -> List<Outcome> {
     }
   }
 
-  // A notice is only refused if it has no version at all.
-  claim if fails {
+  // Needs are only called impossible if the notice has no version at all.
+  claim if fails ImpossibleNeeds(_) {
     every selection: Selection { not is_allowed(marked, selection) }
   }
 
   max_length = channels.map(each => Int(each.limit)).max() else return []
-  contenders = search.contenders(marked, max_length)
+  crowd = crowding.largest_crowd(marked.dependencies)
+  contenders = search.contenders(marked, max_length, crowding.max_search_size(crowd)) catch _ {
+    // Those at the crowd's ends are the likeliest to be bystanders.
+    need = crowd[crowd.size / 2]
+    line = notice.line_of(marked.parts, need.phrase) else panic("a need is typed in a phrase")
+    fail TooManyNeeds { line }
+  }
+
   if contenders.is_empty() { fail ImpossibleNeeds {} }
 
   channels.map(each => Outcome { channel: each, version: version_for(marked, contenders, each) })

@@ -64,7 +64,7 @@ fn print_versions(bytes: [u8], channels: [Channel]) -> u8 {
         == every outcome in outcomes { outcome.version.text.char_count() <= outcome.channel.limit }
   }
 
-  // Only a mistake in the notice gives 2, and then nothing is printed.
+  // Only a notice that's refused gives 2, and then nothing is printed.
   claim if bytes.utf8() is some(source) and markup.parse(source) returns marked {
     if fitting.fit(marked, channels) returns _ { result != 2 }
   }
@@ -77,8 +77,12 @@ fn print_versions(bytes: [u8], channels: [Channel]) -> u8 {
     return complain(exit_bad_input, "line {e.line}, column {e.column}: {e.message}")
   }
 
-  outcomes = fitting.fit(marked, channels) catch fitting.ImpossibleNeeds(_) {
-    return complain(exit_bad_input, "no version gives every required phrase the phrases it needs")
+  outcomes = fitting.fit(marked, channels) catch e {
+    return complain(exit_bad_input, match e {
+      fitting.ImpossibleNeeds(_) => "no version gives every required phrase the phrases it needs"
+      fitting.TooManyNeeds(crowded) => "line {crowded.line}: too many needs span the same place. "
+        + "Move each phrase next to the one it needs"
+    })
   }
 
   io.write_stdout(report.text(outcomes)) catch e {

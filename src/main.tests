@@ -412,6 +412,19 @@ test "needs that no version can meet are reported" with scenarios {
   })
 }
 
+test "too many needs are refused, with the line of one that's far from its phrase" with scenarios {
+  foods = List.filled_by(30, at => "[1 #p{at}: food]").join(" ")
+  translations = List.filled_by(30, at => "[1 needs #p{at}: pan]").join(" ")
+  notice = "[1 #bus: Bus] [1 needs #bus: 12]\n{foods}\n[1: Y\n{translations}]\n[1 needs #bus: Free]"
+  with_tool(() => {
+    expect run_command("", input: notice) == CommandResult {
+      exit_code: 2,
+      stderr: "shrink: line 4: too many needs span the same place. "
+        + "Move each phrase next to the one it needs\n",
+    }
+  })
+}
+
 test "lost output is reported" with scenarios {
   with_tool(() => {
     process = start_command("plain.txt")

@@ -77,6 +77,18 @@ pub data Dependency { phrase: PhraseId, needs: PhraseId }
 
 pub data Notice { parts: List<Part>, dependencies: List<Dependency> }
 
+pub fn line_of(parts: [Part], id: PhraseId) -> Int? {
+  for part in parts {
+    :phrase(phrase) = part else continue
+    if phrase.id == id { return phrase.line }
+    for wording in phrase.wordings {
+      if line_of(wording.parts, id) is some(line) { return line }
+    }
+  }
+
+  none
+}
+
 // What the search relies on: ids go up through the notice, and no dependency is past its end.
 pub spec fn Notice.is_well_numbered(self) -> Bool {
   are_in_order(@parts) and every dependency in @dependencies {

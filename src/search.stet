@@ -21,20 +21,23 @@ pub type Draft { pub readonly length: Int, pub readonly score: Int, trail: Froze
 
 type Context { mender: Mender, obligations: Obligations }
 type Drafts = Map<Context, List<Draft>>
-type Search { rules: Rules, max_length: Int }
+type Search { rules: Rules, max_length: Int, max_size: Int? }
+
+// At some place in the notice, the drafts and what they owe came to more than `max_size`.
+pub data TooLarge {}
 
 // Returns the shortest version, and then each longer one that scores more, up to `max_length`.
 // There are none if the dependencies can't be met.
-pub fn contenders(marked: Notice, max_length: Int) -> List<Draft> {
+pub fn contenders(marked: Notice, max_length: Int, max_size: Int?) -> List<Draft> {
   proved require marked.is_well_numbered()
-  claim are_contenders(result, marked, max_length)
+  claim if succeeds { are_contenders(result, marked, max_length) } else { max_size is not none }
 
   var drafts = Drafts()
   drafts[Context { mender: Mender.new(), obligations: Obligations.new() }] = [
     Draft { length: 0, score: 0, trail: Frozen.of(:start) },
   ]
 
-  search = Search { rules: Rules.new(marked.dependencies), max_length }
+  search = Search { rules: Rules.new(marked.dependencies), max_length, max_size }
   prove every selection: Selection { search.tracks(drafts, Rival { selection }) }
 
   searched = search.add_parts(drafts, marked.parts)
@@ -136,8 +139,9 @@ pub fn Draft.selection(self) -> Selection {
 
 fn Search.add_parts(self, take start: Drafts, parts: [Part]) -> Drafts {
   proved require are_in_order(parts)
+  claim succeeds or @max_size is not none
   claim every rival: Rival {
-    if @tracks(old start, rival) and rival.is_before(parts) {
+    if succeeds and @tracks(old start, rival) and rival.is_before(parts) {
       @tracks(result, through(parts, rival))
     }
   }
@@ -164,9 +168,16 @@ fn Search.add_parts(self, take start: Drafts, parts: [Part]) -> Drafts {
     }
 
     @thin(edit drafts)
+    if @max_size is some(most) and size_of(drafts) > most { fail TooLarge {} }
   }
 
   drafts
+}
+
+fn size_of(drafts: Drafts) -> Int {
+  var size = 0
+  for context, group in drafts { size += group.size + context.obligations.count() }
+  size
 }
 
 fn Search.thin(self, edit drafts: Drafts) {
@@ -179,8 +190,9 @@ fn Search.thin(self, edit drafts: Drafts) {
 
 fn Search.add_phrase(self, drafts: Drafts, phrase: Phrase) -> Drafts {
   proved require holds_its_ids(phrase)
+  claim succeeds or @max_size is not none
   claim every rival: Rival {
-    if @tracks(drafts, rival) and rival.next <= phrase.id {
+    if succeeds and @tracks(drafts, rival) and rival.next <= phrase.id {
       @tracks(result, past(:phrase(phrase), rival))
     }
   }

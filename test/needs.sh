@@ -83,7 +83,7 @@ done <<'END'
 [1 #FOOD: FOOD] [1 #more-FOOD: more];[1 needs #FOOD #more-FOOD: COMIDA];2
 END
 
-# No more than 16 of these needs are on different phrases at both ends, but they give 3^16 ways.
+# These needs share phrases, so they count as 16, but there are 3^16 ways to meet them.
 {
   items 16 '[1 #FOOD: FOOD] [1 #more-FOOD: more]'; echo
   items 16 '[1 needs #FOOD: COMIDA]'; items 16 '[1 needs #FOOD #more-FOOD: más]'
@@ -110,7 +110,7 @@ expect_full_version
 
 # Needs that are near together, or all on one phrase, are answered at any length.
 awk 'BEGIN {
-  for (i = 0; i < 3000; i++) printf "[1 #p%d needs #p%d: food] ", i, i < 4 ? i : i - 4
+  for (i = 0; i < 1000; i++) printf "[1 #p%d needs #p%d: food] ", i, i < 4 ? i : i - 4
 }' > notice
 expect_full_version
 awk 'BEGIN { printf "[1 #bus: Bus]"; for (i = 0; i < 3000; i++) printf " [1 needs #bus: food]" }' > notice

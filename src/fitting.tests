@@ -73,6 +73,14 @@ test "an aside keeps words apart after a period, and before a number's sign" {
   expect text_at("Room 4[1: , rear door,]$5", 9) == "Room 4 $5"
 }
 
+test "an aside keeps a number apart from one that's split across a required phrase" {
+  expect text_at(`Room 4[1: , rear door,].{2: 50 | 1: 5} mi`, 12) == "Room 4 .5 mi"
+}
+
+test "a quote that's typed against a required word leaves the quotation open" {
+  expect text_at(`Open 'til 5. Say '{1: food }'.`, 99) == "Open 'til 5. Say 'food'."
+}
+
 test "leaving out part of a word, or a phrase with no space, adds no space" {
   expect text_at("9[1: :00 to 9:30]am", 5) == "9am"
   expect text_at("10[1: :00 a.m.]–2", 5) == "10–2"

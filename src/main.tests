@@ -322,6 +322,56 @@ test "a comma moves up to an abbreviation, but not to a sentence's end" with sce
   })
 }
 
+test "a period that's typed against a required number belongs to it" with scenarios {
+  notice = "Walk [1: about ].\{2: 50 | 1: 5} mi\n"
+  with_tool(() => {
+    expect run_command("-l flyer=17 -l text=16 -l watch=10", input: notice) == CommandResult {
+      stdout: """
+        == flyer: 17 of 17 characters, score 3 ==
+        Walk about .50 mi
+        -- nothing left out --
+
+        == text: 11 of 16 characters, score 2 ==
+        Walk .50 mi
+        -- left out --
+          line 1: "about"
+
+        == watch: 10 of 10 characters, score 1 ==
+        Walk .5 mi
+        -- left out --
+          line 1: "about"
+          line 1: "50" became "5"
+
+        """,
+    }
+  })
+}
+
+test "a quote that's typed against a required word closes nothing" with scenarios {
+  notice = "Open 'til 5. Say [1: the word ]'\{3: groceries | 1: food}' at the door.\n"
+  with_tool(() => {
+    expect run_command("-l flyer=50 -l text=41 -l banner=36", input: notice) == CommandResult {
+      stdout: """
+        == flyer: 50 of 50 characters, score 4 ==
+        Open 'til 5. Say the word 'groceries' at the door.
+        -- nothing left out --
+
+        == text: 41 of 41 characters, score 3 ==
+        Open 'til 5. Say 'groceries' at the door.
+        -- left out --
+          line 1: "the word"
+
+        == banner: 36 of 36 characters, score 1 ==
+        Open 'til 5. Say 'food' at the door.
+        -- left out --
+          line 1: "the word"
+          line 1: "groceries" became "food"
+
+        """,
+    }
+  })
+}
+
 // What README.md says is printed for a reading of the model's.
 fn section_for(name: Str, limit: Int, reading: model.Reading) -> Text {
   length = reading.text.char_count()

@@ -1,7 +1,7 @@
 // A slow, plain model that writes out every version of a small, random notice. It calls none of the
 // program's code.
 import random
-import ./model_mending { as_margin, is_letter_or_digit, margin_marks, mended }
+import ./model_mending { as_margin, is_letter_or_digit, margin_marks, mended, without_edges }
 
 type Item = text(Text) | joined_line | marked(Marked)
 type Marked { number: Int, line: Int, is_optional: Bool, options: List<Alternative> }
@@ -42,7 +42,7 @@ const words = [
 
 const joints = [
   " ", " ", " ", ", ", ", ", ",", ". ", "  ", "\t", "", "", "", "\n", ",\n", "\n\n", "\n  ", ": ",
-  " (", ") ", " \"", "\" ", " '", "' ", " “", "” ", " - ",
+  " (", ") ", " \"", "\" ", " '", "' ", " “", "” ", " - ", ".", "'",
 ]
 
 const starts = ["", "", "", "", ", ", ",", "(", "\""]
@@ -214,7 +214,16 @@ fn readings_of_phrase(marked: Marked) -> List<Reading> {
 
   lead = opening[..opening.size - opening.trim_start_chars(margin_marks).size]
   trail = closing[closing.trim_end_chars(margin_marks).size..]
-  readings.map(reading => Reading { ..reading, text: "{lead}{reading.text}{trail}" })
+  start = if marked.is_optional { "" } else { start_mark(opening) }
+  readings.map(reading => Reading { ..reading, text: "{start}{lead}{reading.text}{trail}" })
+}
+
+fn start_mark(opening: Str) -> Str {
+  match without_edges(opening).char_list().first() {
+    some('0'..='9') => "%"
+    first if is_letter_or_digit(first) => "@"
+    else => ""
+  }
 }
 
 // Returns a wording with its margins, and with the first wording of each phrase in it.
@@ -223,7 +232,7 @@ fn in_full(option: Alternative) -> Text {
 }
 
 fn omission_of(full: Str) -> Str {
-  typed = full.replace("/", "").char_list()
+  typed = without_edges(full).char_list()
   space_at = typed.find_where(c => c is ' ' | '\t' | '\n' | '~' | '^') else return "_"
   is_enclosed = not is_letter_or_digit(typed.first()) and not is_letter_or_digit(typed.last())
   if is_enclosed or not typed[..space_at].any(c => is_letter_or_digit(c)) { "=" } else { "+" }
@@ -231,5 +240,5 @@ fn omission_of(full: Str) -> Str {
 
 fn sentence_mark(full: Str) -> Str {
   first = full.char_list().first_where(c => is_letter_or_digit(c))
-  if full.replace("/", "").starts_with(",") or first is some('a'..='z' | 'é') { "&" } else { "" }
+  if without_edges(full).starts_with(",") or first is some('a'..='z' | 'é') { "&" } else { "" }
 }

@@ -7,12 +7,15 @@
 //     =  an omitted aside       ^  a line break that came out of a bracket
 //     +  another omission that has white space in it
 //     &  before an omission that starts with a comma, or whose first letter or digit is lowercase
+//     @  before a required phrase that starts with a letter, and % before one with a digit
 
 pub const margin_marks = ascii_set("~^")
 const omission_marks = ascii_set("_=+")
-const run_marks = ascii_set(" \t\n,_=+&~^/")
+const run_marks = ascii_set(" \t\n,_=+&~^/@%")
 
 pub fn as_margin(space: Str) -> Text { space.replace(" ", "~").replace("\n", "^") }
+
+pub fn without_edges(text: Str) -> Text { text.split_in(ascii_set("/@%")).list().join("") }
 
 // This is the only letter beyond ASCII in the model's notices.
 pub fn is_letter_or_digit(char: Char?) -> Bool {
@@ -26,7 +29,7 @@ pub fn mended(text: Str) -> Text {
   var printed = "", nesting = Nesting {}, rest = text
   loop {
     after_run = rest.trim_start_chars(run_marks)
-    run = rest[..rest.size - after_run.size].replace("/", "")
+    run = without_edges(rest[..rest.size - after_run.size])
     is_plain = run.find_in(omission_marks) is none and run.find_in(margin_marks) is none
     gap = if is_plain { run } else { mended_run(printed, run, after_run, nesting) }
     printed.add(gap)
@@ -40,7 +43,7 @@ pub fn mended(text: Str) -> Text {
 
     if not nesting.open_quotes.has(next) {
       if nesting.just_opened { nesting.open_quotes.add(next) }
-    } else if not is_letter_or_digit(char_at(rest, 0)) {
+    } else if not goes_on_as_word(char_at(rest, 0)) {
       _ = nesting.open_quotes.swap_remove(next)
     }
   }
@@ -77,7 +80,8 @@ fn mended_run(before: Str, run: Str, after: Str, nesting: Nesting) -> Text {
     return if all.trim_chars(",").is_empty() { "," } else { ", " }
   }
 
-  is_word_next = is_letter_or_digit(char_at(after, 0)) or after[0] == '$' or after.starts_with(".5")
+  is_fraction_next = after[0] == '.' and char_at(after, 1) is some('0'..='9' | '%')
+  is_word_next = is_letter_or_digit(char_at(after, 0)) or after[0] == '$' or is_fraction_next
   is_parted_by_aside = run.has('=') and (follows_word or last == '.') and is_word_next
   are_two_numbers = run.has('+') and last.is_digit() and after[0].is_digit()
   if all.is_empty() and not is_parted_by_aside and not are_two_numbers { "" } else { " " }
@@ -98,14 +102,16 @@ fn needs_no_margin(after: Str, open_quotes: Set<Char>) -> Bool {
   if first is not '"' | '\'' { return true }
 
   // A quote that's followed by a space opens nothing, unless the space belongs to something else.
-  words = after[..after.find_in_or_end(ascii_set("_=+&~^/"))].trim_end_chars(ascii_set(" \t\n,"))
+  words = after[..after.find_in_or_end(ascii_set("_=+&~^/@%"))].trim_end_chars(ascii_set(" \t\n,"))
   open_quotes.has(first) or char_at(words, 1) is some(' ' | '\t' | '\n' | ',')
 }
 
 fn starts_with_closing(text: Str) -> Bool {
   char_at(text, 0) is some('.' | ':' | ')' | ']' | '}' | '”' | '"' | '\'')
-    and not is_letter_or_digit(char_at(text, 1))
+    and not goes_on_as_word(char_at(text, 1))
 }
+
+fn goes_on_as_word(next: Char?) -> Bool { is_letter_or_digit(next) or next is some('@' | '%') }
 
 // Returns whether `next` is an opening bracket or quote, when it's printed after `before`.
 fn opens(before: Str, next: Char, nesting: Nesting) -> Bool {

@@ -182,3 +182,40 @@ test "no comma moves up to other punctuation, whatever is left out" {
     expect rest.starts_with(",") or not printed_after("Come{mark}", rest).has(',')
   }
 }
+
+// Returns the versions in which the notice's first phrase is kept and left out.
+fn with_and_without_first(source: Str) -> List<Text> {
+  marked = markup.parse(source)
+  all_kept = Map.of_pairs(List.filled_by(4, id => (PhraseId(id), Size(0))))
+  var rest_kept = copy all_kept
+  _ = rest_kept.swap_remove(0)
+  [render(marked, all_kept).text, render(marked, rest_kept).text]
+}
+
+test "punctuation before a required phrase is mended as it is before the same letters" {
+  mark = each(".!?:;…)”’»\"'(“$-".char_list())
+  (word, phrase) = each(
+    ("5", `{1: 5 | 1: (}`),
+    ("él", `{1: él}`),
+    ("Sat", `{1: {1: S}at}`),
+    ("50", `{1: [1: 5]0}`),
+    ("5", "\\\n\{1: 5}"),
+  )
+
+  for start in ["a", "4", `"a 'b`] {
+    for first in ["[1: b ]", " [1: b]", "[1: , b,]", ", [1: b\n]", " [1: b] c"] {
+      for end in ["", "[1:  c ]{mark}."] {
+        expect with_and_without_first("{start}{first}{mark}{phrase}{end}")
+          == with_and_without_first("{start}{first}{mark}{word}{end}")
+      }
+    }
+  }
+}
+
+test "punctuation still closes before any other phrase" {
+  mark = each(".!?:;…)”’»".char_list())
+  for phrase in ["[1: 5]", ` {1: 5}`, `{1:  5}`, `{1: {1:  5}}`, `{1: (5) | 1: 5}`, `{1: , 5}`] {
+    [kept, left_out] = with_and_without_first("a [1: b ]{mark}{phrase}") else panic("there are two")
+    expect kept.starts_with("a b{mark}") and left_out.starts_with("a{mark}")
+  }
+}

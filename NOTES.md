@@ -1,10 +1,7 @@
 # Notes
 
 ## Open questions
-- **Does a lone period or quote just before a phrase close something?** Here a period does, so the
-  space before it is padding, and `Walk [1: about ].{2: 50 | 1: 5}` prints `Walk about.50`. So does a
-  `'` after an earlier `'til` or `'90s`, which looks like an open quotation. This breaks rule 7. Staff
-  have to put the mark inside the wordings. The alternative keeps the space, even before a real period.
+None.
 
 ## Rules that must always hold
 1. Unmarked text, such as the place and time, is in every version, word for word.
@@ -16,8 +13,13 @@
 5. Mending changes only the spaces and commas beside an omission, and never runs two words together.
 6. The list under a version names every phrase that was left out or reworded, and no other.
 7. Two words that were typed with a space between them, inside a phrase's brackets or outside, never
-   run together in any version. White space around a `|` doesn't count, since it's always padding.
-   The open questions have the cases that fall short of this.
+   run together in any version. These are the exceptions:
+   - White space around a `|` is always padding.
+   - A space in the middle of a left-out phrase goes with it, unless it parts two numbers or the
+     phrase is an aside. So `Hall[1: way or porch,]Sat` shrinks to `HallSat`.
+   - A space goes from before punctuation that's taken to close, even if a word then follows it. So
+     `Walk [1: about ].[2: 5]` prints `Walk about.5`, and so does `Walk [1: about ]{1: .}5`.
+   - A space goes from after a bracket or a quote that's taken to open.
 
 ## Other rules
 - A character is a Unicode code point, so a line break is one, and so is "é" or a plain emoji.
@@ -64,7 +66,9 @@
   the run that has more.
 - Such white space isn't padding just because there's more on the far side of an omission. The two
   are mended, so a line break that ends a left-out phrase still ends the line.
-- Punctuation isn't closing if a letter or digit is typed straight after it, as in `.5`.
+- Punctuation isn't closing if a letter or digit is typed straight after it, as in `.5`. README.md
+  says when the start of a required phrase counts as that. It then counts for a quotation's end and for
+  an aside's space too.
 - A straight quote, `“`, `‘` or `«` opens a quotation after white space. It also does at the start, and
   after a dash, a colon or an opening bracket or quote, unless it ends a quotation in straight quotes.
 - White space from inside a bracket stays before a straight quote, unless that ends a quotation or

@@ -49,6 +49,11 @@ command or for too many needs, and 3 if the output couldn't be written.
 - Such white space is dropped where it's only padding: where there's white space already, at either
   end of the version, before a comma or closing punctuation, and after an opening bracket or quote.
   Two that meet give one. White space around a `|`, or starting a later wording, is always padding.
+- Punctuation isn't closing if a letter or digit is typed straight after it, as in `.5`. The same goes
+  where it's typed straight against a required phrase whose first wording, in full, starts with a
+  letter or digit and has no white space to move out. So `Walk [1: about ].{2: 50 | 1: 5} mi` shrinks
+  to `Walk .5 mi`. Before an optional phrase it still closes, so `Walk [1: about ].[2: 5] mi` prints
+  `Walk about.5 mi`. Put the period inside the brackets there.
 - Where no space was typed, none is added. `Sat[1: urday]` is one word, and so, unhappily, is
   `Saturday[2: and Sunday]`, which prints `Saturdayand Sunday`. A space in the middle of a phrase is
   left out with it, unless that would join two numbers, or the phrase is an aside. An aside starts

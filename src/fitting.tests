@@ -77,6 +77,10 @@ test "an aside keeps a number apart from one that's split across a required phra
   expect text_at(`Room 4[1: , rear door,].{2: 50 | 1: 5} mi`, 12) == "Room 4 .5 mi"
 }
 
+test "a period still closes before an optional phrase, and at the end of a wording" {
+  expect text_at(each("Walk [1: about ].[2: 5]", `Walk [1: about ]{1: .}5`), 99) == "Walk about.5"
+}
+
 test "a quote that's typed against a required word leaves the quotation open" {
   expect text_at(`Open 'til 5. Say '{1: food }'.`, 99) == "Open 'til 5. Say 'food'."
 }

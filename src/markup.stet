@@ -8,8 +8,8 @@ part proofs/markup
 
 import scan
 import unicode
-import ./notice { Dependency, Gap, Notice, Part, Phrase, PhraseId, Score, Wording, separators }
-import ./notice { are_between, are_in_order, holds_its_ids, reaches }
+import ./notice { Dependency, Gap, Notice, Part, Phrase, PhraseId, Score, Wording, Words }
+import ./notice { are_between, are_in_order, holds_its_ids, reaches, separators }
 import ./spaces
 import ./transcript {
   Label, Token, after_colon, after_heading, after_run, after_space, bytes, from_mark,
@@ -105,11 +105,13 @@ fn Parser.parts(edit self) -> List<Part> {
       return parts
     }
 
-    add_text(edit parts, text)
-    prove whole == continued(parsed(parts), @ahead())
+    prove whole == continued(parsed(parts) + bytes(text.bytes), @ahead())
     phrase = @phrase()
-    proof reads_a_phrase(parsed(parts), phrase, typed(@unread(), @next_id))
-    parts.append(with_margins_outside(phrase))
+    is_optional = phrase.is_optional
+    proof reads_a_phrase(parsed(parts) + bytes(text.bytes), phrase, typed(@unread(), @next_id))
+    following = with_margins_outside(phrase)
+    add_text(edit parts, text, next: if is_optional { none } else { notice.first_typed(following) })
+    parts.append(following)
   }
 }
 
@@ -140,14 +142,21 @@ fn Parser.text(edit self) -> Text {
   }
 }
 
-fn add_text(edit parts: List<Part>, text: Str) {
+// `next` is the first character of a required phrase that comes straight after the text.
+fn add_text(edit parts: List<Part>, text: Str, next: Char? = none) {
   claim parsed(parts) == parsed(old parts) + bytes(text.bytes)
   claim if have_text(old parts) { have_text(parts) }
 
   rest = text.trim_start_chars(separators)
   words = rest.trim_end_chars(separators)
   add_gap(edit parts, text[..text.size - rest.size])
-  if not words.is_empty() { parts.push(:words(words)) }
+  if not words.is_empty() {
+    parts.push(:words(Words {
+      text: words,
+      next: if words.size == rest.size { next } else { none },
+    }))
+  }
+
   add_gap(edit parts, rest[words.size..])
 }
 

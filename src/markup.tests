@@ -11,10 +11,10 @@ fn mistake(source: Str) -> Text {
 }
 
 test "phrases nest, and have alternatives" {
-  [:words("Free"), :gap(" "), :phrase(outer)] =
+  [:words(Words { text: "Free", next: none }), :gap(" "), :phrase(outer)] =
     parse("Free [3: \{2: a | 1: b} c | 1: d]").parts else panic("wrong parts")
   expect outer.id == 0 and outer.is_optional
-  expect outer.wordings[1] == Wording { score: 1, parts: [:words("d")] }
+  expect outer.wordings[1] == Wording { score: 1, parts: [:words(Words { text: "d" })] }
 
   [:phrase(inner), ..] = outer.wordings[0].parts else panic("wrong parts")
   expect inner.id == 1 and not inner.is_optional

@@ -4,15 +4,15 @@
 part proofs/mend
 
 import unicode
-import ./notice { Gap, Omission, is_letter_or_digit, separators }
+import ./notice { Gap, Omission, Words, first_char, is_letter_or_digit, separators }
 import ./spelling { Typed, followed_by, has_white_space, is_fair_gap, since_words }
 
 const straight_quotes = [Char('"'), '\'']
 
-pub type Piece = words(Text) | gap(Gap) | margin(Gap) | omission(Omission)
+pub type Piece = words(Words) | gap(Gap) | margin(Gap) | omission(Omission)
 
 pub fn Piece.words_or_nothing(self) -> Str {
-  if self is :words(words) { words } else { "" }
+  if self is :words(words) { words.text } else { "" }
 }
 
 // What `join` returns, for any number of pieces.
@@ -43,13 +43,13 @@ spec fn without_separators(text: [u8]) -> [u8] { text.filter(byte => not separat
 spec fn words_in(pieces: [Piece]) -> [u8] {
   last = pieces.last() else return []
   earlier = words_in(pieces[..pieces.size - 1])
-  if last is :words(words) { earlier + words.bytes } else { earlier }
+  if last is :words(words) { earlier + words.text.bytes } else { earlier }
 }
 
 pub fn join(pieces: [Piece]) -> Text {
   // Mending never reaches inside a run of words, and adds or removes nothing but separators.
   claim every piece in pieces {
-    if piece is :words(words) { result.contains(words) }
+    if piece is :words(words) { result.contains(words.text) }
   }
 
   claim without_separators(result.bytes) == without_separators(words_in(pieces))
@@ -59,7 +59,7 @@ pub fn join(pieces: [Piece]) -> Text {
   var mender = Mender.new(), text = ""
   for at, piece in pieces {
     invariant every done in pieces[..at] {
-      if done is :words(words) { text.contains(words) }
+      if done is :words(words) { text.contains(words.text) }
     }
 
     invariant without_separators(text.bytes) == without_separators(words_in(pieces[..at]))
@@ -106,7 +106,7 @@ pub fn Mender.add(edit self, piece: Piece) -> Gap {
     if (old self).reflects(typed) {
       @reflects(followed_by(typed, piece))
         and if piece is :words(words) {
-          is_fair_gap(result.bytes, typed, spelling.first_char(words))
+          is_fair_gap(result.bytes, typed, spelling.first_char(words.text))
         }
     }
   }
@@ -162,10 +162,12 @@ fn Mender.omit(edit self, omission: Omission) {
   @gap = ""
 }
 
-fn Mender.add_words(edit self, words: Str) -> Gap {
-  claim @reflects(Typed { last: spelling.last_char(words) })
+fn Mender.add_words(edit self, words: Words) -> Gap {
+  claim @reflects(Typed { last: spelling.last_char(words.text) })
   claim every typed: Typed {
-    if (old self).reflects(typed) { is_fair_gap(result.bytes, typed, spelling.first_char(words)) }
+    if (old self).reflects(typed) {
+      is_fair_gap(result.bytes, typed, spelling.first_char(words.text))
+    }
   }
 
   is_closing = starts_with_closing(words)
@@ -176,17 +178,17 @@ fn Mender.add_words(edit self, words: Str) -> Gap {
 
   self = Mender {
     ending: @ending,
-    ends_in_digit: ends_with_digit(words),
+    ends_in_digit: ends_with_digit(words.text),
     open_quotes: @open_quotes,
   }
 
-  @follow(gap + words)
+  @follow(gap + words.text, words.next)
   gap
 }
 
 // Returns whether a space that was left out with a phrase is needed to keep the words apart.
-fn Mender.omits_space_before(self, words: Str) -> Bool {
-  if @omitted.has_space and @ends_in_digit and starts_with_digit(words) { return true }
+fn Mender.omits_space_before(self, words: Words) -> Bool {
+  if @omitted.has_space and @ends_in_digit and is_digit(first_char(words.text)) { return true }
   @omitted.is_aside and @ending is :word | :stop and starts_like_a_word(words)
 }
 
@@ -200,16 +202,17 @@ fn Mender.keep_margin(edit self) {
 }
 
 // A straight quote looks the same at both ends, and what it opens may be in the next phrase.
-fn Mender.may_open_quotation(self, words: Str) -> Bool {
-  var rest = words
+fn Mender.may_open_quotation(self, words: Words) -> Bool {
+  var rest: Str = words.text
   first = rest.next_char() else return false
   kind = straight_quotes.find(first) else return false
   not @open_quotes[kind]
     and not (rest.next_char() is some(next) and (next.is_space() or next == ','))
 }
 
-// Brings the ending and the open quotes up to date with some more printed text.
-fn Mender.follow(edit self, printed: Str) {
+// Brings the ending and the open quotes up to date with some more printed text, which is typed
+// straight against `next`.
+fn Mender.follow(edit self, printed: Str, next: Char?) {
   claim if spelling.last_char(printed) is some(last) { @ending.suits(last) }
 
   var rest = printed, is_after_space = false
@@ -224,7 +227,11 @@ fn Mender.follow(edit self, printed: Str) {
     may_open = is_after_space or (not is_open and @ending is :nothing | :opening | :link)
     if kind is some(at) {
       // The apostrophe in "it's" neither closes a quotation nor opens one.
-      @open_quotes[at] = if is_open { starts_with_letter_or_digit(rest) } else { may_open }
+      @open_quotes[at] = if is_open {
+        is_letter_or_digit(first_char(rest) else next)
+      } else {
+        may_open
+      }
     }
 
     @ending = ending_with(c, may_open)
@@ -272,39 +279,31 @@ fn first_line(text: Str) -> Str { text.cut('\n').0 }
 fn last_line(text: Str) -> Str { text.cut_last('\n').1 else text }
 
 // The period of ".5" and the quote of "'tis" belong to what follows them, so they close nothing.
-fn starts_with_closing(words: Str) -> Bool {
+fn starts_with_closing(words: Words) -> Bool {
   claim if result {
-    spelling.first_char(words) is some(first) and spelling.may_close(first)
+    spelling.first_char(words.text) is some(first) and spelling.may_close(first)
   }
 
-  var rest = words
+  var rest: Str = words.text
   first = rest.next_char() else return false
   if not `.!?:;…)]}”’»"'`.contains("{first}") { return false }
-  not starts_with_letter_or_digit(rest)
+  not is_letter_or_digit(first_char(rest) else words.next)
 }
 
-fn starts_with_letter_or_digit(text: Str) -> Bool {
-  var rest = text
-  is_letter_or_digit(rest.next_char())
-}
-
-fn starts_with_digit(text: Str) -> Bool {
-  var rest = text
-  rest.next_char() is some(first) and unicode.is_digit(first)
-}
+fn is_digit(char: Char?) -> Bool { char is some(c) and unicode.is_digit(c) }
 
 fn ends_with_digit(text: Str) -> Bool {
   var rest = text
-  rest.next_back() is some(last) and unicode.is_digit(last)
+  is_digit(rest.next_back())
 }
 
 // "$5" and ".5" are words too, but the dash of "10–2" belongs to both its neighbors.
-fn starts_like_a_word(text: Str) -> Bool {
-  var rest = text
+fn starts_like_a_word(words: Words) -> Bool {
+  var rest: Str = words.text
   first = rest.next_char() else return false
   is_letter_or_digit(first)
     or first is '$' | '€' | '£' | '#'
-    or (first == '.' and starts_with_digit(rest))
+    or (first == '.' and is_digit(first_char(rest) else words.next))
 }
 
 // Only its place tells whether a quote opens: “ starts an English quotation, and ends a German one.

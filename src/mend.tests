@@ -7,7 +7,7 @@ fn mended(text: Str) -> Text {
     rest = run.trim_start_chars(notice.separators)
     words = rest.trim_end_chars(notice.separators)
     pieces.push(:gap(run[..run.size - rest.size]))
-    if not words.is_empty() { pieces.push(:words(words)) }
+    if not words.is_empty() { pieces.push(:words(Words { text: words })) }
     pieces.push(:gap(rest[words.size..]))
     at += run.size
     match text.get(at) {

@@ -11,8 +11,12 @@ pub type Score = Int where it >= 1
 // Phrases are numbered from 0, in the order that their opening brackets are written.
 pub type PhraseId = Size
 
+// `text` starts and ends with something other than a separator. If it's typed straight against a
+// required phrase, `next` starts that phrase's first wording, in full and with its white space.
+pub data Words { text: Text, next: Char? = none }
+
 pub type Part =
-  | words(Text)  // It starts and ends with something other than a separator.
+  | words(Words)
   | gap(Gap)
   | margin(Gap)  // white space that was typed just inside a bracket of the phrase beside it
   | phrase(Phrase)
@@ -52,25 +56,36 @@ pub fn Phrase.omission(self) -> Omission {
   Omission {
     has_space: has_space(text),
     is_aside: has_space(lead) or (is_enclosed and has_space(rest)),
-    continues_sentence: lead.starts_with(",") or starts_in_lowercase(rest),
+    continues_sentence: lead.starts_with(",") or is_lowercase(first_char(rest)),
   }
 }
 
 fn has_space(text: Str) -> Bool { text.chars.any(c => c.is_space()) }
 
-fn starts_in_lowercase(text: Str) -> Bool {
-  var rest = text
-  rest.next_char() is some(first) and unicode.is_lower(first)
-}
+fn is_lowercase(char: Char?) -> Bool { char is some(c) and unicode.is_lower(c) }
 
 fn add_as_typed(edit text: Text, parts: [Part]) {
   for part in parts {
     match part {
-      :words(words) => text.add(words)
+      :words(words) => text.add(words.text)
       :gap(gap) | :margin(gap) => text.add(gap)
       :phrase(phrase) => add_as_typed(edit text, phrase.wordings[0].parts)
     }
   }
+}
+
+// Returns the first character of the parts, with the first wording of each phrase.
+pub fn first_typed(parts: [Part]) -> Char? {
+  match try parts.first() {
+    :words(words) => first_char(words.text)
+    :gap(gap) | :margin(gap) => first_char(gap)
+    :phrase(phrase) => first_typed(phrase.wordings[0].parts)
+  }
+}
+
+pub fn first_char(text: Str) -> Char? {
+  var rest = text
+  rest.next_char()
 }
 
 pub data Dependency { phrase: PhraseId, needs: PhraseId }

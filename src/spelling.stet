@@ -16,10 +16,10 @@ pub spec fn spells_words(text: [u8], pieces: [Piece]) -> Bool {
   earlier = pieces[..pieces.size - 1]
   :words(words) = last else return spells_words(text, earlier)
 
-  start = text.size - words.size
-  start >= 0 and text[start..] == words.bytes and any end in 0..=start {
+  start = text.size - words.text.size
+  start >= 0 and text[start..] == words.text.bytes and any end in 0..=start {
     spells_words(text[..end], earlier)
-      and is_fair_gap(text[end..start], since_words(earlier), first_char(words))
+      and is_fair_gap(text[end..start], since_words(earlier), first_char(words.text))
   }
 }
 
@@ -39,7 +39,7 @@ pub spec fn since_words(pieces: [Piece]) -> Typed {
 
 pub spec fn followed_by(typed: Typed, piece: Piece) -> Typed {
   match piece {
-    :words(words) => Typed { last: last_char(words) }
+    :words(words) => Typed { last: last_char(words.text) }
     :gap(gap) => Typed { ..typed, gap: typed.gap + gap.bytes }
     :margin(margin) => Typed { ..typed, has_margin: typed.has_margin or not margin.is_empty() }
     :omission(omission) => Typed {

@@ -180,7 +180,7 @@ pub spec fn parsed(parts: [Part]) -> [Token] { parts.flat_map(part => parsed_par
 
 pub spec fn parsed_part(part: Part) -> [Token] {
   match part {
-    :words(words) => bytes(words.bytes)
+    :words(words) => bytes(words.text.bytes)
     :gap(gap) => bytes(gap.bytes)
     :margin(margin) => margins(margin.bytes)
     :phrase(phrase) => [Token.open(phrase.id, phrase.is_optional)]

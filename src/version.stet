@@ -16,7 +16,7 @@ pub fn Version.length(self) -> Int { @text.char_count() }
 
 pub spec fn has_unmarked_text(marked: Notice, text: Str) -> Bool {
   every part in marked.parts {
-    if part is :words(words) { text.contains(words) }
+    if part is :words(words) { text.contains(words.text) }
   }
 }
 

@@ -74,7 +74,7 @@ spec fn Parser.ahead(self) -> [Token] { from_mark(@unread(), @next_id) }
 
 // Each part but a margin has at least one token.
 spec fn have_text(parts: [Part]) -> Bool {
-  every part in parts { part is not :words("") | :gap("") }
+  every part in parts { part is not :words(Words { text: "", .. }) | :gap("") }
 }
 
 // A wording's tokens are its lead, its core and its trail. The first and the last are margins.

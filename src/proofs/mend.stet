@@ -38,7 +38,7 @@ spec fn Mender.holds_nothing(self) -> Bool {
 proof fn spells_one_more(text: [u8], gap: [u8], pieces: [Piece], at: Size) {
   require at < pieces.size and spelling.spells_words(text, pieces[..at])
   require if pieces[at] is :words(words) {
-    is_fair_gap(gap, since_words(pieces[..at]), spelling.first_char(words))
+    is_fair_gap(gap, since_words(pieces[..at]), spelling.first_char(words.text))
   } else {
     gap.is_empty()
   }

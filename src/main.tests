@@ -418,6 +418,21 @@ test "the whole output and the exit code are the model's" (seed: u64, room: u8) 
   })
 }
 
+test "the help is printed, and nothing else is done" with scenarios {
+  with_tool(() => {
+    expect run_command("plain.txt --help") == CommandResult {
+      stdout: """
+        usage: shrink [options] [FILE]
+        Prints the most informative version of a notice that fits each channel.
+          FILE                the notice, which is read from standard input if there's no FILE
+          -l, --limit NAME=N  a channel's limit, in place of text=160, banner=90 and flyer=600 (can be repeated)
+          -h, --help
+
+        """,
+    }
+  })
+}
+
 test "a bad limit is refused" with scenarios {
   limit = each("a", "a=", "=5", "a=0", "a=-1", "a=x", "a=99999999999999999999")
   with_tool(() => {
@@ -475,9 +490,10 @@ test "too many needs are refused, with the line of one that's far from its phras
   })
 }
 
-test "lost output is reported" with scenarios {
+test "lost output is reported, whatever was being printed" with scenarios {
+  arguments = each("plain.txt", "plain.txt -l a=1", "--help", "-h", "plain.txt -l a=1 --help")
   with_tool(() => {
-    process = start_command("plain.txt")
+    process = start_command(arguments)
     process.close_output()
     expect process.wait_for_exit(1m) == 3
   })

@@ -25,8 +25,12 @@ fn complain(exit_code: u8, message: Str) -> u8 {
   io.report(exit_code, "shrink: {system.unquoted_line(message)}")
 }
 
+fn complain_of_lost_output(error: io.Error) -> u8 {
+  complain(exit_output_lost, "the output is incomplete: {error}")
+}
+
 // Nothing else is written to standard output, apart from the text of --help.
-claim never uses Stdout except [print_versions, cli.read, cli.report]
+claim never uses Stdout except [print_versions, print_help, cli.read, cli.report]
 
 fn main() -> u8 {
   // What's printed is for the notice that was read, and for the limits that were given.
@@ -42,13 +46,25 @@ fn main() -> u8 {
   claim every print_versions(_, _) returned exit_code { result == exit_code }
   claim print_versions called or cli.read failed _ or result == 2
 
-  options = cli.read<Options>("shrink") catch e { return cli.report(e) }
+  options = cli.read<Options>("shrink", prints_help: false) catch e {
+    return if e.reason is :help { print_help(e.help) } else { cli.report(e) }
+  }
+
   channels = if options.limits.is_empty() { channel.defaults } else { options.limits }
   bytes = io.reader_or_stdin(options.file?.path()).read_all() catch e {
     return complain(exit_bad_input, "{e}")
   }
 
   print_versions(bytes, channels)
+}
+
+// std/cli could print this itself, but it exits with a code of its own if the output is lost.
+fn print_help(lines: [LogLine]) -> u8 {
+  claim result == if io.write_stdout returned _ { 0 } else { 3 }
+
+  text = lines.map(line => "{line}\n").join("")
+  io.write_stdout(text) catch e { return complain_of_lost_output(e) }
+  0
 }
 
 // Returns the exit code.
@@ -85,9 +101,7 @@ fn print_versions(bytes: [u8], channels: [Channel]) -> u8 {
     })
   }
 
-  io.write_stdout(report.text(outcomes)) catch e {
-    return complain(exit_output_lost, "the output is incomplete: {e}")
-  }
+  io.write_stdout(report.text(outcomes)) catch e { return complain_of_lost_output(e) }
 
   if outcomes.all(outcome => outcome.excess() is none) { 0 } else { exit_too_long }
 }

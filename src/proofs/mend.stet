@@ -4,6 +4,7 @@ part of mend
 spec fn Mender.reflects(self, typed: Typed) -> Bool {
   (@before_omission is not none) == typed.has_omission
     and @omitted == typed.omitted
+    and (if typed.has_omission { @ending is not :period })
     and (if typed.omitted != Omission {} { typed.has_omission })
     and (if not typed.has_omission { @gap.bytes == typed.gap })
     and (if not typed.has_margin { @margin_text().is_empty() })

@@ -107,6 +107,8 @@ The exact limit depends only on the notice and its largest channel:
   required phrase is in it, unless it's nested in a wording that isn't.
 - No phrase appears without the phrases that it needs. They're called impossible only if no version
   meets them.
+- A notice is never refused for too many needs if they all share one phrase, or if each is on a phrase
+  that's at most 6 phrases away.
 - No other version that fits scores more, or scores the same and is shorter. If none fits, the one
   that's printed is the shortest.
 - Mending changes nothing but spaces, tabs, commas and line breaks. Away from an omission, those that
@@ -128,6 +130,7 @@ The exact limit depends only on the notice and its largest channel:
 - That a no-break space beside a phrase becomes a plain one, and that one elsewhere doesn't.
 - Each listed phrase's line number, and putting its text on one line.
 - That a notice with no mistake is accepted, that one with a mistake is refused, and the messages.
+- That a costly notice is refused in time, and the line in that message.
 - Reading `--limit`, and the file.
 - That a run ends without crashing. The proofs are about runs that finish, and say nothing of time or
   memory.

@@ -72,6 +72,8 @@ pub fn fit(marked: Notice, channels: [Channel]) -> List<Outcome> {
     every selection: Selection { not is_allowed(marked, selection) }
   }
 
+  claim if crowding.are_cheap(marked.dependencies) { never fails TooManyNeeds(_) }
+
   max_length = channels.map(each => Int(each.limit)).max() else return []
   crowd = crowding.largest_crowd(marked.dependencies)
   contenders = search.contenders(marked, max_length, crowding.max_search_size(crowd)) catch _ {

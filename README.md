@@ -114,9 +114,9 @@ The exact limit depends only on the notice and its largest channel:
 - Mending changes nothing but spaces, tabs, commas and line breaks. Away from an omission, those that
   were typed between words are printed unchanged, apart from white space just inside a bracket.
 - Words that were typed apart stay apart, except straight after an opening bracket or a quote, or
-  straight before a quote, a closing bracket or one of `. ! ? : ; …`, even the period of `.5`. That
-  covers a space outside a phrase's brackets or just inside them, but not one around a `|` or in the
-  middle of a phrase that's left out.
+  straight before a quote, a closing bracket or one of `. ! ? : ; …` that has no letter or digit
+  typed straight after it. That covers a space outside a phrase's brackets or just inside them, but
+  not one around a `|` or in the middle of a phrase that's left out.
 - The list under a version has a line for each phrase that was left out or reworded, and no other.
   Phrases that are nested in a wording that isn't printed get no line of their own.
 - With an exit code of 0 or 1, `--help` apart, the output is just the report. Each version is printed
@@ -127,6 +127,8 @@ The exact limit depends only on the notice and its largest channel:
 - Which spaces and commas mending leaves at an omission, and beside brackets, quotes and periods.
   "Best" and "shortest" are proved of the versions as the program mends them.
 - Telling that a left-out phrase such as `, rear door` has to leave a space behind.
+- Telling an abbreviation's period from a sentence's end, and finding the letter or digit that's typed
+  after a punctuation mark, as at the start of a required phrase.
 - That a no-break space beside a phrase becomes a plain one, and that one elsewhere doesn't.
 - Each listed phrase's line number, and putting its text on one line.
 - That a notice with no mistake is accepted, that one with a mistake is refused, and the messages.
@@ -140,7 +142,8 @@ that a gap holds only white space and commas when it's read, or mended across a 
 
 Tests compare the whole output with a model that writes out every version of random notices, with line
 breaks, brackets, quotes, escapes and commas. Others put brackets in random places to see that words
-never run together, and give the built program notices of up to 10,000 phrases.
+never run together, and give the built program notices of up to 10,000 phrases, or with far-apart needs
+of many shapes.
 
 The claims are on `markup.parse`, `fitting.fit`, `report.text` and main.stet. transcript.stet says what
 a typed notice means, and spelling.stet what mending may do. `stet prove --list-claims` lists them all.

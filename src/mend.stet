@@ -68,6 +68,11 @@ pub fn join(pieces: [Piece]) -> Text {
     invariant progress(pieces[..at]) == Progress { mender, text: text.bytes }
 
     gap = mender.add(piece)
+
+    // This step isn't needed, but it saves the prover a long search.
+    prove words_in(pieces[..at + 1]) == words_in(pieces[..at]) + piece.words_or_nothing().bytes
+      and without_separators(gap.bytes).is_empty()
+
     proof spells_one_more(text.bytes, gap.bytes, pieces, at)
     text.add(gap)
     text.add(piece.words_or_nothing())
@@ -105,9 +110,7 @@ pub fn Mender.add(edit self, piece: Piece) -> Gap {
   claim every typed: Typed {
     if (old self).reflects(typed) {
       @reflects(followed_by(typed, piece))
-        and if piece is :words(words) {
-          is_fair_gap(result.bytes, typed, spelling.first_char(words.text))
-        }
+        and if piece is :words(words) { is_fair_gap(result.bytes, typed, spelling.ahead(words)) }
     }
   }
 
@@ -165,9 +168,7 @@ fn Mender.omit(edit self, omission: Omission) {
 fn Mender.add_words(edit self, words: Words) -> Gap {
   claim @reflects(Typed { last: spelling.last_char(words.text) })
   claim every typed: Typed {
-    if (old self).reflects(typed) {
-      is_fair_gap(result.bytes, typed, spelling.first_char(words.text))
-    }
+    if (old self).reflects(typed) { is_fair_gap(result.bytes, typed, spelling.ahead(words)) }
   }
 
   is_closing = starts_with_closing(words)
@@ -280,9 +281,7 @@ fn last_line(text: Str) -> Str { text.cut_last('\n').1 else text }
 
 // The period of ".5" and the quote of "'tis" belong to what follows them, so they close nothing.
 fn starts_with_closing(words: Words) -> Bool {
-  claim if result {
-    spelling.first_char(words.text) is some(first) and spelling.may_close(first)
-  }
+  claim if result { spelling.ahead(words).may_be_closing() }
 
   var rest: Str = words.text
   first = rest.next_char() else return false

@@ -1,13 +1,13 @@
 // What mending may and may not do to a text. It's only for claims, and doesn't rely on the Mender.
 import unicode
 import ./mend { Piece }
-import ./notice { Omission, is_letter_or_digit, separators }
+import ./notice { Omission, Words, is_letter_or_digit, separators }
 
 // The text is each run of words in turn, once and unchanged, with a fair gap before it and at the
 // end.
 pub spec fn spells(text: [u8], pieces: [Piece]) -> Bool {
   any end in 0..=text.size {
-    spells_words(text[..end], pieces) and is_fair_gap(text[end..], since_words(pieces), none)
+    spells_words(text[..end], pieces) and is_fair_gap(text[end..], since_words(pieces), Ahead {})
   }
 }
 
@@ -19,7 +19,7 @@ pub spec fn spells_words(text: [u8], pieces: [Piece]) -> Bool {
   start = text.size - words.text.size
   start >= 0 and text[start..] == words.text.bytes and any end in 0..=start {
     spells_words(text[..end], earlier)
-      and is_fair_gap(text[end..start], since_words(earlier), first_char(words.text))
+      and is_fair_gap(text[end..start], since_words(earlier), ahead(words))
   }
 }
 
@@ -53,7 +53,18 @@ pub spec fn followed_by(typed: Typed, piece: Piece) -> Typed {
   }
 }
 
-pub spec fn is_fair_gap(gap: [u8], typed: Typed, next: Char?) -> Bool {
+// The two characters that are typed after a gap. The second may start a required phrase.
+pub spec data Ahead { first: Char? = none, second: Char? = none }
+
+pub spec fn ahead(words: Words) -> Ahead {
+  Ahead { first: first_char(words.text), second: second_char(words.text) else words.next }
+}
+
+pub spec fn Ahead.may_be_closing(self) -> Bool {
+  @first is some(first) and may_close(first) and not is_letter_or_digit(@second)
+}
+
+pub spec fn is_fair_gap(gap: [u8], typed: Typed, next: Ahead) -> Bool {
   (every byte in gap { separators.has(byte) })
     and is_only_mended_at_omissions(gap, typed)
     and keeps_words_apart(gap, typed, next)
@@ -67,10 +78,10 @@ pub spec fn is_only_mended_at_omissions(gap: [u8], typed: Typed) -> Bool {
 }
 
 // A gap may close up only after an opening bracket or quote, or before closing punctuation.
-pub spec fn keeps_words_apart(gap: [u8], typed: Typed, next: Char?) -> Bool {
+pub spec fn keeps_words_apart(gap: [u8], typed: Typed, next: Ahead) -> Bool {
   last = typed.last else return true
-  first = next else return true
-  if may_open(last) or may_close(first) { return true }
+  first = next.first else return true
+  if may_open(last) or next.may_be_closing() { return true }
 
   is_across_aside = typed.omitted.is_aside and not is_link(last) and is_letter_or_digit(first)
   is_spaced = not typed.gap.is_empty() or typed.has_margin or is_between_numbers(typed, next)
@@ -78,7 +89,7 @@ pub spec fn keeps_words_apart(gap: [u8], typed: Typed, next: Char?) -> Bool {
     and if is_spaced or is_across_aside { not gap.is_empty() }
 }
 
-pub spec fn splits_no_word(gap: [u8], typed: Typed, next: Char?) -> Bool {
+pub spec fn splits_no_word(gap: [u8], typed: Typed, next: Ahead) -> Bool {
   gap.is_empty()
     or not typed.gap.is_empty()
     or typed.has_margin
@@ -87,10 +98,10 @@ pub spec fn splits_no_word(gap: [u8], typed: Typed, next: Char?) -> Bool {
 }
 
 // A space was left out from between two digits.
-spec fn is_between_numbers(typed: Typed, next: Char?) -> Bool {
+spec fn is_between_numbers(typed: Typed, next: Ahead) -> Bool {
   typed.omitted.has_space
     and (typed.last is some(last) and unicode.is_digit(last))
-    and (next is some(first) and unicode.is_digit(first))
+    and (next.first is some(first) and unicode.is_digit(first))
 }
 
 pub spec fn has_white_space(gap: [u8]) -> Bool {
@@ -101,7 +112,7 @@ pub spec fn may_open(c: Char) -> Bool {
   c is '(' | '[' | '{' | '“' | '‘' | '«' | '¿' | '¡' | '"' | '\''
 }
 
-pub spec fn may_close(c: Char) -> Bool {
+spec fn may_close(c: Char) -> Bool {
   c is '.' | '!' | '?' | ':' | ';' | '…' | ')' | ']' | '}' | '”' | '’' | '»' | '"' | '\''
 }
 
@@ -109,6 +120,12 @@ pub spec fn is_link(c: Char) -> Bool { c is ':' | '-' | '–' | '—' | '•' | 
 
 pub fn first_char(text: Str) -> Char? {
   var rest = text
+  rest.next_char()
+}
+
+fn second_char(text: Str) -> Char? {
+  var rest = text
+  _ = rest.next_char()
   rest.next_char()
 }
 

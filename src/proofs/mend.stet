@@ -39,7 +39,7 @@ spec fn Mender.holds_nothing(self) -> Bool {
 proof fn spells_one_more(text: [u8], gap: [u8], pieces: [Piece], at: Size) {
   require at < pieces.size and spelling.spells_words(text, pieces[..at])
   require if pieces[at] is :words(words) {
-    is_fair_gap(gap, since_words(pieces[..at]), spelling.first_char(words.text))
+    is_fair_gap(gap, since_words(pieces[..at]), spelling.ahead(words))
   } else {
     gap.is_empty()
   }
@@ -52,7 +52,8 @@ proof fn spells_one_more(text: [u8], gap: [u8], pieces: [Piece], at: Size) {
 }
 
 proof fn spells_to_the_end(text: [u8], gap: [u8], pieces: [Piece]) {
-  require spelling.spells_words(text, pieces), is_fair_gap(gap, since_words(pieces), none)
+  require spelling.spells_words(text, pieces),
+    is_fair_gap(gap, since_words(pieces), spelling.Ahead {})
   claim spelling.spells(text + gap, pieces)
 
   prove (text + gap)[..text.size] == text and (text + gap)[text.size..] == gap

@@ -154,7 +154,10 @@ proof fn continued_twice(earlier: [Token], tokens: [Token], later: [Token]) {
 
   start = earlier[..trail_start(earlier)]
   if has_core(tokens) {
+    // The tokens have text of their own, so the earlier ones stay where they are.
     continued_after(earlier, tokens, later)
+
+    // Nor do they start with a bracket or a | that white space could move past.
     prove continued(tokens, later).first() == tokens.first()
   } else {
     // The tokens are all white space, so they move out together with what trails the earlier ones.

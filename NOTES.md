@@ -1,7 +1,10 @@
 # Notes
 
 ## Open questions
-None.
+- **Is a list of 16 far-apart needs answered whatever is around it?** Here it's answered until the
+  search takes about 1 GB, which leaves room for about 20 more optional phrases before it, or 10
+  between its halves. Past that it's refused, like a longer list. The alternative is always to answer
+  it, which took 21 s and 2 GB with 100 phrases before it.
 
 ## Rules that must always hold
 1. Unmarked text, such as the place and time, is in every version, word for word.

@@ -1,18 +1,15 @@
 # Notes
 
 ## Open questions
-- **Is a list of 16 far-apart needs answered whatever is around it?** Here it's answered until the
-  search takes about 1 GB, which leaves room for about 20 more optional phrases before it, or 10
-  between its halves. Past that it's refused, like a longer list. The alternative is always to answer
-  it, which took 21 s and 2 GB with 100 phrases before it.
+None.
 
 ## Rules that must always hold
 1. Unmarked text, such as the place and time, is in every version, word for word.
 2. A version that's said to fit does fit, exactly as printed. If none fits, we're told how far over
    the shortest one is.
 3. A phrase never appears without the phrase it depends on.
-4. No other version that fits has a higher score than the one we're given. A notice that's too costly
-   is refused, never answered with a guess.
+4. No other version that fits, and that the channel's marks allow, has a higher score than the one
+   we're given. A notice that's too costly is refused, never answered with a guess.
 5. Mending changes only the spaces and commas beside an omission, and never runs two words together.
 6. The list under a version names every phrase that was left out or reworded, and no other.
 7. Two words that were typed with a space between them, inside a phrase's brackets or outside, never
@@ -23,6 +20,9 @@
    - A space goes from before punctuation that's taken to close, even if a word then follows it. So
      `Walk [1: about ].[2: 5]` prints `Walk about.5`, and so does `Walk [1: about ]{1: .}5`.
    - A space goes from after a bracket or a quote that's taken to open.
+8. A channel's version never has a wording that isn't for it.
+9. A phrase that's `always` for a channel is in its version, even one that's too long, unless it's
+   nested in a wording that isn't.
 
 ## Other rules
 - A character is a Unicode code point, so a line break is one, and so is "é" or a plain emoji.
@@ -41,12 +41,21 @@
 - Of two versions with the same score, the shorter wins. If they're the same length too, the choice
   is arbitrary, but the same notice and limits always give the same one.
 - Each wording has to print something whenever it's chosen, so `[5: [1: a] [1: b]]` is refused.
+  An `always` phrase counts as optional for that.
 - A name and needs go on a phrase's first wording, and cover all its wordings. A phrase may need a
   later one, and two may need each other. What a required phrase needs is required with it.
 - A notice is refused if it's empty, if no version can meet its needs, if it has a control character
   other than a tab or a line break, or if its phrases nest 500 deep.
 - Too many needs are refused even if no version could meet them. The message gives the line where a
-  phrase that has one of them opens.
+  phrase that has one of them opens. A list of 16 far-apart needs is refused too, once it's too costly.
+- In a notice with `only`, `not` or `always`, the channels are tried in order. The first that has no
+  version, or too many needs, decides the message, and no channel's version is printed.
+- A mistake in a channel mark is reported at the line of the word or name that's wrong, even in a
+  wording that no channel of this run would print. Naming a channel twice in one mark is no mistake.
+- A mark may name text, banner or flyer in a run that doesn't print that channel. A `--limit` whose
+  name isn't spelled like a phrase's, such as `big sign`, can't be named in a mark.
+- A phrase that's `always` for a channel that none of its wordings is for isn't a mistake in itself.
+  It's refused only if that leaves a channel of this run with no version.
 - CR LF is one line break. A byte-order mark, and white space at the notice's ends, are dropped.
 - A no-break space, or any other Unicode space, is read as a plain one in a heading, or if only white
   space and commas lie between it and a heading, one of `[ ] { } | \` or an end of the notice.
@@ -78,3 +87,5 @@
   plainly opens none, as in `[1: kids ]' table`.
 - The list of what was left out gives each phrase's line in the notice, and its first wording in
   full. Phrases that are nested in that wording aren't listed again.
+- A line of that list ends with `(not for …)` only if the phrase's own marks bar all its wordings, and
+  not if it's left out for what it needs or for a phrase that's nested in it.

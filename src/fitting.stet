@@ -20,6 +20,9 @@ pub fn Outcome.excess(self) -> Int? {
 // Required phrases need others that can't appear with them, so there's no version of any length.
 pub data ImpossibleNeeds {}
 
+// The marks and needs leave this channel no version of any length.
+pub data NoVersion { channel: Text }
+
 // So many needs span one place that the search is too costly. One of them is typed on this line.
 pub data TooManyNeeds { line: Int }
 
@@ -31,15 +34,15 @@ spec fn is_faithful(marked: Notice, chosen: Version) -> Bool {
 
 // No version that fits scores more, or scores the same and is shorter. One that doesn't fit is only
 // chosen if it's the shortest of all.
-spec fn is_best(marked: Notice, chosen: Version, limit: Int) -> Bool {
+spec fn is_best(marked: Notice, chosen: Version, target: Channel) -> Bool {
   every other: Selection {
-    if is_allowed(marked, other) {
+    if is_allowed(marked, target.name, other) {
       length = selected_length(marked.parts, other)
       score = selected_score(marked.parts, other)
-      if chosen.text.char_count() > limit {
+      if chosen.text.char_count() > target.limit {
         chosen.text.char_count() <= length
       } else {
-        length > limit
+        length > target.limit
           or score < chosen.score
           or (score == chosen.score and chosen.text.char_count() <= length)
       }
@@ -47,10 +50,14 @@ spec fn is_best(marked: Notice, chosen: Version, limit: Int) -> Bool {
   }
 }
 
-spec fn is_version_of(marked: Notice, chosen: Version) -> Bool {
+spec fn is_version_of(marked: Notice, chosen: Version, target: Channel) -> Bool {
   any selection: Selection {
-    is_allowed(marked, selection) and chosen.renders(marked, selection)
+    is_allowed(marked, target.name, selection) and chosen.renders(marked, selection)
   }
+}
+
+spec fn has_no_version(marked: Notice, name: Str) -> Bool {
+  every selection: Selection { not is_allowed(marked, name, selection) }
 }
 
 pub fn fit(marked: Notice, channels: [Channel]) -> List<Outcome> {
@@ -62,36 +69,49 @@ pub fn fit(marked: Notice, channels: [Channel]) -> List<Outcome> {
 
   claim if succeeds {
     every outcome in result {
-      is_version_of(marked, outcome.version)
-        and is_best(marked, outcome.version, outcome.channel.limit)
+      is_version_of(marked, outcome.version, outcome.channel)
+        and is_best(marked, outcome.version, outcome.channel)
     }
   }
 
   // Needs are only called impossible if the notice has no version at all.
   claim if fails ImpossibleNeeds(_) {
-    every selection: Selection { not is_allowed(marked, selection) }
+    every target in channels { has_no_version(marked, target.name) }
   }
 
   claim if crowding.are_cheap(marked.dependencies) { never fails TooManyNeeds(_) }
 
-  max_length = channels.map(each => Int(each.limit)).max() else return []
-  crowd = crowding.largest_crowd(marked.dependencies)
-  contenders = search.contenders(marked, max_length, crowding.max_search_size(crowd)) catch _ {
-    // Those at the crowd's ends are the likeliest to be bystanders.
-    need = crowd[crowd.size / 2]
-    line = notice.line_of(marked.parts, need.phrase) else panic("a need is typed in a phrase")
-    fail TooManyNeeds { line }
-  }
+  if notice.has_channel_marks(marked.parts) { return channels.map(each => fit_alone(marked, each)) }
 
+  // The channels differ only in length, so one search serves them all.
+  largest = channels.max_by(each => each.limit) else return []
+  contenders = contenders_for(marked, largest)
   if contenders.is_empty() { fail ImpossibleNeeds {} }
 
   channels.map(each => Outcome { channel: each, version: version_for(marked, contenders, each) })
 }
 
+fn fit_alone(marked: Notice, target: Channel) -> Outcome {
+  contenders = contenders_for(marked, target)
+  if contenders.is_empty() { fail NoVersion { channel: target.name } }
+
+  Outcome { channel: target, version: version_for(marked, contenders, target) }
+}
+
+fn contenders_for(marked: Notice, target: Channel) -> List<Draft> {
+  crowd = crowding.largest_crowd(marked.dependencies)
+  search.contenders(marked, target.name, target.limit, crowding.max_search_size(crowd)) catch _ {
+    // Those at the crowd's ends are the likeliest to be bystanders.
+    need = crowd[crowd.size / 2]
+    line = notice.line_of(marked.parts, need.phrase) else panic("a need is typed in a phrase")
+    fail TooManyNeeds { line }
+  }
+}
+
 fn version_for(marked: Notice, contenders: [Draft], target: Channel) -> Version {
-  proved require search.are_contenders(contenders, marked, target.limit)
+  proved require search.are_contenders(contenders, marked, target.name, target.limit)
   claim is_faithful(marked, result)
-  claim is_version_of(marked, result) and is_best(marked, result, target.limit)
+  claim is_version_of(marked, result, target) and is_best(marked, result, target)
 
   draft = contenders.last_where(each => each.length <= target.limit) else contenders[0]
   selection = draft.selection()

@@ -137,6 +137,53 @@ test "what a required phrase needs counts toward the shortest version" {
   expect outcome_at(`[1 #a: aaaa] {1 needs #a: b}`, 2).excess() == 4
 }
 
+fn texts_in(source: Str, names: [Str], limit: channel.Limit = 99) -> List<Text> {
+  channels = names.map(name => Channel { name, limit })
+  fit(markup.parse(source, channels), channels).map(outcome => outcome.version.text)
+}
+
+test "a channel gets only the wordings that are for it" {
+  source = `Go [2 only @flyer @sign: a] [2 not @text @sign: b] {3 only @flyer: c | 2: d}`
+  expect texts_in(source, ["flyer", "sign", "text", "other"])
+    == ["Go a b c", "Go a d", "Go d", "Go b d"]
+}
+
+test "a mark covers what's nested in its wording, and no other wording" {
+  source = "Go [2 only @flyer: a [9 only @text @flyer: b] | 1: c [1: d]]"
+  expect texts_in(source, ["flyer", "text"]) == ["Go a b", "Go c d"]
+}
+
+test "what needs a phrase that isn't for a channel is left out with it" {
+  source = "Go [9 needs #a: x] [1 #a not @text: a] [9 needs #a: y]"
+  expect texts_in(source, ["flyer", "text"]) == ["Go x a y", "Go"]
+}
+
+test "a wording can't be used where a required phrase in it has no wording" {
+  source = `Go {9: at {1 only @flyer: ten} | 1: soon} [9: by {1 not @text: bus}]`
+  expect texts_in(source, ["flyer", "text"]) == ["Go at ten by bus", "Go soon"]
+}
+
+test "the shortest version is the shortest that's for the channel" {
+  expect texts_in(`{2: Saturday | 1 only @text: Sat}`, ["text", "banner"], 2) == ["Sat", "Saturday"]
+}
+
+test "a wording that isn't for the channel still decides the mending" {
+  expect texts_in("Elm St. [2 only @flyer: rear | 1: Suite 4], Salem", ["text"], 20)
+    == ["Elm St., Salem"]
+  expect texts_in(`Go{2 only @flyer:  now | 1: soon}`, ["text"]) == ["Go soon"]
+}
+
+test "the first channel that has no version is named" {
+  source = each(`{1 only @flyer: a}`, `[1 #a only @flyer: a] {1 needs #a: b}`)
+  expect texts_in(source, ["flyer", "text", "banner"]) fails NoVersion { channel: "text" }
+  expect texts_in(source, ["flyer"]).size == 1
+}
+
+test "impossible needs name a channel if the notice has a mark anywhere" {
+  source = `{1: [1 #a: a] x | 1: [1 #b: b] y [1 not @text: c]} {1 needs #a #b: z}`
+  expect texts_in(source, ["flyer", "text"]) fails NoVersion { channel: "flyer" }
+}
+
 fn expect_best(outcome: Outcome, readings: [model.Reading]) {
   limit = outcome.channel.limit
   chosen = outcome.version

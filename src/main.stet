@@ -72,7 +72,7 @@ fn print_versions(bytes: [u8], channels: [Channel]) -> u8 {
   // With an exit code of 0 or 1, the whole report was printed, and 0 means that every version fits.
   claim if result == 0 or result == 1 {
     bytes.utf8() is some(source)
-      and markup.parse(source) returns marked
+      and markup.parse(source, channels) returns marked
       and fitting.fit(marked, channels) returns outcomes
       and io.printed() is some(printed)
       and report.is_report(printed, outcomes)
@@ -81,7 +81,7 @@ fn print_versions(bytes: [u8], channels: [Channel]) -> u8 {
   }
 
   // Only a notice that's refused gives 2, and then nothing is printed.
-  claim if bytes.utf8() is some(source) and markup.parse(source) returns marked {
+  claim if bytes.utf8() is some(source) and markup.parse(source, channels) returns marked {
     if fitting.fit(marked, channels) returns _ { result != 2 }
   }
 
@@ -89,13 +89,14 @@ fn print_versions(bytes: [u8], channels: [Channel]) -> u8 {
   claim result <= 3 and (result == 3) == (io.write_stdout failed _)
 
   source = bytes.utf8() else return complain(exit_bad_input, "the notice isn't UTF-8 text")
-  marked = markup.parse(source) catch e {
+  marked = markup.parse(source, channels) catch e {
     return complain(exit_bad_input, "line {e.line}, column {e.column}: {e.message}")
   }
 
   outcomes = fitting.fit(marked, channels) catch e {
     return complain(exit_bad_input, match e {
       fitting.ImpossibleNeeds(_) => "no version gives every required phrase the phrases it needs"
+      fitting.NoVersion(empty) => "the marks and needs leave no version for {empty.channel}"
       fitting.TooManyNeeds(crowded) => "line {crowded.line}: too many needs span the same place. "
         + "Move each phrase next to the one it needs"
     })

@@ -372,6 +372,26 @@ test "a quote that's typed against a required word closes nothing" with scenario
   })
 }
 
+test "a mark with a misspelled channel is refused" with scenarios {
+  with_tool(() => {
+    expect run_command("", input: "Free food Sat.\n[2 only @flier: See map below.]\n")
+      == CommandResult {
+        exit_code: 2,
+        stderr: "shrink: line 2, column 9: no channel is named @flier\n",
+      }
+  })
+}
+
+test "a channel with no version is refused, and no other is printed" with scenarios {
+  notice = "Free food \{3 only @flyer: this Saturday | 1 only @text: Sat}.\n"
+  with_tool(() => {
+    expect run_command("", input: notice) == CommandResult {
+      exit_code: 2,
+      stderr: "shrink: the marks and needs leave no version for banner\n",
+    }
+  })
+}
+
 // What README.md says is printed for a reading of the model's.
 fn section_for(name: Str, limit: Int, reading: model.Reading) -> Text {
   length = reading.text.char_count()

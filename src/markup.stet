@@ -4,12 +4,15 @@
 //     {3: a required phrase | 1: its shorter wording}
 //     [3 #bus: a phrase with a name]
 //     [3 needs #bus: a phrase that depends on it]
+//     [3 only @flyer: a wording for some channels]
+//     [3 not @banner @text: a wording for all the others]
 part proofs/markup
 
 import scan
 import unicode
-import ./notice { Dependency, Gap, Notice, Part, Phrase, PhraseId, Score, Wording, Words }
-import ./notice { are_between, are_in_order, holds_its_ids, reaches, separators }
+import ./channel { Channel }
+import ./notice { ChannelMark, Dependency, Gap, MarkKind, Notice, Part, Phrase, PhraseId, Score }
+import ./notice { Wording, Words, are_between, are_in_order, holds_its_ids, reaches, separators }
 import ./spaces
 import ./transcript {
   Label, Token, after_colon, after_heading, after_run, after_space, bytes, from_mark,
@@ -27,6 +30,7 @@ type Need { phrase: PhraseId, name: Text, offset: Size }
 type Parser {
   input: scan.Scanner,
   lines: scan.LineIndex,
+  channels: Set<Text>,  // those that a mark may name
   next_id: PhraseId = 0,
   total_score: Int = 0,
   named: Map<Text, PhraseId> = Map(),
@@ -37,7 +41,8 @@ type Parser {
   claim every need in @needs { need.phrase < @next_id }
   claim are_recorded(@labels, @named, @needs)
 
-pub fn parse(source: Str) -> Notice {
+// A mark may name a default channel, or one of `channels`.
+pub fn parse(source: Str, channels: [Channel] = []) -> Notice {
   claim if succeeds { result.is_well_numbered() }
 
   // No text, phrase, wording, score or need that was typed is lost, moved or made up.
@@ -52,7 +57,12 @@ pub fn parse(source: Str) -> Notice {
   text = spaces.plain_beside_marks(source.trim_prefix("\u{feff}").replace("\r\n", "\n"))
   refuse_controls(text)
 
-  var parser = Parser { input: scan.new(text), lines: scan.LineIndex.new(text) }
+  var parser = Parser {
+    input: scan.new(text),
+    lines: scan.LineIndex.new(text),
+    channels: Set.of((channel.defaults + channels).map(each => each.name)),
+  }
+
   _ = parser.leading_space()
   parts = parser.parts() catch TooDeep(_) {
     fail parser.input.error("phrases are nested too deeply")
@@ -285,7 +295,7 @@ fn Parser.wording(edit self, first_of: PhraseId? = none) -> Wording {
 
   @skip_space()
   start = @input.offset()
-  score = @heading(first_of)
+  (score, channel_marks) = @heading(first_of)
   var parts = List<Part>()
   add_margin(edit parts, @leading_space())
   spec space = parsed(parts)
@@ -298,14 +308,15 @@ fn Parser.wording(edit self, first_of: PhraseId? = none) -> Wording {
 
   proof has_a_core_if_it_prints(later)
   proof continued_after(space, parsed(later), @ahead())
-  Wording { score, parts }
+  Wording { score, marks: channel_marks, parts }
 }
 
-// Reads a wording's score, any name and needs, and the colon and the one space that end them.
-fn Parser.heading(edit self, first_of: PhraseId?) -> Score {
+// Reads a wording's score, any name, needs and channel marks, and the colon and the one space that
+// end them.
+fn Parser.heading(edit self, first_of: PhraseId?) -> (Score, List<ChannelMark>) {
   proved require if first_of is some(id) { id < @next_id }
   claim if succeeds {
-    parsed_int((old @unread())[..(old @unread()).skip(0, digits)]) == result
+    parsed_int((old @unread())[..(old @unread()).skip(0, digits)]) == result.0
       and @unread() == after_heading(old @unread())
       and @labels == old @labels + labels_of(old @unread(), first_of)
   }
@@ -313,10 +324,12 @@ fn Parser.heading(edit self, first_of: PhraseId?) -> Score {
   start = @input.offset()
   score = @score()
   @skip_space()
-  if @input.rest.starts_with("#") or @input.rest.starts_with("needs") {
+  if @is_at_name_or_needs() {
     phrase = first_of else fail @input.error("a name or a need goes on a phrase's first wording")
     @name_and_needs(phrase)
   }
+
+  channel_marks = @channel_marks()
 
   // The space tells a score from a time. Without it, [10:30 sharp] would print as "30 sharp".
   if not @input.eat(":") or @input.peek() is not some(' ' | '\t' | '\n') {
@@ -325,7 +338,11 @@ fn Parser.heading(edit self, first_of: PhraseId?) -> Score {
 
   prove @unread() == after_colon(old @unread())
   _ = @input.eat(" ")
-  score
+  (score, channel_marks)
+}
+
+fn Parser.is_at_name_or_needs(self) -> Bool {
+  @input.rest.starts_with("#") or @input.rest.starts_with("needs")
 }
 
 fn Parser.skip_space(edit self) {
@@ -390,7 +407,7 @@ fn Parser.name_and_needs(edit self, phrase: PhraseId) {
   }
 
   start = @input.offset()
-  if @name() is some(name) {
+  if @name("#") is some(name) {
     if @named.has(name) { fail @input.error_at(start, "two phrases are named #{name}") }
     @labels = proof_only(@labels + [Label { phrase, name: name.bytes, is_need: false }])
     @named[name] = phrase
@@ -412,29 +429,69 @@ fn Parser.name_and_needs(edit self, phrase: PhraseId) {
     }
 
     offset = @input.offset()
-    name = @name() else return
+    name = @name("#") else return
     @labels = proof_only(@labels + [Label { phrase, name: name.bytes, is_need: true }])
     @needs.push(Need { phrase, name, offset })
   }
 }
 
-// Reads a #name and the white space after it, if one comes next.
-fn Parser.name(edit self) -> Text? {
+fn Parser.channel_marks(edit self) -> List<ChannelMark> {
+  var found = List<ChannelMark>()
+  while MarkKind.all.first_where(kind => starts_with_word(@input.rest, kind.word)) is some(kind) {
+    if not found.is_empty() {
+      fail @input.error("a wording can have just one `only` or `not`")
+    }
+
+    found.append(@channels_after(kind))
+  }
+
+  if not found.is_empty() and @is_at_name_or_needs() {
+    fail @input.error("a name and needs go before any channels")
+  }
+
+  found
+}
+
+fn starts_with_word(text: Str, word: Str) -> Bool {
+  text.strip_prefix(word) is some(rest)
+    and not (notice.first_char(rest) is some(next) and is_name_char(next))
+}
+
+// Reads a mark's word, which comes next, and then its channels.
+fn Parser.channels_after(edit self, kind: MarkKind) -> List<ChannelMark> {
+  start = @input.offset()
+  _ = @input.eat(kind.word)
+  @skip_space()
+  if @input.peek() != '@' {
+    fail @input.error_at(start, "expected a channel, as in [2 {kind.word} @flyer: words]")
+  }
+
+  var found = List<ChannelMark>()
+  loop {
+    offset = @input.offset()
+    name = @name("@") else return found
+    if not @channels.has(name) { fail @input.error_at(offset, "no channel is named @{name}") }
+    found.push(ChannelMark { kind, channel: name })
+  }
+}
+
+// Reads a #name or an @name, and the white space after it, if one comes next.
+fn Parser.name(edit self, sign: Str) -> Text? {
   claim after_colon(@unread()) == after_colon(old @unread())
-  claim if succeeds { (result is none) == not (old @unread()).starts_with("#") }
+  claim if succeeds { (result is none) == not (old @unread()).starts_with(sign) }
   claim if succeeds and result is none { @unread() == old @unread() }
   claim if succeeds and result is some(name) and may_follow_name(@unread()) {
     is_label(old @unread(), name.bytes, @unread())
   }
 
-  if not @input.eat("#") { return none }
+  if not @input.eat(sign) { return none }
 
   spec start = @unread()
   name: Text = @input.eat_chars_while(is_name_char)
   prove every byte in name.bytes { byte is not ':' | '#' | ' ' | '\t' | '\n' }
   prove start == name.bytes + @unread()
   proof skips_no_colon(start, name.size)
-  if name.is_empty() { fail @input.error("expected a name after the #") }
+  if name.is_empty() { fail @input.error("expected a name after the {sign}") }
   spec after_name = @unread()
   @skip_space()
   prove if may_follow_name(@unread()) { start.find_in_or_end(transcript.name_ends) == name.size }

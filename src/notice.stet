@@ -21,7 +21,24 @@ pub type Part =
   | margin(Gap)  // white space that was typed just inside a bracket of the phrase beside it
   | phrase(Phrase)
 
-pub data Wording { score: Score, parts: List<Part> }
+pub table MarkKind | word: Str {
+  only             | "only"
+  except           | "not"
+}
+
+// One channel that a heading names. `not @banner @text` is two of these.
+pub data ChannelMark { kind: MarkKind, channel: Text }
+
+pub data Wording { score: Score, marks: List<ChannelMark> = [], parts: List<Part> }
+
+pub fn Wording.is_for(self, channel: Str) -> Bool {
+  if @has_mark(:except, channel) { return false }
+  @has_mark(:only, channel) or not @marks.any(mark => mark.kind is :only)
+}
+
+fn Wording.has_mark(self, kind: MarkKind, channel: Str) -> Bool {
+  @marks.any(mark => mark.kind == kind and mark.channel == channel)
+}
 
 // The first wording is the full one, and the rest are its alternatives. The phrases that are nested
 // in them have the ids between `id` and `end`.
@@ -102,6 +119,17 @@ pub fn line_of(parts: [Part], id: PhraseId) -> Int? {
   }
 
   none
+}
+
+pub fn has_channel_marks(parts: [Part]) -> Bool {
+  for part in parts {
+    :phrase(phrase) = part else continue
+    for wording in phrase.wordings {
+      if not wording.marks.is_empty() or has_channel_marks(wording.parts) { return true }
+    }
+  }
+
+  false
 }
 
 // What the search relies on: ids go up through the notice, and no dependency is past its end.

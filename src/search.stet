@@ -21,56 +21,60 @@ pub type Draft { pub readonly length: Int, pub readonly score: Int, trail: Froze
 
 type Context { mender: Mender, obligations: Obligations }
 type Drafts = Map<Context, List<Draft>>
-type Search { rules: Rules, max_length: Int, max_size: Int? }
+type Search { rules: Rules, channel: Text, max_length: Int, max_size: Int? }
 
 // At some place in the notice, the drafts and what they owe came to more than `max_size`.
 pub data TooLarge {}
 
 // Returns the shortest version, and then each longer one that scores more, up to `max_length`.
-// There are none if the dependencies can't be met.
-pub fn contenders(marked: Notice, max_length: Int, max_size: Int?) -> List<Draft> {
+// There are none if the channel's marks and the dependencies can't be met.
+pub fn contenders(marked: Notice, channel: Str, max_length: Int, max_size: Int?) -> List<Draft> {
   proved require marked.is_well_numbered()
-  claim if succeeds { are_contenders(result, marked, max_length) } else { max_size is not none }
+  claim if succeeds {
+    are_contenders(result, marked, channel, max_length)
+  } else {
+    max_size is not none
+  }
 
   var drafts = Drafts()
   drafts[Context { mender: Mender.new(), obligations: Obligations.new() }] = [
     Draft { length: 0, score: 0, trail: Frozen.of(:start) },
   ]
 
-  search = Search { rules: Rules.new(marked.dependencies), max_length, max_size }
+  search = Search { rules: Rules.new(marked.dependencies), channel, max_length, max_size }
   prove every selection: Selection { search.tracks(drafts, Rival { selection }) }
 
   searched = search.add_parts(drafts, marked.parts)
 
   // Each version is a rival that stayed on course to the end, so some draft answers it.
   prove every selection: Selection {
-    if version.is_allowed(marked, selection) {
-      search.answers(searched, through(marked.parts, Rival { selection }))
+    if version.is_allowed(marked, channel, selection) {
+      search.answers(searched, through(marked.parts, channel, Rival { selection }))
     }
   } by {
     // A selection that's allowed never goes off course.
-    follows_the_notice(marked, selection)
+    follows_the_notice(marked, channel, selection)
   }
 
   var finished = List<Draft>()
   for context, group in searched {
-    invariant every draft in finished { draft.is_version_of(marked) }
+    invariant every draft in finished { draft.is_version_of(marked, channel) }
     invariant every selection: Selection {
-      if version.is_allowed(marked, selection) {
+      if version.is_allowed(marked, channel, selection) {
         has_winner(finished, marked, selection, max_length)
-          or search.will_answer(_rest, through(marked.parts, Rival { selection }))
+          or search.will_answer(_rest, through(marked.parts, channel, Rival { selection }))
       }
     }
 
     prove every selection: Selection {
-      search.group_records(context, group, through(marked.parts, Rival { selection }))
+      search.group_records(context, group, through(marked.parts, channel, Rival { selection }))
     }
 
     whole = lengthened(group, context.mender.last_gap().char_count())
     prove every selection: Selection {
       search.finishes(context, group, whole, marked, selection)
     } by {
-      follows_the_notice(marked, selection)
+      follows_the_notice(marked, channel, selection)
     }
 
     finished.append(whole)
@@ -80,11 +84,13 @@ pub fn contenders(marked: Notice, max_length: Int, max_size: Int?) -> List<Draft
 }
 
 // Each draft is a version of the notice, and every version is outdone by one of them.
-pub spec fn are_contenders(drafts: [Draft], marked: Notice, max_length: Int) -> Bool {
+pub spec fn are_contenders(drafts: [Draft], marked: Notice, channel: Str, max_length: Int) -> Bool {
   is_rising(drafts)
-    and (every draft in drafts { draft.is_version_of(marked) })
+    and (every draft in drafts { draft.is_version_of(marked, channel) })
     and every selection: Selection {
-      if version.is_allowed(marked, selection) { has_winner(drafts, marked, selection, max_length) }
+      if version.is_allowed(marked, channel, selection) {
+        has_winner(drafts, marked, selection, max_length)
+      }
     }
 }
 
@@ -100,14 +106,14 @@ pub spec fn has_winner(
   }
 }
 
-pub spec fn Draft.is_version_of(self, marked: Notice) -> Bool {
+pub spec fn Draft.is_version_of(self, marked: Notice, channel: Str) -> Bool {
   every selection: Selection {
-    if @selects(selection) { @measures(marked, selection) }
+    if @selects(selection) { @measures(marked, channel, selection) }
   }
 }
 
-pub spec fn Draft.measures(self, marked: Notice, selection: Selection) -> Bool {
-  version.is_allowed(marked, selection)
+pub spec fn Draft.measures(self, marked: Notice, channel: Str, selection: Selection) -> Bool {
+  version.is_allowed(marked, channel, selection)
     and @length == version.selected_length(marked.parts, selection)
     and @score == version.selected_score(marked.parts, selection)
 }
@@ -142,7 +148,7 @@ fn Search.add_parts(self, take start: Drafts, parts: [Part]) -> Drafts {
   claim succeeds or @max_size is not none
   claim every rival: Rival {
     if succeeds and @tracks(old start, rival) and rival.is_before(parts) {
-      @tracks(result, through(parts, rival))
+      @tracks(result, through(parts, @channel, rival))
     }
   }
 
@@ -150,14 +156,14 @@ fn Search.add_parts(self, take start: Drafts, parts: [Part]) -> Drafts {
   for at, part in parts {
     invariant every rival: Rival {
       if @tracks(old start, rival) and rival.is_before(parts) {
-        @tracks(drafts, through(parts[..at], rival))
+        @tracks(drafts, through(parts[..at], @channel, rival))
       }
     }
 
     prove every rival: Rival {
-      if rival.is_before(parts) { steps_on(parts, at, rival) }
+      if rival.is_before(parts) { steps_on(parts, at, @channel, rival) }
     } by {
-      takes_a_step(parts, at, rival)
+      takes_a_step(parts, at, @channel, rival)
     }
 
     drafts = match part {
@@ -193,7 +199,7 @@ fn Search.add_phrase(self, drafts: Drafts, phrase: Phrase) -> Drafts {
   claim succeeds or @max_size is not none
   claim every rival: Rival {
     if succeeds and @tracks(drafts, rival) and rival.next <= phrase.id {
-      @tracks(result, past(:phrase(phrase), rival))
+      @tracks(result, past(:phrase(phrase), @channel, rival))
     }
   }
 
@@ -217,6 +223,8 @@ fn Search.add_phrase(self, drafts: Drafts, phrase: Phrase) -> Drafts {
       }
     }
 
+    if not wording.is_for(@channel) { continue }
+
     begun = @begin_wording(drafts, phrase, index)
     finished = @add_parts(begun, wording.parts)
     @end_phrase(edit extended, finished, phrase)
@@ -225,7 +233,7 @@ fn Search.add_phrase(self, drafts: Drafts, phrase: Phrase) -> Drafts {
         @tracks_wordings(extended, phrase, index + 1, rival)
       }
     } by {
-      wording_is_a_branch(phrase, index, rival)
+      wording_is_a_branch(phrase, index, @channel, rival)
     }
   }
 
@@ -233,10 +241,10 @@ fn Search.add_phrase(self, drafts: Drafts, phrase: Phrase) -> Drafts {
 }
 
 fn Search.begin_wording(self, drafts: Drafts, phrase: Phrase, index: Size) -> Drafts {
-  proved require index < phrase.wordings.size
+  proved require index < phrase.wordings.size and phrase.wordings[index].is_for(@channel)
   claim every rival: Rival {
     if @tracks(drafts, rival) and rival.next <= phrase.id {
-      @tracks(result, rival.choosing(phrase, index))
+      @tracks(result, rival.choosing(phrase, index, @channel))
     }
   }
 
@@ -244,7 +252,7 @@ fn Search.begin_wording(self, drafts: Drafts, phrase: Phrase, index: Size) -> Dr
   for context, group in drafts {
     invariant every rival: Rival {
       if @tracks(drafts, rival) and rival.next <= phrase.id {
-        @tracks_so_far(begun, rival.choosing(phrase, index), _rest, rival)
+        @tracks_so_far(begun, rival.choosing(phrase, index, @channel), _rest, rival)
       }
     }
 
@@ -259,7 +267,7 @@ fn Search.begin_wording(self, drafts: Drafts, phrase: Phrase, index: Size) -> Dr
 
     prove every rival: Rival {
       if rival.next <= phrase.id {
-        @carries(context, group, rival, next, chosen, rival.choosing(phrase, index))
+        @carries(context, group, rival, next, chosen, rival.choosing(phrase, index, @channel))
       }
     }
 

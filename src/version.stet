@@ -20,19 +20,23 @@ pub spec fn has_unmarked_text(marked: Notice, text: Str) -> Bool {
   }
 }
 
-// The selections that stand for a version of the notice. Each names just the phrases that appear.
-pub spec fn is_allowed(marked: Notice, selection: Selection) -> Bool {
-  is_complete(marked.parts, selection)
+// The selections that stand for a version of the notice in a channel. Each names just the phrases
+// that appear.
+pub spec fn is_allowed(marked: Notice, channel: Str, selection: Selection) -> Bool {
+  is_complete(marked.parts, channel, selection)
     and (every id, _ in selection { selected_phrases(marked.parts, selection).has(id) })
     and meets_needs(marked.dependencies, selection)
 }
 
-// Each phrase that's reached has one of its own wordings, unless it's optional and left out.
-pub spec fn is_complete(parts: [Part], selection: Selection) -> Bool {
+// Each phrase that's reached has one of its own wordings that's for the channel, unless it's
+// optional and left out.
+pub spec fn is_complete(parts: [Part], channel: Str, selection: Selection) -> Bool {
   every part in parts {
     if part is :phrase(phrase) {
       if selection.get(phrase.id) is some(chosen) {
-        chosen < phrase.wordings.size and is_complete(phrase.wordings[chosen].parts, selection)
+        chosen < phrase.wordings.size
+          and phrase.wordings[chosen].is_for(channel)
+          and is_complete(phrase.wordings[chosen].parts, channel, selection)
       } else {
         phrase.is_optional
       }

@@ -122,7 +122,7 @@ spec fn Search.tracks_wordings(
   count: Int,
   rival: Rival,
 ) -> Bool {
-  whole = past(:phrase(phrase), rival)
+  whole = past(:phrase(phrase), @channel, rival)
   is_searched = if rival.selection.get(phrase.id) is some(chosen) { chosen < count } else { true }
   @records(drafts, whole) and if @is_running(whole) and is_searched { @answers(drafts, whole) }
 }
@@ -145,34 +145,34 @@ spec fn Search.carries(
   }
 }
 
-spec fn steps_on(parts: [Part], at: Int, rival: Rival) -> Bool {
+spec fn steps_on(parts: [Part], at: Int, channel: Str, rival: Rival) -> Bool {
   require 0 <= at < parts.size
 
-  before = through(parts[..at], rival)
-  identical(through(parts[..at + 1], rival), past(parts[at], before))
+  before = through(parts[..at], channel, rival)
+  identical(through(parts[..at + 1], channel, rival), past(parts[at], channel, before))
     and if parts[at] is :phrase(phrase) { before.next <= phrase.id }
 }
 
-proof fn takes_a_step(parts: [Part], at: Size, rival: Rival) {
+proof fn takes_a_step(parts: [Part], at: Size, channel: Str, rival: Rival) {
   require at < parts.size and are_in_order(parts) and rival.is_before(parts)
-  claim steps_on(parts, at, rival)
+  claim steps_on(parts, at, channel, rival)
 
-  where_it_ends(parts[..at], rival)
+  where_it_ends(parts[..at], channel, rival)
 }
 
-proof fn wording_is_a_branch(phrase: Phrase, index: Size, rival: Rival) {
+proof fn wording_is_a_branch(phrase: Phrase, index: Size, channel: Str, rival: Rival) {
   require index < phrase.wordings.size and holds_its_ids(phrase)
 
   spec parts = phrase.wordings[index].parts
-  spec begun = rival.choosing(phrase, index)
-  spec branch = through(parts, begun).skipping_to(phrase.end)
-  claim begun.is_before(parts) and through(parts, begun).next <= phrase.end
-  claim is_branch_of(branch, past(:phrase(phrase), rival))
+  spec begun = rival.choosing(phrase, index, channel)
+  spec branch = through(parts, channel, begun).skipping_to(phrase.end)
+  claim begun.is_before(parts) and through(parts, channel, begun).next <= phrase.end
+  claim is_branch_of(branch, past(:phrase(phrase), channel, rival))
   claim if rival.selection.get(phrase.id) == index {
-    identical(branch, past(:phrase(phrase), rival))
+    identical(branch, past(:phrase(phrase), channel, rival))
   }
 
-  where_it_ends(parts, begun)
+  where_it_ends(parts, channel, begun)
 }
 
 // What's known of a group at the end of the notice, once its last gap has made it `whole`.
@@ -185,9 +185,9 @@ spec fn Search.finishes(
   selection: Selection,
 ) -> Bool {
   (every draft in whole {
-    if draft.selects(selection) { draft.measures(marked, selection) }
+    if draft.selects(selection) { draft.measures(marked, @channel, selection) }
   })
-    and if @group_answers(context, group, through(marked.parts, Rival { selection })) {
+    and if @group_answers(context, group, through(marked.parts, @channel, Rival { selection })) {
       has_winner(whole, marked, selection, @max_length)
     }
 }

@@ -173,6 +173,32 @@ test "a wording that isn't for the channel still decides the mending" {
   expect texts_in(`Go{2 only @flyer:  now | 1: soon}`, ["text"]) == ["Go soon"]
 }
 
+test "an `always` phrase stays in its channels, even where nothing fits" {
+  source = "Go [9: a] [2 always @text @sign: stop | 1 not @sign: x]"
+  expect texts_in(source, ["text", "sign", "flyer"], 4) == ["Go x", "Go stop", "Go a"]
+}
+
+test "what an `always` phrase needs is required with it" {
+  source = "Go [1 #a: a] [1 needs #a #b always @text: x] [1 #b: b]"
+  expect texts_in(source, ["text", "flyer"], 2) == ["Go a x b", "Go"]
+}
+
+test "a nested `always` phrase appears only with the wording around it" {
+  source = "Go [5: a [1 always @text: b] | 1: c]"
+  expect texts_in(source, ["text", "flyer"], 4) == ["Go c", "Go a"]
+  expect texts_in(source, ["text"], 2) == ["Go"]
+}
+
+test "an `always` phrase with no wording for the channel bars the wording around it" {
+  phrase = "[1 only @flyer always @text: b]"
+  expect texts_in("Go [5: a {phrase} | 1: c]", ["text", "banner"]) == ["Go c", "Go a"]
+  expect texts_in("Go {phrase}", ["banner", "text"]) fails NoVersion { channel: "text" }
+}
+
+test "a period still closes before an `always` phrase" {
+  expect texts_in("Walk [1: about ].[2 always @text: 5]", ["text"]) == ["Walk about.5"]
+}
+
 test "the first channel that has no version is named" {
   source = each(`{1 only @flyer: a}`, `[1 #a only @flyer: a] {1 needs #a: b}`)
   expect texts_in(source, ["flyer", "text", "banner"]) fails NoVersion { channel: "text" }

@@ -392,6 +392,68 @@ test "a channel with no version is refused, and no other is printed" with scenar
   })
 }
 
+test "an `always` phrase is kept in any wording that's for the channel" with scenarios {
+  notice = "Free food Sat. [9: No ID.] "
+    + "[2 always @text @sign: Reply STOP to opt out. | 1 not @sign: STOP to end.]\n"
+  with_tool(() => {
+    expect run_command("-l text=30 -l sign=30 -l banner=30", input: notice) == CommandResult {
+      exit_code: 1,
+      stdout: """
+        == text: 27 of 30 characters, score 1 ==
+        Free food Sat. STOP to end.
+        -- left out --
+          line 1: "No ID."
+          line 1: "Reply STOP to opt out." became "STOP to end."
+
+        == sign: TOO LONG. The shortest version is 7 characters over the limit of 30 ==
+        Free food Sat. Reply STOP to opt out.
+        -- left out --
+          line 1: "No ID."
+
+        == banner: 21 of 30 characters, score 9 ==
+        Free food Sat. No ID.
+        -- left out --
+          line 1: "Reply STOP to opt out."
+
+        """,
+    }
+  })
+}
+
+test "a nested `always` phrase goes with the wording around it" with scenarios {
+  notice = "Food Sat. [1: We have [1 always @text @sign: halal] meat.] "
+    + "\{3 only @flyer: Scan the code. | 2: See tcfb.org. | 1 only @text: t.co/x}\n"
+  with_tool(() => {
+    expect run_command("-l text=30 -l sign=22", input: notice) == CommandResult {
+      exit_code: 1,
+      stdout: """
+        == text: 23 of 30 characters, score 2 ==
+        Food Sat. See tcfb.org.
+        -- left out --
+          line 1: "We have halal meat."
+          line 1: "Scan the code." became "See tcfb.org."
+
+        == sign: TOO LONG. The shortest version is 1 character over the limit of 22 ==
+        Food Sat. See tcfb.org.
+        -- left out --
+          line 1: "We have halal meat."
+          line 1: "Scan the code." became "See tcfb.org."
+
+        """,
+    }
+  })
+}
+
+test "`always` on a required phrase is refused" with scenarios {
+  with_tool(() => {
+    expect run_command("", input: "Free food\n\{3 always @text: this Saturday | 1: Sat}.\n")
+      == CommandResult {
+        exit_code: 2,
+        stderr: "shrink: line 2, column 4: `always` goes on an optional phrase's first wording\n",
+      }
+  })
+}
+
 // What README.md says is printed for a reading of the model's.
 fn section_for(name: Str, limit: Int, reading: model.Reading) -> Text {
   length = reading.text.char_count()

@@ -6,6 +6,7 @@
 //     [3 needs #bus: a phrase that depends on it]
 //     [3 only @flyer: a wording for some channels]
 //     [3 not @banner @text: a wording for all the others]
+//     [3 always @text: an optional phrase that some channels can't leave out]
 part proofs/markup
 
 import scan
@@ -247,7 +248,7 @@ fn Parser.phrase(edit self) -> Phrase {
   id = @next_id
   @next_id += 1
 
-  var wordings: List<Wording> = [@wording(first_of: id)]
+  var wordings: List<Wording> = [@wording(first_of: id, may_be_always: is_optional)]
   proof first_wording_opens(old @unread(), id, wordings[0], @ahead())
   while @input.eat("|") {
     invariant (old self).labels_at_mark() == @labels_at_mark()
@@ -276,7 +277,7 @@ fn Parser.phrase(edit self) -> Phrase {
   Phrase { id, end: @next_id, line: @lines.line_at(start), is_optional, wordings }
 }
 
-fn Parser.wording(edit self, first_of: PhraseId? = none) -> Wording {
+fn Parser.wording(edit self, first_of: PhraseId? = none, may_be_always: Bool = false) -> Wording {
   proved require if first_of is some(id) { id < @next_id }
   claim if succeeds {
     are_in_order(result.parts)
@@ -295,7 +296,7 @@ fn Parser.wording(edit self, first_of: PhraseId? = none) -> Wording {
 
   @skip_space()
   start = @input.offset()
-  (score, channel_marks) = @heading(first_of)
+  (score, channel_marks) = @heading(first_of, may_be_always)
   var parts = List<Part>()
   add_margin(edit parts, @leading_space())
   spec space = parsed(parts)
@@ -313,7 +314,11 @@ fn Parser.wording(edit self, first_of: PhraseId? = none) -> Wording {
 
 // Reads a wording's score, any name, needs and channel marks, and the colon and the one space that
 // end them.
-fn Parser.heading(edit self, first_of: PhraseId?) -> (Score, List<ChannelMark>) {
+fn Parser.heading(
+  edit self,
+  first_of: PhraseId?,
+  may_be_always: Bool,
+) -> (Score, List<ChannelMark>) {
   proved require if first_of is some(id) { id < @next_id }
   claim if succeeds {
     parsed_int((old @unread())[..(old @unread()).skip(0, digits)]) == result.0
@@ -329,7 +334,7 @@ fn Parser.heading(edit self, first_of: PhraseId?) -> (Score, List<ChannelMark>) 
     @name_and_needs(phrase)
   }
 
-  channel_marks = @channel_marks()
+  channel_marks = @channel_marks(may_be_always)
 
   // The space tells a score from a time. Without it, [10:30 sharp] would print as "30 sharp".
   if not @input.eat(":") or @input.peek() is not some(' ' | '\t' | '\n') {
@@ -435,11 +440,11 @@ fn Parser.name_and_needs(edit self, phrase: PhraseId) {
   }
 }
 
-fn Parser.channel_marks(edit self) -> List<ChannelMark> {
+fn Parser.channel_marks(edit self, may_be_always: Bool) -> List<ChannelMark> {
   var found = List<ChannelMark>()
   while MarkKind.all.first_where(kind => starts_with_word(@input.rest, kind.word)) is some(kind) {
-    if not found.is_empty() {
-      fail @input.error("a wording can have just one `only` or `not`")
+    if misplacement(kind, found.last()?.kind, may_be_always) is some(message) {
+      fail @input.error(message)
     }
 
     found.append(@channels_after(kind))
@@ -450,6 +455,15 @@ fn Parser.channel_marks(edit self) -> List<ChannelMark> {
   }
 
   found
+}
+
+// Says what's wrong with a mark that comes after one of the `earlier` kind.
+table misplacement(kind: MarkKind, earlier: MarkKind?, may_be_always: Bool) -> Str? {
+  :always          | _             | false => "`always` goes on an optional phrase's first wording"
+  :always          | some(:always) | _     => "a phrase can have just one `always`"
+  :only or :except | some(:always) | _     => "`only` or `not` goes before `always`"
+  :only or :except | some(_)       | _     => "a wording can have just one `only` or `not`"
+  else                                     => none
 }
 
 fn starts_with_word(text: Str, word: Str) -> Bool {

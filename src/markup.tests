@@ -137,6 +137,26 @@ test "a wording can't have `only` or `not` twice, or both" {
     == "2:1 a wording can have just one `only` or `not`"
 }
 
+test "`always` comes last, and once" {
+  expect marks_in("[2 not @flyer always @text @banner: x | 1: y]")
+    == ["not flyer, always text, always banner", ""]
+  expect mistake("[1 always @text\n{each("only", "not")} @text: x]")
+    == "2:1 `only` or `not` goes before `always`"
+  expect mistake("[1 always @text always @flyer: x]") == "1:17 a phrase can have just one `always`"
+  expect mistake("[1 always: x]") == "1:4 expected a channel, as in [2 always @flyer: words]"
+  expect mistake("[1 always @txt: x]") == "1:11 no channel is named @txt"
+}
+
+test "`always` can't go on a required phrase or a later wording" {
+  expect mistake(each("\{1\nalways @text: x}", "[2: x | 1\nalways @text: y]"))
+    == "2:1 `always` goes on an optional phrase's first wording"
+}
+
+test "a wording needs words of its own, even around an `always` phrase" {
+  expect mistake("[1: [1 always @text: a]]")
+    == "1:2 this wording needs some words that aren't optional"
+}
+
 test "a name or a need can't follow a channel" {
   expect mistake("[1 #a: x] [1 not @text {each("#b", "needs #a")}: y]")
     == "1:24 a name and needs go before any channels"

@@ -24,6 +24,7 @@ pub type Part =
 pub table MarkKind | word: Str {
   only             | "only"
   except           | "not"
+  always           | "always"
 }
 
 // One channel that a heading names. `not @banner @text` is two of these.
@@ -49,6 +50,11 @@ pub data Phrase {
   is_optional: Bool,
   wordings: List<Wording>,
 } where wordings.size > 0
+
+// Mending goes by `is_optional` alone, in every channel.
+pub fn Phrase.is_optional_in(self, channel: Str) -> Bool {
+  @is_optional and not @wordings[0].has_mark(:always, channel)
+}
 
 // What mending has to know about the phrases that are left out of one gap.
 pub data Omission {

@@ -62,7 +62,7 @@ pub spec fn past(part: Part, channel: Str, start: Rival) -> Rival {
         .skipping_to(phrase.end)
     } else {
       omitted = start.omitting(phrase)
-      Rival { ..omitted, is_on_course: omitted.is_on_course and phrase.is_optional }
+      Rival { ..omitted, is_on_course: omitted.is_on_course and phrase.is_optional_in(channel) }
     }
   }
 }

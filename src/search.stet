@@ -204,7 +204,7 @@ fn Search.add_phrase(self, drafts: Drafts, phrase: Phrase) -> Drafts {
   }
 
   var extended = Drafts()
-  if phrase.is_optional {
+  if phrase.is_optional_in(@channel) {
     omitted = @add_piece(drafts, :omission(phrase.omission()))
     @end_phrase(edit extended, omitted, phrase)
 

@@ -29,7 +29,7 @@ pub spec fn is_allowed(marked: Notice, channel: Str, selection: Selection) -> Bo
 }
 
 // Each phrase that's reached has one of its own wordings that's for the channel, unless it's
-// optional and left out.
+// optional there and left out.
 pub spec fn is_complete(parts: [Part], channel: Str, selection: Selection) -> Bool {
   every part in parts {
     if part is :phrase(phrase) {
@@ -38,7 +38,7 @@ pub spec fn is_complete(parts: [Part], channel: Str, selection: Selection) -> Bo
           and phrase.wordings[chosen].is_for(channel)
           and is_complete(phrase.wordings[chosen].parts, channel, selection)
       } else {
-        phrase.is_optional
+        phrase.is_optional_in(channel)
       }
     }
   }

@@ -52,7 +52,7 @@ spec fn is_best(marked: Notice, chosen: Version, target: Channel) -> Bool {
 
 spec fn is_version_of(marked: Notice, chosen: Version, target: Channel) -> Bool {
   any selection: Selection {
-    is_allowed(marked, target.name, selection) and chosen.renders(marked, selection)
+    is_allowed(marked, target.name, selection) and chosen.renders(marked, target.name, selection)
   }
 }
 
@@ -116,5 +116,5 @@ fn version_for(marked: Notice, contenders: [Draft], target: Channel) -> Version 
   draft = contenders.last_where(each => each.length <= target.limit) else contenders[0]
   selection = draft.selection()
   proof version.only_selected_phrases_appear(marked.parts, selection)
-  version.render(marked, selection)
+  version.render(marked, target.name, selection)
 }

@@ -1,5 +1,5 @@
 // These tests run the real main on a simulated machine.
-import server/scenarios { CommandResult, run_command, start_command }
+import server/scenarios { CommandResult, run_command, start_command, write_file }
 import ./model
 
 fn with_tool(scene: fn()) {
@@ -388,6 +388,97 @@ test "a channel with no version is refused, and no other is printed" with scenar
     expect run_command("", input: notice) == CommandResult {
       exit_code: 2,
       stderr: "shrink: the marks and needs leave no version for banner\n",
+    }
+  })
+}
+
+test "each channel gets what belongs in it, and lists what doesn't" with scenarios {
+  notice = "Free \{4: groceries | 3: food} \{3: this Saturday, January 9 | 1: Sat 1/9}, 10am-1pm, "
+    + "at Grace Hall, 40 Elm St. \\\n"
+    + "[2 only @flyer: See map below.] [9: No ID needed.] \\\n"
+    + "[4 only @flyer: Scan the code to sign up. | 3 not @banner: Sign up: tcfb.org/sat.] \\\n"
+    + "[5: Bus 12 stops outside.] [1 always @flyer: All are welcome.] \\\n"
+    + "[1 only @text always @text: Reply STOP to opt out.]\n"
+  with_tool(() => {
+    write_file("notice.txt", notice)
+    expect run_command("notice.txt") == CommandResult {
+      stdout: """
+        == text: 158 of 160 characters, score 25 ==
+        Free groceries this Saturday, January 9, 10am-1pm, at Grace Hall, 40 Elm St. No ID needed. Sign up: tcfb.org/sat. Bus 12 stops outside. Reply STOP to opt out.
+        -- left out --
+          line 2: "See map below." (not for text)
+          line 3: "Scan the code to sign up." became "Sign up: tcfb.org/sat."
+          line 4: "All are welcome."
+
+        == banner: 90 of 90 characters, score 18 ==
+        Free food Sat 1/9, 10am-1pm, at Grace Hall, 40 Elm St. No ID needed. Bus 12 stops outside.
+        -- left out --
+          line 1: "groceries" became "food"
+          line 1: "this Saturday, January 9" became "Sat 1/9"
+          line 2: "See map below." (not for banner)
+          line 3: "Scan the code to sign up." (not for banner)
+          line 4: "All are welcome."
+          line 5: "Reply STOP to opt out." (not for banner)
+
+        == flyer: 170 of 600 characters, score 28 ==
+        Free groceries this Saturday, January 9, 10am-1pm, at Grace Hall, 40 Elm St. See map below. No ID needed. Scan the code to sign up. Bus 12 stops outside. All are welcome.
+        -- left out --
+          line 5: "Reply STOP to opt out." (not for flyer)
+
+        """,
+    }
+  })
+}
+
+test "needs are met in each channel, and @ is plain text outside a heading" with scenarios {
+  notice = "Food Sat. [5 #bus not @banner: Bus 12 stops here.] [6 needs #bus: Rides are free.] "
+    + "[1 #van: Van at 9.] [1 needs #van always @text: Ask to board.] [2: Email a@b.org.]\n"
+  with_tool(() => {
+    expect run_command("-l banner=45 -l text=45", input: notice) == CommandResult {
+      stdout: """
+        == banner: 34 of 45 characters, score 3 ==
+        Food Sat. Van at 9. Email a@b.org.
+        -- left out --
+          line 1: "Bus 12 stops here." (not for banner)
+          line 1: "Rides are free."
+          line 1: "Ask to board."
+
+        == text: 33 of 45 characters, score 2 ==
+        Food Sat. Van at 9. Ask to board.
+        -- left out --
+          line 1: "Bus 12 stops here."
+          line 1: "Rides are free."
+          line 1: "Email a@b.org."
+
+        """,
+    }
+  })
+}
+
+test "nested phrases are chosen and mended for each channel" with scenarios {
+  notice = "Come [3: at 10 \{2 only @flyer: (see clock) | 1 only @text: sharp}] "
+    + "to Grace Hall[1 not @text: , rear door,] today. [1: We have [1 always @text: halal] "
+    + "meat.]\n"
+  with_tool(() => {
+    expect run_command("-l flyer=80 -l banner=80 -l text=50", input: notice) == CommandResult {
+      stdout: """
+        == flyer: 75 of 80 characters, score 8 ==
+        Come at 10 (see clock) to Grace Hall, rear door, today. We have halal meat.
+        -- nothing left out --
+
+        == banner: 57 of 80 characters, score 3 ==
+        Come to Grace Hall, rear door, today. We have halal meat.
+        -- left out --
+          line 1: "at 10 (see clock)"
+
+        == text: 37 of 50 characters, score 4 ==
+        Come at 10 sharp to Grace Hall today.
+        -- left out --
+          line 1: "(see clock)" became "sharp"
+          line 1: "rear door" (not for text)
+          line 1: "We have halal meat."
+
+        """,
     }
   })
 }

@@ -2,7 +2,8 @@ import ./version
 
 // Returns the version in which each of the first 9 phrases has its first wording.
 fn full(source: Str) -> Text {
-  version.render(parse(source), Map.of_pairs(List.filled_by(9, id => (Size(id), Size(0))))).text
+  first_wordings = Map.of_pairs(List.filled_by(9, id => (Size(id), Size(0))))
+  version.render(parse(source), "text", first_wordings).text
 }
 
 fn mistake(source: Str) -> Text {

@@ -51,6 +51,10 @@ pub data Phrase {
   wordings: List<Wording>,
 } where wordings.size > 0
 
+pub fn Phrase.is_for(self, channel: Str) -> Bool {
+  @wordings.any(wording => wording.is_for(channel))
+}
+
 // Mending goes by `is_optional` alone, in every channel.
 pub fn Phrase.is_optional_in(self, channel: Str) -> Bool {
   @is_optional and not @wordings[0].has_mark(:always, channel)

@@ -12,7 +12,11 @@ pub spec fn is_report(printed: [u8], outcomes: [Outcome]) -> Bool {
 
 spec fn true_section(outcome: Outcome) -> [u8] {
   heading = "== " + outcome.channel.name + ": " + true_verdict(outcome) + " =="
-  heading + "\n" + outcome.version.text + "\n" + true_list(outcome.version.cuts)
+  heading
+    + "\n"
+    + outcome.version.text
+    + "\n"
+    + true_list(outcome.version.cuts, outcome.channel.name)
 }
 
 spec fn true_verdict(outcome: Outcome) -> [u8] {
@@ -27,20 +31,21 @@ spec fn true_verdict(outcome: Outcome) -> [u8] {
   "TOO LONG. The shortest version is " + over + " over the limit of {limit}"
 }
 
-spec fn true_list(cuts: [Cut]) -> [u8] {
+spec fn true_list(cuts: [Cut], channel: Str) -> [u8] {
   if cuts.is_empty() {
     "-- nothing left out --\n"
   } else {
-    "-- left out --\n" + cuts.flat_map(cut => true_line(cut))
+    "-- left out --\n" + cuts.flat_map(cut => true_line(cut, channel))
   }
 }
 
-spec fn true_line(cut: Cut) -> [u8] {
+spec fn true_line(cut: Cut, channel: Str) -> [u8] {
   start = "  line " + signed_decimal(cut.line) + ": " + (known_quoted(cut.text) else "")
+  end = if cut.is_for_channel { "\n" } else { " (not for " + channel + ")\n" }
   if cut.replacement is some(printed) {
-    start + " became " + (known_quoted(printed) else "") + "\n"
+    start + " became " + (known_quoted(printed) else "") + end
   } else {
-    start + "\n"
+    start + end
   }
 }
 
@@ -57,7 +62,7 @@ fn section(outcome: Outcome) -> Text {
   claim result.bytes == true_section(outcome)
 
   heading = "== {outcome.channel.name}: {verdict(outcome)} =="
-  "{heading}\n{outcome.version.text}\n{cut_list(outcome.version.cuts)}"
+  "{heading}\n{outcome.version.text}\n{cut_list(outcome.version.cuts, outcome.channel.name)}"
 }
 
 fn verdict(outcome: Outcome) -> Text {
@@ -72,8 +77,8 @@ fn verdict(outcome: Outcome) -> Text {
   "{outcome.version.length()} of {limit} characters, score {outcome.version.score}"
 }
 
-fn cut_list(cuts: [Cut]) -> Text {
-  claim result.bytes == true_list(cuts)
+fn cut_list(cuts: [Cut], channel: Str) -> Text {
+  claim result.bytes == true_list(cuts, channel)
 
   if cuts.is_empty() { return "-- nothing left out --\n" }
 
@@ -81,6 +86,7 @@ fn cut_list(cuts: [Cut]) -> Text {
   for cut in cuts {
     lines.add("  line {cut.line}: {quoted(cut.text)}")
     if cut.replacement is some(replacement) { lines.add(" became {quoted(replacement)}") }
+    if not cut.is_for_channel { lines.add(" (not for {channel})") }
     lines.add("\n")
   }
 

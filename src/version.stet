@@ -7,7 +7,8 @@ import ./spelling
 pub type Selection = Map<PhraseId, Size>
 
 // `replacement` is the alternative that was printed, or none if the whole phrase was left out.
-pub data Cut { line: Int, text: Text, replacement: Text? }
+// A phrase isn't for the channel if none of its wordings is.
+pub data Cut { line: Int, text: Text, replacement: Text?, is_for_channel: Bool = true }
 
 // `phrases` are those that appear in the text.
 pub data Version { text: Text, score: Int, phrases: Set<PhraseId>, cuts: List<Cut> }
@@ -134,14 +135,16 @@ spec fn part_changes(part: Part, selection: Selection) -> [Phrase] {
   if chosen == 0 { nested } else { [phrase] + nested }
 }
 
-spec fn are_cuts_of(cuts: [Cut], phrases: [Phrase], selection: Selection) -> Bool {
-  cuts.size == phrases.size and every at, cut in cuts { is_cut_of(cut, phrases[at], selection) }
+spec fn are_cuts_of(cuts: [Cut], phrases: [Phrase], channel: Str, selection: Selection) -> Bool {
+  cuts.size == phrases.size
+    and every at, cut in cuts { is_cut_of(cut, phrases[at], channel, selection) }
 }
 
-spec fn is_cut_of(cut: Cut, phrase: Phrase, selection: Selection) -> Bool {
+spec fn is_cut_of(cut: Cut, phrase: Phrase, channel: Str, selection: Selection) -> Bool {
   cut.line == phrase.line and is_full_text(cut.text, phrase) and match selection.get(phrase.id) {
-    none => cut.replacement is none
+    none => cut.replacement is none and cut.is_for_channel == phrase.is_for(channel)
     some(chosen) => phrase.wordings.get(chosen) is some(wording)
+      and cut.is_for_channel
       and cut.replacement is some(printed)
       and printed.bytes == mend.joined(selected_pieces(wording.parts, selection))
   }
@@ -155,27 +158,27 @@ spec fn is_full_text(text: Str, phrase: Phrase) -> Bool {
 }
 
 // The version has the selection's text, score and phrases, and lists just what it changes.
-pub spec fn Version.renders(self, marked: Notice, selection: Selection) -> Bool {
+pub spec fn Version.renders(self, marked: Notice, channel: Str, selection: Selection) -> Bool {
   pieces = selected_pieces(marked.parts, selection)
   @text.bytes == mend.joined(pieces)
     and spelling.spells(@text.bytes, pieces)
     and @score == selected_score(marked.parts, selection)
-    and are_cuts_of(@cuts, changed_phrases(marked.parts, selection), selection)
+    and are_cuts_of(@cuts, changed_phrases(marked.parts, selection), channel, selection)
     and every id: PhraseId {
       @phrases.has(id) == selected_phrases(marked.parts, selection).has(id)
     }
 }
 
-pub fn render(marked: Notice, selection: Selection) -> Version {
+pub fn render(marked: Notice, channel: Str, selection: Selection) -> Version {
   claim has_unmarked_text(marked, result.text)
-  claim result.renders(marked, selection)
+  claim result.renders(marked, channel, selection)
 
   scores = scores_of(marked.parts, selection)
   Version {
     text: text_of(marked.parts, selection),
     score: scores.sum(((_, score)) => score),
     phrases: Set.of(scores.map(((phrase, _)) => phrase)),
-    cuts: cuts_of(marked.parts, selection),
+    cuts: cuts_of(marked.parts, channel, selection),
   }
 }
 
@@ -235,16 +238,22 @@ fn scores_of(parts: [Part], selection: Selection) -> List<(PhraseId, Int)> {
 }
 
 // Lists the cuts in the order of the notice. A cut covers the phrases that are nested in its text.
-fn cuts_of(parts: [Part], selection: Selection) -> List<Cut> {
-  claim are_cuts_of(result, changed_phrases(parts, selection), selection)
+fn cuts_of(parts: [Part], channel: Str, selection: Selection) -> List<Cut> {
+  claim are_cuts_of(result, changed_phrases(parts, selection), channel, selection)
 
   var cuts = List<Cut>()
   for at, part in parts {
-    invariant are_cuts_of(cuts, changed_phrases(parts[..at], selection), selection)
+    invariant are_cuts_of(cuts, changed_phrases(parts[..at], selection), channel, selection)
 
     :phrase(phrase) = part else continue
     chosen = selection.get(phrase.id) else {
-      cuts.push(Cut { line: phrase.line, text: full_text(phrase), replacement: none })
+      cuts.push(Cut {
+        line: phrase.line,
+        text: full_text(phrase),
+        replacement: none,
+        is_for_channel: phrase.is_for(channel),
+      })
+
       continue
     }
 
@@ -254,7 +263,7 @@ fn cuts_of(parts: [Part], selection: Selection) -> List<Cut> {
       cuts.push(Cut { line: phrase.line, text: full_text(phrase), replacement })
     }
 
-    cuts.append(cuts_of(printed, selection))
+    cuts.append(cuts_of(printed, channel, selection))
   }
 
   cuts

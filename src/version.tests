@@ -3,7 +3,7 @@ import ./markup
 // Phrase 0 holds phrase 1 in its full wording, and phrase 2 in its alternative.
 fn cuts_for(chosen: [(Size, Size)]) -> List<Cut> {
   marked = markup.parse("Get [2: fresh\n[1: local] fruit | 1: [1: ripe] pears] today")
-  render(marked, Map.of_pairs(chosen)).cuts
+  render(marked, "text", Map.of_pairs(chosen)).cuts
 }
 
 expect cuts_for([(0, 0), (1, 0)]) == []
@@ -25,7 +25,16 @@ test "a shortened phrase is listed with what was printed in its place" {
 
 test "a listed phrase has the spaces that were typed inside its nested brackets" {
   marked = markup.parse("Get[2:  [1: fresh ]fruit[1:  too ], now ]please")
-  expect render(marked, Selection()).cuts.map(cut => cut.text) == ["fresh fruit too, now"]
+  expect render(marked, "text", Selection()).cuts.map(cut => cut.text) == ["fresh fruit too, now"]
+}
+
+test "a phrase isn't for a channel only if its own marks bar every wording" {
+  marked = markup.parse(
+    "[1 #a only @flyer: a | 1 not @text: b] [1 only @flyer: c | 1: d]"
+      + "[1 needs #a: e] [1: \{1 not @text: f}]"
+  )
+  expect render(marked, "text", Selection()).cuts.map(cut => cut.is_for_channel)
+    == [false, true, true, true]
 }
 
 table Key       | text: Str {
@@ -89,7 +98,7 @@ test "words typed with white space between them never run together" (keys: List<
     if (kept >> id) & 1 == 1 { selection[id] = 0 }
   }
 
-  expect not render(marked, selection).text.contains("ww")
+  expect not render(marked, "text", selection).text.contains("ww")
 }
 
 const edges = ["", " ", "\n", ",", ", ", " ,", ". ", " (", ")", " - ", "\"", " \""]
@@ -101,7 +110,7 @@ test "leaving out a word never joins the two that were typed around it" {
   (before, start) = each(spaced)
   for (end, after) in spaced {
     marked = markup.parse("w{before}[1: {start}w{end}]{after}w")
-    expect not render(marked, Selection()).text.contains("ww")
+    expect not render(marked, "text", Selection()).text.contains("ww")
   }
 }
 
@@ -120,7 +129,7 @@ table Filler | text: Str {
 
 // Types an optional phrase straight between two texts, and returns what's printed without it.
 fn without(left: Str, phrase: Str, right: Str) -> Text {
-  render(markup.parse("{left}[1: {phrase}]{right}"), Selection()).text
+  render(markup.parse("{left}[1: {phrase}]{right}"), "text", Selection()).text
 }
 
 test "a left-out phrase never makes one number of two, or lengthens a whole word" (
@@ -148,7 +157,7 @@ test "an aside leaves a space between anything that ends a word and anything tha
 
 // Returns what's printed after `word`, when all the phrases that follow it are left out.
 fn printed_after(word: Str, rest: Str) -> Text {
-  render(markup.parse("{word}{rest}"), Selection()).text.trim_prefix(word)
+  render(markup.parse("{word}{rest}"), "text", Selection()).text.trim_prefix(word)
 }
 
 // The first phrase is typed in every way beside a second, which never has a say.
@@ -189,7 +198,7 @@ fn with_and_without_first(source: Str) -> List<Text> {
   all_kept = Map.of_pairs(List.filled_by(4, id => (PhraseId(id), Size(0))))
   var rest_kept = copy all_kept
   _ = rest_kept.swap_remove(0)
-  [render(marked, all_kept).text, render(marked, rest_kept).text]
+  [render(marked, "text", all_kept).text, render(marked, "text", rest_kept).text]
 }
 
 test "punctuation before a required phrase is mended as it is before the same letters" {

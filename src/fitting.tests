@@ -221,6 +221,7 @@ fn expect_best(outcome: Outcome, readings: [model.Reading]) {
       line: cut.line,
       text: cut.text,
       became: cut.replacement,
+      not_for: if cut.is_for_channel { [] } else { [outcome.channel.name] },
     }),
   })
 
@@ -244,6 +245,23 @@ test "each limit gets the best of all the versions that the model writes out" (s
     expect fit(marked, channels) fails ImpossibleNeeds {}
   } else {
     for outcome in fit(marked, channels) { expect_best(outcome, readings) }
+  }
+}
+
+test "each channel gets the best of the versions that its marks allow in the model" (seed: u64) {
+  sample = model.sample(seed, has_marks: true)
+  marked =
+    markup.parse(sample.source(), model.channel_names.map(name => Channel { name, limit: 1 }))
+  for name in model.channel_names {
+    readings = sample.readings(name)
+    channels = List.filled_by(15, at => Channel { name, limit: 1 + Int(seed % 6) + 6 * at })
+    if not readings.is_empty() {
+      for outcome in fit(marked, channels) { expect_best(outcome, readings) }
+    } else if sample.source().has('@') {
+      expect fit(marked, channels) fails NoVersion { channel: name }
+    } else {
+      expect fit(marked, channels) fails ImpossibleNeeds {}
+    }
   }
 }
 

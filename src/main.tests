@@ -557,7 +557,8 @@ fn section_for(name: Str, limit: Int, reading: model.Reading) -> Text {
 
   entries = reading.left_out.map(entry => {
     became = if entry.became is some(text) { " became {on_one_line(text)}" } else { "" }
-    "  line {entry.line}: {on_one_line(entry.text)}{became}\n"
+    ending = if entry.not_for.has(name) { " (not for {name})" } else { "" }
+    "  line {entry.line}: {on_one_line(entry.text)}{became}{ending}\n"
   })
 
   heading = if entries.is_empty() { "nothing left out" } else { "left out" }
@@ -588,6 +589,34 @@ test "the whole output and the exit code are the model's" (seed: u64, room: u8) 
     expect rest.any(printed => second.has(printed))
     expect result.exit_code == if best[0].text.char_count() <= limit { 0 } else { 1 }
     expect result.stderr == ""
+  })
+}
+
+test "with channel marks, the output and the exit code are still the model's" (seed: u64, room: u8)
+    with scenarios {
+  sample = model.sample(seed, has_marks: true)
+  channels: List<(Text, Int)> = [("a", 1 + Int(room) % 90), ("b", 600), ("text", 40)]
+  with_tool(() => {
+    arguments = channels.map(((name, limit)) => "-l {name}={limit}").join(" ")
+    result = run_command(arguments, input: sample.source())
+    if model.channel_names.first_where(name => sample.readings(name).is_empty()) is some(name) {
+      expect result.exit_code == 2 and result.stdout == ""
+      expect result.stderr.ends_with(" for {name}\n") == sample.source().has('@')
+      return
+    }
+
+    var rest = result.stdout + "\n", all_fit = true
+    for (name, limit) in channels {
+      best = model.best_of(sample.readings(name), limit)
+      sections = best.map(reading => section_for(name, limit, reading) + "\n")
+      section = sections.first_where(each => rest.starts_with(each)) else sections[0]
+      expect rest.first_bytes(section.size) == section
+      rest = rest[section.size..]
+      if best[0].text.char_count() > limit { all_fit = false }
+    }
+
+    expect rest == "" and result.stderr == ""
+    expect result.exit_code == if all_fit { 0 } else { 1 }
   })
 }
 

@@ -4,23 +4,36 @@ import random
 import ./model_mending { as_margin, is_letter_or_digit, margin_marks, mended, without_edges }
 
 type Item = text(Text) | joined_line | marked(Marked)
-type Marked { number: Int, line: Int, is_optional: Bool, options: List<Alternative> }
+
+type Marked {
+  number: Int,
+  line: Int,
+  is_optional: Bool,
+  always: List<Text>,
+  options: List<Alternative>,
+}
 
 // `lead` and `trail` are the white space at a wording's ends, apart from the space after its colon.
-type Alternative { score: Int, lead: Text, items: List<Item>, trail: Text }
+type Alternative { score: Int, audience: Audience, lead: Text, items: List<Item>, trail: Text }
+type Audience = everyone | only(List<Text>) | all_but(List<Text>)
 
 // In each pair of `needs`, the first phrase depends on the second.
 pub type Sample { items: List<Item>, needs: List<(Int, Int)> }
 
 // The full text of a phrase that was omitted or reworded, and what was printed in its place.
-pub data Entry { line: Int, text: Text, became: Text? = none }
+// None of its wordings is for the channels in `not_for`.
+pub data Entry { line: Int, text: Text, became: Text? = none, not_for: List<Text> = [] }
 
+// A reading can't be printed in the channels that it's `barred` from.
 pub data Reading {
   text: Text = "",
   score: Int = 0,
   phrases: List<Int> = [],
   left_out: List<Entry> = [],
+  barred: List<Text> = [],
 }
+
+pub const channel_names: List<Text> = ["a", "b", "text"]
 
 const max_phrases = 8
 
@@ -49,13 +62,19 @@ const starts = ["", "", "", "", ", ", ",", "(", "\""]
 const ends = ["", "", "", "", ",", " ,", ".", ")", "\""]
 const margins = ["", "", "", " ", " ", "\n"]
 
-type Writer { rng: random.Rng, optional_in_four: Int, phrase_count: Int = 0, line: Int = 1 }
+type Writer {
+  rng: random.Rng,
+  optional_in_four: Int,
+  has_marks: Bool,
+  phrase_count: Int = 0,
+  line: Int = 1,
+}
 
-pub fn sample(seed: u64) -> Sample {
+pub fn sample(seed: u64, has_marks: Bool = false) -> Sample {
   // Needs can seldom be impossible to meet unless the phrases are required.
   var rng = random.new(seed)
   optional_in_four = if rng.below(4) == 0 { 0 } else { 3 }
-  var writer = Writer { rng, optional_in_four }
+  var writer = Writer { rng, optional_in_four, has_marks }
   items = writer.items(8)
   count = writer.phrase_count
   var needs = List<(Int, Int)>()
@@ -105,10 +124,30 @@ fn Writer.marked(edit self) -> Marked {
     var items: List<Item> = [:text(@one_of(starts))]
     items.append(@items(2))
     items.push(:text(@one_of(ends)))
-    options.push(Alternative { score: 1 + @rng.below(5), lead, items, trail: @one_of(margins) })
+    score = 1 + @rng.below(5)
+    options.push(Alternative { score, audience: @audience(), lead, items, trail: @one_of(margins) })
   }
 
-  Marked { number, line, is_optional: @rng.below(4) < @optional_in_four, options }
+  is_optional = @rng.below(4) < @optional_in_four
+  always: List<Text> = if is_optional { @channels() } else { [] }
+  Marked { number, line, is_optional, always, options }
+}
+
+fn Writer.audience(edit self) -> Audience {
+  names = @channels()
+  if names.is_empty() {
+    :everyone
+  } else if @rng.below(2) == 0 {
+    :only(names)
+  } else {
+    :all_but(names)
+  }
+}
+
+// There are often none, or few notices would have a version for every channel.
+fn Writer.channels(edit self) -> List<Text> {
+  if not @has_marks or @rng.below(3) > 0 { return [] }
+  List.filled_by(1 + @rng.below(2), _ => channel_names[@rng.below(channel_names.size)])
 }
 
 pub fn Sample.source(self) -> Text { @source_of(@items) }
@@ -128,6 +167,13 @@ fn Sample.source_of(self, items: [Item]) -> Text {
           source.add(
             if index == 0 { "{option.score} {@heading(marked)}" } else { "| {option.score}" }
           )
+          source.add(match option.audience {
+            :everyone => ""
+            :only(names) => mark("only", names)
+            :all_but(names) => mark("not", names)
+          })
+
+          if index == 0 { source.add(mark("always", marked.always)) }
           source.add(": {option.lead}{@source_of(option.items)}{option.trail}")
         }
 
@@ -144,14 +190,27 @@ fn Sample.heading(self, marked: Marked) -> Text {
   if names.is_empty() { "#p{marked.number}" } else { "#p{marked.number} needs {names}" }
 }
 
-pub fn Sample.readings(self) -> List<Reading> {
+fn mark(word: Str, names: [Text]) -> Text {
+  if names.is_empty() { "" } else { " {word} @{names.join(" @")}" }
+}
+
+pub fn Sample.readings(self, channel: Str = "a") -> List<Reading> {
   readings_of(@items)
+    .filter(reading => not reading.barred.has(channel))
     .filter(
       reading => @needs.all(
         ((phrase, needed)) => reading.phrases.has(needed) or not reading.phrases.has(phrase)
       )
     )
-    .map(reading => Reading { ..reading, text: mended(reading.text) })
+    .map(reading => Reading {
+      text: mended(reading.text),
+      score: reading.score,
+      phrases: reading.phrases,
+      left_out: reading.left_out.map(entry => Entry {
+        ..entry,
+        not_for: entry.not_for.filter(name => name == channel),
+      }),
+    })
 }
 
 // Returns the readings that tie for best within the limit, or for shortest if none is within it.
@@ -180,6 +239,7 @@ fn readings_of(items: [Item]) -> List<Reading> {
     score: head.score + tail.score,
     phrases: head.phrases + tail.phrases,
     left_out: head.left_out + tail.left_out,
+    barred: head.barred + tail.barred,
   }))
 }
 
@@ -204,18 +264,34 @@ fn readings_of_phrase(marked: Marked) -> List<Reading> {
         score: option.score + inner.score,
         phrases: [marked.number] + inner.phrases,
         left_out: reworded + inner.left_out,
+        barred: outsiders(option.audience) + inner.barred,
       })
     }
   }
 
   if marked.is_optional {
-    readings.push(Reading { text: "{sentence_mark(full)}{omission_of(full)}", left_out: [entry] })
+    not_for = channel_names.filter(
+      name => marked.options.all(option => outsiders(option.audience).has(name))
+    )
+    readings.push(Reading {
+      text: "{sentence_mark(full)}{omission_of(full)}",
+      left_out: [Entry { ..entry, not_for }],
+      barred: marked.always,
+    })
   }
 
   lead = opening[..opening.size - opening.trim_start_chars(margin_marks).size]
   trail = closing[closing.trim_end_chars(margin_marks).size..]
   start = if marked.is_optional { "" } else { start_mark(opening) }
   readings.map(reading => Reading { ..reading, text: "{start}{lead}{reading.text}{trail}" })
+}
+
+fn outsiders(audience: Audience) -> List<Text> {
+  match audience {
+    :everyone => []
+    :only(names) => channel_names.filter(name => not names.has(name))
+    :all_but(names) => names
+  }
 }
 
 fn start_mark(opening: Str) -> Str {

@@ -92,7 +92,7 @@ pub fn fit(marked: Notice, channels: [Channel]) -> List<Outcome> {
 }
 
 fn fit_alone(marked: Notice, target: Channel) -> Outcome {
-  contenders = contenders_for(marked, target)
+  contenders = contenders_for(marked.with_needs_for(target.name), target)
   if contenders.is_empty() { fail NoVersion { channel: target.name } }
 
   Outcome { channel: target, version: version_for(marked, contenders, target) }

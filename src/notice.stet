@@ -142,6 +142,26 @@ pub fn has_channel_marks(parts: [Part]) -> Bool {
   false
 }
 
+// A phrase that can't appear in a channel needs nothing there, and its needs would only slow the
+// search.
+pub fn Notice.with_needs_for(self, channel: Str) -> Notice {
+  var possible = Set<PhraseId>()
+  add_phrases_for(edit possible, @parts, channel)
+  Notice { ..self, dependencies: @dependencies.filter(need => possible.has(need.phrase)) }
+}
+
+fn add_phrases_for(edit ids: Set<PhraseId>, parts: [Part], channel: Str) {
+  for part in parts {
+    :phrase(phrase) = part else continue
+    for wording in phrase.wordings {
+      if not wording.is_for(channel) { continue }
+
+      ids.add(phrase.id)
+      add_phrases_for(edit ids, wording.parts, channel)
+    }
+  }
+}
+
 // What the search relies on: ids go up through the notice, and no dependency is past its end.
 pub spec fn Notice.is_well_numbered(self) -> Bool {
   are_in_order(@parts) and every dependency in @dependencies {

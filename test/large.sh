@@ -32,3 +32,13 @@ expect_heading text=77 '== text: 77 of 77 characters, score 71 =='
 awk 'BEGIN { printf "Go"; for (i = 0; i < 10000; i++) printf "[%d:  food ]", 1 + i % 5 }' > notice
 expect_heading flyer=505 '== flyer: 502 of 505 characters, score 500 =='
 sed -n 2p out | grep -qE '^Go( food){100}$'
+
+# Of these 10,000, half are for the text, and its last phrase has to stay though it scores least.
+awk 'BEGIN {
+  printf "Go"
+  for (i = 0; i < 5000; i++) printf " [%d not @flyer: food] [9 only @flyer: more]", 1 + i % 5
+  print " [1 always @text: STOP]"
+}' > notice
+expect_heading text=505 '== text: 502 of 505 characters, score 496 =='
+sed -n 2p out | grep -qE '^Go( food){99} STOP$'
+[ "$(grep -c '^  line 1: "more" (not for text)$' out)" -eq 5000 ]

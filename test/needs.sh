@@ -117,3 +117,19 @@ awk 'BEGIN { printf "[1 #bus: Bus]"; for (i = 0; i < 3000; i++) printf " [1 need
 expect_full_version
 awk 'BEGIN { for (i = 0; i < 3000; i++) printf "[1 needs #bus: food] "; print "[1 #bus: Bus]" }' > notice
 expect_full_version
+
+# A channel doesn't pay for the needs of phrases that aren't for it, but another channel still does.
+expect_first_line_alone() {
+  "$PROGRAM" notice --limit text=600 > out
+  [ "$(sed -n 2p out)" = "$(items 30 FOOD | sed 's/ $//')" ] || { echo "got: $(cat out)"; exit 1; }
+  expect_refusal 2 --limit text=600 --limit flyer=600
+}
+
+{ items 30 '[1 #FOOD: FOOD]'; echo; items 30 '[1 needs #FOOD only @flyer: COMIDA]'; } > notice
+expect_first_line_alone
+{ items 30 '[1 #FOOD: FOOD]'; echo; echo "[1 not @text: Y $(items 30 '[1 needs #FOOD: COMIDA]')]"; } > notice
+expect_first_line_alone
+
+# The needs of an `always` phrase count, as a required phrase's do.
+{ items 30 '[1 #FOOD: FOOD]'; echo; items 30 '[1 needs #FOOD always @text: COMIDA]'; } > notice
+expect_refusal 2 --limit text=600

@@ -74,9 +74,20 @@ pub fn fit(marked: Notice, channels: [Channel]) -> List<Outcome> {
     }
   }
 
-  // Needs are only called impossible if the notice has no version at all.
+  // Needs are only called impossible if the notice has no version at all, and no channel marks.
   claim if fails ImpossibleNeeds(_) {
-    every target in channels { has_no_version(marked, target.name) }
+    not notice.names_a_channel(marked.parts)
+      and every target in channels { has_no_version(marked, target.name) }
+  }
+
+  // The channel that's named is the first that has no version.
+  claim if fails NoVersion(refused) {
+    notice.names_a_channel(marked.parts)
+      and has_no_version(marked, refused.channel)
+      and any at, target in channels {
+        target.name == refused.channel
+          and every earlier in channels[..at] { not has_no_version(marked, earlier.name) }
+      }
   }
 
   claim if crowding.are_cheap(marked.dependencies) { never fails TooManyNeeds(_) }
@@ -86,19 +97,72 @@ pub fn fit(marked: Notice, channels: [Channel]) -> List<Outcome> {
   // The channels differ only in length, so one search serves them all.
   largest = channels.max_by(each => each.limit) else return []
   contenders = contenders_for(marked, largest)
+  prove every each in channels {
+    search.are_contenders(contenders, marked, each.name, each.limit)
+  } by {
+    contenders_serve_all(contenders, marked, largest, each)
+  }
+
   if contenders.is_empty() { fail ImpossibleNeeds {} }
 
   channels.map(each => Outcome { channel: each, version: version_for(marked, contenders, each) })
 }
 
+proof fn contenders_serve_all(
+  contenders: [Draft],
+  marked: Notice,
+  largest: Channel,
+  target: Channel,
+) {
+  require not notice.names_a_channel(marked.parts) and target.limit <= largest.limit
+  require search.are_contenders(contenders, marked, largest.name, largest.limit)
+  claim search.are_contenders(contenders, marked, target.name, target.limit)
+
+  prove every selection: Selection {
+    is_allowed(marked, largest.name, selection) == is_allowed(marked, target.name, selection)
+  } by {
+    version.channels_are_alike(marked.parts, largest.name, target.name, selection)
+  }
+}
+
 fn fit_alone(marked: Notice, target: Channel) -> Outcome {
-  contenders = contenders_for(marked.with_needs_for(target.name), target)
+  proved require marked.is_well_numbered()
+  claim if succeeds {
+    result.channel == target
+      and is_faithful(marked, result.version)
+      and is_version_of(marked, result.version, target)
+      and is_best(marked, result.version, target)
+  }
+
+  claim if fails NoVersion(refused) {
+    refused.channel == target.name and has_no_version(marked, target.name)
+  }
+
+  claim if crowding.are_cheap(marked.dependencies) { never fails TooManyNeeds(_) }
+
+  relevant = marked.with_needs_for(target.name)
+  contenders = contenders_for(relevant, target)
+  prove every selection: Selection {
+    is_allowed(relevant, target.name, selection) == is_allowed(marked, target.name, selection)
+  } by {
+    if version.is_complete(marked.parts, target.name, selection) {
+      version.only_possible_phrases_appear(marked.parts, target.name, selection)
+    }
+  }
+
   if contenders.is_empty() { fail NoVersion { channel: target.name } }
 
   Outcome { channel: target, version: version_for(marked, contenders, target) }
 }
 
 fn contenders_for(marked: Notice, target: Channel) -> List<Draft> {
+  proved require marked.is_well_numbered()
+  claim if succeeds {
+    search.are_contenders(result, marked, target.name, target.limit)
+  }
+
+  claim if crowding.are_cheap(marked.dependencies) { succeeds }
+
   crowd = crowding.largest_crowd(marked.dependencies)
   search.contenders(marked, target.name, target.limit, crowding.max_search_size(crowd)) catch _ {
     // Those at the crowd's ends are the likeliest to be bystanders.

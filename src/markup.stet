@@ -16,9 +16,9 @@ import ./notice { ChannelMark, Dependency, Gap, MarkKind, Notice, Part, Phrase, 
 import ./notice { Wording, Words, are_between, are_in_order, holds_its_ids, reaches, separators }
 import ./spaces
 import ./transcript {
-  Label, Token, after_colon, after_heading, after_run, after_space, bytes, from_mark,
-  heading_labels, labels, labels_from_mark, lead, lead_size, margins, moved_out, parsed, run_of,
-  space_of, typed, typed_wording, without_lead,
+  Label, Token, TypedMark, channels_of, marks_of, parsed_heading, parsed_marks, after_colon,
+  after_heading, after_run, after_space, bytes, from_mark, heading_labels, labels, labels_from_mark,
+  lead, lead_size, margins, moved_out, parsed, run_of, space_of, typed, typed_wording, without_lead,
 }
 
 const marks = ascii_set(`[]{}|\`)
@@ -46,7 +46,7 @@ type Parser {
 pub fn parse(source: Str, channels: [Channel] = []) -> Notice {
   claim if succeeds { result.is_well_numbered() }
 
-  // No text, phrase, wording, score or need that was typed is lost, moved or made up.
+  // No text, phrase, wording, score, need or channel mark that was typed is lost, moved or made up.
   claim if succeeds {
     parsed(result.parts) == typed(transcript.notice_in(source), 0)
   }
@@ -202,7 +202,7 @@ fn with_margins_outside(take phrase: Phrase) -> List<Part> {
   var before = List<Part>(), after = List<Part>()
   for index, edit wording in phrase.wordings {
     invariant every at in 0..index {
-      phrase.wordings[at].score == typed_wordings[at].score
+      parsed_heading(phrase.wordings[at]) == parsed_heading(typed_wordings[at])
         and parsed(phrase.wordings[at].parts) == core(parsed(typed_wordings[at].parts))
     }
 
@@ -322,6 +322,7 @@ fn Parser.heading(
   proved require if first_of is some(id) { id < @next_id }
   claim if succeeds {
     parsed_int((old @unread())[..(old @unread()).skip(0, digits)]) == result.0
+      and parsed_marks(result.1) == marks_of(old @unread())
       and @unread() == after_heading(old @unread())
       and @labels == old @labels + labels_of(old @unread(), first_of)
   }
@@ -354,6 +355,7 @@ fn Parser.skip_space(edit self) {
   claim @unread() == (old @unread()).trim_start_chars(white_space)
   claim is_same_heading(@unread(), old @unread())
 
+  proof skips_nothing_of_note(@unread(), @unread().skip(0, white_space))
   @input.skip_while(white_space)
 }
 
@@ -407,8 +409,9 @@ fn Parser.score(edit self) -> Score {
 fn Parser.name_and_needs(edit self, phrase: PhraseId) {
   proved require phrase < @next_id
   claim after_colon(@unread()) == after_colon(old @unread())
-  claim if succeeds and @unread().starts_with(":") {
+  claim if succeeds and may_follow_name(@unread()) and is_past_labels(@unread()) {
     @labels == old @labels + heading_labels(old @unread(), phrase, false)
+      and marks_of(@unread()) == marks_of(old @unread())
   }
 
   start = @input.offset()
@@ -428,9 +431,11 @@ fn Parser.name_and_needs(edit self, phrase: PhraseId) {
   }
 
   loop {
+    invariant after_colon(@unread()) == after_colon(old @unread())
     invariant if may_follow_name(@unread()) {
       @labels + heading_labels(@unread(), phrase, true)
-        == old @labels + heading_labels(old @unread(), phrase, false)
+          == old @labels + heading_labels(old @unread(), phrase, false)
+        and marks_of(@unread()) == marks_of(old @unread())
     }
 
     offset = @input.offset()
@@ -441,8 +446,19 @@ fn Parser.name_and_needs(edit self, phrase: PhraseId) {
 }
 
 fn Parser.channel_marks(edit self, may_be_always: Bool) -> List<ChannelMark> {
+  claim if succeeds { skips_no_label(old @unread(), @unread()) }
+  claim if succeeds and @unread().starts_with(":") {
+    may_follow_name(old @unread()) and parsed_marks(result) == marks_of(old @unread())
+  }
+
   var found = List<ChannelMark>()
   while MarkKind.all.first_where(kind => starts_with_word(@input.rest, kind.word)) is some(kind) {
+    invariant skips_no_label(old @unread(), @unread())
+    invariant if may_follow_name(@unread()) {
+      may_follow_name(old @unread())
+        and parsed_marks(found) + marks_of(@unread()) == marks_of(old @unread())
+    }
+
     if misplacement(kind, found.last()?.kind, may_be_always) is some(message) {
       fail @input.error(message)
     }
@@ -473,8 +489,17 @@ fn starts_with_word(text: Str, word: Str) -> Bool {
 
 // Reads a mark's word, which comes next, and then its channels.
 fn Parser.channels_after(edit self, kind: MarkKind) -> List<ChannelMark> {
+  proved require @unread().starts_with(kind.word)
+  claim if succeeds { skips_no_label(old @unread(), @unread()) }
+  claim if succeeds and may_follow_name(@unread()) {
+    parsed_marks(result) + marks_of(@unread()) == marks_of(old @unread())
+  }
+
+  proof skips_plain_bytes(@unread(), kind.word.size)
   start = @input.offset()
   _ = @input.eat(kind.word)
+  prove marks_of(old @unread()) == channels_of(@unread(), kind)
+  proof skips_space_before_channel(@unread())
   @skip_space()
   if @input.peek() != '@' {
     fail @input.error_at(start, "expected a channel, as in [2 {kind.word} @flyer: words]")
@@ -482,6 +507,11 @@ fn Parser.channels_after(edit self, kind: MarkKind) -> List<ChannelMark> {
 
   var found = List<ChannelMark>()
   loop {
+    invariant skips_no_label(old @unread(), @unread())
+    invariant if may_follow_name(@unread()) {
+      parsed_marks(found) + channels_of(@unread(), kind) == marks_of(old @unread())
+    }
+
     offset = @input.offset()
     name = @name("@") else return found
     if not @channels.has(name) { fail @input.error_at(offset, "no channel is named @{name}") }
@@ -491,22 +521,31 @@ fn Parser.channels_after(edit self, kind: MarkKind) -> List<ChannelMark> {
 
 // Reads a #name or an @name, and the white space after it, if one comes next.
 fn Parser.name(edit self, sign: Str) -> Text? {
+  proved require sign == "#" or sign == "@"
   claim after_colon(@unread()) == after_colon(old @unread())
   claim if succeeds { (result is none) == not (old @unread()).starts_with(sign) }
   claim if succeeds and result is none { @unread() == old @unread() }
   claim if succeeds and result is some(name) and may_follow_name(@unread()) {
-    is_label(old @unread(), name.bytes, @unread())
+    if sign == "#" {
+      is_label(old @unread(), name.bytes, @unread())
+    } else {
+      is_channel(old @unread(), name.bytes, @unread())
+    }
   }
+
+  claim if succeeds and sign == "@" { skips_no_label(old @unread(), @unread()) }
 
   if not @input.eat(sign) { return none }
 
   spec start = @unread()
   name: Text = @input.eat_chars_while(is_name_char)
-  prove every byte in name.bytes { byte is not ':' | '#' | ' ' | '\t' | '\n' }
+  prove every byte in name.bytes { byte is not ':' | '#' | '@' | ' ' | '\t' | '\n' }
   prove start == name.bytes + @unread()
   proof skips_no_colon(start, name.size)
   if name.is_empty() { fail @input.error("expected a name after the {sign}") }
   spec after_name = @unread()
+  proof if sign == "@" { skips_plain_bytes(old @unread(), 1 + name.size) }
+  proof skips_space_before_channel(after_name)
   @skip_space()
   prove if may_follow_name(@unread()) { start.find_in_or_end(transcript.name_ends) == name.size }
   prove (old @unread())[1..] == start and start[name.size..] == after_name
@@ -514,8 +553,8 @@ fn Parser.name(edit self, sign: Str) -> Text? {
 }
 
 fn is_name_char(c: Char) -> Bool {
-  claim if c is ':' | '#' | ' ' | '\t' | '\n' { not result }
-  claim if c == 'n' { result }
+  claim if c is ':' | '#' | '@' | ' ' | '\t' | '\n' { not result }
+  claim if c is 'n' | 'o' | 'a' { result }
 
   unicode.is_letter(c) or c.is_digit() or c is '-' | '_'
 }

@@ -33,6 +33,15 @@ pub data ChannelMark { kind: MarkKind, channel: Text }
 pub data Wording { score: Score, marks: List<ChannelMark> = [], parts: List<Part> }
 
 pub fn Wording.is_for(self, channel: Str) -> Bool {
+  // No `not` names the channel, and if there's an `only`, it does.
+  claim result == every mark in @marks {
+    match mark.kind {
+      :except => mark.channel != channel
+      :only => any other in @marks { other.kind is :only and other.channel == channel }
+      :always => true
+    }
+  }
+
   if @has_mark(:except, channel) { return false }
   @has_mark(:only, channel) or not @marks.any(mark => mark.kind is :only)
 }
@@ -131,7 +140,17 @@ pub fn line_of(parts: [Part], id: PhraseId) -> Int? {
   none
 }
 
+pub spec fn names_a_channel(parts: [Part]) -> Bool {
+  any part in parts {
+    part is :phrase(phrase) and any wording in phrase.wordings {
+      wording.marks.size > 0 or names_a_channel(wording.parts)
+    }
+  }
+}
+
 pub fn has_channel_marks(parts: [Part]) -> Bool {
+  claim result == names_a_channel(parts)
+
   for part in parts {
     :phrase(phrase) = part else continue
     for wording in phrase.wordings {
@@ -145,15 +164,46 @@ pub fn has_channel_marks(parts: [Part]) -> Bool {
 // A phrase that can't appear in a channel needs nothing there, and its needs would only slow the
 // search.
 pub fn Notice.with_needs_for(self, channel: Str) -> Notice {
+  claim result.parts == @parts
+  claim every need in result.dependencies { @dependencies.has(need) }
+  claim every need in @dependencies {
+    if may_appear(@parts, channel, need.phrase) { result.dependencies.has(need) }
+  }
+
   var possible = Set<PhraseId>()
   add_phrases_for(edit possible, @parts, channel)
   Notice { ..self, dependencies: @dependencies.filter(need => possible.has(need.phrase)) }
 }
 
+// The phrase has a wording for the channel, and every wording around it is for the channel too.
+pub spec fn may_appear(parts: [Part], channel: Str, id: PhraseId) -> Bool {
+  any part in parts {
+    part is :phrase(phrase) and any wording in phrase.wordings {
+      wording.is_for(channel) and (phrase.id == id or may_appear(wording.parts, channel, id))
+    }
+  }
+}
+
 fn add_phrases_for(edit ids: Set<PhraseId>, parts: [Part], channel: Str) {
-  for part in parts {
+  claim every id: PhraseId {
+    ids.has(id) == ((old ids).has(id) or may_appear(parts, channel, id))
+  }
+
+  for at, part in parts {
+    invariant every id: PhraseId {
+      ids.has(id) == ((old ids).has(id) or may_appear(parts[..at], channel, id))
+    }
+
     :phrase(phrase) = part else continue
-    for wording in phrase.wordings {
+    spec earlier = ids
+    for index, wording in phrase.wordings {
+      invariant every id: PhraseId {
+        ids.has(id)
+          == (earlier.has(id) or any done in phrase.wordings[..index] {
+            done.is_for(channel) and (phrase.id == id or may_appear(done.parts, channel, id))
+          })
+      }
+
       if not wording.is_for(channel) { continue }
 
       ids.add(phrase.id)

@@ -1,20 +1,25 @@
 // What a notice says, read from left to right by the rules in README.md, with no tree and no
 // Scanner. It's only for claims, and says nothing useful about a notice that has a mistake.
-import ./notice { Dependency, Part }
+import ./notice { ChannelMark, Dependency, MarkKind, Part, Wording }
 import ./spaces
 
 const marks = ascii_set(`[]{}|\`)
 const digits = ascii_set("0123456789")
 const white_space = ascii_set(" \t\n")
-pub const name_ends = ascii_set(" \t\n#:")
+pub const name_ends = ascii_set(" \t\n#@:")
 
 // A `margin` is a byte of white space from just inside a bracket, or from the notice's end.
 pub spec type Token =
   | byte(u8)
   | margin(u8)
   | open(id: Int, is_optional: Bool)
-  | wording(score: Int)
+  | wording(Heading)
   | close
+
+// A wording's heading, apart from any name and needs.
+pub spec data Heading { score: Int, marks: [TypedMark] }
+
+pub spec data TypedMark { kind: MarkKind, channel: [u8] }
 
 // A byte-order mark and white space at the start are dropped, and CR LF is one line break. A
 // no-break space may be made plain, and the claim in spaces.stet says that nothing else changes.
@@ -46,7 +51,7 @@ pub spec fn from_mark(text: [u8], count: Int) -> [Token] {
   if mark is ']' | '}' { return [Token.close] + typed(rest, count) }
 
   body = typed_wording(rest, if mark == '|' { count } else { count + 1 })
-  wording = [Token.wording(score_of(rest))] + without_lead(body)
+  wording = [Token.wording(heading_of(rest))] + without_lead(body)
   if mark == '|' { wording } else { lead(body) + [Token.open(count, mark == '[')] + wording }
 }
 
@@ -103,9 +108,39 @@ pub spec fn after_space(text: [u8]) -> [u8] {
   if rest.starts_with("\\\n") { after_space(rest[2..]) } else { rest }
 }
 
-pub spec fn score_of(heading: [u8]) -> Int {
+pub spec fn heading_of(text: [u8]) -> Heading {
+  Heading { score: score_of(text), marks: marks_of(text) }
+}
+
+spec fn score_of(heading: [u8]) -> Int {
   text = heading.trim_start_chars(white_space)
   parsed_int(text[..text.skip(0, digits)]) else 0
+}
+
+// The word of a mark may also be part of a #name, where it means nothing.
+pub spec fn marks_of(heading: [u8]) -> [TypedMark] {
+  decreases (heading.size, 0)
+
+  if heading.first() is none | some(':') { return [] }
+  if heading.starts_with("only") { return channels_of(heading[4..], :only) }
+  if heading.starts_with("not") { return channels_of(heading[3..], :except) }
+  if heading.starts_with("always") { return channels_of(heading[6..], :always) }
+
+  rest = heading[1..]
+  marks_of(if heading[0] == '#' { rest[rest.find_in_or_end(name_ends)..] } else { rest })
+}
+
+// The channels that come after a mark's word, and then the rest of the heading's marks.
+pub spec fn channels_of(text: [u8], kind: MarkKind) -> [TypedMark] {
+  decreases (text.size, 1)
+
+  first = text.first() else return []
+  rest = text[1..]
+  if white_space.has(first) { return channels_of(rest, kind) }
+  if first != '@' { return marks_of(text) }
+
+  end = rest.find_in_or_end(name_ends)
+  [TypedMark { kind, channel: rest[..end] }] + channels_of(rest[end..], kind)
 }
 
 // A heading ends with its colon, and the one space that follows.
@@ -184,9 +219,19 @@ pub spec fn parsed_part(part: Part) -> [Token] {
     :gap(gap) => bytes(gap.bytes)
     :margin(margin) => margins(margin.bytes)
     :phrase(phrase) => [Token.open(phrase.id, phrase.is_optional)]
-      + phrase.wordings.flat_map(wording => [Token.wording(wording.score)] + parsed(wording.parts))
+      + phrase.wordings.flat_map(
+        wording => [Token.wording(parsed_heading(wording))] + parsed(wording.parts)
+      )
       + [Token.close]
   }
+}
+
+pub spec fn parsed_heading(wording: Wording) -> Heading {
+  Heading { score: wording.score, marks: parsed_marks(wording.marks) }
+}
+
+pub spec fn parsed_marks(found: [ChannelMark]) -> [TypedMark] {
+  found.map(mark => TypedMark { kind: mark.kind, channel: mark.channel.bytes })
 }
 
 pub spec fn bytes(text: [u8]) -> [Token] { text.map(byte => Token.byte(byte)) }

@@ -100,6 +100,40 @@ pub proof fn only_selected_phrases_appear(parts: [Part], selection: Selection) {
   }
 }
 
+// Without marks, what one channel allows, they all do.
+pub proof fn channels_are_alike(parts: [Part], one: Str, other: Str, selection: Selection) {
+  require not notice.names_a_channel(parts)
+  claim is_complete(parts, one, selection) == is_complete(parts, other, selection)
+
+  prove every part in parts {
+    if part is :phrase(phrase)
+        and selection.get(phrase.id) is some(chosen)
+        and chosen < phrase.wordings.size {
+      nested = phrase.wordings[chosen].parts
+      is_complete(nested, one, selection) == is_complete(nested, other, selection)
+    }
+  } by {
+    if part is :phrase(phrase)
+        and selection.get(phrase.id) is some(chosen)
+        and chosen < phrase.wordings.size {
+      channels_are_alike(phrase.wordings[chosen].parts, one, other, selection)
+    }
+  }
+}
+
+pub proof fn only_possible_phrases_appear(parts: [Part], channel: Str, selection: Selection) {
+  require is_complete(parts, channel, selection)
+  claim every id in selected_phrases(parts, selection) { notice.may_appear(parts, channel, id) }
+
+  prove every part in parts {
+    every id in part_phrases(part, selection) { notice.may_appear(parts, channel, id) }
+  } by {
+    if part is :phrase(phrase) and selection.get(phrase.id) is some(chosen) {
+      only_possible_phrases_appear(phrase.wordings[chosen].parts, channel, selection)
+    }
+  }
+}
+
 pub spec fn selected_length(parts: [Part], selection: Selection) -> Int {
   mend.joined(selected_pieces(parts, selection)).char_count()
 }

@@ -37,17 +37,19 @@ spec fn labels_of(heading: [u8], first_of: PhraseId?) -> [Label] {
 }
 
 spec fn is_same_heading(a: [u8], b: [u8]) -> Bool {
-  after_colon(a) == after_colon(b) and every phrase: Int {
+  after_colon(a) == after_colon(b) and marks_of(a) == marks_of(b) and every phrase: Int {
     heading_labels(a, phrase, false) == heading_labels(b, phrase, false)
       and heading_labels(a, phrase, true) == heading_labels(b, phrase, true)
   }
 }
 
 // Anything else is a mistake, which the parser is about to find.
-spec fn may_follow_name(text: [u8]) -> Bool { text.first() is some('#' | ':' | 'n') }
+spec fn may_follow_name(text: [u8]) -> Bool {
+  text.first() is some('#' | '@' | ':' | 'n' | 'o' | 'a')
+}
 
 spec fn is_label(text: [u8], name: [u8], rest: [u8]) -> Bool {
-  every phrase: Int {
+  marks_of(text) == marks_of(rest) and every phrase: Int {
     every is_need: Bool {
       heading_labels(text, phrase, is_need)
         == [Label { phrase, name, is_need }] + heading_labels(rest, phrase, is_need)
@@ -55,9 +57,45 @@ spec fn is_label(text: [u8], name: [u8], rest: [u8]) -> Bool {
   }
 }
 
+spec fn is_channel(text: [u8], name: [u8], rest: [u8]) -> Bool {
+  every kind: MarkKind {
+    channels_of(text, kind) == [TypedMark { kind, channel: name }] + channels_of(rest, kind)
+  }
+}
+
+// The rest of the heading has no name and no need.
+spec fn is_past_labels(text: [u8]) -> Bool {
+  every phrase: Int {
+    every is_need: Bool { heading_labels(text, phrase, is_need).is_empty() }
+  }
+}
+
+// Between the two places, the heading has no label and doesn't end.
+spec fn skips_no_label(before: [u8], after: [u8]) -> Bool {
+  after_colon(after) == after_colon(before) and if is_past_labels(after) { is_past_labels(before) }
+}
+
+proof fn skips_plain_bytes(text: [u8], count: Int) {
+  require 0 <= count <= text.size
+  require every at in 0..count { text[at] is not '#' | ':' }
+  claim skips_no_label(text, text[count..])
+
+  if count > 0 { skips_plain_bytes(text[1..], count - 1) }
+}
+
+proof fn skips_space_before_channel(text: [u8]) {
+  claim every kind: MarkKind {
+    channels_of(text.trim_start_chars(white_space), kind) == channels_of(text, kind)
+  }
+
+  if text.first() is some(first) and white_space.has(first) {
+    skips_space_before_channel(text[1..])
+  }
+}
+
 proof fn skips_nothing_of_note(text: [u8], count: Int) {
   require 0 <= count <= text.size
-  require every at in 0..count { text[at] is not '#' | ':' | 'n' }
+  require every at in 0..count { text[at] is not '#' | ':' | 'n' | 'o' | 'a' }
   claim is_same_heading(text[count..], text)
 
   if count > 0 { skips_nothing_of_note(text[1..], count - 1) }
@@ -67,6 +105,7 @@ proof fn skips_needs(text: [u8], phrase: PhraseId) {
   require text.starts_with("needs")
   claim heading_labels(text, phrase, false) == heading_labels(text[5..], phrase, true)
   claim after_colon(text[5..]) == after_colon(text)
+  claim marks_of(text[5..]) == marks_of(text)
 }
 
 // The tokens that are still to come, when the parser is at a mark.
@@ -102,7 +141,7 @@ spec fn continued(tokens: [Token], later: [Token]) -> [Token] {
 spec fn is_wording_of(wording: Wording, text: [u8], count: Int, later: [Token]) -> Bool {
   have_text(wording.parts)
     and has_core(parsed(wording.parts))
-    and wording.score == transcript.score_of(text)
+    and parsed_heading(wording) == transcript.heading_of(text)
     and typed_wording(text, count) == continued(parsed(wording.parts), later)
 }
 
@@ -113,7 +152,9 @@ spec fn opened(id: Int, is_optional: Bool, wordings: [Wording]) -> [Token] {
 }
 
 spec fn cores(wordings: [Wording]) -> [Token] {
-  wordings.flat_map(wording => [Token.wording(wording.score)] + core(parsed(wording.parts)))
+  wordings.flat_map(
+    wording => [Token.wording(parsed_heading(wording))] + core(parsed(wording.parts))
+  )
 }
 
 spec fn last_trail(wordings: [Wording]) -> [Token] {
@@ -273,9 +314,11 @@ proof fn margins_split_off(parts: [Part], first: Size, last: Size) {
 proof fn same_wordings(trimmed: [Wording], wordings: [Wording]) {
   require trimmed.size == wordings.size
   require every at, wording in wordings {
-    trimmed[at].score == wording.score and parsed(trimmed[at].parts) == core(parsed(wording.parts))
+    parsed_heading(trimmed[at]) == parsed_heading(wording)
+      and parsed(trimmed[at].parts) == core(parsed(wording.parts))
   }
 
-  claim trimmed.flat_map(wording => [Token.wording(wording.score)] + parsed(wording.parts))
-    == cores(wordings)
+  claim trimmed.flat_map(
+    wording => [Token.wording(parsed_heading(wording))] + parsed(wording.parts)
+  ) == cores(wordings)
 }

@@ -32,6 +32,18 @@ spec fn is_faithful(marked: Notice, chosen: Version) -> Bool {
   }
 }
 
+// However little room there is, a line such as the opt-out is never dropped, and nothing appears
+// that was meant for other channels. `is_version_of` covers nested phrases too.
+spec fn heeds_marks(marked: Notice, outcome: Outcome) -> Bool {
+  name = outcome.channel.name
+  (every part in marked.parts {
+    if part is :phrase(phrase)
+        and phrase.wordings[0].marks.has(notice.ChannelMark { kind: :always, channel: name }) {
+      outcome.version.phrases.has(phrase.id)
+    }
+  }) and every id in outcome.version.phrases { notice.may_appear(marked.parts, name, id) }
+}
+
 // No version that fits scores more, or scores the same and is shorter. One that doesn't fit is only
 // chosen if it's the shortest of all.
 spec fn is_best(marked: Notice, chosen: Version, target: Channel) -> Bool {
@@ -64,7 +76,9 @@ pub fn fit(marked: Notice, channels: [Channel]) -> List<Outcome> {
   proved require marked.is_well_numbered()
   claim if succeeds { result.map(outcome => outcome.channel) == channels }
   claim if succeeds {
-    every outcome in result { is_faithful(marked, outcome.version) }
+    every outcome in result {
+      is_faithful(marked, outcome.version) and heeds_marks(marked, outcome)
+    }
   }
 
   claim if succeeds {
@@ -130,6 +144,7 @@ fn fit_alone(marked: Notice, target: Channel) -> Outcome {
   claim if succeeds {
     result.channel == target
       and is_faithful(marked, result.version)
+      and heeds_marks(marked, result)
       and is_version_of(marked, result.version, target)
       and is_best(marked, result.version, target)
   }
@@ -175,10 +190,12 @@ fn contenders_for(marked: Notice, target: Channel) -> List<Draft> {
 fn version_for(marked: Notice, contenders: [Draft], target: Channel) -> Version {
   proved require search.are_contenders(contenders, marked, target.name, target.limit)
   claim is_faithful(marked, result)
+    and heeds_marks(marked, Outcome { channel: target, version: result })
   claim is_version_of(marked, result, target) and is_best(marked, result, target)
 
   draft = contenders.last_where(each => each.length <= target.limit) else contenders[0]
   selection = draft.selection()
   proof version.only_selected_phrases_appear(marked.parts, selection)
+  proof version.only_possible_phrases_appear(marked.parts, target.name, selection)
   version.render(marked, target.name, selection)
 }

@@ -66,6 +66,10 @@ pub fn Phrase.is_for(self, channel: Str) -> Bool {
 
 // Mending goes by `is_optional` alone, in every channel.
 pub fn Phrase.is_optional_in(self, channel: Str) -> Bool {
+  claim result
+    == (@is_optional
+      and every mark in @wordings[0].marks { mark.kind is not :always or mark.channel != channel })
+
   @is_optional and not @wordings[0].has_mark(:always, channel)
 }
 

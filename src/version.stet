@@ -176,7 +176,8 @@ spec fn are_cuts_of(cuts: [Cut], phrases: [Phrase], channel: Str, selection: Sel
 
 spec fn is_cut_of(cut: Cut, phrase: Phrase, channel: Str, selection: Selection) -> Bool {
   cut.line == phrase.line and is_full_text(cut.text, phrase) and match selection.get(phrase.id) {
-    none => cut.replacement is none and cut.is_for_channel == phrase.is_for(channel)
+    none => cut.replacement is none
+      and cut.is_for_channel == any wording in phrase.wordings { wording.is_for(channel) }
     some(chosen) => phrase.wordings.get(chosen) is some(wording)
       and cut.is_for_channel
       and cut.replacement is some(printed)

@@ -25,7 +25,7 @@ With no file, it reads standard input:
 
 A version is the lines between its `==` heading and its `--` line, without the last line break.
 The exit code is 0 if every version fits, 1 if one is too long, 2 for a mistake in the notice or the
-command or for too many needs, and 3 if the output couldn't be written.
+command, for a channel with no version or for too many needs, and 3 if the output couldn't be written.
 
 ## Marking a notice
 | Write | It means |
@@ -38,6 +38,9 @@ command or for too many needs, and 3 if the output couldn't be written.
 | `[5 #bus: Bus 12 stops here.]` | A phrase with a name. |
 | `[6 needs #bus: Rides are free.]` | A phrase that never appears without that one. |
 | `[2 #home needs #bus #van: …]` | A phrase with a name and several needs. |
+| `[2 only @flyer: See map below.]` | A wording for these channels alone. |
+| `[2 not @banner @text: Bring a bag.]` | A wording for every channel but these. |
+| `[1 always @flyer: All are welcome.]` | An optional phrase that can't be left out in these channels. |
 
 - A version's score is the sum of the scores of the wordings in it. Give the full wording first, and
   give a shorter one a lower score.
@@ -75,6 +78,42 @@ command or for too many needs, and 3 if the output couldn't be written.
 The search is exact. Its time grows with the number of phrases and with the largest limit, so 10,000
 phrases take about a second at a limit of 600, and 15 s at 5,000.
 
+### Saying what belongs in each channel
+`only`, `not` and `always` each take one or more channels, written `@name` and spelled like a phrase's
+name. A heading's order is score, name, needs, `only` or `not`, and `always`. Outside a heading, `@` is
+ordinary text. This opt-out line is in every text message, however tight, and in nothing else:
+
+    $ echo 'Free food. [9: No ID.] [1 only @text always @text: Reply STOP to opt out.]' |
+        out/shrink -l text=35 -l banner=35
+    == text: 33 of 35 characters, score 1 ==
+    Free food. Reply STOP to opt out.
+    -- left out --
+      line 1: "No ID."
+
+    == banner: 17 of 35 characters, score 9 ==
+    Free food. No ID.
+    -- left out --
+      line 1: "Reply STOP to opt out." (not for banner)
+
+- `only` or `not` can go on any wording, and covers just that wording and what's nested in it, as in
+  `{3 only @flyer: Scan the code. | 2: See tcfb.org.}`.
+- `always` goes on an optional phrase's first wording, and covers the phrase, in any wording that's
+  for the channel. What the phrase needs is required with it. A nested one appears only with the
+  wording around it, so put the opt-out line outside any other phrase.
+- An optional phrase with no wording for a channel is left out there, and so is whatever needs it.
+  A required or `always` phrase never vanishes. If a nested one has no wording for a channel, the
+  wording around it can't be used there.
+- Each channel gets the best version that its marks and the needs allow. If none fits, it gets the
+  shortest that they allow, as TOO LONG. If they allow none, the notice is refused, and the message
+  names the first such channel of the run.
+- For mending, an `always` phrase still counts as optional, and "first wording" means the first that's
+  typed, in every channel.
+- A mark can name text, banner, flyer or a channel that `--limit` gives in this run, exactly as it's
+  spelled. Any other name is refused. So is a mark that has no channel, is repeated or is out of
+  order, a wording with both `only` and `not`, and `always` on a required phrase or a later wording.
+
+A notice with any of these marks is searched once for each channel, so the channels' times add up.
+
 ### Too many needs
 A need spans all that lies between its two phrases, and each one that spans the same place can double
 the time and memory. So in a list of foods that's followed by a translation, in which each item needs
@@ -82,7 +121,7 @@ its original, 16 items are answered, in a second and 60 MB. With 17 or more the 
 half a second and 100 MB. Move each phrase next to the one it needs, as in
 `[2 #bread: bread] [1 needs #bread: (pan)]`.
 
-The exact limit depends only on the notice and its largest channel:
+Without channel marks, the exact limit depends only on the notice and its largest channel:
 
 | The most needs that span one place | The notice is refused if the search's size passes |
 |-|-|
@@ -97,20 +136,27 @@ The exact limit depends only on the notice and its largest channel:
   optional phrases multiply that, so it has room for about 20 before it, or 10 between its halves.
 - That's a limit at each place. A long or deeply nested stretch between far-apart needs can still be
   slow, and take more memory.
+- With `only`, `not` or `always` anywhere in the notice, the limit applies to each channel by itself, at
+  its own length, and the notice is refused if any channel of the run passes it. A phrase's needs
+  aren't counted in a channel that it has no wording for, or that a wording around it isn't for. So a
+  long translation that's `only @flyer` costs the text nothing, but is still refused in a run that has
+  the flyer. All other needs count, including those of an `always` phrase.
 
 ## How it's checked
 **Proved**, for any notice whose marks are accepted and any limits:
-- The notice is read as it was typed. No text, phrase, wording or score is lost or made up, and white
-  space inside a bracket moves out as described above. Each `needs` is tied to the phrase it names.
-  A no-break space or the like may become a plain one.
+- The notice is read as it was typed. No text, phrase, wording, score or channel mark is lost or made
+  up, and white space inside a bracket moves out as described above. Each `needs` is tied to the phrase
+  it names. A no-break space or the like may become a plain one.
 - A version is the unmarked text and the chosen wordings, each once, in order and word for word. Every
   required phrase is in it, unless it's nested in a wording that isn't.
+- A channel's version never has a wording that isn't for it. A phrase that's `always` for the channel
+  is in it, even if it's too long, unless the phrase is nested in a wording that isn't.
 - No phrase appears without the phrases that it needs. They're called impossible only if no version
-  meets them.
+  meets them. A channel is said to have no version only if it's the first of the run that has none.
 - A notice is never refused for too many needs if they all share one phrase, or if each is on a phrase
   that's at most 6 phrases away.
-- No other version that fits scores more, or scores the same and is shorter. If none fits, the one
-  that's printed is the shortest.
+- Of the versions that a channel's marks allow, no other that fits scores more, or scores the same and
+  is shorter. If none fits, the one that's printed is the shortest.
 - Mending changes nothing but spaces, tabs, commas and line breaks. Away from an omission, those that
   were typed between words are printed unchanged, apart from white space just inside a bracket.
 - Words that were typed apart stay apart, except straight after an opening bracket or a quote, or
@@ -118,7 +164,8 @@ The exact limit depends only on the notice and its largest channel:
   typed straight after it. That covers a space outside a phrase's brackets or just inside them, but
   not one around a `|` or in the middle of a phrase that's left out.
 - The list under a version has a line for each phrase that was left out or reworded, and no other.
-  Phrases that are nested in a wording that isn't printed get no line of their own.
+  Phrases that are nested in a wording that isn't printed get no line of their own. A line ends with
+  `(not for …)` just when its phrase has no wording for the channel.
 - With an exit code of 0 or 1, `--help` apart, the output is just the report. Each version is printed
   unchanged, under a heading with its true length and score, or its exact excess. The code is 0 just
   when every version fits.
@@ -132,7 +179,8 @@ The exact limit depends only on the notice and its largest channel:
 - That a no-break space beside a phrase becomes a plain one, and that one elsewhere doesn't.
 - Each listed phrase's line number, and putting its text on one line.
 - That a notice with no mistake is accepted, that one with a mistake is refused, and the messages.
-- That a costly notice is refused in time, and the line in that message.
+  That includes a mark that's misplaced, or names an unknown channel.
+- That a costly notice is refused in time, the line in that message, and which needs a channel counts.
 - Reading `--limit`, and the file.
 - That a run ends without crashing. The proofs are about runs that finish, and say nothing of time or
   memory.
@@ -141,9 +189,9 @@ The exact limit depends only on the notice and its largest channel:
 that a gap holds only white space and commas when it's read, or mended across a line break.
 
 Tests compare the whole output with a model that writes out every version of random notices, with line
-breaks, brackets, quotes, escapes and commas. Others put brackets in random places to see that words
-never run together, and give the built program notices of up to 10,000 phrases, or with far-apart needs
-of many shapes.
+breaks, brackets, quotes, escapes, commas and channel marks. Others put brackets in random places to see
+that words never run together, and give the built program notices of up to 10,000 phrases, or with
+far-apart needs of many shapes.
 
 The claims are on `markup.parse`, `fitting.fit`, `report.text` and main.stet. transcript.stet says what
 a typed notice means, and spelling.stet what mending may do. `stet prove --list-claims` lists them all.

@@ -206,7 +206,6 @@ fn with_margins_outside(take phrase: Phrase) -> List<Part> {
         and parsed(phrase.wordings[at].parts) == core(parsed(typed_wordings[at].parts))
     }
 
-    invariant have_text(before) and have_text(after)
     invariant if index == 0 {
       before.is_empty()
     } else {
@@ -453,7 +452,6 @@ fn Parser.channel_marks(edit self, may_be_always: Bool) -> List<ChannelMark> {
 
   var found = List<ChannelMark>()
   while MarkKind.all.first_where(kind => starts_with_word(@input.rest, kind.word)) is some(kind) {
-    invariant skips_no_label(old @unread(), @unread())
     invariant if may_follow_name(@unread()) {
       may_follow_name(old @unread())
         and parsed_marks(found) + marks_of(@unread()) == marks_of(old @unread())

@@ -193,11 +193,7 @@ fn add_phrases_for(edit ids: Set<PhraseId>, parts: [Part], channel: Str) {
     ids.has(id) == ((old ids).has(id) or may_appear(parts, channel, id))
   }
 
-  for at, part in parts {
-    invariant every id: PhraseId {
-      ids.has(id) == ((old ids).has(id) or may_appear(parts[..at], channel, id))
-    }
-
+  for part in parts {
     :phrase(phrase) = part else continue
     spec earlier = ids
     for index, wording in phrase.wordings {

@@ -1,7 +1,10 @@
 # Notes
 
 ## Open questions
-None.
+- Should `--one-line` take in a no-break space beside a line break, and treat Unicode's line and
+  paragraph separators (U+2028, U+2029) as line breaks? For now it does neither, since away from the
+  marks they're printed as typed in every channel. So a pasted line that holds just a no-break space
+  isn't blank, and gets a bar on each side.
 
 ## Rules that must always hold
 1. Unmarked text, such as the place and time, is in every version, word for word.
@@ -23,6 +26,9 @@ None.
 8. A channel's version never has a wording that isn't for it.
 9. A phrase that's `always` for a channel is in its version, even one that's too long, unless it's
    nested in a wording that isn't.
+10. A one-line version has no line break in it. Rules 2 and 4 go by its length on that line, bars
+    included.
+11. Putting one channel on one line changes no other channel's version.
 
 ## Other rules
 - A character is a Unicode code point, so a line break is one, and so is "é" or a plain emoji.
@@ -89,3 +95,11 @@ None.
   full. Phrases that are nested in that wording aren't listed again.
 - A line of that list ends with `(not for …)` only if the phrase's own marks bar all its wordings, and
   not if it's left out for what it needs or for a phrase that's nested in it.
+- On one line, a run of spaces, tabs and line breaks that has a line break in it becomes ` | `, or one
+  space if it follows a comma. That's done after mending, so a comma that mending removes doesn't count.
+- Only `,` takes the place of a bar. A line that ends in `,"`, `，` or a typed `\|` still gets one, and
+  so does a line before one that starts with a comma.
+- A name after `--one-line` that this run doesn't print is refused before the notice is read. The
+  message gives the first such name.
+- The limit on too many needs goes by the lengths that are printed. So `--one-line` can change whether
+  a notice that's near that limit is refused, and then no channel's version is printed.

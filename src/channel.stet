@@ -1,7 +1,8 @@
 // The places where a notice is announced, and how much room each one has.
+import ./layout { Layout }
 
 pub type Limit = Int where it >= 1
-pub data Channel { name: Text, limit: Limit }
+pub data Channel { name: Text, limit: Limit, layout: Layout = :as_typed }
 
 pub const defaults: List<Channel> = [
   Channel { name: "text", limit: 160 },

@@ -1,6 +1,7 @@
 // Gives each channel its version.
 import ./channel { Channel }
 import ./crowding
+import ./layout { Layout }
 import ./notice { Notice }
 import ./search { Draft }
 import ./version { Selection, Version, is_allowed, selected_length, selected_score }
@@ -26,10 +27,11 @@ pub data NoVersion { channel: Text }
 // So many needs span one place that the search is too costly. One of them is typed on this line.
 pub data TooManyNeeds { line: Int }
 
-spec fn is_faithful(marked: Notice, chosen: Version) -> Bool {
-  version.has_unmarked_text(marked, chosen.text) and every dependency in marked.dependencies {
-    if chosen.phrases.has(dependency.phrase) { chosen.phrases.has(dependency.needs) }
-  }
+spec fn is_faithful(marked: Notice, chosen: Version, layout: Layout) -> Bool {
+  version.has_unmarked_text(marked, layout, chosen.text)
+    and every dependency in marked.dependencies {
+      if chosen.phrases.has(dependency.phrase) { chosen.phrases.has(dependency.needs) }
+    }
 }
 
 // However little room there is, a line such as the opt-out is never dropped, and nothing appears
@@ -49,7 +51,7 @@ spec fn heeds_marks(marked: Notice, outcome: Outcome) -> Bool {
 spec fn is_best(marked: Notice, chosen: Version, target: Channel) -> Bool {
   every other: Selection {
     if is_allowed(marked, target.name, other) {
-      length = selected_length(marked.parts, other)
+      length = selected_length(marked.parts, target.layout, other)
       score = selected_score(marked.parts, other)
       if chosen.text.char_count() > target.limit {
         chosen.text.char_count() <= length
@@ -64,7 +66,8 @@ spec fn is_best(marked: Notice, chosen: Version, target: Channel) -> Bool {
 
 spec fn is_version_of(marked: Notice, chosen: Version, target: Channel) -> Bool {
   any selection: Selection {
-    is_allowed(marked, target.name, selection) and chosen.renders(marked, target.name, selection)
+    is_allowed(marked, target.name, selection)
+      and chosen.renders(marked, target.name, target.layout, selection)
   }
 }
 
@@ -77,7 +80,7 @@ pub fn fit(marked: Notice, channels: [Channel]) -> List<Outcome> {
   claim if succeeds { result.map(outcome => outcome.channel) == channels }
   claim if succeeds {
     every outcome in result {
-      is_faithful(marked, outcome.version) and heeds_marks(marked, outcome)
+      is_faithful(marked, outcome.version, outcome.channel.layout) and heeds_marks(marked, outcome)
     }
   }
 
@@ -108,18 +111,42 @@ pub fn fit(marked: Notice, channels: [Channel]) -> List<Outcome> {
 
   if notice.has_channel_marks(marked.parts) { return channels.map(each => fit_alone(marked, each)) }
 
-  // The channels differ only in length, so one search serves them all.
-  largest = channels.max_by(each => each.limit) else return []
+  as_typed = shared_contenders(marked, channels, :as_typed)
+  one_line = shared_contenders(marked, channels, :one_line)
+  channels.map(each => {
+    contenders = match each.layout {
+      :as_typed => as_typed[..]
+      :one_line => one_line[..]
+    }
+
+    if contenders.is_empty() { fail ImpossibleNeeds {} }
+
+    Outcome { channel: each, version: version_for(marked, contenders, each) }
+  })
+}
+
+// Without marks, the channels that have one layout differ only in length, so one search serves them
+// all. There's no search for a layout that no channel has.
+fn shared_contenders(marked: Notice, channels: [Channel], layout: Layout) -> List<Draft> {
+  proved require marked.is_well_numbered() and not notice.names_a_channel(marked.parts)
+  claim every each in channels {
+    if succeeds and each.layout == layout {
+      search.are_contenders(result, marked, each.name, layout, each.limit)
+    }
+  }
+
+  claim if crowding.are_cheap(marked.dependencies) { succeeds }
+
+  alike = channels.filter(each => each.layout == layout)
+  largest = alike.max_by(each => each.limit) else return []
   contenders = contenders_for(marked, largest)
-  prove every each in channels {
-    search.are_contenders(contenders, marked, each.name, each.limit)
+  prove every each in alike {
+    search.are_contenders(contenders, marked, each.name, layout, each.limit)
   } by {
     contenders_serve_all(contenders, marked, largest, each)
   }
 
-  if contenders.is_empty() { fail ImpossibleNeeds {} }
-
-  channels.map(each => Outcome { channel: each, version: version_for(marked, contenders, each) })
+  contenders
 }
 
 proof fn contenders_serve_all(
@@ -129,8 +156,8 @@ proof fn contenders_serve_all(
   target: Channel,
 ) {
   require not notice.names_a_channel(marked.parts) and target.limit <= largest.limit
-  require search.are_contenders(contenders, marked, largest.name, largest.limit)
-  claim search.are_contenders(contenders, marked, target.name, target.limit)
+  require search.are_contenders(contenders, marked, largest.name, target.layout, largest.limit)
+  claim search.are_contenders(contenders, marked, target.name, target.layout, target.limit)
 
   prove every selection: Selection {
     is_allowed(marked, largest.name, selection) == is_allowed(marked, target.name, selection)
@@ -143,7 +170,7 @@ fn fit_alone(marked: Notice, target: Channel) -> Outcome {
   proved require marked.is_well_numbered()
   claim if succeeds {
     result.channel == target
-      and is_faithful(marked, result.version)
+      and is_faithful(marked, result.version, target.layout)
       and heeds_marks(marked, result)
       and is_version_of(marked, result.version, target)
       and is_best(marked, result.version, target)
@@ -173,13 +200,19 @@ fn fit_alone(marked: Notice, target: Channel) -> Outcome {
 fn contenders_for(marked: Notice, target: Channel) -> List<Draft> {
   proved require marked.is_well_numbered()
   claim if succeeds {
-    search.are_contenders(result, marked, target.name, target.limit)
+    search.are_contenders(result, marked, target.name, target.layout, target.limit)
   }
 
   claim if crowding.are_cheap(marked.dependencies) { succeeds }
 
   crowd = crowding.largest_crowd(marked.dependencies)
-  search.contenders(marked, target.name, target.limit, crowding.max_search_size(crowd)) catch _ {
+  search.contenders(
+    marked,
+    target.name,
+    target.layout,
+    target.limit,
+    crowding.max_search_size(crowd),
+  ) catch _ {
     // Those at the crowd's ends are the likeliest to be bystanders.
     need = crowd[crowd.size / 2]
     line = notice.line_of(marked.parts, need.phrase) else panic("a need is typed in a phrase")
@@ -188,8 +221,8 @@ fn contenders_for(marked: Notice, target: Channel) -> List<Draft> {
 }
 
 fn version_for(marked: Notice, contenders: [Draft], target: Channel) -> Version {
-  proved require search.are_contenders(contenders, marked, target.name, target.limit)
-  claim is_faithful(marked, result)
+  proved require search.are_contenders(contenders, marked, target.name, target.layout, target.limit)
+  claim is_faithful(marked, result, target.layout)
     and heeds_marks(marked, Outcome { channel: target, version: result })
   claim is_version_of(marked, result, target) and is_best(marked, result, target)
 
@@ -197,5 +230,5 @@ fn version_for(marked: Notice, contenders: [Draft], target: Channel) -> Version 
   selection = draft.selection()
   proof version.only_selected_phrases_appear(marked.parts, selection)
   proof version.only_possible_phrases_appear(marked.parts, target.name, selection)
-  version.render(marked, target.name, selection)
+  version.render(marked, target.name, selection, target.layout)
 }

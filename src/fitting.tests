@@ -210,6 +210,48 @@ test "impossible needs name a channel if the notice has a mark anywhere" {
   expect texts_in(source, ["flyer", "text"]) fails NoVersion { channel: "flyer" }
 }
 
+fn one_line_at(source: Str, limit: channel.Limit) -> Outcome {
+  fit(markup.parse(source), [Channel { name: "banner", limit, layout: :one_line }])[0]
+}
+
+test "the bars count toward the limit, whether or not the notice has marks" {
+  source = "Go\nSat\n[1 {each("#a", "not @text")}: now]"
+  expect one_line_at(source, 14).version.text == "Go | Sat | now"
+  expect one_line_at(source, 13).version.text == "Go | Sat"
+  expect one_line_at(source, 7).excess() == 1
+}
+
+test "the white space that a bar stands in for leaves room for more" {
+  source = "Go \n\n    Sat [1: now]"
+  expect one_line_at(source, 12).version.text == "Go | Sat now"
+  expect text_at(source, 12) == "Go \n\n    Sat"
+}
+
+test "ties and the shortest version go by the length on one line" {
+  source = "\{1: a\nb | 1: a, b}"
+  limit = each(1, 99)
+  expect text_at(source, limit) == "a\nb" and one_line_at(source, limit).version.text == "a, b"
+}
+
+test "the comma that mending leaves decides between a bar and a space" {
+  expect one_line_at("bread, [1: fresh eggs]\nBring", 13).version.text == "bread | Bring"
+  expect one_line_at("bread [1: fresh eggs],\nmilk", 13).version.text == "bread, milk"
+  expect one_line_at("bread[1:  and eggs,]\nmilk", 99).version.text == "bread and eggs, milk"
+  expect one_line_at("bread[1:  and eggs,]\nmilk", 13).version.text == "bread | milk"
+}
+
+test "a line break among the commas at either end is counted too" {
+  expect one_line_at(",\n,a\n, [1: b]\n,", 99).version.text == ", ,a | , b | ,"
+  expect one_line_at("a [1: b]\n,", 6).version.text == "a"
+}
+
+test "needs that can't be met are impossible on one line too" {
+  expect one_line_at(
+    `{1: [1 #a: a] x | 1: [1 #b: b] y} {1 needs #a #b: z}`,
+    99,
+  ) fails ImpossibleNeeds {}
+}
+
 fn expect_best(outcome: Outcome, readings: [model.Reading]) {
   limit = outcome.channel.limit
   chosen = outcome.version

@@ -9,6 +9,7 @@
 part proofs/search
 
 import ./dependencies { Obligations, Rules }
+import ./layout { Layout }
 import ./mend { Mender, Piece }
 import ./notice { Notice, Part, Phrase, PhraseId, are_in_order, holds_its_ids }
 import ./rival { Rival, follows_the_notice, past, through, where_it_ends }
@@ -21,17 +22,23 @@ pub type Draft { pub readonly length: Int, pub readonly score: Int, trail: Froze
 
 type Context { mender: Mender, obligations: Obligations }
 type Drafts = Map<Context, List<Draft>>
-type Search { rules: Rules, channel: Text, max_length: Int, max_size: Int? }
+type Search { rules: Rules, channel: Text, layout: Layout, max_length: Int, max_size: Int? }
 
 // At some place in the notice, the drafts and what they owe came to more than `max_size`.
 pub data TooLarge {}
 
 // Returns the shortest version, and then each longer one that scores more, up to `max_length`.
 // There are none if the channel's marks and the dependencies can't be met.
-pub fn contenders(marked: Notice, channel: Str, max_length: Int, max_size: Int?) -> List<Draft> {
+pub fn contenders(
+  marked: Notice,
+  channel: Str,
+  layout: Layout,
+  max_length: Int,
+  max_size: Int?,
+) -> List<Draft> {
   proved require marked.is_well_numbered()
   claim if succeeds {
-    are_contenders(result, marked, channel, max_length)
+    are_contenders(result, marked, channel, layout, max_length)
   } else {
     max_size is not none
   }
@@ -41,7 +48,7 @@ pub fn contenders(marked: Notice, channel: Str, max_length: Int, max_size: Int?)
     Draft { length: 0, score: 0, trail: Frozen.of(:start) },
   ]
 
-  search = Search { rules: Rules.new(marked.dependencies), channel, max_length, max_size }
+  search = Search { rules: Rules.new(marked.dependencies), channel, layout, max_length, max_size }
   prove every selection: Selection { search.tracks(drafts, Rival { selection }) }
 
   searched = search.add_parts(drafts, marked.parts)
@@ -58,10 +65,10 @@ pub fn contenders(marked: Notice, channel: Str, max_length: Int, max_size: Int?)
 
   var finished = List<Draft>()
   for context, group in searched {
-    invariant every draft in finished { draft.is_version_of(marked, channel) }
+    invariant every draft in finished { draft.is_version_of(marked, channel, layout) }
     invariant every selection: Selection {
       if version.is_allowed(marked, channel, selection) {
-        has_winner(finished, marked, selection, max_length)
+        has_winner(finished, marked, layout, selection, max_length)
           or search.will_answer(_rest, through(marked.parts, channel, Rival { selection }))
       }
     }
@@ -70,7 +77,7 @@ pub fn contenders(marked: Notice, channel: Str, max_length: Int, max_size: Int?)
       search.group_records(context, group, through(marked.parts, channel, Rival { selection }))
     }
 
-    whole = lengthened(group, context.mender.last_gap().char_count())
+    whole = lengthened(group, layout.length_of(context.mender.last_gap()))
     prove every selection: Selection {
       search.finishes(context, group, whole, marked, selection)
     } by {
@@ -84,12 +91,18 @@ pub fn contenders(marked: Notice, channel: Str, max_length: Int, max_size: Int?)
 }
 
 // Each draft is a version of the notice, and every version is outdone by one of them.
-pub spec fn are_contenders(drafts: [Draft], marked: Notice, channel: Str, max_length: Int) -> Bool {
+pub spec fn are_contenders(
+  drafts: [Draft],
+  marked: Notice,
+  channel: Str,
+  layout: Layout,
+  max_length: Int,
+) -> Bool {
   is_rising(drafts)
-    and (every draft in drafts { draft.is_version_of(marked, channel) })
+    and (every draft in drafts { draft.is_version_of(marked, channel, layout) })
     and every selection: Selection {
       if version.is_allowed(marked, channel, selection) {
-        has_winner(drafts, marked, selection, max_length)
+        has_winner(drafts, marked, layout, selection, max_length)
       }
     }
 }
@@ -97,24 +110,31 @@ pub spec fn are_contenders(drafts: [Draft], marked: Notice, channel: Str, max_le
 pub spec fn has_winner(
   drafts: [Draft],
   marked: Notice,
+  layout: Layout,
   selection: Selection,
   max_length: Int,
 ) -> Bool {
-  length = version.selected_length(marked.parts, selection)
+  length = version.selected_length(marked.parts, layout, selection)
   any winner in drafts {
     outdoes(winner, length, version.selected_score(marked.parts, selection), max_length)
   }
 }
 
-pub spec fn Draft.is_version_of(self, marked: Notice, channel: Str) -> Bool {
+pub spec fn Draft.is_version_of(self, marked: Notice, channel: Str, layout: Layout) -> Bool {
   every selection: Selection {
-    if @selects(selection) { @measures(marked, channel, selection) }
+    if @selects(selection) { @measures(marked, channel, layout, selection) }
   }
 }
 
-pub spec fn Draft.measures(self, marked: Notice, channel: Str, selection: Selection) -> Bool {
+pub spec fn Draft.measures(
+  self,
+  marked: Notice,
+  channel: Str,
+  layout: Layout,
+  selection: Selection,
+) -> Bool {
   version.is_allowed(marked, channel, selection)
-    and @length == version.selected_length(marked.parts, selection)
+    and @length == version.selected_length(marked.parts, layout, selection)
     and @score == version.selected_score(marked.parts, selection)
 }
 
@@ -310,7 +330,7 @@ fn Search.add_piece(self, drafts: Drafts, piece: Piece) -> Drafts {
     if @tracks(drafts, rival) { @tracks(result, rival.given(piece)) }
   }
 
-  words_length = piece.words_or_nothing().char_count()
+  words_length = @layout.length_of(piece.words_or_nothing())
   var extended = Drafts()
   for context, group in drafts {
     invariant every rival: Rival {
@@ -319,7 +339,7 @@ fn Search.add_piece(self, drafts: Drafts, piece: Piece) -> Drafts {
 
     var next = context
     gap = next.mender.add(piece)
-    longer = lengthened(group, gap.char_count() + words_length)
+    longer = lengthened(group, @layout.length_of(gap) + words_length)
     prove every rival: Rival {
       @carries(context, group, rival, next, longer, rival.given(piece))
     }

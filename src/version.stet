@@ -1,4 +1,5 @@
 // One way of wording a notice.
+import ./layout { Layout }
 import ./mend { Piece }
 import ./notice { Dependency, Notice, Omission, Part, Phrase, PhraseId }
 import ./spelling
@@ -15,9 +16,9 @@ pub data Version { text: Text, score: Int, phrases: Set<PhraseId>, cuts: List<Cu
 
 pub fn Version.length(self) -> Int { @text.char_count() }
 
-pub spec fn has_unmarked_text(marked: Notice, text: Str) -> Bool {
+pub spec fn has_unmarked_text(marked: Notice, layout: Layout, text: Str) -> Bool {
   every part in marked.parts {
-    if part is :words(words) { text.contains(words.text) }
+    if part is :words(words) { text.bytes.contains(layout.printed(words.text.bytes)) }
   }
 }
 
@@ -134,8 +135,8 @@ pub proof fn only_possible_phrases_appear(parts: [Part], channel: Str, selection
   }
 }
 
-pub spec fn selected_length(parts: [Part], selection: Selection) -> Int {
-  mend.joined(selected_pieces(parts, selection)).char_count()
+pub spec fn selected_length(parts: [Part], layout: Layout, selection: Selection) -> Int {
+  layout.printed(mend.joined(selected_pieces(parts, selection))).char_count()
 }
 
 pub spec fn selected_score(parts: [Part], selection: Selection) -> Int {
@@ -193,10 +194,16 @@ spec fn is_full_text(text: Str, phrase: Phrase) -> Bool {
 }
 
 // The version has the selection's text, score and phrases, and lists just what it changes.
-pub spec fn Version.renders(self, marked: Notice, channel: Str, selection: Selection) -> Bool {
+pub spec fn Version.renders(
+  self,
+  marked: Notice,
+  channel: Str,
+  layout: Layout,
+  selection: Selection,
+) -> Bool {
   pieces = selected_pieces(marked.parts, selection)
-  @text.bytes == mend.joined(pieces)
-    and spelling.spells(@text.bytes, pieces)
+  @text.bytes == layout.printed(mend.joined(pieces))
+    and spelling.spells(mend.joined(pieces), pieces)
     and @score == selected_score(marked.parts, selection)
     and are_cuts_of(@cuts, changed_phrases(marked.parts, selection), channel, selection)
     and every id: PhraseId {
@@ -204,13 +211,19 @@ pub spec fn Version.renders(self, marked: Notice, channel: Str, selection: Selec
     }
 }
 
-pub fn render(marked: Notice, channel: Str, selection: Selection) -> Version {
-  claim has_unmarked_text(marked, result.text)
-  claim result.renders(marked, channel, selection)
+// The layout is for the version's text, and not for the phrases that its cuts quote.
+pub fn render(
+  marked: Notice,
+  channel: Str,
+  selection: Selection,
+  layout: Layout = :as_typed,
+) -> Version {
+  claim has_unmarked_text(marked, layout, result.text)
+  claim result.renders(marked, channel, layout, selection)
 
   scores = scores_of(marked.parts, selection)
   Version {
-    text: text_of(marked.parts, selection),
+    text: layout.apply(text_of(marked.parts, selection)),
     score: scores.sum(((_, score)) => score),
     phrases: Set.of(scores.map(((phrase, _)) => phrase)),
     cuts: cuts_of(marked.parts, channel, selection),

@@ -24,7 +24,7 @@ spec fn Search.is_record(self, context: Context, draft: Draft, rival: Rival) -> 
     and if follows(draft.trail, rival) {
       rival.is_on_course
         and context.mender == mend.progress(rival.pieces).mender
-        and draft.length == length_of(rival)
+        and draft.length == @length_of(rival)
         and draft.score == rival.score
         and context.obligations.enforce(@rules, rival.selection)
     }
@@ -41,10 +41,12 @@ spec fn Search.group_answers(self, context: Context, group: [Draft], rival: Riva
 spec fn Search.is_answer(self, context: Context, draft: Draft, rival: Rival) -> Bool {
   context.mender == mend.progress(rival.pieces).mender
     and context.obligations.allow(rival.selection)
-    and outdoes(draft, length_of(rival), rival.score, @max_length)
+    and outdoes(draft, @length_of(rival), rival.score, @max_length)
 }
 
-spec fn length_of(rival: Rival) -> Int { mend.progress(rival.pieces).text.char_count() }
+spec fn Search.length_of(self, rival: Rival) -> Int {
+  @layout.printed(mend.progress(rival.pieces).text).char_count()
+}
 
 spec fn follows(trail: Trail, rival: Rival) -> Bool {
   every id: PhraseId {
@@ -185,9 +187,9 @@ spec fn Search.finishes(
   selection: Selection,
 ) -> Bool {
   (every draft in whole {
-    if draft.selects(selection) { draft.measures(marked, @channel, selection) }
+    if draft.selects(selection) { draft.measures(marked, @channel, @layout, selection) }
   })
     and if @group_answers(context, group, through(marked.parts, @channel, Rival { selection })) {
-      has_winner(whole, marked, selection, @max_length)
+      has_winner(whole, marked, @layout, selection, @max_length)
     }
 }

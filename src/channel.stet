@@ -34,3 +34,34 @@ pub fn repeated_name(channels: [Channel]) -> Text? {
 
   none
 }
+
+// None of the run's channels has this name.
+pub data NoSuchChannel { name: Text }
+
+// `now` has the same channels as `was`, and those that are named are on one line.
+pub spec fn are_put_on_one_line(now: [Channel], was: [Channel], names: [Text]) -> Bool {
+  now.size == was.size and every at, channel in was {
+    now[at]
+      == if names.has(channel.name) { Channel { ..channel, layout: :one_line } } else { channel }
+  }
+}
+
+pub fn put_on_one_line(channels: [Channel], names: [Text]) -> List<Channel> {
+  claim if succeeds { are_put_on_one_line(result, channels, names) }
+  claim succeeds == every name in names {
+    any channel in channels { channel.name == name }
+  }
+
+  claim if fails NoSuchChannel(unknown) {
+    names.has(unknown.name) and every channel in channels { channel.name != unknown.name }
+  }
+
+  for name in names {
+    if not channels.any(channel => channel.name == name) { fail NoSuchChannel { name } }
+  }
+
+  channels.map(channel => Channel {
+    ..channel,
+    layout: if names.has(channel.name) { :one_line } else { channel.layout },
+  })
+}

@@ -1,4 +1,4 @@
-// shrink [FILE] [--limit NAME=N]...
+// shrink [FILE] [--limit NAME=N]... [--one-line NAME]...
 //
 // Reads a marked notice, and prints the best version of it for each channel.
 import cli
@@ -17,9 +17,12 @@ const exit_output_lost: u8 = 3
 data Options {
   file: cli.FileOrDash?,  // the notice, which is read from standard input if there's no FILE
   limits: List<Channel>,  // a channel's limit, in place of text=160, banner=90 and flyer=600
+  one_line: List<Text>,   // print this channel's version on one line, with | for its line breaks
 } where channel.repeated_name(limits) is none, "two limits have the same name"
 
-Options is cli.Cli { file as "FILE", limits as "-l --limit NAME=N" }
+Options is cli.Cli {
+  file as "FILE", limits as "-l --limit NAME=N", one_line as "--one-line NAME"
+}
 
 fn complain(exit_code: u8, message: Str) -> u8 {
   io.report(exit_code, "shrink: {system.unquoted_line(message)}")
@@ -33,11 +36,15 @@ fn complain_of_lost_output(error: io.Error) -> u8 {
 claim never uses Stdout except [print_versions, print_help, cli.read, cli.report]
 
 fn main() -> u8 {
-  // What's printed is for the notice that was read, and for the limits that were given.
+  // What's printed is for the notice that was read, and for the options that were given.
   claim before print_versions(bytes, channels) {
     (any io.Reader.read_all(_, _) returned contents { contents == bytes })
       and any cli.read<Options>(_, _, _, _, _) returned given {
-        channels == if given.limits.is_empty() { channel.defaults } else { given.limits }
+        limits = if given.limits.is_empty() { channel.defaults } else { given.limits }
+        channel.are_put_on_one_line(channels, limits, given.one_line)
+          and every name in given.one_line {
+            any target in channels { target.name == name }
+          }
       }
   }
 
@@ -50,7 +57,11 @@ fn main() -> u8 {
     return if e.reason is :help { print_help(e.help) } else { cli.report(e) }
   }
 
-  channels = if options.limits.is_empty() { channel.defaults } else { options.limits }
+  limits = if options.limits.is_empty() { channel.defaults } else { options.limits }
+  channels = channel.put_on_one_line(limits, options.one_line) catch e {
+    return complain(exit_bad_input, "--one-line: this run has no channel named \"{e.name}\"")
+  }
+
   bytes = io.reader_or_stdin(options.file?.path()).read_all() catch e {
     return complain(exit_bad_input, "{e}")
   }

@@ -307,6 +307,37 @@ test "each channel gets the best of the versions that its marks allow in the mod
   }
 }
 
+test "a one-line channel gets the best of the model's versions on one line" (
+  seed: u64,
+  has_marks: Bool,
+) {
+  sample = model.sample(seed, has_marks)
+  marked =
+    markup.parse(sample.source(), model.channel_names.map(name => Channel { name, limit: 1 }))
+  readings = sample.readings("a", is_one_line: true)
+  if readings.is_empty() { return }
+
+  channels = List.filled_by(1 + Int(seed % 90), at => Channel {
+    name: "a",
+    limit: at + 1,
+    layout: :one_line,
+  })
+
+  for outcome in fit(marked, channels) { expect_best(outcome, readings) }
+}
+
+// The model allows any winner of a tie, so this compares two runs.
+test "putting the largest channel on one line changes no other's version" (seed: u64, room: u8) {
+  sample = model.sample(seed)
+  if sample.readings().is_empty() { return }
+
+  marked = markup.parse(sample.source())
+  others = List.filled_by(1 + Int(room) % 90, at => Channel { name: "{at}", limit: at + 1 })
+  channels = [Channel { name: "flyer", limit: 600 }] + others
+  expect fit(marked, channel.put_on_one_line(channels, ["flyer"]))[1..]
+    == fit(marked, channels)[1..]
+}
+
 test "a notice shrinks alike, whichever kinds of space it's typed with" (seed: u64) {
   sample = model.sample(seed)
   if sample.readings().is_empty() { return }

@@ -750,12 +750,11 @@ test "the whole output and the exit code are the model's" (seed: u64, room: u8) 
   })
 }
 
-test "with channel marks, the output and the exit code are still the model's" (seed: u64, room: u8)
-    with scenarios {
-  sample = model.sample(seed, has_marks: true)
+fn expect_models_output(sample: model.Sample, room: u8, one_line: [Text]) {
   channels: List<(Text, Int)> = [("a", 1 + Int(room) % 90), ("b", 600), ("text", 40)]
   with_tool(() => {
-    arguments = channels.map(((name, limit)) => "-l {name}={limit}").join(" ")
+    limits = channels.map(((name, limit)) => "-l {name}={limit}")
+    arguments = (limits + one_line.map(name => "--one-line {name}")).join(" ")
     result = run_command(arguments, input: sample.source())
     if model.channel_names.first_where(name => sample.readings(name).is_empty()) is some(name) {
       expect result.exit_code == 2 and result.stdout == ""
@@ -765,7 +764,7 @@ test "with channel marks, the output and the exit code are still the model's" (s
 
     var rest = result.stdout + "\n", all_fit = true
     for (name, limit) in channels {
-      best = model.best_of(sample.readings(name), limit)
+      best = model.best_of(sample.readings(name, one_line.has(name)), limit)
       sections = best.map(reading => section_for(name, limit, reading) + "\n")
       section = sections.first_where(each => rest.starts_with(each)) else sections[0]
       expect rest.first_bytes(section.size) == section
@@ -776,6 +775,22 @@ test "with channel marks, the output and the exit code are still the model's" (s
     expect rest == "" and result.stderr == ""
     expect result.exit_code == if all_fit { 0 } else { 1 }
   })
+}
+
+test "with channel marks, the output and the exit code are still the model's" (seed: u64, room: u8)
+    with scenarios {
+  expect_models_output(model.sample(seed, has_marks: true), room, one_line: [])
+}
+
+test "with channels on one line, the output and the exit code are still the model's" (
+  seed: u64,
+  room: u8,
+  has_marks: Bool,
+  choice: u8,
+) with scenarios {
+  sample = model.sample(seed, has_marks)
+  choices: List<List<Text>> = [["a"], ["b"], ["text", "a"], ["a", "b", "text"]]
+  expect_models_output(sample, room, choices[Int(choice) % choices.size])
 }
 
 test "the help is printed, and nothing else is done" with scenarios {

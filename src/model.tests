@@ -55,7 +55,7 @@ const words = [
 
 const joints = [
   " ", " ", " ", ", ", ", ", ",", ". ", "  ", "\t", "", "", "", "\n", ",\n", "\n\n", "\n  ", ": ",
-  " (", ") ", " \"", "\" ", " '", "' ", " “", "” ", " - ", ".", "'",
+  " (", ") ", " \"", "\" ", " '", "' ", " “", "” ", " - ", ".", "'", " \n\t\n", ", \n", "\n, ",
 ]
 
 const starts = ["", "", "", "", ", ", ",", "(", "\""]
@@ -194,7 +194,7 @@ fn mark(word: Str, names: [Text]) -> Text {
   if names.is_empty() { "" } else { " {word} @{names.join(" @")}" }
 }
 
-pub fn Sample.readings(self, channel: Str = "a") -> List<Reading> {
+pub fn Sample.readings(self, channel: Str = "a", is_one_line: Bool = false) -> List<Reading> {
   readings_of(@items)
     .filter(reading => not reading.barred.has(channel))
     .filter(
@@ -203,7 +203,7 @@ pub fn Sample.readings(self, channel: Str = "a") -> List<Reading> {
       )
     )
     .map(reading => Reading {
-      text: mended(reading.text),
+      text: if is_one_line { joined_lines(mended(reading.text)) } else { mended(reading.text) },
       score: reading.score,
       phrases: reading.phrases,
       left_out: reading.left_out.map(entry => Entry {
@@ -211,6 +211,21 @@ pub fn Sample.readings(self, channel: Str = "a") -> List<Reading> {
         not_for: entry.not_for.filter(name => name == channel),
       }),
     })
+}
+
+// No version starts or ends with white space, so each of its lines can be trimmed at both ends.
+fn joined_lines(version: Str) -> Text {
+  lines = version.lines().map(line => line.trim()).filter(line => not line.is_empty())
+  var joined = ""
+  for line in lines {
+    if not joined.is_empty() {
+      joined.add(if joined.ends_with(",") { " " } else { " | " })
+    }
+
+    joined.add(line)
+  }
+
+  joined
 }
 
 // Returns the readings that tie for best within the limit, or for shortest if none is within it.

@@ -2,9 +2,12 @@
 # Gives the built program, $PROGRAM, notices with far too many versions to try one by one.
 set -eu
 
+# Any arguments after the limit and the heading are the program's.
 expect_heading() {
-  "$PROGRAM" --limit "$1" notice > out
-  [ "$(head -n 1 out)" = "$2" ] || { echo "expected '$2', but got: $(head -n 1 out)"; exit 1; }
+  limit=$1 heading=$2
+  shift 2
+  "$PROGRAM" --limit "$limit" "$@" notice > out
+  [ "$(head -n 1 out)" = "$heading" ] || { echo "expected '$heading', but got: $(head -n 1 out)"; exit 1; }
 }
 
 # Each phrase takes 5 characters with its space, so 100 fit, and 1,000 have the top score.
@@ -42,3 +45,13 @@ awk 'BEGIN {
 expect_heading text=505 '== text: 502 of 505 characters, score 496 =='
 sed -n 2p out | grep -qE '^Go( food){99} STOP$'
 [ "$(grep -c '^  line 1: "more" (not for text)$' out)" -eq 5000 ]
+
+# On one line, each of these 10,000 indented paragraphs takes 7 characters with its bar, and not 10.
+awk 'BEGIN { printf "Go"; for (i = 0; i < 10000; i++) printf "\n\n    [%d: food]", 1 + i % 5 }' > notice
+expect_heading banner=600 '== banner: 597 of 600 characters, score 425 ==' --one-line banner
+sed -n 2p out | grep -qE '^Go( \| food){85}$'
+
+# These 200,000 lines are all one run of unmarked text.
+awk 'BEGIN { for (i = 0; i < 100000; i++) print "bread,\nmilk" }' > notice
+expect_heading all=2000000 '== all: 1399997 of 2000000 characters, score 0 ==' --one-line all
+[ "$(wc -l < out)" -eq 3 ]

@@ -91,6 +91,12 @@ pub fn fit(marked: Notice, channels: [Channel]) -> List<Outcome> {
     }
   }
 
+  claim if succeeds {
+    every outcome in result {
+      if outcome.channel.layout is :one_line { not outcome.version.text.has('\n') }
+    }
+  }
+
   // Needs are only called impossible if the notice has no version at all, and no channel marks.
   claim if fails ImpossibleNeeds(_) {
     not notice.names_a_channel(marked.parts)
@@ -119,7 +125,10 @@ pub fn fit(marked: Notice, channels: [Channel]) -> List<Outcome> {
       :one_line => one_line[..]
     }
 
-    if contenders.is_empty() { fail ImpossibleNeeds {} }
+    if contenders.is_empty() {
+      proof no_channel_has_a_version(marked, channels, each.name)
+      fail ImpossibleNeeds {}
+    }
 
     Outcome { channel: each, version: version_for(marked, contenders, each) }
   })
@@ -163,6 +172,19 @@ proof fn contenders_serve_all(
     is_allowed(marked, largest.name, selection) == is_allowed(marked, target.name, selection)
   } by {
     version.channels_are_alike(marked.parts, largest.name, target.name, selection)
+  }
+}
+
+proof fn no_channel_has_a_version(marked: Notice, channels: [Channel], name: Str) {
+  require not notice.names_a_channel(marked.parts) and has_no_version(marked, name)
+  claim every target in channels { has_no_version(marked, target.name) }
+
+  prove every target in channels {
+    every selection: Selection {
+      is_allowed(marked, name, selection) == is_allowed(marked, target.name, selection)
+    }
+  } by {
+    version.channels_are_alike(marked.parts, name, target.name, selection)
   }
 }
 

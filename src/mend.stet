@@ -25,6 +25,8 @@ pub spec fn joined(pieces: [Piece]) -> [u8] {
 pub spec data Progress { mender: Mender, text: [u8] }
 
 pub spec fn progress(pieces: [Piece]) -> Progress {
+  claim result.text.is_empty() or not separators.has(result.text[result.text.size - 1])
+
   last = pieces.last() else return Progress { mender: Mender.new(), text: [] }
   earlier = progress(pieces[..pieces.size - 1])
   (mender, gap) = step(earlier.mender, last) else return earlier

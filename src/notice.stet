@@ -14,6 +14,7 @@ pub type PhraseId = Size
 // `text` starts and ends with something other than a separator. If it's typed straight against a
 // required phrase, `next` starts that phrase's first wording, in full and with its white space.
 pub data Words { text: Text, next: Char? = none }
+  where text.size > 0 and not separators.has(text[0]) and not separators.has(text[text.size - 1])
 
 pub type Part =
   | words(Words)

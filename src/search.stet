@@ -9,7 +9,7 @@
 part proofs/search
 
 import ./dependencies { Obligations, Rules }
-import ./layout { Layout }
+import ./layout { Layout, prints_in_parts }
 import ./mend { Mender, Piece }
 import ./notice { Notice, Part, Phrase, PhraseId, are_in_order, holds_its_ids }
 import ./rival { Rival, follows_the_notice, past, through, where_it_ends }
@@ -82,6 +82,12 @@ pub fn contenders(
       search.finishes(context, group, whole, marked, selection)
     } by {
       follows_the_notice(marked, channel, selection)
+      lengths_add_up(
+        layout,
+        mend.progress(version.selected_pieces(marked.parts, selection)).text,
+        context.mender.last_gap().bytes,
+        [],
+      )
     }
 
     finished.append(whole)
@@ -342,6 +348,13 @@ fn Search.add_piece(self, drafts: Drafts, piece: Piece) -> Drafts {
     longer = lengthened(group, @layout.length_of(gap) + words_length)
     prove every rival: Rival {
       @carries(context, group, rival, next, longer, rival.given(piece))
+    } by {
+      lengths_add_up(
+        @layout,
+        mend.progress(rival.pieces).text,
+        gap.bytes,
+        piece.words_or_nothing().bytes,
+      )
     }
 
     @add_group(edit extended, next, longer)

@@ -1,5 +1,5 @@
 // One way of wording a notice.
-import ./layout { Layout }
+import ./layout { Layout, keeps_words }
 import ./mend { Piece }
 import ./notice { Dependency, Notice, Omission, Part, Phrase, PhraseId }
 import ./spelling
@@ -222,8 +222,17 @@ pub fn render(
   claim result.renders(marked, channel, layout, selection)
 
   scores = scores_of(marked.parts, selection)
+  mended = text_of(marked.parts, selection)
+  prove every part in marked.parts {
+    if part is :words(words) {
+      layout.printed(mended.bytes).contains(layout.printed(words.text.bytes))
+    }
+  } by {
+    if part is :words(words) { keeps_words(layout, mended.bytes, words) }
+  }
+
   Version {
-    text: layout.apply(text_of(marked.parts, selection)),
+    text: layout.apply(mended),
     score: scores.sum(((_, score)) => score),
     phrases: Set.of(scores.map(((phrase, _)) => phrase)),
     cuts: cuts_of(marked.parts, channel, selection),

@@ -48,6 +48,19 @@ spec fn Search.length_of(self, rival: Rival) -> Int {
   @layout.printed(mend.progress(rival.pieces).text).char_count()
 }
 
+// Words start and end with no separator, so each gap can be measured by itself.
+proof fn lengths_add_up(layout: Layout, text: [u8], gap: [u8], words: [u8]) {
+  require text.is_empty() or not notice.separators.has(text[text.size - 1])
+  require words.is_empty() or not notice.separators.has(words[0])
+  claim layout.printed(text + gap + words).char_count()
+    == layout.printed(text).char_count()
+      + layout.printed(gap).char_count()
+      + layout.printed(words).char_count()
+
+  prints_in_parts(layout, text, gap)
+  prints_in_parts(layout, text + gap, words)
+}
+
 spec fn follows(trail: Trail, rival: Rival) -> Bool {
   every id: PhraseId {
     if id < rival.next { rival.selection.get(id) == wording_in(trail, id) }

@@ -30,8 +30,6 @@ pub proof fn bars_replace_only_white_space(text: [u8]) {
     line = text[..end].trim_end_chars(white_space)
     rest = text[end + 1..].trim_start_chars(white_space)
     space = text[line.size..text.size - rest.size]
-    prove text == line + space + rest
-    prove every byte in space { white_space.has(byte) }
     prove without_spacing(space).is_empty()
     prove without_spacing(text) == without_spacing(line) + without_spacing(rest)
     bars_replace_only_white_space(rest)
@@ -65,14 +63,11 @@ proof fn bars_in_parts(before: [u8], after: [u8]) {
 
   if before.find('\n') is some(end) {
     rest = before[end + 1..].trim_start_chars(white_space)
-    prove (before + after).find('\n') == end
     prove (before + after)[end + 1..].trim_start_chars(white_space) == rest + after
     bars_in_parts(rest, after)
   } else if after.find('\n') is some(end) {
-    prove (before + after).find('\n') == before.size + end
     prove (before + after)[..before.size + end].trim_end_chars(white_space)
       == before + after[..end].trim_end_chars(white_space)
-    prove (before + after)[before.size + end + 1..] == after[end + 1..]
   }
 }
 
@@ -85,7 +80,6 @@ pub proof fn keeps_words(layout: Layout, text: [u8], words: Words) {
     prove text == before + inside + after
     prints_in_parts(layout, before, inside)
     prints_in_parts(layout, before + inside, after)
-    prove appears_at(layout.printed(text), layout.printed(inside), layout.printed(before).size)
   }
 }
 

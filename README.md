@@ -27,6 +27,36 @@ A version is the lines between its `==` heading and its `--` line, without the l
 The exit code is 0 if every version fits, 1 if one is too long, 2 for a mistake in the notice or the
 command, for a channel with no version or for too many needs, and 3 if the output couldn't be written.
 
+## Printing a channel on one line
+`--one-line NAME` prints that channel's version on one line, as a website's banner needs:
+
+    $ printf 'Free food\nSat 10am-1pm\n\n[1: Bring a bag.]\nGrace Hall,\n40 Elm St\n' |
+        out/shrink -l banner=60 -l flyer=600 --one-line banner
+    == banner: 48 of 60 characters, score 0 ==
+    Free food | Sat 10am-1pm | Grace Hall, 40 Elm St
+    -- left out --
+      line 4: "Bring a bag."
+
+    == flyer: 58 of 600 characters, score 1 ==
+    Free food
+    Sat 10am-1pm
+
+    Bring a bag.
+    Grace Hall,
+    40 Elm St
+    -- nothing left out --
+
+- ` | ` stands in for a line break and all the spaces, tabs and line breaks around it, so a blank line
+  or an indent gives one bar. After a line that ends with a comma, there's one space and no bar.
+- That goes for the line breaks that mending leaves. A line that's left out leaves no extra bar, and
+  lines that a `\` joins get none. Other spaces, and the list of what was left out, are as usual.
+- The limit applies to the line as it's printed, so a bar takes three characters. That's why the banner
+  above has no room for the bag.
+- Repeat the option for more channels, before or after `--limit`. NAME has to be a channel that this
+  run prints, exactly as it's spelled, or the command exits with 2.
+
+One-line channels are searched apart from the others, so a run with both kinds takes the time of two.
+
 ## Marking a notice
 | Write | It means |
 |-|-|
@@ -72,8 +102,8 @@ command, for a channel with no version or for too many needs, and 3 if the outpu
   `40 Elm St.[1: , Suite 4], Springfield` to keep it.
 - Only English and Spanish punctuation is mended, so `面包，[1: 鸡蛋]，牛奶` shrinks to `面包，，牛奶`.
   In other languages, put the comma inside the brackets, as in `面包，[1: 鸡蛋，]牛奶`.
-- Line breaks are printed and counted. A `\` at the end of a line joins it to the next, and a `\`
-  before one of `[ ] { } | \` prints that character.
+- Line breaks are printed and counted, unless `--one-line` names the channel. A `\` at the end of a
+  line joins it to the next, and a `\` before one of `[ ] { } | \` prints that character.
 
 The search is exact. Its time grows with the number of phrases and with the largest limit, so 10,000
 phrases take about a second at a limit of 600, and 15 s at 5,000.
@@ -121,7 +151,8 @@ its original, 16 items are answered, in a second and 60 MB. With 17 or more the 
 half a second and 100 MB. Move each phrase next to the one it needs, as in
 `[2 #bread: bread] [1 needs #bread: (pan)]`.
 
-Without channel marks, the exact limit depends only on the notice and its largest channel:
+Without channel marks, the exact limit depends only on the notice and its largest channel. With
+`--one-line`, it applies to the largest one-line channel and to the largest of the others:
 
 | The most needs that span one place | The notice is refused if the search's size passes |
 |-|-|
@@ -163,6 +194,10 @@ Without channel marks, the exact limit depends only on the notice and its larges
   straight before a quote, a closing bracket or one of `. ! ? : ; …` that has no letter or digit
   typed straight after it. That covers a space outside a phrase's brackets or just inside them, but
   not one around a `|` or in the middle of a phrase that's left out.
+- Just the channels that `--one-line` names are put on one line, and no version is printed if it names
+  one that the run doesn't have. A one-line version has no line break. It's the mended text with bars
+  or spaces put in as described above, and no other change. "Fits", "shorter" and the heading's length
+  all go by that line.
 - The list under a version has a line for each phrase that was left out or reworded, and no other.
   Phrases that are nested in a wording that isn't printed get no line of their own. A line ends with
   `(not for …)` just when its phrase has no wording for the channel.
@@ -181,17 +216,21 @@ Without channel marks, the exact limit depends only on the notice and its larges
 - That a notice with no mistake is accepted, that one with a mistake is refused, and the messages.
   That includes a mark that's misplaced, or names an unknown channel.
 - That a costly notice is refused in time, the line in that message, and which needs a channel counts.
-- Reading `--limit`, and the file.
+- That `--one-line` doesn't change which of two equally good versions another channel gets.
+- Reading `--limit`, `--one-line` and the file. That includes accepting a name that the run has, and
+  the message for one that it doesn't.
 - That a run ends without crashing. The proofs are about runs that finish, and say nothing of time or
   memory.
 
-**Checked at run time,** which would stop the program before it prints: overflow, some indexes, and
-that a gap holds only white space and commas when it's read, or mended across a line break.
+**Checked at run time,** which would stop the program before it prints: overflow, some indexes,
+that a gap holds only white space and commas when it's read, or mended across a line break, and that a
+run of words starts and ends with neither.
 
 Tests compare the whole output with a model that writes out every version of random notices, with line
-breaks, brackets, quotes, escapes, commas and channel marks. Others put brackets in random places to see
-that words never run together, and give the built program notices of up to 10,000 phrases, or with
-far-apart needs of many shapes.
+breaks, brackets, quotes, escapes, commas, channel marks and one-line channels. Others put brackets in
+random places to see that words never run together, and give the built program notices of up to 10,000
+phrases, or with far-apart needs of many shapes.
 
 The claims are on `markup.parse`, `fitting.fit`, `report.text` and main.stet. transcript.stet says what
-a typed notice means, and spelling.stet what mending may do. `stet prove --list-claims` lists them all.
+a typed notice means, spelling.stet what mending may do, and layout.stet where the bars go.
+`stet prove --list-claims` lists them all.

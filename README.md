@@ -179,46 +179,55 @@ Without channel marks, the exact limit depends only on the notice and its larges
   up, and white space inside a bracket moves out as described above. Each `needs` is tied to the phrase
   it names. A no-break space or the like may become a plain one.
 - A version is the unmarked text and the chosen wordings, each once, in order and word for word. Every
-  required phrase is in it, unless it's nested in a wording that isn't.
+  required phrase is in it, unless it's nested in a wording that isn't printed.
 - A channel's version never has a wording that isn't for it. A phrase that's `always` for the channel
-  is in it, even if it's too long, unless the phrase is nested in a wording that isn't.
-- No phrase appears without the phrases that it needs. They're called impossible only if no version
-  meets them. A channel is said to have no version only if it's the first of the run that has none.
+  is in it, even if that makes it too long, unless it's nested in a wording that isn't printed.
+- No phrase appears without the phrases that it needs, though they may be in a shorter wording.
+- A notice is said to have no version only if its marks and needs allow none. If a channel is named,
+  it's the first of the run that has none.
 - A notice is never refused for too many needs if they all share one phrase, or if each is on a phrase
   that's at most 6 phrases away.
-- Of the versions that a channel's marks allow, no other that fits scores more, or scores the same and
-  is shorter. If none fits, the one that's printed is the shortest.
-- Mending changes nothing but spaces, tabs, commas and line breaks. Away from an omission, those that
-  were typed between words are printed unchanged, apart from white space just inside a bracket.
-- Words that were typed apart stay apart, except straight after an opening bracket or a quote, or
-  straight before a quote, a closing bracket or one of `. ! ? : ; …` that has no letter or digit
-  typed straight after it. That covers a space outside a phrase's brackets or just inside them, but
-  not one around a `|` or in the middle of a phrase that's left out.
-- Just the channels that `--one-line` names are put on one line, and no version is printed if it names
-  one that the run doesn't have. A one-line version has no line break. It's the mended text with bars
-  or spaces put in as described above, and no other change. "Fits", "shorter" and the heading's length
-  all go by that line.
+- Each channel gets the highest-scoring version that fits, of those that the marks and needs allow. Of
+  two with the same score, it gets the shorter. If none fits, it gets the shortest.
+- Mending changes nothing but spaces, tabs, commas and line breaks. It leaves those alone too, except
+  at an omission, just inside a phrase's brackets, around a `|` and at the notice's ends.
+- Words that were typed apart stay apart. The proof leaves out a space in these places:
+  - Around a `|`, or in the middle of a phrase that's left out.
+  - Straight after an opening bracket or a quote.
+  - Straight before a quote, a closing bracket or one of `. ! ? : ; …`, unless a letter or digit is
+    typed straight after that mark. One that starts an optional phrase doesn't count.
+- Just the channels that `--one-line` names are put on one line. If it names one that the run doesn't
+  have, no version is printed.
+- A one-line version is the mended text, with a bar or a space for its line breaks as described above,
+  and no other change. None of those line breaks is left. Unicode's line and paragraph separators
+  (U+2028, U+2029) aren't treated as line breaks, so pasted ones are still printed.
 - The list under a version has a line for each phrase that was left out or reworded, and no other.
   Phrases that are nested in a wording that isn't printed get no line of their own. A line ends with
   `(not for …)` just when its phrase has no wording for the channel.
-- With an exit code of 0 or 1, `--help` apart, the output is just the report. Each version is printed
-  unchanged, under a heading with its true length and score, or its exact excess. The code is 0 just
-  when every version fits.
+- With an exit code of 0 or 1, the output is just the report, unless you asked for `--help`. Each
+  version is printed under a heading with its true length and score, or its exact excess. The code is
+  0 just when every version fits.
+
+In all of these, a length is the number of Unicode code points that are printed, including any line
+breaks and bars. A phone carrier may count differently: one curly quote or emoji can cut a text message
+from 160 characters to 70.
 
 **Where the proofs stop.** These are only tested:
 - Which spaces and commas mending leaves at an omission, and beside brackets, quotes and periods.
-  "Best" and "shortest" are proved of the versions as the program mends them.
+  "Highest-scoring" and "shortest" are proved of the versions as the program mends them.
 - Telling that a left-out phrase such as `, rear door` has to leave a space behind.
 - Telling an abbreviation's period from a sentence's end, and finding the letter or digit that's typed
   after a punctuation mark, as at the start of a required phrase.
 - That a no-break space beside a phrase becomes a plain one, and that one elsewhere doesn't.
-- Each listed phrase's line number, and putting its text on one line.
+- The line number and the quoted words in each line of the left-out list.
 - That a notice with no mistake is accepted, that one with a mistake is refused, and the messages.
-  That includes a mark that's misplaced, or names an unknown channel.
-- That a costly notice is refused in time, the line in that message, and which needs a channel counts.
-- That `--one-line` doesn't change which of two equally good versions another channel gets.
-- Reading `--limit`, `--one-line` and the file. That includes accepting a name that the run has, and
-  the message for one that it doesn't.
+  Mistakes include a misplaced mark, an unknown channel, and a control character.
+- The rest of the limit on needs: that a list of 16 is answered, that a costlier notice is refused in
+  time, the line in that message, and which needs a channel counts.
+- That `--one-line` doesn't change which of two equally good versions another channel gets. Near the
+  limit on needs, the option can get the whole notice refused.
+- The default limits, and reading `--limit`, `--one-line` and the file. That includes accepting a name
+  that the run has, and the message for one that it doesn't.
 - That a run ends without crashing. The proofs are about runs that finish, and say nothing of time or
   memory.
 

@@ -57,3 +57,70 @@ The likeliest to matter come first.
 10. **Some refusals blame the wrong thing.** `[1 #st.mary: a]`, `[1 #रोटी: a]` and
     `[1 only @text, @flyer: a]` all get "a score is followed by a colon and a space". README.md doesn't
     say which characters a name may have.
+
+## 2027-01-07, at 79b6457 (a second look)
+**Two bugs found,** both in mending beside a closing quote or bracket. Each garbles the punctuation and
+exits with 0. Neither loses a word or gives a false length. All below was seen in the built program.
+
+### Bugs
+**1. Mending puts a space inside a closing quote, and can then lose the space after it.** This takes a
+quotation whose last phrase is left out, with the comma inside the quotes, as is usual in the US.
+
+| Notice | Limit | It prints | Right |
+|-|-|-|-|
+| `Ask for "Fresh Start [1: Pantry],"[9:  and] sign in.` | 38 | `Ask for "Fresh Start, "and sign in.` | `Ask for "Fresh Start," and sign in.` |
+| `Ask for "Fresh Start [1: Pantry]," then sign in.` | 40 | `Ask for "Fresh Start, " then sign in.` | `Ask for "Fresh Start," then sign in.` |
+
+- In the first, the space that was typed before `and` is gone, and the quote seems to open on the wrong
+  word. README.md says that such a space stays, unless it follows an *opening* quote. This one closes,
+  and the full version prints it that way.
+- In the second, no space was typed between the comma and the quote. NOTES.md's rule allows this one to
+  the letter, since the quote doesn't come "straight after" the phrase, but no owner would want it.
+  At a limit of 36, where the right version fits, the program says TOO LONG and exits with 1.
+- Curly quotes get the stray space too: `“Fresh Start, ” then`.
+
+**2. A comma is moved up to a sentence that ends inside a bracket or a quote.**
+
+| Notice | Limit | It prints | Right |
+|-|-|-|-|
+| `Use Grace Hall. (The front door is shut.) [1: If you can], bring a bag.` | 60 | `Use Grace Hall. (The front door is shut.), bring a bag.` | `Use Grace Hall. (The front door is shut.) bring a bag.` |
+| `Our motto is “All are welcome!” [1: As always], no ID is needed.` | 55 | `Our motto is “All are welcome!”, no ID is needed.` | `Our motto is “All are welcome!” no ID is needed.` |
+
+- NOTES.md says that a comma from after the omission isn't moved up to a sentence's end. By README.md's
+  rule this period ends one, since the phrase starts with a capital. Without the parentheses, the comma goes.
+- At a limit of 54, where the first's right version fits, the program says TOO LONG and exits with 1.
+- Straight quotes do the same. `Sat (10 a.m.) [1: sharp], Grace Hall` keeps its comma, and that's right.
+
+### What was tried
+- About 150 notices by hand: punctuation on either side of a quote or bracket, emoji, emoticons, prices,
+  links, later wordings beside numbers, invisible characters, and text that looks like a heading.
+- 3,000 random notices of ordinary sentences, half with CR LF, in 18,000 shortened versions. Each full
+  version was as typed, and each left-out list had the right words and line numbers. A search of the
+  versions for stray spaces and commas turned up the two bugs, case 13, and nothing else.
+- Input, output and a named pipe that stall for 100 s or more, non-blocking pipes, a character split
+  between writes, a terminal, signals while reading and searching, and about 35 odd command lines.
+- About 25 large or costly notices: 300,000 required phrases, 10,000 wordings in one phrase, 30,000 needs
+  on one phrase, 2,000 channels, and the largest limit. README.md's figures for lists of 16 and 17 hold.
+
+### For the owner to decide
+These follow README.md or NOTES.md, but could hurt a user. They go on from the first review's ten.
+
+11. **A shorter wording can join two numbers.** `Open Jan 9{2: , 10am to 1pm | 1:  10-1}` shrinks to
+    `Open Jan 910-1`, with exit code 0. The extra space that works in a first wording is padding in a later
+    one, and a space before the bracket would come before the comma. Should it stay between two numbers?
+12. **An apostrophe that starts a word can cost a later space.** `Open 'til 5. Ask for [1: the ]'$5 bag'.`
+    prints `Ask for the'$5 bag'.` even in full, since `'til` is taken to open a quotation. README.md shows
+    this limit only before an optional phrase.
+13. **Other commas are stranded,** as the rules on commas allow:
+    - `Ask for "Pat," [1: our manager], at the desk.` shrinks to `Ask for "Pat,", at the desk.`
+    - `Sat, [1: Jan 9] - Grace Hall` shrinks to `Sat, - Grace Hall`.
+    - `Free food! 🍎 [1: As always], no ID is needed.` shrinks to `Free food! 🍎, no ID is needed.`
+    - `Open today. [1: tcfb.org has more], call us.` shrinks to `Open today., call us.`
+14. **Needs that count as 6 have no limit, and can take gigabytes.** This 1.4 KB notice takes 157 s and
+    3.4 GB at the default limits, though it was built for the purpose. Write each of these six times, for N
+    from 1 to 6: `[N #sN needs #fN: Site.]`, `[N needs #fN: Early.]`, `[N #bN: Base.]`,
+    `[N needs #sN: Late.]` and `[N #fN needs #bN: Foot.]`. Put 40 of case 8's notes before the first `Late.`
+15. **A need on a required phrase, which is always met, can get a notice refused.** Take
+    examples/saturday.txt and then `translated_list 15`, with `{1 #hall: Grace Hall} {1 #sat: Sat}` between
+    the list's lines and `[1: Salón] [1: sáb.]` at the end. That's answered in 3 s. With `needs #hall` and
+    `needs #sat` on the last two, which rules out no version, it's refused for too many needs.

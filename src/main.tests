@@ -703,6 +703,51 @@ test "a version that fits as typed can be too long on one line" with scenarios {
   })
 }
 
+test "a space that starts a shorter wording keeps two numbers apart, and counts" with scenarios {
+  notice = "Open Jan 9\{2: , 10am to 1pm | 1:  10-1}\n"
+  with_tool(() => {
+    expect run_command("-l flyer=23 -l text=15 -l watch=14", input: notice) == CommandResult {
+      exit_code: 1,
+      stdout: """
+        == flyer: 23 of 23 characters, score 2 ==
+        Open Jan 9, 10am to 1pm
+        -- nothing left out --
+
+        == text: 15 of 15 characters, score 1 ==
+        Open Jan 9 10-1
+        -- left out --
+          line 1: "10am to 1pm" became "10-1"
+
+        == watch: TOO LONG. The shortest version is 1 character over the limit of 14 ==
+        Open Jan 9 10-1
+        -- left out --
+          line 1: "10am to 1pm" became "10-1"
+
+        """,
+    }
+  })
+}
+
+test "a space that starts a shorter wording is dropped where it's only padding" with scenarios {
+  notice = "Open Sat\{2: , 10am to 1pm | 1:  10-1} at \{2: Grace Hall | 1:   Hall} "
+    + "(\{2: rear door | 1:  rear})\{2: , 40 Elm St | 1:  , Elm St}. Get $1\{2: 0.00 | 1: 0}.\n"
+  with_tool(() => {
+    expect run_command("-l text=46", input: notice) == CommandResult {
+      stdout: """
+        == text: 46 of 46 characters, score 5 ==
+        Open Sat 10-1 at Hall (rear), Elm St. Get $10.
+        -- left out --
+          line 1: "10am to 1pm" became "10-1"
+          line 1: "Grace Hall" became "Hall"
+          line 1: "rear door" became "rear"
+          line 1: "40 Elm St" became "Elm St"
+          line 1: "0.00" became "0"
+
+        """,
+    }
+  })
+}
+
 // What README.md says is printed for a reading of the model's.
 fn section_for(name: Str, limit: Int, reading: model.Reading) -> Text {
   length = reading.text.char_count()

@@ -267,7 +267,12 @@ fn readings_of_phrase(marked: Marked) -> List<Reading> {
   var readings = List<Reading>()
   for index, option in marked.options {
     for inner in readings_of(option.items) {
-      text = inner.text.trim_chars(margin_marks)
+      text = if index == 0 {
+        inner.text.trim_chars(margin_marks)
+      } else {
+        as_margin(option.lead) + inner.text.trim_end_chars(margin_marks)
+      }
+
       reworded: List<Entry> = if index == 0 {
         []
       } else {

@@ -41,8 +41,8 @@ pub spec fn typed(text: [u8], count: Int) -> [Token] {
 
 pub spec fn starts_phrase(text: [u8]) -> Bool { text.first() is some('[' | '{') }
 
-// White space that starts a first wording stands before the bracket, and that of a later one is
-// padding.
+// White space that starts a first wording stands before the bracket, and that of a later one stays
+// in its wording.
 pub spec fn from_mark(text: [u8], count: Int) -> [Token] {
   decreases (text.size, 0)
 
@@ -51,8 +51,10 @@ pub spec fn from_mark(text: [u8], count: Int) -> [Token] {
   if mark is ']' | '}' { return [Token.close] + typed(rest, count) }
 
   body = typed_wording(rest, if mark == '|' { count } else { count + 1 })
-  wording = [Token.wording(heading_of(rest))] + without_lead(body)
-  if mark == '|' { wording } else { lead(body) + [Token.open(count, mark == '[')] + wording }
+  heading = [Token.wording(heading_of(rest))]
+  if mark == '|' { return heading + body }
+
+  lead(body) + [Token.open(count, mark == '[')] + heading + without_lead(body)
 }
 
 pub spec fn typed_wording(text: [u8], count: Int) -> [Token] {

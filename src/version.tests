@@ -228,3 +228,19 @@ test "punctuation still closes before any other phrase" {
     expect kept.starts_with("a b{mark}") and left_out.starts_with("a{mark}")
   }
 }
+
+test "white space that starts a later wording is printed just as a first wording's is" {
+  space = each("", " ", "  ", "\t", "\n", "\\\n ")
+  wording = each("10", "Sat", ", Sat", ".", ".5", "\"$5\"", "[1: b] c", "\{1:  10}")
+  for before in edges.map(edge => "9{edge}") + ["", "9[1: a]", "9, [1: a]", "9\{1: a }"] {
+    id = before.count("1:")
+    first = markup.parse("{before}\{1: {space}{wording}} end")
+    later = markup.parse("{before}\{1: ( | 1: {space}{wording}} end")
+    var selection = Map.of_pairs([(PhraseId(id), Size(0))])
+    if before.has('{') { selection[0] = 0 }
+    if wording.has('{') { selection[id + 1] = 0 }
+    expected = render(first, "text", selection).text
+    selection[id] = 1
+    expect render(later, "text", selection).text == expected
+  }
+}

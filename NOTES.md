@@ -16,8 +16,9 @@
 5. Mending changes only the spaces and commas beside an omission, and never runs two words together.
 6. The list under a version names every phrase that was left out or reworded, and no other.
 7. Two words that were typed with a space between them, inside a phrase's brackets or outside, never
-   run together in any version. These are the exceptions:
-   - White space around a `|` is always padding.
+   run together in any version. So an extra space that starts a wording keeps its words apart from the
+   word before, whichever wording is printed. These are the exceptions:
+   - White space just before a `|` is always padding.
    - A space in the middle of a left-out phrase goes with it, unless it parts two numbers or the
      phrase is an aside. So `Hall[1: way or porch,]Sat` shrinks to `HallSat`.
    - A space goes from before punctuation that's taken to close, even if a word then follows it. So
@@ -79,9 +80,9 @@
   - Where there are line breaks, the side that has more keeps them, and the next line keeps its
     indent. A comma ends a line only if it was written at the end of one.
 - White space that moves out of a nested phrase is read as if typed there. So it moves on through an
-  outer bracket that it touches, and it's padding if it lands beside a `|`.
+  outer bracket that it touches, and it's padding if it lands just before a `|`.
 - Where two runs of white space from inside brackets meet, they give one space, or the line breaks of
-  the run that has more.
+  the run that has more. That goes for the starts of a first wording and of the later one that's printed.
 - Such white space isn't padding just because there's more on the far side of an omission. The two
   are mended, so a line break that ends a left-out phrase still ends the line.
 - Punctuation isn't closing if a letter or digit is typed straight after it, as in `.5`. README.md

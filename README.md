@@ -79,9 +79,11 @@ One-line channels are searched apart from the others, so a run with both kinds t
   White space that starts the first wording, beyond the one space that follows the colon, is read as
   if it stood before the opening bracket, as in `Saturday[2:  and Sunday]`. Either way it stays when
   the phrase is reworded or left out, and counts toward the limit.
+- White space that starts a later wording, beyond the one space after its colon, counts when that
+  wording is printed. So `Jan 9{2: , 10am to 1pm | 1:  10-1}` shrinks to `Jan 9 10-1`.
 - Such white space is dropped where it's only padding: where there's white space already, at either
   end of the version, before a comma or closing punctuation, and after an opening bracket or quote.
-  Two that meet give one. White space around a `|`, or starting a later wording, is always padding.
+  Two that meet give one. White space just before a `|`, or between it and the score, is always padding.
 - Punctuation isn't closing if a letter or digit is typed straight after it, as in `.5`. The same goes
   where it's typed straight against a required phrase whose first wording, in full, starts with a
   letter or digit and has no white space to move out. So `Walk [1: about ].{2: 50 | 1: 5} mi` shrinks
@@ -176,8 +178,8 @@ Without channel marks, the exact limit depends only on the notice and its larges
 ## How it's checked
 **Proved**, for any notice whose marks are accepted and any limits:
 - The notice is read as it was typed. No text, phrase, wording, score or channel mark is lost or made
-  up, and white space inside a bracket moves out as described above. Each `needs` is tied to the phrase
-  it names. A no-break space or the like may become a plain one.
+  up. White space inside a bracket moves out, or stays in a later wording, as described above. Each
+  `needs` is tied to the phrase it names. A no-break space or the like may become a plain one.
 - A version is the unmarked text and the chosen wordings, each once, in order and word for word. Every
   required phrase is in it, unless it's nested in a wording that isn't printed.
 - A channel's version never has a wording that isn't for it. A phrase that's `always` for the channel
@@ -190,9 +192,10 @@ Without channel marks, the exact limit depends only on the notice and its larges
 - Each channel gets the highest-scoring version that fits, of those that the marks and needs allow. Of
   two with the same score, it gets the shorter. If none fits, it gets the shortest.
 - Mending changes nothing but spaces, tabs, commas and line breaks. It leaves those alone too, except
-  at an omission, just inside a phrase's brackets, around a `|` and at the notice's ends.
-- Words that were typed apart stay apart. The proof leaves out a space in these places:
-  - Around a `|`, or in the middle of a phrase that's left out.
+  at an omission, at a wording's ends and at the notice's ends.
+- Words that were typed apart stay apart, even by an extra space that starts a later wording. The proof
+  leaves out a space in these places:
+  - Just before a `|`, in a heading, or in the middle of a phrase that's left out.
   - Straight after an opening bracket or a quote.
   - Straight before a quote, a closing bracket or one of `. ! ? : ; …`, unless a letter or digit is
     typed straight after that mark. One that starts an optional phrase doesn't count.

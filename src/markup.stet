@@ -187,8 +187,9 @@ fn add_margin(edit parts: List<Part>, margin: Str) {
 
 fn is_margin(part: Part) -> Bool { part is :margin(_) }
 
-// Moves the margins that touch the phrase's brackets outside them, and drops those around a |.
+// Moves the margins that touch the phrase's brackets outside them, and drops those before a |.
 // One that came out of a nested phrase is treated alike, so it can move through several brackets.
+// A margin that starts a later wording stays there, since it counts only with that wording.
 fn with_margins_outside(take phrase: Phrase) -> List<Part> {
   proved require holds_its_ids(phrase)
   proved require every wording in phrase.wordings { have_text(wording.parts) }
@@ -203,7 +204,7 @@ fn with_margins_outside(take phrase: Phrase) -> List<Part> {
   for index, edit wording in phrase.wordings {
     invariant every at in 0..index {
       parsed_heading(phrase.wordings[at]) == parsed_heading(typed_wordings[at])
-        and parsed(phrase.wordings[at].parts) == core(parsed(typed_wordings[at].parts))
+        and parsed(phrase.wordings[at].parts) == left_inside(parsed(typed_wordings[at].parts), at)
     }
 
     invariant if index == 0 {
@@ -217,8 +218,10 @@ fn with_margins_outside(take phrase: Phrase) -> List<Part> {
     last = wording.parts.find_last_where(part => not is_margin(part)) else panic("it has words")
     proof margins_split_off(wording.parts, first, last)
     after = wording.parts.split_off(last + 1)
-    if index == 0 { before.extend(wording.parts[..first]) }
-    wording.parts.remove_range(0, first)
+    if index == 0 {
+      before.extend(wording.parts[..first])
+      wording.parts.remove_range(0, first)
+    }
   }
 
   proof same_wordings(phrase.wordings, typed_wordings)

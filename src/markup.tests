@@ -40,7 +40,7 @@ test "a line break or a tab isn't the space that follows the colon" {
   expect full("a[1:\tb]") == "a\tb"
 }
 
-test "white space around a | is padding, even from a nested phrase" {
+test "white space around a | isn't printed with the wording before it, even from a nested phrase" {
   expect full(`a{2: b | 1:  x}c`) == "abc"
   expect full(`a{2: {1: b }| 1: {1:  x}}c`) == "abc"
 }

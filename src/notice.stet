@@ -19,7 +19,7 @@ pub data Words { text: Text, next: Char? = none }
 pub type Part =
   | words(Words)
   | gap(Gap)
-  | margin(Gap)  // white space that was typed just inside a bracket of the phrase beside it
+  | margin(Gap)  // white space that was typed just inside a bracket, or that starts a later wording
   | phrase(Phrase)
 
 pub table MarkKind | word: Str {

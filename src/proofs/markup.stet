@@ -131,6 +131,11 @@ spec fn core(tokens: [Token]) -> [Token] {
   if has_core(tokens) { tokens[lead_size(tokens)..trail_start(tokens)] } else { [] }
 }
 
+// Only a phrase's first wording gives up its lead.
+spec fn left_inside(tokens: [Token], index: Int) -> [Token] {
+  if index == 0 { core(tokens) } else { tokens[..trail_start(tokens)] }
+}
+
 // What has been parsed, followed by what's to come. Only then is it known where its trail goes.
 spec fn continued(tokens: [Token], later: [Token]) -> [Token] {
   opaque
@@ -148,13 +153,14 @@ spec fn is_wording_of(wording: Wording, text: [u8], count: Int, later: [Token]) 
 // A phrase's tokens as far as its closing bracket.
 spec fn opened(id: Int, is_optional: Bool, wordings: [Wording]) -> [Token] {
   first = wordings.first() else return []
-  lead(parsed(first.parts)) + [Token.open(id, is_optional)] + cores(wordings)
+  lead(parsed(first.parts)) + [Token.open(id, is_optional)] + insides(wordings)
 }
 
-spec fn cores(wordings: [Wording]) -> [Token] {
-  wordings.flat_map(
-    wording => [Token.wording(parsed_heading(wording))] + core(parsed(wording.parts))
-  )
+spec fn insides(wordings: [Wording]) -> [Token] {
+  last = wordings.last() else return []
+  insides(wordings[..wordings.size - 1])
+    + [Token.wording(parsed_heading(last))]
+    + left_inside(parsed(last.parts), wordings.size - 1)
 }
 
 spec fn last_trail(wordings: [Wording]) -> [Token] {
@@ -237,12 +243,6 @@ proof fn reads_a_phrase(earlier: [Token], phrase: Phrase, later: [Token]) {
   continued_twice(earlier, tokens, later)
 }
 
-proof fn lead_comes_off(tokens: [Token], later: [Token]) {
-  require has_core(tokens)
-  claim lead(continued(tokens, later)) == lead(tokens)
-  claim without_lead(continued(tokens, later)) == core(tokens) + moved_out(trail(tokens), later)
-}
-
 proof fn first_wording_opens(text: [u8], id: Int, wording: Wording, later: [Token]) {
   require transcript.starts_phrase(text) and is_wording_of(wording, text[1..], id + 1, later)
   claim from_mark(text, id)
@@ -264,7 +264,6 @@ proof fn next_wording_follows(
     == opened(id, is_optional, wordings + [wording])
       + moved_out(last_trail(wordings + [wording]), later)
 
-  lead_comes_off(parsed(wording.parts), later)
   prove (['|'] + after_bar)[1..] == after_bar
 }
 
@@ -300,6 +299,7 @@ proof fn margins_split_off(parts: [Part], first: Size, last: Size) {
   require every at, part in parts { first <= at <= last or part is :margin(_) }
   claim parsed(parts[..first]) == lead(parsed(parts))
   claim parsed(parts[first..last + 1]) == core(parsed(parts))
+  claim parsed(parts[..last + 1]) == parsed(parts)[..trail_start(parsed(parts))]
   claim parsed(parts[last + 1..]) == trail(parsed(parts))
 
   middle = parsed(parts[first..last + 1])
@@ -315,10 +315,14 @@ proof fn same_wordings(trimmed: [Wording], wordings: [Wording]) {
   require trimmed.size == wordings.size
   require every at, wording in wordings {
     parsed_heading(trimmed[at]) == parsed_heading(wording)
-      and parsed(trimmed[at].parts) == core(parsed(wording.parts))
+      and parsed(trimmed[at].parts) == left_inside(parsed(wording.parts), at)
   }
 
   claim trimmed.flat_map(
     wording => [Token.wording(parsed_heading(wording))] + parsed(wording.parts)
-  ) == cores(wordings)
+  ) == insides(wordings)
+
+  if wordings.size > 0 {
+    same_wordings(trimmed[..trimmed.size - 1], wordings[..wordings.size - 1])
+  }
 }

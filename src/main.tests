@@ -748,6 +748,52 @@ test "a space that starts a shorter wording is dropped where it's only padding" 
   })
 }
 
+test "a limit whose name is a slip for one in a mark is refused" with scenarios {
+  with_tool(() => {
+    expect run_command("-l Text=20", input: "Food. [9: No ID.] [1 always @text: Reply STOP.]\n")
+      == CommandResult {
+        exit_code: 2,
+        stderr: "shrink: this run has a channel named \"Text\", but the notice's marks say @text\n",
+      }
+  })
+}
+
+test "a mark that's a slip for a limit's name is refused with both spellings" with scenarios {
+  with_tool(() => {
+    expect run_command("-l Radio=20", input: "Food. [1 always @radio: Reply STOP.]\n")
+      == CommandResult {
+        exit_code: 2,
+        stderr: "shrink: line 1, column 17: no channel is named @radio, "
+          + "but this run has \"Radio\"\n",
+      }
+  })
+}
+
+test "a limit is accepted if a mark names it exactly, or none names one like it" with scenarios {
+  notice = "Food. [9: No ID.] [1 always @text @Radio: Reply STOP.]\n"
+  with_tool(() => {
+    expect run_command("-l Radio=20 -l Banner=20 -l sms=20", input: notice) == CommandResult {
+      stdout: """
+        == Radio: 17 of 20 characters, score 1 ==
+        Food. Reply STOP.
+        -- left out --
+          line 1: "No ID."
+
+        == Banner: 12 of 20 characters, score 9 ==
+        Food. No ID.
+        -- left out --
+          line 1: "Reply STOP."
+
+        == sms: 12 of 20 characters, score 9 ==
+        Food. No ID.
+        -- left out --
+          line 1: "Reply STOP."
+
+        """,
+    }
+  })
+}
+
 // What README.md says is printed for a reading of the model's.
 fn section_for(name: Str, limit: Int, reading: model.Reading) -> Text {
   length = reading.text.char_count()

@@ -97,6 +97,17 @@ pub fn fit(marked: Notice, channels: [Channel]) -> List<Outcome> {
     }
   }
 
+  // No channel escapes the marks that were meant for it by a slip in its name.
+  claim if succeeds {
+    every target in channels {
+      every name: Text {
+        if notice.is_in_a_mark(marked.parts, name) and channel.looks_like(target.name, name) {
+          notice.is_in_a_mark(marked.parts, target.name)
+        }
+      }
+    }
+  }
+
   // Needs are only called impossible if the notice has no version at all, and no channel marks.
   claim if fails ImpossibleNeeds(_) {
     not notice.names_a_channel(marked.parts)

@@ -153,6 +153,16 @@ pub spec fn names_a_channel(parts: [Part]) -> Bool {
   }
 }
 
+// Some mark, on any wording at any depth, has exactly this name.
+pub spec fn is_in_a_mark(parts: [Part], channel: Str) -> Bool {
+  any part in parts {
+    part is :phrase(phrase) and any wording in phrase.wordings {
+      (any mark in wording.marks { mark.channel == channel })
+        or is_in_a_mark(wording.parts, channel)
+    }
+  }
+}
+
 pub fn has_channel_marks(parts: [Part]) -> Bool {
   claim result == names_a_channel(parts)
 

@@ -61,6 +61,10 @@
   wording that no channel of this run would print. Naming a channel twice in one mark is no mistake.
 - A mark may name text, banner or flyer in a run that doesn't print that channel. A `--limit` whose
   name isn't spelled like a phrase's, such as `big sign`, can't be named in a mark.
+- A `--limit` name that's a slip for one in a mark is refused even if another `--limit` has the mark's
+  spelling. A no-break space or the like at the name's ends counts as a space. Mistakes in the notice
+  are reported before it, and needs after.
+- The message for a mark's unknown channel also gives any channel of the run that it's a slip for.
 - A phrase that's `always` for a channel that none of its wordings is for isn't a mistake in itself.
   It's refused only if that leaves a channel of this run with no version.
 - CR LF is one line break. A byte-order mark, and white space at the notice's ends, are dropped.

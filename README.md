@@ -143,6 +143,9 @@ ordinary text. This opt-out line is in every text message, however tight, and in
 - A mark can name text, banner, flyer or a channel that `--limit` gives in this run, exactly as it's
   spelled. Any other name is refused. So is a mark that has no channel, is repeated or is out of
   order, a wording with both `only` and `not`, and `always` on a required phrase or a later wording.
+- A `--limit` name that no mark names exactly is refused if it differs from a name in a mark only in
+  capitals (A to Z) or in spaces at its ends, as `Text` does from `@text`. No other slip is caught. With
+  `--limit sms=160` or `--limit txt=160`, the marks for `@text` don't apply, so the opt-out line can go.
 
 A notice with any of these marks is searched once for each channel, so the channels' times add up.
 
@@ -184,6 +187,7 @@ Without channel marks, the exact limit depends only on the notice and its larges
   required phrase is in it, unless it's nested in a wording that isn't printed.
 - A channel's version never has a wording that isn't for it. A phrase that's `always` for the channel
   is in it, even if that makes it too long, unless it's nested in a wording that isn't printed.
+- No version is printed if a channel that no mark names exactly looks like one that a mark does name.
 - No phrase appears without the phrases that it needs, though they may be in a shorter wording.
 - A notice is said to have no version only if its marks and needs allow none. If a channel is named,
   it's the first of the run that has none.
@@ -225,6 +229,7 @@ from 160 characters to 70.
 - The line number and the quoted words in each line of the left-out list.
 - That a notice with no mistake is accepted, that one with a mistake is refused, and the messages.
   Mistakes include a misplaced mark, an unknown channel, and a control character.
+- Telling that two channels' names look alike.
 - The rest of the limit on needs: that a list of 16 is answered, that a costlier notice is refused in
   time, the line in that message, and which needs a channel counts.
 - That `--one-line` doesn't change which of two equally good versions another channel gets. Near the

@@ -24,6 +24,9 @@ pub data ImpossibleNeeds {}
 // The marks and needs leave this channel no version of any length.
 pub data NoVersion { channel: Text }
 
+// No mark names this channel exactly, but one nearly does, and was probably meant for it.
+pub data MisspelledChannel { channel: Text, in_mark: Text }
+
 // So many needs span one place that the search is too costly. One of them is typed on this line.
 pub data TooManyNeeds { line: Int }
 
@@ -75,6 +78,16 @@ spec fn has_no_version(marked: Notice, name: Str) -> Bool {
   every selection: Selection { not is_allowed(marked, name, selection) }
 }
 
+spec fn has_no_slip(marked: Notice, channels: [Channel]) -> Bool {
+  every target in channels {
+    every name: Text {
+      if notice.is_in_a_mark(marked.parts, name) and channel.looks_like(target.name, name) {
+        notice.is_in_a_mark(marked.parts, target.name)
+      }
+    }
+  }
+}
+
 pub fn fit(marked: Notice, channels: [Channel]) -> List<Outcome> {
   proved require marked.is_well_numbered()
   claim if succeeds { result.map(outcome => outcome.channel) == channels }
@@ -98,15 +111,8 @@ pub fn fit(marked: Notice, channels: [Channel]) -> List<Outcome> {
   }
 
   // No channel escapes the marks that were meant for it by a slip in its name.
-  claim if succeeds {
-    every target in channels {
-      every name: Text {
-        if notice.is_in_a_mark(marked.parts, name) and channel.looks_like(target.name, name) {
-          notice.is_in_a_mark(marked.parts, target.name)
-        }
-      }
-    }
-  }
+  claim if succeeds { has_no_slip(marked, channels) }
+  claim if fails MisspelledChannel(_) { not has_no_slip(marked, channels) }
 
   // Needs are only called impossible if the notice has no version at all, and no channel marks.
   claim if fails ImpossibleNeeds(_) {
@@ -126,6 +132,7 @@ pub fn fit(marked: Notice, channels: [Channel]) -> List<Outcome> {
 
   claim if crowding.are_cheap(marked.dependencies) { never fails TooManyNeeds(_) }
 
+  refuse_slips(marked, channels)
   if notice.has_channel_marks(marked.parts) { return channels.map(each => fit_alone(marked, each)) }
 
   as_typed = shared_contenders(marked, channels, :as_typed)
@@ -143,6 +150,21 @@ pub fn fit(marked: Notice, channels: [Channel]) -> List<Outcome> {
 
     Outcome { channel: each, version: version_for(marked, contenders, each) }
   })
+}
+
+fn refuse_slips(marked: Notice, channels: [Channel]) {
+  claim succeeds == has_no_slip(marked, channels)
+
+  names = notice.channels_in_marks(marked.parts)
+  for target in channels {
+    if names.has(target.name) { continue }
+
+    for in_mark in names {
+      if channel.looks_like(target.name, in_mark) {
+        fail MisspelledChannel { channel: target.name, in_mark }
+      }
+    }
+  }
 }
 
 // Without marks, the channels that have one layout differ only in length, so one search serves them

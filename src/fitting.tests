@@ -210,6 +210,24 @@ test "impossible needs name a channel if the notice has a mark anywhere" {
   expect texts_in(source, ["flyer", "text"]) fails NoVersion { channel: "flyer" }
 }
 
+test "a slip in a channel's name is refused, whatever the mark is and wherever it is" {
+  name = each("Text", "TEXT", " text", "Text ")
+  source = each(
+    "Go [1 always @text: a]",
+    "Go [1 only @flyer @text: a]",
+    "Go [2: a | 1 not @text: b]",
+    "Go [2: a | 1 only @flyer: b [1 not @text: c]]",
+  )
+
+  expect texts_in(source, ["text", name]) fails MisspelledChannel { channel: name, in_mark: "text" }
+}
+
+test "names that differ only in capitals are two channels if the marks name both" {
+  source = "Go [1 only @text: a] [1 only @Text: b]"
+  expect texts_in(source, ["text", "Text"]) == ["Go a", "Go b"]
+  expect texts_in("Go [1 only @Text: b]", ["Text", "text"]) fails MisspelledChannel { .. }
+}
+
 fn one_line_at(source: Str, limit: channel.Limit) -> Outcome {
   fit(markup.parse(source), [Channel { name: "banner", limit, layout: :one_line }])[0]
 }

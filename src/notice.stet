@@ -176,6 +176,21 @@ pub fn has_channel_marks(parts: [Part]) -> Bool {
   false
 }
 
+pub fn channels_in_marks(parts: [Part]) -> Set<Text> {
+  claim every name: Text { result.has(name) == is_in_a_mark(parts, name) }
+
+  var names = Set<Text>()
+  for part in parts {
+    :phrase(phrase) = part else continue
+    for wording in phrase.wordings {
+      names.extend(wording.marks.map(mark => mark.channel))
+      names.add_all(channels_in_marks(wording.parts))
+    }
+  }
+
+  names
+}
+
 // A phrase that can't appear in a channel needs nothing there, and its needs would only slow the
 // search.
 pub fn Notice.with_needs_for(self, channel: Str) -> Notice {

@@ -794,6 +794,30 @@ test "a limit is accepted if a mark names it exactly, or none names one like it"
   })
 }
 
+test "no space gets inside a closing quote after a comma, and the one after it stays"
+    with scenarios {
+  notice =
+    "Ask for \"Fresh Start [1: Pantry],\"[9:  and] sign in.\nSay “Hello [1: there],” then sit.\n"
+  with_tool(() => {
+    expect run_command("-l flyer=71 -l text=58", input: notice) == CommandResult {
+      stdout: """
+        == flyer: 71 of 71 characters, score 11 ==
+        Ask for "Fresh Start Pantry," and sign in.
+        Say “Hello there,” then sit.
+        -- nothing left out --
+
+        == text: 58 of 58 characters, score 9 ==
+        Ask for "Fresh Start," and sign in.
+        Say “Hello,” then sit.
+        -- left out --
+          line 1: "Pantry"
+          line 2: "there"
+
+        """,
+    }
+  })
+}
+
 // What README.md says is printed for a reading of the model's.
 fn section_for(name: Str, limit: Int, reading: model.Reading) -> Text {
   length = reading.text.char_count()

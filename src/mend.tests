@@ -137,6 +137,33 @@ test "no space is left inside a quotation, whatever leads up to it" {
   }
 }
 
+test "no white space is left before a closing quote or bracket that was typed with none" {
+  (open, close) = each(quote_pairs[..5] + [("(", ")"), ("[", "]"), ("\{", "}")])
+  last = each("", "a", "a.", "a!", "a:", "a—", "(a)")
+  for gap in ["", " ", ",", ", ", "\t", "\n", ",\n  ", "~", "^", " _, "] {
+    for end in ["_", "_,", "_~,", "_,~", "_, _,"] {
+      for after in [" now", "~now", "_ now", "~_now"] {
+        printed = mended("say {open}{last}{gap}{end}{close}{after}")
+        start = "say {open}{last}"
+        expect printed == "{start}{close} now" or printed == "{start},{close} now"
+      }
+    }
+  }
+}
+
+test "a comma before a closing quote is kept as it is before a word" {
+  expect mended(each(`"a _,"`, `"a, _,"`, "\"a\n_,\"")) == `"a,"`
+  expect mended(`"a! _,"`) == `"a!"`
+  expect mended(`"a.m., _,"`) == `"a.m.,"`
+}
+
+test "a space is still left before a quote that opens, or that was typed after one" {
+  expect mended(`say _,"hi"`) == `say, "hi"`
+  expect mended(`say _,"$5"`) == `say, "$5"`
+  expect mended("say _,“hi”") == "say, “hi”"
+  expect mended(`"a _, "`) == `"a, "`
+}
+
 expect mended(`say "a 'b~' c~".`) == `say "a 'b' c".`
 expect mended("the kids~' table") == "the kids' table"
 

@@ -12,6 +12,7 @@
 pub const margin_marks = ascii_set("~^")
 const omission_marks = ascii_set("_=+")
 const run_marks = ascii_set(" \t\n,_=+&~^/@%")
+const closers = `)]}”"'`
 
 pub fn as_margin(space: Str) -> Text { space.replace(" ", "~").replace("\n", "^") }
 
@@ -68,11 +69,22 @@ fn mended_run(before: Str, run: Str, after: Str, nesting: Nesting) -> Text {
   last = before[before.size - 1]
   is_abbreviation = last == '.' and run[..run.find_in_or_end(omission_marks)].has('&')
   follows_word = is_abbreviation or (not nesting.just_opened and not ".:-".has(last))
+  is_comma_inside = sides[sides.size - 1] == ","
+    and closers.contains("{char_at(after, 0) else ' '}")
+    and needs_no_margin(after, nesting.open_quotes)
   if sides.find_where(side => side.has('\n')) is some(first) {
     has_comma = sides[first].cut('\n').0.has(',') and (first == 0 or follows_word)
+    if is_comma_inside {
+      return if has_comma or follows_word { "," } else { "" }
+    }
+
     breaks = "\n".repeat(sides.map(side => side.count("\n")).max() else 0)
     indent = (sides.last_where(side => side.has('\n')) else "").cut_last('\n').1 else ""
     return if has_comma { ",{breaks}{indent}" } else { "{breaks}{indent}" }
+  }
+
+  if is_comma_inside {
+    return if sides[0].has(',') or follows_word { "," } else { "" }
   }
 
   all = sides.join("")

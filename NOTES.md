@@ -76,6 +76,9 @@
   become one space, with one comma if there was any, except that:
   - None are left at the notice's ends, just inside an opening bracket or quote, or before closing
     punctuation that came straight after the omitted phrase.
+  - No white space, not even a line break, is left before a closing quote or bracket if just a comma
+    was typed between it and the omitted phrase. A straight quote counts if it ends a quotation or
+    plainly opens none, so `say [1: it],"$5"` gives `say, "$5"`.
   - No space is added where there was none, so `4,[1: 7],9` gives `4,9`. The space that an aside
     leaves doesn't go after a dash or a colon, or before punctuation other than the start of `$5`,
     `€5`, `£5`, `#5` or `.5`.

@@ -97,6 +97,8 @@ One-line channels are searched apart from the others, so a run with both kinds t
 - Only spaces, commas and emptied lines are mended. Put a sentence's period inside its brackets, and
   both commas of an aside, as in `The van[1: , run by volunteers,] stops here.` The comma after a
   list's first item goes inside too, as in `We have [1: eggs,] milk and tea.`
+- Where a left-out phrase is followed straight by a comma and then a closing quote or bracket, no white
+  space is left inside that, so `"Fresh Start [1: Pantry]," he said` shrinks to `"Fresh Start," he said`.
 - A period is taken for an abbreviation's if the first phrase that's left out after it, with its first
   wording in full, starts with a comma, or its first letter or digit is a lowercase letter. Commas are
   then mended as after any word, so `10 a.m. [1: sharp], Grace Hall` shrinks to `10 a.m., Grace Hall`.

@@ -174,9 +174,14 @@ fn Mender.add_words(edit self, words: Words) -> Gap {
   }
 
   is_closing = starts_with_closing(words)
-  if not is_closing or @may_open_quotation(words) { @keep_margin() }
+  surely_closes = is_closing and not @may_open_quotation(words)
+  if not surely_closes { @keep_margin() }
 
   var gap: Gap = if @ends_in_omission() and is_closing { "" } else { @pending_gap() }
+  if @ends_in_omission_and_comma() and surely_closes and is_closer(first_char(words.text)) {
+    gap = if @ending is :word or gap.has(',') { "," } else { "" }
+  }
+
   if gap.is_empty() and @omits_space_before(words) { gap = " " }
 
   self = Mender {
@@ -244,6 +249,8 @@ fn Mender.follow(edit self, printed: Str, next: Char?) {
 
 fn Mender.ends_in_omission(self) -> Bool { @before_omission is not none and @gap.is_empty() }
 
+fn Mender.ends_in_omission_and_comma(self) -> Bool { @before_omission is not none and @gap == "," }
+
 fn Mender.pending_gap(self) -> Gap {
   if @before_omission is some(before) { close_up(@ending, before, @gap) } else { @gap }
 }
@@ -287,9 +294,12 @@ fn starts_with_closing(words: Words) -> Bool {
 
   var rest: Str = words.text
   first = rest.next_char() else return false
-  if not `.!?:;…)]}”’»"'`.contains("{first}") { return false }
+  if first is not '.' | '!' | '?' | ':' | ';' | '…' and not is_closer(first) { return false }
   not is_letter_or_digit(first_char(rest) else words.next)
 }
+
+// A closing bracket, or a quote that may be a closing one.
+fn is_closer(char: Char?) -> Bool { char is some(')' | ']' | '}' | '”' | '’' | '»' | '"' | '\'') }
 
 fn is_digit(char: Char?) -> Bool { char is some(c) and unicode.is_digit(c) }
 

@@ -818,6 +818,29 @@ test "no space gets inside a closing quote after a comma, and the one after it s
   })
 }
 
+test "no comma moves up to a sentence that ends inside a bracket or a quote" with scenarios {
+  notice = "(The front door is shut.) [1: If you can], bring a bag.\n"
+    + "We say \"Welcome!\" [1: As always], no ID.\n"
+    + "Sat (10 a.m.) [1: sharp], Grace Hall\nFree food (no ID!) [1: for all], tea too\n"
+  with_tool(() => {
+    expect run_command("-l text=117", input: notice) == CommandResult {
+      stdout: """
+        == text: 117 of 117 characters, score 0 ==
+        (The front door is shut.) bring a bag.
+        We say "Welcome!" no ID.
+        Sat (10 a.m.), Grace Hall
+        Free food (no ID!), tea too
+        -- left out --
+          line 1: "If you can"
+          line 2: "As always"
+          line 3: "sharp"
+          line 4: "for all"
+
+        """,
+    }
+  })
+}
+
 // What README.md says is printed for a reading of the model's.
 fn section_for(name: Str, limit: Int, reading: model.Reading) -> Text {
   length = reading.text.char_count()

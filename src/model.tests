@@ -56,7 +56,7 @@ const words = [
 const joints = [
   " ", " ", " ", ", ", ", ", ",", ". ", "  ", "\t", "", "", "", "\n", ",\n", "\n\n", "\n  ", ": ",
   " (", ") ", " \"", "\" ", " '", "' ", " “", "” ", " - ", ".", "'", " \n\t\n", ", \n", "\n, ",
-  ",\"", ",\" ", ",” ", ",) ",
+  ",\"", ",\" ", ",” ", ",) ", "! ", ".) ", "!\" ", "?”) ", ")",
 ]
 
 const starts = ["", "", "", "", ", ", ",", "(", "\""]

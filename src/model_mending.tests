@@ -67,8 +67,12 @@ fn mended_run(before: Str, run: Str, after: Str, nesting: Nesting) -> Text {
   if sides[sides.size - 1].is_empty() and starts_with_closing(after) { return "" }
 
   last = before[before.size - 1]
-  is_abbreviation = last == '.' and run[..run.find_in_or_end(omission_marks)].has('&')
-  follows_word = is_abbreviation or (not nesting.just_opened and not ".:-".has(last))
+  follows_word = if may_end_sentence(before) {
+    run[..run.find_in_or_end(omission_marks)].has('&')
+  } else {
+    not nesting.just_opened and not "!?:-".has(last)
+  }
+
   is_comma_inside = sides[sides.size - 1] == ","
     and closers.contains("{char_at(after, 0) else ' '}")
     and needs_no_margin(after, nesting.open_quotes)
@@ -94,9 +98,16 @@ fn mended_run(before: Str, run: Str, after: Str, nesting: Nesting) -> Text {
 
   is_fraction_next = after[0] == '.' and char_at(after, 1) is some('0'..='9' | '%')
   is_word_next = is_letter_or_digit(char_at(after, 0)) or after[0] == '$' or is_fraction_next
-  is_parted_by_aside = run.has('=') and (follows_word or last == '.') and is_word_next
+  is_parted_by_aside =
+    run.has('=') and not nesting.just_opened and not ":-".has(last) and is_word_next
   are_two_numbers = run.has('+') and last.is_digit() and after[0].is_digit()
   if all.is_empty() and not is_parted_by_aside and not are_two_numbers { "" } else { " " }
+}
+
+// Straight after a sentence's mark, even “ is a closing quote.
+fn may_end_sentence(text: Str) -> Bool {
+  mark = text.char_list().last_where(c => not "{closers}“".contains("{c}"))
+  mark == '.' or (mark is some('!' | '?') and not text.ends_with("!") and not text.ends_with("?"))
 }
 
 // A margin is padding before a comma and beside white space, so only one that ends the side counts.
@@ -119,7 +130,7 @@ fn needs_no_margin(after: Str, open_quotes: Set<Char>) -> Bool {
 }
 
 fn starts_with_closing(text: Str) -> Bool {
-  char_at(text, 0) is some('.' | ':' | ')' | ']' | '}' | '”' | '"' | '\'')
+  char_at(text, 0) is some('.' | '!' | '?' | ':' | ')' | ']' | '}' | '”' | '"' | '\'')
     and not goes_on_as_word(char_at(text, 1))
 }
 

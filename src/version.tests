@@ -192,6 +192,41 @@ test "no comma moves up to other punctuation, whatever is left out" {
   }
 }
 
+const enclosures = [
+  ("(", ")"),
+  ("\\[", "\\]"),
+  ("\\\{", "\\}"),
+  ("\"", "\""),
+  ("'", "'"),
+  ("“", "”"),
+  ("‘", "’"),
+  ("«", "»"),
+  ("„", "“"),
+  ("(\"", "\")"),
+]
+
+// Returns what's printed after some text that ends with a closing quote or bracket.
+fn printed_after_closing(enclosed: Str, rest: Str) -> Text {
+  start = printed_after("", enclosed)
+  printed_after("", enclosed + rest).trim_prefix(start)
+}
+
+test "after a sentence's mark and any closers, commas are mended as after a period" {
+  (open, close) = each(enclosures)
+  end = each(".", "!", "?", "...", ". [1: Do.]", ".[1: , a]", "![1:  a]", "[1:  a]?")
+  for rest in ["a", ", A", "A", "4th"].flat_map(first => with_every_gap(first)) {
+    expect printed_after_closing("{open}Come{end}{close}", rest) == printed_after("Come.", rest)
+  }
+}
+
+test "after any other closing quote or bracket, commas are mended as after a word" {
+  (open, close) = each(enclosures)
+  end = each("", ";", "…", ".,", ". Now", "[1: !]")
+  for rest in with_every_gap("A") {
+    expect printed_after_closing("{open}Come{end}{close}", rest) == printed_after("Come", rest)
+  }
+}
+
 // Returns the versions in which the notice's first phrase is kept and left out.
 fn with_and_without_first(source: Str) -> List<Text> {
   marked = markup.parse(source)

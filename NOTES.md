@@ -83,7 +83,9 @@
     leaves doesn't go after a dash or a colon, or before punctuation other than the start of `$5`,
     `€5`, `£5`, `#5` or `.5`.
   - A comma from after the omission isn't moved up to a sentence's end, a colon, a dash or the like.
-    README.md says when a period is taken for an abbreviation's. The last of `...` is a period too.
+    README.md says when a sentence is taken to have ended. The last of `...` is a period too, but `…`
+    before a closing quote or bracket ends none. A mark is straight before such a closer if it's printed
+    so, as in `(It's shut. [1: Sorry.])` without its phrase.
   - Where there are line breaks, the side that has more keeps them, and the next line keeps its
     indent. A comma ends a line only if it was written at the end of one.
 - White space that moves out of a nested phrase is read as if typed there. So it moves on through an

@@ -104,6 +104,10 @@ One-line channels are searched apart from the others, so a run with both kinds t
   then mended as after any word, so `10 a.m. [1: sharp], Grace Hall` shrinks to `10 a.m., Grace Hall`.
   Any other period ends a sentence, so `40 Elm St. [1: Suite 4], Springfield` loses its comma. Write
   `40 Elm St.[1: , Suite 4], Springfield` to keep it.
+- Where `.`, `!` or `?` is followed straight by closing quotes or brackets, the left-out phrase decides in
+  the same way. So `(It's shut.) [1: If so], knock` shrinks to `(It's shut.) knock`, and
+  `Food (no ID!) [1: for all], tea too` keeps its comma. The rule can guess wrong:
+  `Food (no ID!) [1: Sat only], tea too` loses its comma. Write `[1: , Sat only]` to keep it.
 - Only English and Spanish punctuation is mended, so `面包，[1: 鸡蛋]，牛奶` shrinks to `面包，，牛奶`.
   In other languages, put the comma inside the brackets, as in `面包，[1: 鸡蛋，]牛奶`.
 - Line breaks are printed and counted, unless `--one-line` names the channel. A `\` at the end of a
@@ -225,8 +229,8 @@ from 160 characters to 70.
 - Which spaces and commas mending leaves at an omission, and beside brackets, quotes and periods.
   "Highest-scoring" and "shortest" are proved of the versions as the program mends them.
 - Telling that a left-out phrase such as `, rear door` has to leave a space behind.
-- Telling an abbreviation's period from a sentence's end, and finding the letter or digit that's typed
-  after a punctuation mark, as at the start of a required phrase.
+- Telling whether a sentence has ended at a period, or inside a quote or bracket, and finding the letter
+  or digit that's typed after a punctuation mark, as at the start of a required phrase.
 - That a no-break space beside a phrase becomes a plain one, and that one elsewhere doesn't.
 - The line number and the quoted words in each line of the left-out list.
 - That a notice with no mistake is accepted, that one with a mistake is refused, and the messages.

@@ -88,7 +88,7 @@ pub fn join(pieces: [Piece]) -> Text {
 type Ending =
   | nothing
   | opening  // an opening bracket or quote, which no space should follow
-  | period   // a sentence's end or an abbreviation's, until a phrase that's left out says which
+  | period   // what may end a sentence, as in `St.` or `(no ID!)`, until a left-out phrase says
   | stop     // a sentence's end or the like, which no stray comma should follow
   | link     // a dash, a colon or the like, which is a stop that may join two words
   | word
@@ -97,6 +97,7 @@ type Ending =
 pub type Mender {
   ending: Ending = :nothing,
   ends_in_digit: Bool = false,
+  ends_in_sentence_mark: Bool = false,  // one of . ! ? and then any closing quotes and brackets
   open_quotes: [Bool; 2] = [false, false],  // whether each of the straight quotes is open
   before_omission: Gap? = none,  // the gap as far as its last omission, if it has any
   gap: Gap = "",  // the rest of the gap
@@ -187,6 +188,7 @@ fn Mender.add_words(edit self, words: Words) -> Gap {
   self = Mender {
     ending: @ending,
     ends_in_digit: ends_with_digit(words.text),
+    ends_in_sentence_mark: @ends_in_sentence_mark,
     open_quotes: @open_quotes,
   }
 
@@ -242,7 +244,10 @@ fn Mender.follow(edit self, printed: Str, next: Char?) {
       }
     }
 
-    @ending = ending_with(c, may_open)
+    // No quote opens straight after a sentence's mark, so the “ of „Hallo!“ closes too.
+    encloses_mark = @ends_in_sentence_mark and (is_closer(c) or c is '“' | '‘' | '«')
+    @ending = if encloses_mark { :period } else { ending_with(c, may_open) }
+    @ends_in_sentence_mark = encloses_mark or c is '.' | '!' | '?'
     is_after_space = c.is_space()
   }
 }

@@ -214,6 +214,10 @@ fn printed_after_closing(enclosed: Str, rest: Str) -> Text {
 test "after a sentence's mark and any closers, commas are mended as after a period" {
   (open, close) = each(enclosures)
   end = each(".", "!", "?", "...", ". [1: Do.]", ".[1: , a]", "![1:  a]", "[1:  a]?")
+
+  // A space stays before “, so a German quote isn't straight after the mark here.
+  if close == "“" and end is ". [1: Do.]" | "![1:  a]" { return }
+
   for rest in ["a", ", A", "A", "4th"].flat_map(first => with_every_gap(first)) {
     expect printed_after_closing("{open}Come{end}{close}", rest) == printed_after("Come.", rest)
   }

@@ -841,6 +841,42 @@ test "no comma moves up to a sentence that ends inside a bracket or a quote" wit
   })
 }
 
+test "a pasted space beside a line break is a plain one, in every channel" with scenarios {
+  notice = "Free food\n\u{a0}\nSat 10\u{a0}am,\u{a0}\n\u{3000}Grace Hall\n"
+  with_tool(() => {
+    expect run_command("-l banner=33 -l flyer=600 --one-line banner", input: notice)
+      == CommandResult {
+        stdout: "== banner: 33 of 33 characters, score 0 ==\n"
+          + "Free food | Sat 10\u{a0}am, Grace Hall\n-- nothing left out --\n\n"
+          + "== flyer: 35 of 600 characters, score 0 ==\n"
+          + "Free food\n \nSat 10\u{a0}am, \n Grace Hall\n-- nothing left out --\n",
+      }
+  })
+}
+
+test "a line or paragraph separator is a line break, and counts in line numbers" with scenarios {
+  notice = "Free food\u{2029}Sat 10am\u{2028}[1: Rear door]\u{2028}Grace Hall\n"
+  with_tool(() => {
+    expect run_command("-l banner=40 -l flyer=40 --one-line banner", input: notice)
+      == CommandResult {
+        stdout: """
+          == banner: 33 of 40 characters, score 0 ==
+          Free food | Sat 10am | Grace Hall
+          -- left out --
+            line 3: "Rear door"
+
+          == flyer: 39 of 40 characters, score 1 ==
+          Free food
+          Sat 10am
+          Rear door
+          Grace Hall
+          -- nothing left out --
+
+          """,
+      }
+  })
+}
+
 // What README.md says is printed for a reading of the model's.
 fn section_for(name: Str, limit: Int, reading: model.Reading) -> Text {
   length = reading.text.char_count()

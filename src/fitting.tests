@@ -372,6 +372,57 @@ test "a notice shrinks alike, whichever kinds of space it's typed with" (seed: u
   expect printed == text_at(sample.source(), limit)
 }
 
+const unicode_spaces = "\u{a0}\u{1680}\u{2000}\u{2007}\u{200a}\u{202f}\u{205f}\u{3000}"
+
+// Returns whether there's only white space and commas between this place and a line break.
+fn is_beside_line_break(text: Str, at: Size) -> Bool {
+  between = ascii_set(" \t,")
+  text[..at].trim_end_chars(between).ends_with("\n")
+    or text[at..].trim_start_chars(between).starts_with("\n")
+}
+
+test "pasted line breaks, and pasted spaces beside them, change nothing that's printed" (
+  seed: u64,
+) {
+  sample = model.sample(seed)
+  if sample.readings().is_empty() { return }
+
+  source = sample.source()
+  breaks = ["\n", "\r\n", "\u{2028}", "\u{2029}"]
+  spaces = unicode_spaces.char_list()
+  var rng = random.new(seed), pasted = "", at = 0
+  for c in source.chars {
+    pasted.add(match c {
+      '\n' => breaks[rng.below(breaks.size)]
+      ' ' if is_beside_line_break(source, at) => "{spaces[rng.below(spaces.size)]}"
+      else => "{c}"
+    })
+
+    at += c.utf8_size()
+  }
+
+  limit = 1 + rng.below(90)
+  expect outcome_at(pasted, limit) == outcome_at(source, limit)
+  expect one_line_at(pasted, limit) == one_line_at(source, limit)
+}
+
+test "a pasted space between two words on a line is printed as it was typed" {
+  space = each(unicode_spaces.char_list())
+  line = "b{space}c,{space}d"
+  expect one_line_at("a\n{line}\u{2028}e", 99).version.text == "a | {line} | e"
+}
+
+test "whatever might end a line is refused, or isn't in a one-line version" {
+  line_break = each("\n\r\u{b}\u{c}\u{1c}\u{1d}\u{1e}\u{85}\u{2028}\u{2029}".char_list())
+  place = each("a_b", "_a_", "a_[1: _b_c_]_d", "a\{1: b | 2: _c_d}", "a\\_b", "a,_,b", "a\r_b")
+  outcome = one_line_at(place.replace("_", "{line_break}"), 99) catch e {
+    expect "{e}".contains("a control character can't be printed")
+    return
+  }
+
+  expect outcome.version.text.chars.all(c => c is ' '..='~')
+}
+
 // With these, a notice has every kind of mark and of punctuation, and often a mistake.
 table Token | text: Str {
   word      | "é5"

@@ -1,12 +1,17 @@
 // Pasted text often has no-break spaces and the like, which look like plain ones. Where they may
 // have to be moved or mended, they're made plain. Elsewhere they stay, as in "10 am".
 
-// The text is the original, character for character, except that a space may have become plain.
+// The text is the original, character for character, except that each line or paragraph separator
+// has become a line feed, and a space may have become plain.
 spec fn has_same_words(text: [u8], original: [u8]) -> Bool {
   now = utf8_chars(text)
   was = utf8_chars(original)
   now.size == was.size and every at, code in was {
-    now[at] == code or (now[at] == 0x20 and is_unicode_space(code))
+    if code is 0x2028 | 0x2029 {
+      now[at] == 0x0a
+    } else {
+      now[at] == code or (now[at] == 0x20 and is_unicode_space(code))
+    }
   }
 }
 

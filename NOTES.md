@@ -1,10 +1,7 @@
 # Notes
 
 ## Open questions
-- Should `--one-line` take in a no-break space beside a line break, and treat Unicode's line and
-  paragraph separators (U+2028, U+2029) as line breaks? For now it does neither, since away from the
-  marks they're printed as typed in every channel. So a pasted line that holds just a no-break space
-  isn't blank, and gets a bar on each side.
+None.
 
 ## Rules that must always hold
 1. Unmarked text, such as the place and time, is in every version, word for word.
@@ -27,8 +24,8 @@
 8. A channel's version never has a wording that isn't for it.
 9. A phrase that's `always` for a channel is in its version, even one that's too long, unless it's
    nested in a wording that isn't.
-10. A one-line version has no line break in it. Rules 2 and 4 go by its length on that line, bars
-    included.
+10. A one-line version has no line break of any kind in it. Rules 2 and 4 go by its length on that
+    line, bars included.
 11. Putting one channel on one line changes no other channel's version.
 
 ## Other rules
@@ -67,10 +64,10 @@
 - The message for a mark's unknown channel also gives any channel of the run that it's a slip for.
 - A phrase that's `always` for a channel that none of its wordings is for isn't a mistake in itself.
   It's refused only if that leaves a channel of this run with no version.
-- CR LF is one line break. A byte-order mark, and white space at the notice's ends, are dropped.
+- A byte-order mark, and white space at the notice's ends, are dropped.
 - A no-break space, or any other Unicode space, is read as a plain one in a heading, or if only white
-  space and commas lie between it and a heading, one of `[ ] { } | \` or an end of the notice.
-  Elsewhere it's printed as typed.
+  space and commas lie between it and a heading, one of `[ ] { } | \`, a line break or an end of the
+  notice. Elsewhere it's printed as typed. A zero-width space (U+200B) isn't a space.
 - If everything is optional and nothing fits, the version is empty, and that counts as fitting.
 - Padding apart, spaces and commas that touch no omission are printed as written. Those around one
   become one space, with one comma if there was any, except that:

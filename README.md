@@ -112,6 +112,9 @@ One-line channels are searched apart from the others, so a run with both kinds t
   In other languages, put the comma inside the brackets, as in `面包，[1: 鸡蛋，]牛奶`.
 - Line breaks are printed and counted, unless `--one-line` names the channel. A `\` at the end of a
   line joins it to the next, and a `\` before one of `[ ] { } | \` prints that character.
+- CR LF and Unicode's line and paragraph separators (U+2028, U+2029) are each read as one ordinary line
+  break, and count in line numbers. A no-break space, or any other Unicode space, is read as a plain one
+  if only white space and commas lie between it and a line break.
 
 The search is exact. Its time grows with the number of phrases and with the largest limit, so 10,000
 phrases take about a second at a limit of 600, and 15 s at 5,000.
@@ -188,7 +191,8 @@ Without channel marks, the exact limit depends only on the notice and its larges
 **Proved**, for any notice whose marks are accepted and any limits:
 - The notice is read as it was typed. No text, phrase, wording, score or channel mark is lost or made
   up. White space inside a bracket moves out, or stays in a later wording, as described above. Each
-  `needs` is tied to the phrase it names. A no-break space or the like may become a plain one.
+  `needs` is tied to the phrase it names. A no-break space or the like may become a plain one, and
+  U+2028 and U+2029 always become line feeds.
 - A version is the unmarked text and the chosen wordings, each once, in order and word for word. Every
   required phrase is in it, unless it's nested in a wording that isn't printed.
 - A channel's version never has a wording that isn't for it. A phrase that's `always` for the channel
@@ -212,8 +216,8 @@ Without channel marks, the exact limit depends only on the notice and its larges
 - Just the channels that `--one-line` names are put on one line. If it names one that the run doesn't
   have, no version is printed.
 - A one-line version is the mended text, with a bar or a space for its line breaks as described above,
-  and no other change. None of those line breaks is left. Unicode's line and paragraph separators
-  (U+2028, U+2029) aren't treated as line breaks, so pasted ones are still printed.
+  and no other change. No line feed is left. Refusing the control characters that could also end a
+  line, such as a form feed, is only tested.
 - The list under a version has a line for each phrase that was left out or reworded, and no other.
   Phrases that are nested in a wording that isn't printed get no line of their own. A line ends with
   `(not for …)` just when its phrase has no wording for the channel.
@@ -231,7 +235,7 @@ from 160 characters to 70.
 - Telling that a left-out phrase such as `, rear door` has to leave a space behind.
 - Telling whether a sentence has ended at a period, or inside a quote or bracket, and finding the letter
   or digit that's typed after a punctuation mark, as at the start of a required phrase.
-- That a no-break space beside a phrase becomes a plain one, and that one elsewhere doesn't.
+- That a no-break space beside a phrase or a line break becomes a plain one, and one elsewhere doesn't.
 - The line number and the quoted words in each line of the left-out list.
 - That a notice with no mistake is accepted, that one with a mistake is refused, and the messages.
   Mistakes include a misplaced mark, an unknown channel, and a control character.

@@ -19,5 +19,5 @@ test "only a comma at the end of the line stands in for the bar" {
 test "other spaces are printed as they were" {
   expect on_one_line("") == ""
   expect on_one_line("a  b\t, c\nd \t e") == "a  b\t, c | d \t e"
-  expect on_one_line("a\n\u{a0}\nb\u{2028}c") == "a | \u{a0} | b\u{2028}c"
+  expect on_one_line("a\u{a0}b\nc") == "a\u{a0}b | c"
 }

@@ -56,7 +56,7 @@ pub fn parse(source: Str, channels: [Channel] = []) -> Notice {
     transcript.are_typed_needs(result.dependencies, labels(transcript.notice_in(source), 0))
   }
 
-  text = spaces.plain_beside_marks(source.trim_prefix("\u{feff}").replace("\r\n", "\n"))
+  text = spaces.made_plain(source.trim_prefix("\u{feff}").replace("\r\n", "\n"))
   refuse_controls(text)
 
   var parser = Parser {

@@ -1,5 +1,6 @@
 // Pasted text often has no-break spaces and the like, which look like plain ones. Where they may
 // have to be moved or mended, they're made plain. Elsewhere they stay, as in "10 am".
+// Unicode's line and paragraph separators are made plain line breaks everywhere.
 
 // The text is the original, character for character, except that each line or paragraph separator
 // has become a line feed, and a space may have become plain.
@@ -20,10 +21,10 @@ spec fn is_unicode_space(code: Int) -> Bool {
   code is 0xa0 | 0x1680 | 0x2000..=0x200a | 0x202f | 0x205f | 0x3000
 }
 
-pub fn plain_beside_marks(text: Str) -> Text {
+pub fn made_plain(text: Str) -> Text {
   claim has_same_words(result.bytes, text.bytes)
 
-  chars = text.char_list()
+  chars = text.char_list().map(c => if c is '\u{2028}' | '\u{2029}' { '\n' } else { c })
   is_beside = beside_marks(chars)
   Text.from_chars(List.filled_by(chars.size, at => if is_beside[at] {
     plain(chars[at])
@@ -33,11 +34,11 @@ pub fn plain_beside_marks(text: Str) -> Text {
 }
 
 fn plain(c: Char) -> Char {
-  if c.is_space() and c >= '\u{a0}' and c is not '\u{2028}' | '\u{2029}' { ' ' } else { c }
+  if c.is_space() and c >= '\u{a0}' { ' ' } else { c }
 }
 
 // Returns whether each character is in a wording's heading, or has only white space and commas
-// between it and a heading, a mark or an end of the notice.
+// between it and a heading, a mark, a line break or an end of the notice.
 fn beside_marks(chars: [Char]) -> List<Bool> {
   claim result.size == chars.size
 
@@ -60,11 +61,12 @@ fn beside_marks(chars: [Char]) -> List<Bool> {
   is_beside
 }
 
-fn is_mark(c: Char) -> Bool { c is '[' | ']' | '{' | '}' | '|' | '\\' }
+// A line break counts, since a one-line version drops the white space around it.
+fn is_mark(c: Char) -> Bool { c is '[' | ']' | '{' | '}' | '|' | '\\' | '\n' }
 
 fn is_separator(c: Char) -> Bool { c.is_space() or c == ',' }
 
-expect plain_beside_marks("\u{a0}a\u{a0}b,\u{a0}[1\u{a0}#n:\u{a0}\u{a0}c:\u{a0}d\u{a0}]")
+expect made_plain("\u{a0}a\u{a0}b,\u{a0}[1\u{a0}#n:\u{a0}\u{a0}c:\u{a0}d\u{a0}]")
   == " a\u{a0}b, [1 #n:  c:\u{a0}d ]"
 
-expect plain_beside_marks("\\[a\u{a0}b\\] c") == "\\[a\u{a0}b\\] c"
+expect made_plain("\\[a\u{a0}b\\] c") == "\\[a\u{a0}b\\] c"

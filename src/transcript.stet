@@ -21,10 +21,10 @@ pub spec data Heading { score: Int, marks: [TypedMark] }
 
 pub spec data TypedMark { kind: MarkKind, channel: [u8] }
 
-// A byte-order mark and white space at the start are dropped, and CR LF is one line break. A
-// no-break space may be made plain, and the claim in spaces.stet says that nothing else changes.
+// A byte-order mark and white space at the start are dropped, and CR LF is one line break. The
+// claim in spaces.stet says what becomes of Unicode's other line breaks and spaces.
 pub spec fn notice_in(source: Str) -> [u8] {
-  after_space(spaces.plain_beside_marks(source.trim_prefix("\u{feff}").replace("\r\n", "\n")))
+  after_space(spaces.made_plain(source.trim_prefix("\u{feff}").replace("\r\n", "\n")))
 }
 
 // `count` is the number of phrases that were opened before the text.

@@ -82,7 +82,8 @@ None.
   - A comma from after the omission isn't moved up to a sentence's end, a colon, a dash or the like.
     README.md says when a sentence is taken to have ended. The last of `...` is a period too, but `…`
     before a closing quote or bracket ends none. A mark is straight before such a closer if it's printed
-    so, as in `(It's shut. [1: Sorry.])` without its phrase.
+    so, as in `(It's shut. [1: Sorry.])` without its phrase. A period that such a phrase shows to be an
+    abbreviation's, as in `(10 a.m. [1: sharp])`, stays one.
   - Where there are line breaks, the side that has more keeps them, and the next line keeps its
     indent. A comma ends a line only if it was written at the end of one.
 - White space that moves out of a nested phrase is read as if typed there. So it moves on through an

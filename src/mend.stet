@@ -89,7 +89,8 @@ type Ending =
   | nothing
   | opening  // an opening bracket or quote, which no space should follow
   | period   // what may end a sentence, as in `St.` or `(no ID!)`, until a left-out phrase says
-  | stop     // a sentence's end or the like, which no stray comma should follow
+  | stop     // a sentence's end, which no stray comma should follow
+  | pause    // a semicolon or an ellipsis, which is a stop that ends no sentence
   | link     // a dash, a colon or the like, which is a stop that may join two words
   | word
 
@@ -97,7 +98,6 @@ type Ending =
 pub type Mender {
   ending: Ending = :nothing,
   ends_in_digit: Bool = false,
-  ends_in_sentence_mark: Bool = false,  // one of . ! ? and then any closing quotes and brackets
   open_quotes: [Bool; 2] = [false, false],  // whether each of the straight quotes is open
   before_omission: Gap? = none,  // the gap as far as its last omission, if it has any
   gap: Gap = "",  // the rest of the gap
@@ -188,7 +188,6 @@ fn Mender.add_words(edit self, words: Words) -> Gap {
   self = Mender {
     ending: @ending,
     ends_in_digit: ends_with_digit(words.text),
-    ends_in_sentence_mark: @ends_in_sentence_mark,
     open_quotes: @open_quotes,
   }
 
@@ -199,7 +198,7 @@ fn Mender.add_words(edit self, words: Words) -> Gap {
 // Returns whether a space that was left out with a phrase is needed to keep the words apart.
 fn Mender.omits_space_before(self, words: Words) -> Bool {
   if @omitted.has_space and @ends_in_digit and is_digit(first_char(words.text)) { return true }
-  @omitted.is_aside and @ending is :word | :stop and starts_like_a_word(words)
+  @omitted.is_aside and @ending is :word | :stop | :pause and starts_like_a_word(words)
 }
 
 // Returns the gap to print after the last words.
@@ -245,9 +244,8 @@ fn Mender.follow(edit self, printed: Str, next: Char?) {
     }
 
     // No quote opens straight after a sentence's mark, so the “ of „Hallo!“ closes too.
-    encloses_mark = @ends_in_sentence_mark and (is_closer(c) or c is '“' | '‘' | '«')
+    encloses_mark = @ending is :period | :stop and (is_closer(c) or c is '“' | '‘' | '«')
     @ending = if encloses_mark { :period } else { ending_with(c, may_open) }
-    @ends_in_sentence_mark = encloses_mark or c is '.' | '!' | '?'
     is_after_space = c.is_space()
   }
 }
@@ -328,7 +326,8 @@ fn ending_with(last: Char, may_open: Bool) -> Ending {
     '(' | '[' | '{' | '¿' | '¡' => :opening
     '"' | '\'' | '“' | '‘' | '«' => if may_open { :opening } else { :word }
     '.' => :period
-    '!' | '?' | ';' | '…' => :stop
+    '!' | '?' => :stop
+    ';' | '…' => :pause
     ':' | '-' | '–' | '—' | '•' | '*' => :link
     else => :word
   }

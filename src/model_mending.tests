@@ -24,7 +24,8 @@ pub fn is_letter_or_digit(char: Char?) -> Bool {
 }
 
 // `just_opened` is whether the last character that was printed is an opening bracket or quote.
-type Nesting { just_opened: Bool = false, open_quotes: Set<Char> = Set() }
+// `goes_on` is whether a left-out phrase has shown that the last mark didn't end its sentence.
+type Nesting { just_opened: Bool = false, goes_on: Bool = false, open_quotes: Set<Char> = Set() }
 
 pub fn mended(text: Str) -> Text {
   var printed = "", nesting = Nesting {}, rest = text
@@ -32,6 +33,10 @@ pub fn mended(text: Str) -> Text {
     after_run = rest.trim_start_chars(run_marks)
     run = without_edges(rest[..rest.size - after_run.size])
     is_plain = run.find_in(omission_marks) is none and run.find_in(margin_marks) is none
+    if may_end_sentence(printed) and run[..run.find_in_or_end(omission_marks)].has('&') {
+      nesting.goes_on = true
+    }
+
     gap = if is_plain { run } else { mended_run(printed, run, after_run, nesting) }
     printed.add(gap)
     if not gap.is_empty() { nesting.just_opened = false }
@@ -40,6 +45,7 @@ pub fn mended(text: Str) -> Text {
     next = rest.next_char() else return printed
     nesting.just_opened = opens(printed, next, nesting)
     printed.push_char(next)
+    if not is_closer(next) { nesting.goes_on = false }
     if next is not '"' | '\'' { continue }
 
     if not nesting.open_quotes.has(next) {
@@ -68,7 +74,7 @@ fn mended_run(before: Str, run: Str, after: Str, nesting: Nesting) -> Text {
 
   last = before[before.size - 1]
   follows_word = if may_end_sentence(before) {
-    run[..run.find_in_or_end(omission_marks)].has('&')
+    nesting.goes_on
   } else {
     not nesting.just_opened and not "!?:-".has(last)
   }
@@ -105,8 +111,10 @@ fn mended_run(before: Str, run: Str, after: Str, nesting: Nesting) -> Text {
 }
 
 // Straight after a sentence's mark, even “ is a closing quote.
+fn is_closer(c: Char) -> Bool { "{closers}“".contains("{c}") }
+
 fn may_end_sentence(text: Str) -> Bool {
-  mark = text.char_list().last_where(c => not "{closers}“".contains("{c}"))
+  mark = text.char_list().last_where(c => not is_closer(c))
   mark == '.' or (mark is some('!' | '?') and not text.ends_with("!") and not text.ends_with("?"))
 }
 

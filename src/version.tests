@@ -213,7 +213,7 @@ fn printed_after_closing(enclosed: Str, rest: Str) -> Text {
 
 test "after a sentence's mark and any closers, commas are mended as after a period" {
   (open, close) = each(enclosures)
-  end = each(".", "!", "?", "...", ". [1: Do.]", ".[1: , a]", "![1:  a]", "[1:  a]?")
+  end = each(".", "!", "?", "...", ". [1: Do.]", "![1:  a]", "[1:  a]?")
 
   // A space stays before “, so a German quote isn't straight after the mark here.
   if close == "“" and end is ". [1: Do.]" | "![1:  a]" { return }
@@ -225,7 +225,7 @@ test "after a sentence's mark and any closers, commas are mended as after a peri
 
 test "after any other closing quote or bracket, commas are mended as after a word" {
   (open, close) = each(enclosures)
-  end = each("", ";", "…", ".,", ". Now", "[1: !]")
+  end = each("", ";", "…", ".,", ". Now", "[1: !]", ";[1: A]", ".[1: , a]")
   for rest in with_every_gap("A") {
     expect printed_after_closing("{open}Come{end}{close}", rest) == printed_after("Come", rest)
   }

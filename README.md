@@ -107,7 +107,7 @@ One-line channels are searched apart from the others, so a run with both kinds t
 - Where `.`, `!` or `?` is followed straight by closing quotes or brackets, the left-out phrase decides in
   the same way. So `(It's shut.) [1: If so], knock` shrinks to `(It's shut.) knock`, and
   `Food (no ID!) [1: for all], tea too` keeps its comma. The rule can guess wrong:
-  `Food (no ID!) [1: Sat only], tea too` loses its comma. Write `[1: , Sat only]` to keep it.
+  `Food (no ID!) [1: Sat only], tea too` loses its comma. Write `(no ID!)[1: , Sat only]` to keep it.
 - Only English and Spanish punctuation is mended, so `面包，[1: 鸡蛋]，牛奶` shrinks to `面包，，牛奶`.
   In other languages, put the comma inside the brackets, as in `面包，[1: 鸡蛋，]牛奶`.
 - Line breaks are printed and counted, unless `--one-line` names the channel. A `\` at the end of a

@@ -31,7 +31,6 @@ pub proof fn bars_replace_only_white_space(text: [u8]) {
     rest = text[end + 1..].trim_start_chars(white_space)
     space = text[line.size..text.size - rest.size]
     prove without_spacing(space).is_empty()
-    prove without_spacing(text) == without_spacing(line) + without_spacing(rest)
     bars_replace_only_white_space(rest)
   }
 }

@@ -107,7 +107,6 @@ fn Parser.parts(edit self) -> List<Part> {
   loop {
     invariant are_numbered(parts, old @next_id, @next_id) and have_text(parts)
     invariant whole == continued(parsed(parts), typed(@unread(), @next_id))
-    invariant (old self).labels_at_text() == @labels_at_text()
 
     proof reads_a_run(parsed(parts), @unread(), @next_id)
     text = @text()
@@ -204,6 +203,7 @@ fn with_margins_outside(take phrase: Phrase) -> List<Part> {
   spec typed_wordings = phrase.wordings
   var before = List<Part>(), after = List<Part>()
   for index, edit wording in phrase.wordings {
+    // This step isn't needed, but it says what's left in each wording that's done.
     invariant every at in 0..index {
       parsed_heading(phrase.wordings[at]) == parsed_heading(typed_wordings[at])
         and parsed(phrase.wordings[at].parts) == left_inside(parsed(typed_wordings[at].parts), at)

@@ -228,7 +228,6 @@ proof fn reads_a_run(earlier: [Token], text: [u8], count: Int) {
   claim continued(earlier, typed(text, count))
     == continued(earlier + bytes(words) + margins(space), later)
 
-  moves_nothing(later)
   continued_from(bytes(words), margins(space), later)
   continued_twice(earlier, bytes(words) + margins(space), later)
 }
@@ -263,8 +262,6 @@ proof fn next_wording_follows(
       + moved_out(last_trail(wordings), from_mark(['|'] + after_bar, count))
     == opened(id, is_optional, wordings + [wording])
       + moved_out(last_trail(wordings + [wording]), later)
-
-  prove (['|'] + after_bar)[1..] == after_bar
 }
 
 proof fn phrase_closes(start: [Token], space: [Token], later: [Token]) {

@@ -209,6 +209,8 @@ fn with_margins_outside(take phrase: Phrase) -> List<Part> {
         and parsed(phrase.wordings[at].parts) == left_inside(parsed(typed_wordings[at].parts), at)
     }
 
+    // Nor is this one, but it saves the prover a long search.
+    invariant holds_its_ids(phrase) and before.all(is_margin) and after.all(is_margin)
     invariant if index == 0 {
       before.is_empty()
     } else {

@@ -34,6 +34,13 @@ test "a tie in score goes to the shorter version" {
   expect text_at("Go [1: aaa] [1: bb]", 6) == "Go bb"
 }
 
+// The search keeps drafts that end alike together, so the third wording can get ahead of the
+// second.
+test "a tie in score and length goes the way that it always has" {
+  expect text_at(`{1: aa! | 2: b. | 2: c?}`, 9) == "c?"
+  expect text_at(`{1: aa! | 2: b. | 2: c;}`, 9) == "b."
+}
+
 test "when nothing fits, the excess is that of the shortest version" {
   outcome = outcome_at(`Come {2: Saturday | 1: Sat} [9: please].`, 5)
   expect outcome.version.text == "Come Sat." and outcome.excess() == 4

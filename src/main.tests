@@ -877,6 +877,127 @@ test "a line or paragraph separator is a line break, and counts in line numbers"
   })
 }
 
+test "a byte-order mark and CR LF aren't printed or counted, and escapes are" with scenarios {
+  notice = "\u{feff}Meet at \\[Door 2\\] \\| bay \\\{B\\}\r\n[1: Bring a bag.]\r\n"
+  with_tool(() => {
+    expect run_command("-l flyer=39 -l text=38", input: notice) == CommandResult {
+      stdout: """
+        == flyer: 39 of 39 characters, score 1 ==
+        Meet at [Door 2] | bay \{B}
+        Bring a bag.
+        -- nothing left out --
+
+        == text: 26 of 38 characters, score 0 ==
+        Meet at [Door 2] | bay \{B}
+        -- left out --
+          line 2: "Bring a bag."
+
+        """,
+    }
+  })
+}
+
+test "a shorter wording makes room for the phrase that needs it" with scenarios {
+  notice = "Food. [5 #bus: Bus 12 stops here. | 4: Bus 12.] [6 needs #bus: It's free.]\n"
+  with_tool(() => {
+    expect run_command("-l text=24 -l watch=23", input: notice) == CommandResult {
+      stdout: """
+        == text: 24 of 24 characters, score 10 ==
+        Food. Bus 12. It's free.
+        -- left out --
+          line 1: "Bus 12 stops here." became "Bus 12."
+
+        == watch: 13 of 23 characters, score 4 ==
+        Food. Bus 12.
+        -- left out --
+          line 1: "Bus 12 stops here." became "Bus 12."
+          line 1: "It's free."
+
+        """,
+    }
+  })
+}
+
+test "two phrases that need each other can leave an empty version, which fits" with scenarios {
+  notice = "[1 #a needs #b: Free food] [1 #b needs #a: on Sat]\n"
+  with_tool(() => {
+    expect run_command("-l text=16 -l watch=15", input: notice) == CommandResult {
+      stdout: """
+        == text: 16 of 16 characters, score 2 ==
+        Free food on Sat
+        -- nothing left out --
+
+        == watch: 0 of 15 characters, score 0 ==
+
+        -- left out --
+          line 1: "Free food"
+          line 1: "on Sat"
+
+        """,
+    }
+  })
+}
+
+test "a phrase that's left out inside a bracket says whether the sentence ended" with scenarios {
+  notice = "(It's shut. [1: Sorry.]) [1: If so], knock\nSat (10 a.m. [1: sharp]) [1: Jan 9], Hall\n"
+    + "(Soup, tea…) [1: Sat only], all free\n"
+  with_tool(() => {
+    expect run_command("-l text=61", input: notice) == CommandResult {
+      stdout: """
+        == text: 61 of 61 characters, score 0 ==
+        (It's shut.) knock
+        Sat (10 a.m.), Hall
+        (Soup, tea…), all free
+        -- left out --
+          line 1: "Sorry."
+          line 1: "If so"
+          line 2: "sharp"
+          line 2: "Jan 9"
+          line 3: "Sat only"
+
+        """,
+    }
+  })
+}
+
+test "a left-out aside leaves a space, and part of a word doesn't" with scenarios {
+  notice = "Room 4[1: , rear door]10am, or 9[1: :00 to 9:30]am \{2: Saturday | 2: Sat}\n"
+  with_tool(() => {
+    expect run_command("-l text=23", input: notice) == CommandResult {
+      stdout: """
+        == text: 23 of 23 characters, score 2 ==
+        Room 4 10am, or 9am Sat
+        -- left out --
+          line 1: "rear door"
+          line 1: ":00 to 9:30"
+          line 1: "Saturday" became "Sat"
+
+        """,
+    }
+  })
+}
+
+test "a mistake in the notice is reported before a slip in a limit's name" with scenarios {
+  notice = "Food. [1 always @text: Reply STOP.]\nCome at [10:30 sharp]\n"
+  with_tool(() => {
+    expect run_command("-l Text=20", input: notice) == CommandResult {
+      exit_code: 2,
+      stderr: "shrink: line 2, column 10: a score is followed by a colon and a space, "
+        + "as in [3: words]\n",
+    }
+  })
+}
+
+test "a slip in a limit's name is reported before a channel with no version" with scenarios {
+  notice = "Food \{3 only @flyer: this Saturday | 1 only @text: Sat}.\n"
+  with_tool(() => {
+    expect run_command("-l banner=90 -l Text=20", input: notice) == CommandResult {
+      exit_code: 2,
+      stderr: "shrink: this run has a channel named \"Text\", but the notice's marks say @text\n",
+    }
+  })
+}
+
 // What README.md says is printed for a reading of the model's.
 fn section_for(name: Str, limit: Int, reading: model.Reading) -> Text {
   length = reading.text.char_count()
@@ -1018,12 +1139,16 @@ test "a mistake in the marks is reported, and no version is printed" with scenar
 }
 
 test "needs that no version can meet are reported" with scenarios {
+  notice = each(
+    `{1: [1 #a: a] x | 1: [1 #b: b] y} {1 needs #a #b: z}`,
+    `{1: [1 #a: Bus] stop | 1: [1 #b: Van] stop} {1 needs #a #b: Rides are free.}`,
+  )
+
   with_tool(() => {
-    expect run_command("", input: `{1: [1 #a: a] x | 1: [1 #b: b] y} {1 needs #a #b: z}`)
-      == CommandResult {
-        exit_code: 2,
-        stderr: "shrink: no version gives every required phrase the phrases it needs\n",
-      }
+    expect run_command("", input: notice) == CommandResult {
+      exit_code: 2,
+      stderr: "shrink: no version gives every required phrase the phrases it needs\n",
+    }
   })
 }
 

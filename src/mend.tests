@@ -1,6 +1,8 @@
-// Mends a text in which each _ stands for an omission, each ~ for a margin of one space, and each ^
+fn mended(text: Str) -> Text { join(pieces_in(text)) }
+
+// Reads a text in which each _ stands for an omission, each ~ for a margin of one space, and each ^
 // for a margin of one line break.
-fn mended(text: Str) -> Text {
+fn pieces_in(text: Str) -> List<Piece> {
   var pieces = List<Piece>()
   var at = 0
   for run in text.split_in(ascii_set("_~^")) {
@@ -20,7 +22,7 @@ fn mended(text: Str) -> Text {
     at += 1
   }
 
-  join(pieces)
+  pieces
 }
 
 expect mended(" a ,,  b\n\n c ,") == " a ,,  b\n\n c ,"
@@ -155,6 +157,9 @@ test "a comma before a closing quote is kept as it is before a word" {
   expect mended(each(`"a _,"`, `"a, _,"`, "\"a\n_,\"")) == `"a,"`
   expect mended(`"a! _,"`) == `"a!"`
   expect mended(`"a.m., _,"`) == `"a.m.,"`
+  expect mended(each("(a!,\n_,)", "(a!\n,_,)")) == "(a!,)"
+  expect mended(each("(a!\n_,)", "(a!\n,\n_,)")) == "(a!)"
+  expect mended(", _,)") == ")"
 }
 
 test "a space is still left before a quote that opens, or that was typed after one" {
@@ -189,4 +194,47 @@ test "mending never adds length, or joins or splits words" (tokens: List<Token>)
   unmended = text.replace("_", "")
   expect mended(text).size <= unmended.size
   expect words_of(mended(text)) == words_of(unmended)
+}
+
+fn mender_after(text: Str) -> Mender {
+  var mender = Mender.new()
+  for piece in pieces_in(text) { _ = mender.add(piece) }
+  mender
+}
+
+// Each row's texts leave the same Mender, and no two rows do.
+const mender_states: List<List<Text>> = [
+  [""],
+  ["a", "(a)", "it's", `"a"`, "“a”", "(a;)", "4, a", "a _ b", "a. b"],
+  ["4", "a.5"],
+  ["(", "a “", "¡"],
+  ["a.", "4.", "a...", "(a.)", "(a!)", `"a?"`, "(a._)"],
+  ["a!", "a?"],
+  ["a;", "a…"],
+  ["a:", "a—"],
+  [`"a`, `"a" "b`],
+  ["'a", "'it's"],
+  [`"'a`],
+  ["a ", "a~ ", "a ~"],
+  ["a~", "a~~"],
+  ["a^", "a~^"],
+  ["a,"],
+  ["a_", "a__"],
+  ["a._", "a!_", "(a!)_"],
+  ["a;_"],
+  ["a _", "a~_", "a _ _", "a_ _"],
+  ["a_ "],
+]
+
+// If this fails, ties and refusals for too many needs have changed too.
+test "two texts leave the same Mender just when they always have" {
+  for row, texts in mender_states {
+    for other_row, others in mender_states {
+      for text in texts {
+        expect others.all(
+          other => (mender_after(text) == mender_after(other)) == (row == other_row)
+        )
+      }
+    }
+  }
 }

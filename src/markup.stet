@@ -12,6 +12,7 @@ part proofs/markup
 import scan
 import unicode
 import ./channel { Channel }
+import ./characters { first_char }
 import ./notice { ChannelMark, Dependency, Gap, MarkKind, Notice, Part, Phrase, PhraseId, Score }
 import ./notice { Wording, Words, are_between, are_in_order, holds_its_ids, reaches, separators }
 import ./spaces
@@ -122,7 +123,7 @@ fn Parser.parts(edit self) -> List<Part> {
     is_optional = phrase.is_optional
     proof reads_a_phrase(parsed(parts) + bytes(text.bytes), phrase, typed(@unread(), @next_id))
     following = with_margins_outside(phrase)
-    add_text(edit parts, text, next: if is_optional { none } else { notice.first_typed(following) })
+    add_text(edit parts, text, next: if is_optional { none } else { first_typed(following) })
     parts.append(following)
   }
 }
@@ -170,6 +171,15 @@ fn add_text(edit parts: List<Part>, text: Str, next: Char? = none) {
   }
 
   add_gap(edit parts, rest[words.size..])
+}
+
+// Returns the first character of the parts, with the first wording of each phrase.
+fn first_typed(parts: [Part]) -> Char? {
+  match try parts.first() {
+    :words(words) => first_char(words.text)
+    :gap(gap) | :margin(gap) => first_char(gap)
+    :phrase(phrase) => first_typed(phrase.wordings[0].parts)
+  }
 }
 
 fn add_gap(edit parts: List<Part>, gap: Str) {
@@ -489,7 +499,7 @@ table misplacement(kind: MarkKind, earlier: MarkKind?, may_be_always: Bool) -> S
 
 fn starts_with_word(text: Str, word: Str) -> Bool {
   text.strip_prefix(word) is some(rest)
-    and not (notice.first_char(rest) is some(next) and is_name_char(next))
+    and not (first_char(rest) is some(next) and is_name_char(next))
 }
 
 // Reads a mark's word, which comes next, and then its channels.

@@ -4,7 +4,9 @@
 part proofs/mend
 
 import unicode
-import ./notice { Gap, Omission, Words, first_char, is_letter_or_digit, separators }
+import ./characters { first_char, is_digit, is_letter_or_digit }
+import ./notice { Gap, Words, separators }
+import ./omissions { Omission }
 import ./spelling { Typed, followed_by, has_white_space, is_fair_gap, since_words }
 
 const straight_quotes = [Char('"'), '\'']
@@ -303,8 +305,6 @@ fn starts_with_closing(words: Words) -> Bool {
 
 // A closing bracket, or a quote that may be a closing one.
 fn is_closer(char: Char?) -> Bool { char is some(')' | ']' | '}' | '”' | '’' | '»' | '"' | '\'') }
-
-fn is_digit(char: Char?) -> Bool { char is some(c) and unicode.is_digit(c) }
 
 fn ends_with_digit(text: Str) -> Bool {
   var rest = text

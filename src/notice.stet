@@ -1,5 +1,4 @@
 // A notice as staff wrote it, with every phrase and wording that a version could use.
-import unicode
 
 pub const separators = ascii_set(" \t\n,")
 
@@ -72,61 +71,6 @@ pub fn Phrase.is_optional_in(self, channel: Str) -> Bool {
       and every mark in @wordings[0].marks { mark.kind is not :always or mark.channel != channel })
 
   @is_optional and not @wordings[0].has_mark(:always, channel)
-}
-
-// What mending has to know about the phrases that are left out of one gap.
-pub data Omission {
-  has_space: Bool = false,
-  is_aside: Bool = false,
-  continues_sentence: Bool = false,
-}
-
-// Only a gap's first phrase says whether the sentence goes on, so that isn't merged.
-pub fn Omission.merged(self, other: Omission) -> Omission {
-  Omission { has_space: @has_space or other.has_space, is_aside: @is_aside or other.is_aside }
-}
-
-// An aside shows that the word before it is a whole one. It starts with punctuation and then a
-// space, as ", rear door" does, or it has a space and punctuation at both ends, as "(rear door)"
-// does. Any other phrase may be part of a word, like the ":00 to 9:30" that's left out of "9am".
-pub fn Phrase.omission(self) -> Omission {
-  var text = ""
-  add_as_typed(edit text, @wordings[0].parts)
-  (lead, rest) = unicode.split_prefix_where(text, c => not is_letter_or_digit(c))
-  is_enclosed = not lead.is_empty() and not is_letter_or_digit(rest.char_list().last())
-  Omission {
-    has_space: has_space(text),
-    is_aside: has_space(lead) or (is_enclosed and has_space(rest)),
-    continues_sentence: lead.starts_with(",") or is_lowercase(first_char(rest)),
-  }
-}
-
-fn has_space(text: Str) -> Bool { text.chars.any(c => c.is_space()) }
-
-fn is_lowercase(char: Char?) -> Bool { char is some(c) and unicode.is_lower(c) }
-
-fn add_as_typed(edit text: Text, parts: [Part]) {
-  for part in parts {
-    match part {
-      :words(words) => text.add(words.text)
-      :gap(gap) | :margin(gap) => text.add(gap)
-      :phrase(phrase) => add_as_typed(edit text, phrase.wordings[0].parts)
-    }
-  }
-}
-
-// Returns the first character of the parts, with the first wording of each phrase.
-pub fn first_typed(parts: [Part]) -> Char? {
-  match try parts.first() {
-    :words(words) => first_char(words.text)
-    :gap(gap) | :margin(gap) => first_char(gap)
-    :phrase(phrase) => first_typed(phrase.wordings[0].parts)
-  }
-}
-
-pub fn first_char(text: Str) -> Char? {
-  var rest = text
-  rest.next_char()
 }
 
 pub data Dependency { phrase: PhraseId, needs: PhraseId }
@@ -270,8 +214,4 @@ pub spec fn are_between(parts: [Part], first: Int, end: Int) -> Bool {
   every part in parts {
     if part is :phrase(phrase) { first <= phrase.id and phrase.end <= end }
   }
-}
-
-pub fn is_letter_or_digit(char: Char?) -> Bool {
-  char is some(c) and (unicode.is_letter(c) or unicode.is_digit(c))
 }

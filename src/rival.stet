@@ -3,6 +3,7 @@
 import ./dependencies { leaves_out }
 import ./mend { Piece }
 import ./notice { Notice, Part, Phrase, are_between, are_in_order, holds_its_ids, reaches }
+import ./omissions { Omission }
 import ./version { Selection, is_complete, selected_phrases, selected_pieces, selected_score }
 
 // The phrases before `next` are decided. A rival goes off course if its selection names a phrase
@@ -37,7 +38,7 @@ pub spec fn Rival.choosing(self, phrase: Phrase, index: Int, channel: Str) -> Ri
 }
 
 pub spec fn Rival.omitting(self, phrase: Phrase) -> Rival {
-  @given(:omission(version.known_omission(phrase) else notice.Omission {})).skipping_to(phrase.end)
+  @given(:omission(version.known_omission(phrase) else Omission {})).skipping_to(phrase.end)
 }
 
 pub spec fn through(parts: [Part], channel: Str, start: Rival) -> Rival {

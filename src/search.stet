@@ -12,6 +12,7 @@ import ./dependencies { Obligations, Rules }
 import ./layout { Layout, prints_in_parts }
 import ./mend { Mender, Piece }
 import ./notice { Notice, Part, Phrase, PhraseId, are_in_order, holds_its_ids }
+import ./omissions { omission_of }
 import ./rival { Rival, follows_the_notice, past, through, where_it_ends }
 import ./version { Selection, meets_needs }
 
@@ -231,7 +232,7 @@ fn Search.add_phrase(self, drafts: Drafts, phrase: Phrase) -> Drafts {
 
   var extended = Drafts()
   if phrase.is_optional_in(@channel) {
-    omitted = @add_piece(drafts, :omission(phrase.omission()))
+    omitted = @add_piece(drafts, :omission(omission_of(phrase)))
     @end_phrase(edit extended, omitted, phrase)
 
     // Leaving the phrase out is one branch, and each wording below is another.

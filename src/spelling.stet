@@ -1,7 +1,9 @@
 // What mending may and may not do to a text. It's only for claims, and doesn't rely on the Mender.
 import unicode
+import ./characters { is_letter_or_digit }
 import ./mend { Piece }
-import ./notice { Omission, Words, is_letter_or_digit, separators }
+import ./notice { Words, separators }
+import ./omissions { Omission }
 
 // The text is each run of words in turn, once and unchanged, with a fair gap before it and at the
 // end.

@@ -1,7 +1,8 @@
 // One way of wording a notice.
 import ./layout { Layout, keeps_words }
 import ./mend { Piece }
-import ./notice { Dependency, Notice, Omission, Part, Phrase, PhraseId }
+import ./notice { Dependency, Notice, Part, Phrase, PhraseId }
+import ./omissions { Omission, omission_of }
 import ./spelling
 
 // The position of the wording that each phrase appears in. A phrase that's left out has no entry.
@@ -154,7 +155,7 @@ pub spec fn part_score(part: Part, selection: Selection) -> Int {
 }
 
 // To a proof, this is none for a call that doesn't return.
-pub fn known_omission(phrase: Phrase) -> Omission? { phrase.omission() }
+pub fn known_omission(phrase: Phrase) -> Omission? { omission_of(phrase) }
 
 // The phrases that are reached, and are left out or reworded, in the order of the notice.
 spec fn changed_phrases(parts: [Part], selection: Selection) -> [Phrase] {
@@ -267,7 +268,7 @@ fn pieces_of(parts: [Part], selection: Selection) -> List<Piece> {
       :margin(margin) => pieces.push(:margin(margin))
       :phrase(phrase) => match selection.get(phrase.id) {
         some(chosen) => pieces.append(pieces_of(phrase.wordings[chosen].parts, selection))
-        none => pieces.push(:omission(phrase.omission()))
+        none => pieces.push(:omission(omission_of(phrase)))
       }
     }
   }

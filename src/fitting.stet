@@ -1,8 +1,12 @@
 // Gives each channel its version.
 import ./channel { Channel }
+import ./channel_marks {
+  channels_in_marks, has_channel_marks, is_in_a_mark, may_appear, names_a_channel, with_needs_for,
+}
 import ./crowding
 import ./layout { Layout }
 import ./notice { Notice }
+import ./numbering { is_well_numbered }
 import ./search { Draft }
 import ./version { Selection, Version, is_allowed, selected_length, selected_score }
 
@@ -46,7 +50,7 @@ spec fn heeds_marks(marked: Notice, outcome: Outcome) -> Bool {
         and phrase.wordings[0].marks.has(notice.ChannelMark { kind: :always, channel: name }) {
       outcome.version.phrases.has(phrase.id)
     }
-  }) and every id in outcome.version.phrases { notice.may_appear(marked.parts, name, id) }
+  }) and every id in outcome.version.phrases { may_appear(marked.parts, name, id) }
 }
 
 // No version that fits scores more, or scores the same and is shorter. One that doesn't fit is only
@@ -81,15 +85,15 @@ spec fn has_no_version(marked: Notice, name: Str) -> Bool {
 spec fn has_no_slip(marked: Notice, channels: [Channel]) -> Bool {
   every target in channels {
     every name: Text {
-      if notice.is_in_a_mark(marked.parts, name) and channel.looks_like(target.name, name) {
-        notice.is_in_a_mark(marked.parts, target.name)
+      if is_in_a_mark(marked.parts, name) and channel.looks_like(target.name, name) {
+        is_in_a_mark(marked.parts, target.name)
       }
     }
   }
 }
 
 pub fn fit(marked: Notice, channels: [Channel]) -> List<Outcome> {
-  proved require marked.is_well_numbered()
+  proved require is_well_numbered(marked)
   claim if succeeds { result.map(outcome => outcome.channel) == channels }
   claim if succeeds {
     every outcome in result {
@@ -116,13 +120,13 @@ pub fn fit(marked: Notice, channels: [Channel]) -> List<Outcome> {
 
   // Needs are only called impossible if the notice has no version at all, and no channel marks.
   claim if fails ImpossibleNeeds(_) {
-    not notice.names_a_channel(marked.parts)
+    not names_a_channel(marked.parts)
       and every target in channels { has_no_version(marked, target.name) }
   }
 
   // The channel that's named is the first that has no version.
   claim if fails NoVersion(refused) {
-    notice.names_a_channel(marked.parts)
+    names_a_channel(marked.parts)
       and has_no_version(marked, refused.channel)
       and any at, target in channels {
         target.name == refused.channel
@@ -133,7 +137,7 @@ pub fn fit(marked: Notice, channels: [Channel]) -> List<Outcome> {
   claim if crowding.are_cheap(marked.dependencies) { never fails TooManyNeeds(_) }
 
   refuse_slips(marked, channels)
-  if notice.has_channel_marks(marked.parts) { return channels.map(each => fit_alone(marked, each)) }
+  if has_channel_marks(marked.parts) { return channels.map(each => fit_alone(marked, each)) }
 
   as_typed = shared_contenders(marked, channels, :as_typed)
   one_line = shared_contenders(marked, channels, :one_line)
@@ -155,7 +159,7 @@ pub fn fit(marked: Notice, channels: [Channel]) -> List<Outcome> {
 fn refuse_slips(marked: Notice, channels: [Channel]) {
   claim succeeds == has_no_slip(marked, channels)
 
-  names = notice.channels_in_marks(marked.parts)
+  names = channels_in_marks(marked.parts)
   for target in channels {
     if names.has(target.name) { continue }
 
@@ -170,7 +174,7 @@ fn refuse_slips(marked: Notice, channels: [Channel]) {
 // Without marks, the channels that have one layout differ only in length, so one search serves them
 // all. There's no search for a layout that no channel has.
 fn shared_contenders(marked: Notice, channels: [Channel], layout: Layout) -> List<Draft> {
-  proved require marked.is_well_numbered() and not notice.names_a_channel(marked.parts)
+  proved require is_well_numbered(marked) and not names_a_channel(marked.parts)
   claim every each in channels {
     if succeeds and each.layout == layout {
       search.are_contenders(result, marked, each.name, layout, each.limit)
@@ -197,7 +201,7 @@ proof fn contenders_serve_all(
   largest: Channel,
   target: Channel,
 ) {
-  require not notice.names_a_channel(marked.parts) and target.limit <= largest.limit
+  require not names_a_channel(marked.parts) and target.limit <= largest.limit
   require search.are_contenders(contenders, marked, largest.name, target.layout, largest.limit)
   claim search.are_contenders(contenders, marked, target.name, target.layout, target.limit)
 
@@ -209,7 +213,7 @@ proof fn contenders_serve_all(
 }
 
 proof fn no_channel_has_a_version(marked: Notice, channels: [Channel], name: Str) {
-  require not notice.names_a_channel(marked.parts) and has_no_version(marked, name)
+  require not names_a_channel(marked.parts) and has_no_version(marked, name)
   claim every target in channels { has_no_version(marked, target.name) }
 
   prove every target in channels {
@@ -222,7 +226,7 @@ proof fn no_channel_has_a_version(marked: Notice, channels: [Channel], name: Str
 }
 
 fn fit_alone(marked: Notice, target: Channel) -> Outcome {
-  proved require marked.is_well_numbered()
+  proved require is_well_numbered(marked)
   claim if succeeds {
     result.channel == target
       and is_faithful(marked, result.version, target.layout)
@@ -237,7 +241,7 @@ fn fit_alone(marked: Notice, target: Channel) -> Outcome {
 
   claim if crowding.are_cheap(marked.dependencies) { never fails TooManyNeeds(_) }
 
-  relevant = marked.with_needs_for(target.name)
+  relevant = with_needs_for(marked, target.name)
   contenders = contenders_for(relevant, target)
   prove every selection: Selection {
     is_allowed(relevant, target.name, selection) == is_allowed(marked, target.name, selection)
@@ -253,7 +257,7 @@ fn fit_alone(marked: Notice, target: Channel) -> Outcome {
 }
 
 fn contenders_for(marked: Notice, target: Channel) -> List<Draft> {
-  proved require marked.is_well_numbered()
+  proved require is_well_numbered(marked)
   claim if succeeds {
     search.are_contenders(result, marked, target.name, target.layout, target.limit)
   }

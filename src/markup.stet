@@ -14,7 +14,8 @@ import unicode
 import ./channel { Channel }
 import ./characters { first_char }
 import ./notice { ChannelMark, Dependency, Gap, MarkKind, Notice, Part, Phrase, PhraseId, Score }
-import ./notice { Wording, Words, are_between, are_in_order, holds_its_ids, reaches, separators }
+import ./notice { Wording, Words, separators }
+import ./numbering { are_between, are_in_order, holds_its_ids, is_well_numbered, reaches }
 import ./spaces
 import ./transcript {
   Label, Token, TypedMark, channels_of, marks_of, parsed_heading, parsed_marks, after_colon,
@@ -46,7 +47,7 @@ type Parser {
 
 // A mark may name a default channel, or one of `channels`.
 pub fn parse(source: Str, channels: [Channel] = []) -> Notice {
-  claim if succeeds { result.is_well_numbered() }
+  claim if succeeds { is_well_numbered(result) }
 
   // No text, phrase, wording, score, need or channel mark that was typed is lost, moved or made up.
   claim if succeeds {

@@ -88,130 +88,3 @@ pub fn line_of(parts: [Part], id: PhraseId) -> Int? {
 
   none
 }
-
-pub spec fn names_a_channel(parts: [Part]) -> Bool {
-  any part in parts {
-    part is :phrase(phrase) and any wording in phrase.wordings {
-      wording.marks.size > 0 or names_a_channel(wording.parts)
-    }
-  }
-}
-
-// Some mark, on any wording at any depth, has exactly this name.
-pub spec fn is_in_a_mark(parts: [Part], channel: Str) -> Bool {
-  any part in parts {
-    part is :phrase(phrase) and any wording in phrase.wordings {
-      (any mark in wording.marks { mark.channel == channel })
-        or is_in_a_mark(wording.parts, channel)
-    }
-  }
-}
-
-pub fn has_channel_marks(parts: [Part]) -> Bool {
-  claim result == names_a_channel(parts)
-
-  for part in parts {
-    :phrase(phrase) = part else continue
-    for wording in phrase.wordings {
-      if not wording.marks.is_empty() or has_channel_marks(wording.parts) { return true }
-    }
-  }
-
-  false
-}
-
-pub fn channels_in_marks(parts: [Part]) -> Set<Text> {
-  claim every name: Text { result.has(name) == is_in_a_mark(parts, name) }
-
-  var names = Set<Text>()
-  for part in parts {
-    :phrase(phrase) = part else continue
-    for wording in phrase.wordings {
-      names.extend(wording.marks.map(mark => mark.channel))
-      names.add_all(channels_in_marks(wording.parts))
-    }
-  }
-
-  names
-}
-
-// A phrase that can't appear in a channel needs nothing there, and its needs would only slow the
-// search.
-pub fn Notice.with_needs_for(self, channel: Str) -> Notice {
-  claim result.parts == @parts
-  claim every need in result.dependencies { @dependencies.has(need) }
-  claim every need in @dependencies {
-    if may_appear(@parts, channel, need.phrase) { result.dependencies.has(need) }
-  }
-
-  var possible = Set<PhraseId>()
-  add_phrases_for(edit possible, @parts, channel)
-  Notice { ..self, dependencies: @dependencies.filter(need => possible.has(need.phrase)) }
-}
-
-// The phrase has a wording for the channel, and every wording around it is for the channel too.
-pub spec fn may_appear(parts: [Part], channel: Str, id: PhraseId) -> Bool {
-  any part in parts {
-    part is :phrase(phrase) and any wording in phrase.wordings {
-      wording.is_for(channel) and (phrase.id == id or may_appear(wording.parts, channel, id))
-    }
-  }
-}
-
-fn add_phrases_for(edit ids: Set<PhraseId>, parts: [Part], channel: Str) {
-  claim every id: PhraseId {
-    ids.has(id) == ((old ids).has(id) or may_appear(parts, channel, id))
-  }
-
-  for part in parts {
-    :phrase(phrase) = part else continue
-    spec earlier = ids
-    for index, wording in phrase.wordings {
-      invariant every id: PhraseId {
-        ids.has(id)
-          == (earlier.has(id) or any done in phrase.wordings[..index] {
-            done.is_for(channel) and (phrase.id == id or may_appear(done.parts, channel, id))
-          })
-      }
-
-      if not wording.is_for(channel) { continue }
-
-      ids.add(phrase.id)
-      add_phrases_for(edit ids, wording.parts, channel)
-    }
-  }
-}
-
-// What the search relies on: ids go up through the notice, and no dependency is past its end.
-pub spec fn Notice.is_well_numbered(self) -> Bool {
-  are_in_order(@parts) and every dependency in @dependencies {
-    reaches(@parts, dependency.phrase) and reaches(@parts, dependency.needs)
-  }
-}
-
-pub spec fn reaches(parts: [Part], id: Int) -> Bool {
-  any part in parts { part is :phrase(phrase) and id < phrase.end }
-}
-
-pub spec fn are_in_order(parts: [Part]) -> Bool {
-  (every part in parts {
-    if part is :phrase(phrase) { holds_its_ids(phrase) }
-  })
-    and every later in 0..parts.size {
-      every earlier in 0..later {
-        if parts[earlier] is :phrase(a) and parts[later] is :phrase(b) { a.end <= b.id }
-      }
-    }
-}
-
-pub spec fn holds_its_ids(phrase: Phrase) -> Bool {
-  phrase.id < phrase.end and every wording in phrase.wordings {
-    are_in_order(wording.parts) and are_between(wording.parts, phrase.id + 1, phrase.end)
-  }
-}
-
-pub spec fn are_between(parts: [Part], first: Int, end: Int) -> Bool {
-  every part in parts {
-    if part is :phrase(phrase) { first <= phrase.id and phrase.end <= end }
-  }
-}

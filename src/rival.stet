@@ -2,7 +2,8 @@
 // It's only for proofs: what the search keeps true of every Rival, it keeps true of every version.
 import ./dependencies { leaves_out }
 import ./mend { Piece }
-import ./notice { Notice, Part, Phrase, are_between, are_in_order, holds_its_ids, reaches }
+import ./notice { Notice, Part, Phrase }
+import ./numbering { are_between, are_in_order, holds_its_ids, is_well_numbered, reaches }
 import ./omissions { Omission }
 import ./version { Selection, is_complete, selected_phrases, selected_pieces, selected_score }
 
@@ -106,7 +107,7 @@ spec fn arrives(start: Rival, end: Rival, parts: [Part], channel: Str) -> Bool {
 
 // At the end of a notice, the rivals that are still on course and meet its needs are its versions.
 pub proof fn follows_the_notice(marked: Notice, channel: Str, selection: Selection) {
-  require marked.is_well_numbered()
+  require is_well_numbered(marked)
 
   spec end = through(marked.parts, channel, Rival { selection })
   claim end.pieces == selected_pieces(marked.parts, selection)

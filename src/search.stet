@@ -11,7 +11,8 @@ part proofs/search
 import ./dependencies { Obligations, Rules }
 import ./layout { Layout, prints_in_parts }
 import ./mend { Mender, Piece }
-import ./notice { Notice, Part, Phrase, PhraseId, are_in_order, holds_its_ids }
+import ./notice { Notice, Part, Phrase, PhraseId }
+import ./numbering { are_in_order, holds_its_ids, is_well_numbered }
 import ./omissions { omission_of }
 import ./rival { Rival, follows_the_notice, past, through, where_it_ends }
 import ./version { Selection, meets_needs }
@@ -37,7 +38,7 @@ pub fn contenders(
   max_length: Int,
   max_size: Int?,
 ) -> List<Draft> {
-  proved require marked.is_well_numbered()
+  proved require is_well_numbered(marked)
   claim if succeeds {
     are_contenders(result, marked, channel, layout, max_length)
   } else {

@@ -1,4 +1,5 @@
 // One way of wording a notice.
+import ./channel_marks { may_appear, names_a_channel }
 import ./layout { Layout, keeps_words }
 import ./mend { Piece }
 import ./notice { Dependency, Notice, Part, Phrase, PhraseId }
@@ -104,7 +105,7 @@ pub proof fn only_selected_phrases_appear(parts: [Part], selection: Selection) {
 
 // Without marks, what one channel allows, they all do.
 pub proof fn channels_are_alike(parts: [Part], one: Str, other: Str, selection: Selection) {
-  require not notice.names_a_channel(parts)
+  require not names_a_channel(parts)
   claim is_complete(parts, one, selection) == is_complete(parts, other, selection)
 
   prove every part in parts {
@@ -125,10 +126,10 @@ pub proof fn channels_are_alike(parts: [Part], one: Str, other: Str, selection: 
 
 pub proof fn only_possible_phrases_appear(parts: [Part], channel: Str, selection: Selection) {
   require is_complete(parts, channel, selection)
-  claim every id in selected_phrases(parts, selection) { notice.may_appear(parts, channel, id) }
+  claim every id in selected_phrases(parts, selection) { may_appear(parts, channel, id) }
 
   prove every part in parts {
-    every id in part_phrases(part, selection) { notice.may_appear(parts, channel, id) }
+    every id in part_phrases(part, selection) { may_appear(parts, channel, id) }
   } by {
     if part is :phrase(phrase) and selection.get(phrase.id) is some(chosen) {
       only_possible_phrases_appear(phrase.wordings[chosen].parts, channel, selection)

@@ -4,12 +4,11 @@
 part proofs/mend
 
 import unicode
-import ./characters { first_char, is_digit, is_letter_or_digit }
+import ./characters { first_char, is_digit }
 import ./notice { Gap, Words, separators }
 import ./omissions { Omission }
+import ./punctuation { Ending, Start, Tail, start_of, starts_like_a_word }
 import ./spelling { Typed, followed_by, has_white_space, is_fair_gap, since_words }
-
-const straight_quotes = [Char('"'), '\'']
 
 pub type Piece = words(Words) | gap(Gap) | margin(Gap) | omission(Omission)
 
@@ -86,24 +85,17 @@ pub fn join(pieces: [Piece]) -> Text {
   text + mender.last_gap()
 }
 
-// How the text that has been printed so far ends.
-type Ending =
-  | nothing
-  | opening  // an opening bracket or quote, which no space should follow
-  | period   // what may end a sentence, as in `St.` or `(no ID!)`, until a left-out phrase says
-  | stop     // a sentence's end, which no stray comma should follow
-  | pause    // a semicolon or an ellipsis, which is a stop that ends no sentence
-  | link     // a dash, a colon or the like, which is a stop that may join two words
-  | word
-
 // It holds a gap back until the next words show what the gap should be.
+//
+// Take care with its fields, and with what's stored in them. The search compares two drafts only if
+// their Menders are equal. So telling more or fewer texts apart can change which of two equally
+// good versions wins, and which notices are refused for too many needs, even if every gap is mended
+// as before. No claim covers that, but `mender_states` in mend.tests lists what's told apart.
 pub type Mender {
-  ending: Ending = :nothing,
-  ends_in_digit: Bool = false,
-  open_quotes: [Bool; 2] = [false, false],  // whether each of the straight quotes is open
-  before_omission: Gap? = none,  // the gap as far as its last omission, if it has any
-  gap: Gap = "",  // the rest of the gap
-  margin: Gap? = none,  // what follows the gap, unless it turns out to be padding
+  tail: Tail = Tail {},
+  before_omission: Gap? = none,     // the gap as far as its last omission, if it has any
+  gap: Gap = "",                    // the rest of the gap
+  margin: Gap? = none,              // what follows the gap, unless it turns out to be padding
   omitted: Omission = Omission {},  // all that's left out of the gap
 }
 
@@ -145,7 +137,7 @@ fn Mender.add_margin(edit self, margin: Gap) {
   }
 
   is_padding = if @gap.is_empty() {
-    @ending is :nothing | :opening
+    @tail.ending is :nothing | :opening
   } else {
     not @gap.ends_with(",")
   }
@@ -160,10 +152,7 @@ fn Mender.omit(edit self, omission: Omission) {
     if (old self).reflects(typed) { @reflects(followed_by(typed, :omission(omission))) }
   }
 
-  if @ending is :period {
-    @ending = if omission.continues_sentence { :word } else { :stop }
-  }
-
+  @tail.settle_stop(omission)
   @omitted = @omitted.merged(omission)
   @keep_margin()
   @before_omission = @pending_gap()
@@ -176,31 +165,35 @@ fn Mender.add_words(edit self, words: Words) -> Gap {
     if (old self).reflects(typed) { is_fair_gap(result.bytes, typed, spelling.ahead(words)) }
   }
 
-  is_closing = starts_with_closing(words)
-  surely_closes = is_closing and not @may_open_quotation(words)
-  if not surely_closes { @keep_margin() }
+  start = start_of(words, @tail.open_quotes)
 
-  var gap: Gap = if @ends_in_omission() and is_closing { "" } else { @pending_gap() }
-  if @ends_in_omission_and_comma() and surely_closes and is_closer(first_char(words.text)) {
-    gap = if @ending is :word or gap.has(',') { "," } else { "" }
-  }
+  // A margin is only padding before what surely closes.
+  if start is :unclear_quote | :other { @keep_margin() }
 
-  if gap.is_empty() and @omits_space_before(words) { gap = " " }
-
-  self = Mender {
-    ending: @ending,
-    ends_in_digit: ends_with_digit(words.text),
-    open_quotes: @open_quotes,
-  }
-
-  @follow(gap + words.text, words.next)
+  gap = @gap_before(words, start)
+  @tail.follow(gap, words)
+  self = Mender { tail: @tail }
   gap
+}
+
+fn Mender.gap_before(self, words: Words, start: Start) -> Gap {
+  before = @before_omission else return @gap
+
+  // What may close moves up to the last words, if it was typed straight after the omission.
+  if @gap.is_empty() and start is not :other { return "" }
+
+  gap = close_up(@tail.ending, before, @gap)
+  if @gap == "," and start is :closer {
+    return if @tail.ending is :word or gap.has(',') { "," } else { "" }
+  }
+
+  if gap.is_empty() and @omits_space_before(words) { " " } else { gap }
 }
 
 // Returns whether a space that was left out with a phrase is needed to keep the words apart.
 fn Mender.omits_space_before(self, words: Words) -> Bool {
-  if @omitted.has_space and @ends_in_digit and is_digit(first_char(words.text)) { return true }
-  @omitted.is_aside and @ending is :word | :stop | :pause and starts_like_a_word(words)
+  if @omitted.has_space and @tail.ends_in_digit and is_digit(first_char(words.text)) { return true }
+  @omitted.is_aside and @tail.ending is :word | :stop | :pause and starts_like_a_word(words)
 }
 
 // Returns the gap to print after the last words.
@@ -212,52 +205,8 @@ fn Mender.keep_margin(edit self) {
   if @margin.take() is some(margin) { @add_gap(margin) }
 }
 
-// A straight quote looks the same at both ends, and what it opens may be in the next phrase.
-fn Mender.may_open_quotation(self, words: Words) -> Bool {
-  var rest: Str = words.text
-  first = rest.next_char() else return false
-  kind = straight_quotes.find(first) else return false
-  not @open_quotes[kind]
-    and not (rest.next_char() is some(next) and (next.is_space() or next == ','))
-}
-
-// Brings the ending and the open quotes up to date with some more printed text, which is typed
-// straight against `next`.
-fn Mender.follow(edit self, printed: Str, next: Char?) {
-  claim if spelling.last_char(printed) is some(last) { @ending.suits(last) }
-
-  var rest = printed, is_after_space = false
-  while rest.next_char() is some(c) {
-    invariant printed.ends_with(rest)
-    invariant if rest.is_empty() and spelling.last_char(printed) is some(last) {
-      @ending.suits(last)
-    }
-
-    kind = straight_quotes.find(c)
-    is_open = kind is some(at) and @open_quotes[at]
-    may_open = is_after_space or (not is_open and @ending is :nothing | :opening | :link)
-    if kind is some(at) {
-      // The apostrophe in "it's" neither closes a quotation nor opens one.
-      @open_quotes[at] = if is_open {
-        is_letter_or_digit(first_char(rest) else next)
-      } else {
-        may_open
-      }
-    }
-
-    // No quote opens straight after a sentence's mark, so the “ of „Hallo!“ closes too.
-    encloses_mark = @ending is :period | :stop and (is_closer(c) or c is '“' | '‘' | '«')
-    @ending = if encloses_mark { :period } else { ending_with(c, may_open) }
-    is_after_space = c.is_space()
-  }
-}
-
-fn Mender.ends_in_omission(self) -> Bool { @before_omission is not none and @gap.is_empty() }
-
-fn Mender.ends_in_omission_and_comma(self) -> Bool { @before_omission is not none and @gap == "," }
-
 fn Mender.pending_gap(self) -> Gap {
-  if @before_omission is some(before) { close_up(@ending, before, @gap) } else { @gap }
+  if @before_omission is some(before) { close_up(@tail.ending, before, @gap) } else { @gap }
 }
 
 // Makes one gap of two margins that meet, or of the gaps on either side of an omission.
@@ -292,43 +241,3 @@ fn close_up(ending: Ending, before: Gap, after: Gap) -> Gap {
 fn first_line(text: Str) -> Str { text.cut('\n').0 }
 
 fn last_line(text: Str) -> Str { text.cut_last('\n').1 else text }
-
-// The period of ".5" and the quote of "'tis" belong to what follows them, so they close nothing.
-fn starts_with_closing(words: Words) -> Bool {
-  claim if result { spelling.ahead(words).may_be_closing() }
-
-  var rest: Str = words.text
-  first = rest.next_char() else return false
-  if first is not '.' | '!' | '?' | ':' | ';' | '…' and not is_closer(first) { return false }
-  not is_letter_or_digit(first_char(rest) else words.next)
-}
-
-// A closing bracket, or a quote that may be a closing one.
-fn is_closer(char: Char?) -> Bool { char is some(')' | ']' | '}' | '”' | '’' | '»' | '"' | '\'') }
-
-fn ends_with_digit(text: Str) -> Bool {
-  var rest = text
-  is_digit(rest.next_back())
-}
-
-// "$5" and ".5" are words too, but the dash of "10–2" belongs to both its neighbors.
-fn starts_like_a_word(words: Words) -> Bool {
-  var rest: Str = words.text
-  first = rest.next_char() else return false
-  is_letter_or_digit(first)
-    or first is '$' | '€' | '£' | '#'
-    or (first == '.' and is_digit(first_char(rest) else words.next))
-}
-
-// Only its place tells whether a quote opens: “ starts an English quotation, and ends a German one.
-fn ending_with(last: Char, may_open: Bool) -> Ending {
-  match last {
-    '(' | '[' | '{' | '¿' | '¡' => :opening
-    '"' | '\'' | '“' | '‘' | '«' => if may_open { :opening } else { :word }
-    '.' => :period
-    '!' | '?' => :stop
-    ';' | '…' => :pause
-    ':' | '-' | '–' | '—' | '•' | '*' => :link
-    else => :word
-  }
-}

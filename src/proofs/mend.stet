@@ -4,24 +4,19 @@ part of mend
 spec fn Mender.reflects(self, typed: Typed) -> Bool {
   (@before_omission is not none) == typed.has_omission
     and @omitted == typed.omitted
-    and (if typed.has_omission { @ending is not :period })
+    and (if typed.has_omission { @tail.ending is not :maybe_stop })
     and (if typed.omitted != Omission {} { typed.has_omission })
     and (if not typed.has_omission { @gap.bytes == typed.gap })
     and (if not typed.has_margin { @margin_text().is_empty() })
     and (if typed.gap.is_empty() and not typed.has_margin { @holds_nothing() })
-    and @ends_in_digit == (typed.last is some(digit) and unicode.is_digit(digit))
+    and @tail.ends_in_digit == (typed.last is some(digit) and unicode.is_digit(digit))
     and (if typed.last is some(last) and not spelling.may_open(last) {
-      @ending.suits(last)
+      @tail.ending.suits(last)
         and (if not typed.gap.is_empty() or typed.has_margin { not @holds_nothing() })
         and (if has_white_space(typed.gap) {
           has_white_space(@gap.bytes) or has_white_space(@earlier_text())
         })
     })
-}
-
-spec fn Ending.suits(self, last: Char) -> Bool {
-  spelling.may_open(last)
-    or (self is not :nothing | :opening and (self is :link) == spelling.is_link(last))
 }
 
 spec fn Mender.margin_text(self) -> [u8] {

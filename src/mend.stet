@@ -5,9 +5,10 @@ part proofs/mend
 
 import unicode
 import ./characters { first_char, is_digit }
+import ./gaps { close_up, close_up_before_closer, merged_space }
 import ./notice { Gap, Words, separators }
 import ./omissions { Omission }
-import ./punctuation { Ending, Start, Tail, start_of, starts_like_a_word }
+import ./punctuation { Start, Tail, start_of, starts_like_a_word }
 import ./spelling { Typed, followed_by, has_white_space, is_fair_gap, since_words }
 
 pub type Piece = words(Words) | gap(Gap) | margin(Gap) | omission(Omission)
@@ -144,7 +145,7 @@ fn Mender.add_margin(edit self, margin: Gap) {
 
   if is_padding { return }
 
-  @margin = if @margin is some(earlier) { close_up(:word, earlier, margin) } else { margin }
+  @margin = if @margin is some(earlier) { merged_space(earlier, margin) } else { margin }
 }
 
 fn Mender.omit(edit self, omission: Omission) {
@@ -155,7 +156,12 @@ fn Mender.omit(edit self, omission: Omission) {
   @tail.settle_stop(omission)
   @omitted = @omitted.merged(omission)
   @keep_margin()
-  @before_omission = @pending_gap()
+  @before_omission = if @before_omission is some(before) {
+    close_up(@tail.ending, before, @gap)
+  } else {
+    @gap
+  }
+
   @gap = ""
 }
 
@@ -181,12 +187,9 @@ fn Mender.gap_before(self, words: Words, start: Start) -> Gap {
 
   // What may close moves up to the last words, if it was typed straight after the omission.
   if @gap.is_empty() and start is not :other { return "" }
+  if @gap == "," and start is :closer { return close_up_before_closer(@tail.ending, before) }
 
   gap = close_up(@tail.ending, before, @gap)
-  if @gap == "," and start is :closer {
-    return if @tail.ending is :word or gap.has(',') { "," } else { "" }
-  }
-
   if gap.is_empty() and @omits_space_before(words) { " " } else { gap }
 }
 
@@ -204,40 +207,3 @@ pub fn Mender.last_gap(self) -> Gap {
 fn Mender.keep_margin(edit self) {
   if @margin.take() is some(margin) { @add_gap(margin) }
 }
-
-fn Mender.pending_gap(self) -> Gap {
-  if @before_omission is some(before) { close_up(@tail.ending, before, @gap) } else { @gap }
-}
-
-// Makes one gap of two margins that meet, or of the gaps on either side of an omission.
-fn close_up(ending: Ending, before: Gap, after: Gap) -> Gap {
-  claim if before.is_empty() and after.is_empty() { result.is_empty() }
-  claim if ending is not :nothing | :opening {
-    result.is_empty() == (before.is_empty() and after.is_empty())
-      and if has_white_space(before.bytes) or has_white_space(after.bytes) {
-        has_white_space(result.bytes)
-      }
-  }
-
-  if ending is :nothing or (ending is :opening and before.is_empty()) { return "" }
-
-  keeps_comma_after = ending is :word and first_line(after).has(',')
-  if before.has('\n') or after.has('\n') {
-    // A comma ends a line only if it was written at the end of one.
-    has_comma = if before.has('\n') { first_line(before).has(',') } else { keeps_comma_after }
-    breaks = "\n".repeat(max(before.count("\n"), after.count("\n")))
-    indent = last_line(if after.has('\n') { after } else { before })
-    return if has_comma { ",{breaks}{indent}" } else { "{breaks}{indent}" }
-  }
-
-  both = before + after
-  if before.has(',') or keeps_comma_after {
-    if both.bytes.all(byte => byte == ',') { "," } else { ", " }
-  } else {
-    if both.is_empty() { "" } else { " " }
-  }
-}
-
-fn first_line(text: Str) -> Str { text.cut('\n').0 }
-
-fn last_line(text: Str) -> Str { text.cut_last('\n').1 else text }

@@ -1,5 +1,4 @@
 // The places where a notice is announced, and how much room each one has.
-import unicode
 import ./layout { Layout }
 
 pub type Limit = Int where it >= 1
@@ -35,19 +34,6 @@ pub fn repeated_name(channels: [Channel]) -> Text? {
 
   none
 }
-
-// Returns whether a channel's name differs from one in a mark by no more than a slip of the keys.
-pub fn looks_like(name: Str, in_mark: Str) -> Bool {
-  unicode.trim(name).bytes.equals_no_case_ascii(in_mark.bytes)
-}
-
-expect looks_like(
-  each("text", "Text", "tEXT", " text", "Text  ", "text\u{a0}"),
-  each("text", "TEXT"),
-)
-
-expect not looks_like(each("sms", "texts", "tex", "te xt"), "text")
-expect looks_like("NIñO", "niño") and not looks_like("NIÑO", "niño")
 
 // None of the run's channels has this name.
 pub data NoSuchChannel { name: Text }

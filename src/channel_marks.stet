@@ -2,14 +2,6 @@
 // have.
 import ./notice { Notice, Part, PhraseId }
 
-pub spec fn names_a_channel(parts: [Part]) -> Bool {
-  any part in parts {
-    part is :phrase(phrase) and any wording in phrase.wordings {
-      wording.marks.size > 0 or names_a_channel(wording.parts)
-    }
-  }
-}
-
 // Some mark, on any wording at any depth, has exactly this name.
 pub spec fn is_in_a_mark(parts: [Part], channel: Str) -> Bool {
   any part in parts {
@@ -20,21 +12,13 @@ pub spec fn is_in_a_mark(parts: [Part], channel: Str) -> Bool {
   }
 }
 
-pub fn has_channel_marks(parts: [Part]) -> Bool {
-  claim result == names_a_channel(parts)
-
-  for part in parts {
-    :phrase(phrase) = part else continue
-    for wording in phrase.wordings {
-      if not wording.marks.is_empty() or has_channel_marks(wording.parts) { return true }
-    }
-  }
-
-  false
+pub spec fn names_a_channel(parts: [Part]) -> Bool {
+  any name: Text { is_in_a_mark(parts, name) }
 }
 
 pub fn channels_in_marks(parts: [Part]) -> Set<Text> {
   claim every name: Text { result.has(name) == is_in_a_mark(parts, name) }
+  claim result.is_empty() == not names_a_channel(parts)
 
   var names = Set<Text>()
   for part in parts {

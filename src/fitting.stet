@@ -1,8 +1,9 @@
 // Gives each channel its version.
 import ./channel { Channel }
 import ./channel_marks {
-  channels_in_marks, has_channel_marks, is_in_a_mark, may_appear, names_a_channel, with_needs_for,
+  channels_in_marks, is_in_a_mark, may_appear, names_a_channel, with_needs_for,
 }
+import ./channel_names { MisspelledChannel }
 import ./crowding
 import ./layout { Layout }
 import ./notice { Notice }
@@ -27,9 +28,6 @@ pub data ImpossibleNeeds {}
 
 // The marks and needs leave this channel no version of any length.
 pub data NoVersion { channel: Text }
-
-// No mark names this channel exactly, but one nearly does, and was probably meant for it.
-pub data MisspelledChannel { channel: Text, in_mark: Text }
 
 // So many needs span one place that the search is too costly. One of them is typed on this line.
 pub data TooManyNeeds { line: Int }
@@ -85,7 +83,7 @@ spec fn has_no_version(marked: Notice, name: Str) -> Bool {
 spec fn has_no_slip(marked: Notice, channels: [Channel]) -> Bool {
   every target in channels {
     every name: Text {
-      if is_in_a_mark(marked.parts, name) and channel.looks_like(target.name, name) {
+      if is_in_a_mark(marked.parts, name) and channel_names.looks_like(target.name, name) {
         is_in_a_mark(marked.parts, target.name)
       }
     }
@@ -136,8 +134,9 @@ pub fn fit(marked: Notice, channels: [Channel]) -> List<Outcome> {
 
   claim if crowding.are_cheap(marked.dependencies) { never fails TooManyNeeds(_) }
 
-  refuse_slips(marked, channels)
-  if has_channel_marks(marked.parts) { return channels.map(each => fit_alone(marked, each)) }
+  in_marks = channels_in_marks(marked.parts)
+  channel_names.refuse_slips(channels, in_marks)
+  if not in_marks.is_empty() { return channels.map(each => fit_alone(marked, each)) }
 
   as_typed = shared_contenders(marked, channels, :as_typed)
   one_line = shared_contenders(marked, channels, :one_line)
@@ -154,21 +153,6 @@ pub fn fit(marked: Notice, channels: [Channel]) -> List<Outcome> {
 
     Outcome { channel: each, version: version_for(marked, contenders, each) }
   })
-}
-
-fn refuse_slips(marked: Notice, channels: [Channel]) {
-  claim succeeds == has_no_slip(marked, channels)
-
-  names = channels_in_marks(marked.parts)
-  for target in channels {
-    if names.has(target.name) { continue }
-
-    for in_mark in names {
-      if channel.looks_like(target.name, in_mark) {
-        fail MisspelledChannel { channel: target.name, in_mark }
-      }
-    }
-  }
 }
 
 // Without marks, the channels that have one layout differ only in length, so one search serves them

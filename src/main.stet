@@ -5,6 +5,7 @@ import cli
 import io
 import system
 import ./channel { Channel }
+import ./channel_names
 import ./fitting
 import ./markup
 import ./report
@@ -106,7 +107,7 @@ fn print_versions(bytes: [u8], channels: [Channel]) -> u8 {
 
   outcomes = fitting.fit(marked, channels) catch e {
     return complain(exit_bad_input, match e {
-      fitting.MisspelledChannel(slip) => "this run has a channel named \"{slip.channel}\", "
+      channel_names.MisspelledChannel(slip) => "this run has a channel named \"{slip.channel}\", "
         + "but the notice's marks say @{slip.in_mark}"
       fitting.ImpossibleNeeds(_) => "no version gives every required phrase the phrases it needs"
       fitting.NoVersion(empty) => "the marks and needs leave no version for {empty.channel}"

@@ -12,6 +12,7 @@ part proofs/markup
 import scan
 import unicode
 import ./channel { Channel }
+import ./channel_names
 import ./characters { first_char }
 import ./notice { ChannelMark, Dependency, Gap, MarkKind, Notice, Part, Phrase, PhraseId, Score }
 import ./notice { Wording, Words, separators }
@@ -33,8 +34,7 @@ type Need { phrase: PhraseId, name: Text, offset: Size }
 type Parser {
   input: scan.Scanner,
   lines: scan.LineIndex,
-  channels: Set<Text>,       // those that a mark may name
-  run_channels: List<Text>,  // those that this run prints
+  channels: Set<Text>,  // those that this run prints
   next_id: PhraseId = 0,
   total_score: Int = 0,
   named: Map<Text, PhraseId> = Map(),
@@ -64,8 +64,7 @@ pub fn parse(source: Str, channels: [Channel] = []) -> Notice {
   var parser = Parser {
     input: scan.new(text),
     lines: scan.LineIndex.new(text),
-    channels: Set.of((channel.defaults + channels).map(each => each.name)),
-    run_channels: channels.map(each => each.name),
+    channels: channel_names.names_of(channels),
   }
 
   _ = parser.leading_space()
@@ -530,15 +529,12 @@ fn Parser.channels_after(edit self, kind: MarkKind) -> List<ChannelMark> {
 
     offset = @input.offset()
     name = @name("@") else return found
-    if not @channels.has(name) { fail @input.error_at(offset, @no_such_channel(name)) }
+    if channel_names.mistake_in_mark(name, @channels) is some(message) {
+      fail @input.error_at(offset, message)
+    }
+
     found.push(ChannelMark { kind, channel: name })
   }
-}
-
-fn Parser.no_such_channel(self, name: Str) -> Text {
-  message = "no channel is named @{name}"
-  alike = @run_channels.first_where(each => channel.looks_like(each, name)) else return message
-  "{message}, but this run has \"{alike}\""
 }
 
 // Reads a #name or an @name, and the white space after it, if one comes next.

@@ -1,5 +1,5 @@
 // One way of wording a notice.
-import ./channel_marks { may_appear, names_a_channel }
+import ./channel_marks { is_in_a_mark, may_appear, names_a_channel }
 import ./layout { Layout, keeps_words }
 import ./mend { Piece }
 import ./notice { Dependency, Notice, Part, Phrase, PhraseId }
@@ -107,6 +107,16 @@ pub proof fn only_selected_phrases_appear(parts: [Part], selection: Selection) {
 pub proof fn channels_are_alike(parts: [Part], one: Str, other: Str, selection: Selection) {
   require not names_a_channel(parts)
   claim is_complete(parts, one, selection) == is_complete(parts, other, selection)
+
+  // The name in any mark would be one that the parts have.
+  prove not is_in_a_mark(parts, one) and not is_in_a_mark(parts, other)
+  prove every part in parts {
+    if part is :phrase(phrase) {
+      every wording in phrase.wordings {
+        every mark in wording.marks { is_in_a_mark(parts, mark.channel) }
+      }
+    }
+  }
 
   prove every part in parts {
     if part is :phrase(phrase)

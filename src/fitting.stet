@@ -23,11 +23,9 @@ pub fn Outcome.excess(self) -> Int? {
   if length > @channel.limit { length - @channel.limit } else { none }
 }
 
-// Required phrases need others that can't appear with them, so there's no version of any length.
-pub data ImpossibleNeeds {}
-
-// The marks and needs leave this channel no version of any length.
-pub data NoVersion { channel: Text }
+// The marks and needs leave this channel no version of any length. If the notice has no marks, that
+// goes for every channel alike, and none is named.
+pub data NoVersion { channel: Text? }
 
 // So many needs span one place that the search is too costly. One of them is typed on this line.
 pub data TooManyNeeds { line: Int }
@@ -76,8 +74,22 @@ spec fn is_version_of(marked: Notice, chosen: Version, target: Channel) -> Bool 
   }
 }
 
+spec fn is_right_for(marked: Notice, chosen: Version, target: Channel) -> Bool {
+  is_faithful(marked, chosen, target.layout)
+    and heeds_marks(marked, Outcome { channel: target, version: chosen })
+    and is_version_of(marked, chosen, target)
+    and is_best(marked, chosen, target)
+}
+
 spec fn has_no_version(marked: Notice, name: Str) -> Bool {
   every selection: Selection { not is_allowed(marked, name, selection) }
+}
+
+spec fn is_first_with_no_version(marked: Notice, channels: [Channel], name: Str) -> Bool {
+  has_no_version(marked, name) and any at, target in channels {
+    target.name == name
+      and every earlier in channels[..at] { not has_no_version(marked, earlier.name) }
+  }
 }
 
 spec fn has_no_slip(marked: Notice, channels: [Channel]) -> Bool {
@@ -116,27 +128,38 @@ pub fn fit(marked: Notice, channels: [Channel]) -> List<Outcome> {
   claim if succeeds { has_no_slip(marked, channels) }
   claim if fails MisspelledChannel(_) { not has_no_slip(marked, channels) }
 
-  // Needs are only called impossible if the notice has no version at all, and no channel marks.
-  claim if fails ImpossibleNeeds(_) {
-    not names_a_channel(marked.parts)
-      and every target in channels { has_no_version(marked, target.name) }
-  }
-
-  // The channel that's named is the first that has no version.
+  // Without marks, no channel has a version. With them, the one that's named is the first that has
+  // none.
   claim if fails NoVersion(refused) {
-    names_a_channel(marked.parts)
-      and has_no_version(marked, refused.channel)
-      and any at, target in channels {
-        target.name == refused.channel
-          and every earlier in channels[..at] { not has_no_version(marked, earlier.name) }
-      }
+    match refused.channel {
+      none => not names_a_channel(marked.parts)
+        and every target in channels { has_no_version(marked, target.name) }
+      some(name) =>
+        names_a_channel(marked.parts) and is_first_with_no_version(marked, channels, name)
+    }
   }
 
   claim if crowding.are_cheap(marked.dependencies) { never fails TooManyNeeds(_) }
 
   in_marks = channels_in_marks(marked.parts)
   channel_names.refuse_slips(channels, in_marks)
-  if not in_marks.is_empty() { return channels.map(each => fit_alone(marked, each)) }
+  if in_marks.is_empty() { fit_together(marked, channels) } else { fit_apart(marked, channels) }
+}
+
+// Without marks, the channels that have one layout differ only in length, so one search serves them
+// all.
+fn fit_together(marked: Notice, channels: [Channel]) -> List<Outcome> {
+  proved require is_well_numbered(marked) and not names_a_channel(marked.parts)
+  claim if succeeds {
+    result.map(outcome => outcome.channel) == channels
+      and every outcome in result { is_right_for(marked, outcome.version, outcome.channel) }
+  }
+
+  claim if fails NoVersion(refused) {
+    refused.channel is none and every target in channels { has_no_version(marked, target.name) }
+  }
+
+  claim if crowding.are_cheap(marked.dependencies) { never fails TooManyNeeds(_) }
 
   as_typed = shared_contenders(marked, channels, :as_typed)
   one_line = shared_contenders(marked, channels, :one_line)
@@ -148,15 +171,14 @@ pub fn fit(marked: Notice, channels: [Channel]) -> List<Outcome> {
 
     if contenders.is_empty() {
       proof no_channel_has_a_version(marked, channels, each.name)
-      fail ImpossibleNeeds {}
+      fail NoVersion { channel: none }
     }
 
     Outcome { channel: each, version: version_for(marked, contenders, each) }
   })
 }
 
-// Without marks, the channels that have one layout differ only in length, so one search serves them
-// all. There's no search for a layout that no channel has.
+// There's no search for a layout that no channel has.
 fn shared_contenders(marked: Notice, channels: [Channel], layout: Layout) -> List<Draft> {
   proved require is_well_numbered(marked) and not names_a_channel(marked.parts)
   claim every each in channels {
@@ -209,14 +231,27 @@ proof fn no_channel_has_a_version(marked: Notice, channels: [Channel], name: Str
   }
 }
 
+// With marks, each channel has its own wordings and needs, and so its own search.
+fn fit_apart(marked: Notice, channels: [Channel]) -> List<Outcome> {
+  proved require is_well_numbered(marked)
+  claim if succeeds {
+    result.map(outcome => outcome.channel) == channels
+      and every outcome in result { is_right_for(marked, outcome.version, outcome.channel) }
+  }
+
+  claim if fails NoVersion(refused) {
+    refused.channel is some(name) and is_first_with_no_version(marked, channels, name)
+  }
+
+  claim if crowding.are_cheap(marked.dependencies) { never fails TooManyNeeds(_) }
+
+  channels.map(each => fit_alone(marked, each))
+}
+
 fn fit_alone(marked: Notice, target: Channel) -> Outcome {
   proved require is_well_numbered(marked)
   claim if succeeds {
-    result.channel == target
-      and is_faithful(marked, result.version, target.layout)
-      and heeds_marks(marked, result)
-      and is_version_of(marked, result.version, target)
-      and is_best(marked, result.version, target)
+    result.channel == target and is_right_for(marked, result.version, target)
   }
 
   claim if fails NoVersion(refused) {
@@ -265,9 +300,7 @@ fn contenders_for(marked: Notice, target: Channel) -> List<Draft> {
 
 fn version_for(marked: Notice, contenders: [Draft], target: Channel) -> Version {
   proved require search.are_contenders(contenders, marked, target.name, target.layout, target.limit)
-  claim is_faithful(marked, result, target.layout)
-    and heeds_marks(marked, Outcome { channel: target, version: result })
-  claim is_version_of(marked, result, target) and is_best(marked, result, target)
+  claim is_right_for(marked, result, target)
 
   draft = contenders.last_where(each => each.length <= target.limit) else contenders[0]
   selection = draft.selection()

@@ -271,10 +271,9 @@ test "a line break among the commas at either end is counted too" {
 }
 
 test "needs that can't be met are impossible on one line too" {
-  expect one_line_at(
-    `{1: [1 #a: a] x | 1: [1 #b: b] y} {1 needs #a #b: z}`,
-    99,
-  ) fails ImpossibleNeeds {}
+  expect one_line_at(`{1: [1 #a: a] x | 1: [1 #b: b] y} {1 needs #a #b: z}`, 99) fails NoVersion {
+    channel: none,
+  }
 }
 
 fn expect_best(outcome: Outcome, readings: [model.Reading]) {
@@ -309,7 +308,7 @@ test "each limit gets the best of all the versions that the model writes out" (s
   // The largest limit bounds the search, so it's sometimes below the notice's length.
   channels = List.filled_by(1 + Int(seed % 90), at => Channel { name: "{at}", limit: at + 1 })
   if readings.is_empty() {
-    expect fit(marked, channels) fails ImpossibleNeeds {}
+    expect fit(marked, channels) fails NoVersion { channel: none }
   } else {
     for outcome in fit(marked, channels) { expect_best(outcome, readings) }
   }
@@ -327,7 +326,7 @@ test "each channel gets the best of the versions that its marks allow in the mod
     } else if sample.source().has('@') {
       expect fit(marked, channels) fails NoVersion { channel: name }
     } else {
-      expect fit(marked, channels) fails ImpossibleNeeds {}
+      expect fit(marked, channels) fails NoVersion { channel: none }
     }
   }
 }

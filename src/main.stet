@@ -109,8 +109,10 @@ fn print_versions(bytes: [u8], channels: [Channel]) -> u8 {
     return complain(exit_bad_input, match e {
       channel_names.MisspelledChannel(slip) => "this run has a channel named \"{slip.channel}\", "
         + "but the notice's marks say @{slip.in_mark}"
-      fitting.ImpossibleNeeds(_) => "no version gives every required phrase the phrases it needs"
-      fitting.NoVersion(empty) => "the marks and needs leave no version for {empty.channel}"
+      fitting.NoVersion(refused) => match refused.channel {
+        some(name) => "the marks and needs leave no version for {name}"
+        none => "no version gives every required phrase the phrases it needs"
+      }
       fitting.TooManyNeeds(crowded) => "line {crowded.line}: too many needs span the same place. "
         + "Move each phrase next to the one it needs"
     })

@@ -19,7 +19,7 @@ import ./characters { first_char }
 import ./notice { ChannelMark, Dependency, Gap, MarkKind, Notice, Part, Phrase, PhraseId, Score }
 import ./notice { Wording, Words, separators }
 import ./numbering { are_between, are_in_order, holds_its_ids, is_well_numbered, reaches }
-import ./spaces
+import ./pasted
 import ./transcript {
   Label, Token, TypedMark, channels_of, marks_of, parsed_heading, parsed_marks, after_colon,
   after_heading, after_run, after_space, bytes, from_mark, heading_labels, labels, labels_from_mark,
@@ -56,7 +56,7 @@ pub fn parse(source: Str, channels: [Channel] = []) -> Notice {
     transcript.are_typed_needs(result.dependencies, labels(transcript.notice_in(source), 0))
   }
 
-  text = spaces.made_plain(source.trim_prefix("\u{feff}").replace("\r\n", "\n"))
+  text = pasted.made_plain(source)
   refuse_controls(text)
 
   var parser = Parser {

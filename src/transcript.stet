@@ -1,7 +1,7 @@
 // What a notice says, read from left to right by the rules in README.md, with no tree and no
 // Scanner. It's only for claims, and says nothing useful about a notice that has a mistake.
 import ./notice { ChannelMark, Dependency, MarkKind, Part, Wording }
-import ./spaces
+import ./pasted
 
 const marks = ascii_set(`[]{}|\`)
 const digits = ascii_set("0123456789")
@@ -22,9 +22,9 @@ pub spec data Heading { score: Int, marks: [TypedMark] }
 pub spec data TypedMark { kind: MarkKind, channel: [u8] }
 
 // A byte-order mark and white space at the start are dropped, and CR LF is one line break. The
-// claim in spaces.stet says what becomes of Unicode's other line breaks and spaces.
+// claim in pasted.stet says what becomes of Unicode's other line breaks and spaces.
 pub spec fn notice_in(source: Str) -> [u8] {
-  after_space(spaces.made_plain(source.trim_prefix("\u{feff}").replace("\r\n", "\n")))
+  after_space(pasted.with_plain_characters(source.trim_prefix("\u{feff}").replace("\r\n", "\n")))
 }
 
 // `count` is the number of phrases that were opened before the text.

@@ -429,7 +429,7 @@ test "whatever might end a line is refused, or isn't in a one-line version" {
   expect outcome.version.text.chars.all(c => c is ' '..='~')
 }
 
-// With these, a notice has every kind of mark and of punctuation, and often a mistake.
+// With these, a notice has every kind of phrase and of punctuation, and often a mistake.
 table Token | text: Str {
   word      | "é5"
   space     | " "

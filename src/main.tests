@@ -1129,7 +1129,7 @@ test "input that can't be read is reported" with scenarios {
   })
 }
 
-test "a mistake in the marks is reported, and no version is printed" with scenarios {
+test "a mistake in the notice is reported, and no version is printed" with scenarios {
   with_tool(() => {
     expect run_command("", input: "Food\nat [2: noon") == CommandResult {
       exit_code: 2,

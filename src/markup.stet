@@ -1,4 +1,4 @@
-// Reads the marks in a notice:
+// Reads a notice:
 //
 //     [3: an optional phrase]
 //     {3: a required phrase | 1: its shorter wording}
@@ -22,11 +22,12 @@ import ./numbering { are_between, are_in_order, holds_its_ids, is_well_numbered,
 import ./pasted
 import ./transcript {
   Label, Token, TypedMark, channels_of, marks_of, parsed_heading, parsed_marks, after_colon,
-  after_heading, after_run, after_space, bytes, from_mark, heading_labels, labels, labels_from_mark,
-  lead, lead_size, margins, moved_out, parsed, run_of, space_of, typed, typed_wording, without_lead,
+  after_heading, after_run, after_space, bytes, from_delimiter, heading_labels, labels,
+  labels_from_delimiter, lead, lead_size, margins, moved_out, parsed, run_of, space_of, typed,
+  typed_wording, without_lead,
 }
 
-const marks = ascii_set(`[]{}|\`)
+const delimiters = ascii_set(`[]{}|\`)
 const white_space = ascii_set(" \t\n")
 
 type Parser {
@@ -70,8 +71,10 @@ pub fn parse(source: Str, channels: [Channel] = []) -> Notice {
     fail parser.input.error("phrases are nested too deeply")
   }
 
-  if parser.input.peek() is some(mark) {
-    fail parser.input.error("this {mark} is outside any phrase. To print it, write \\{mark}")
+  if parser.input.peek() is some(delimiter) {
+    fail parser.input.error(
+      "this {delimiter} is outside any phrase. To print it, write \\{delimiter}"
+    )
   }
 
   if parts.all(is_margin) { fail parser.input.error_at(0, "the notice is empty") }
@@ -96,7 +99,7 @@ fn Parser.parts(edit self) -> List<Part> {
     typed(old @unread(), old @next_id) == continued(parsed(result), @ahead())
   }
 
-  claim if succeeds { (old self).labels_at_text() == @labels_at_mark() }
+  claim if succeeds { (old self).labels_at_text() == @labels_at_delimiter() }
   claim if succeeds { @unread().first() is none | some(']' | '}' | '|') }
 
   // This step isn't needed, but it saves the prover a long search.
@@ -126,7 +129,7 @@ fn Parser.parts(edit self) -> List<Part> {
   }
 }
 
-// Reads up to the next mark that isn't escaped.
+// Reads up to the next delimiter that isn't escaped.
 fn Parser.text(edit self) -> Text {
   claim if succeeds {
     result.bytes == run_of(old @unread()) and @unread() == after_run(old @unread())
@@ -141,13 +144,13 @@ fn Parser.text(edit self) -> Text {
     invariant run_of(old @unread()) == text.bytes + run_of(@unread())
     invariant after_run(old @unread()) == after_run(@unread())
 
-    text.add(@input.eat_until_one_of(marks))
+    text.add(@input.eat_until_one_of(delimiters))
     start = @input.offset()
     if not @input.eat(`\`) { return text }
 
     match @input.next() {
       some('\n') => {}
-      some(mark) if mark is '[' | ']' | '{' | '}' | '|' | '\\' => text.push_char(mark)
+      some(c) if c is '[' | ']' | '{' | '}' | '|' | '\\' => text.push_char(c)
       else => fail @input.error_at(start, `a \ goes before one of [ ] { } | \ or at a line's end`)
     }
   }
@@ -200,7 +203,7 @@ fn Parser.phrase(edit self) -> Phrase {
     every wording in result.wordings { have_text(wording.parts) }
   }
 
-  claim if succeeds { (old self).labels_at_mark() == @labels_at_text() }
+  claim if succeeds { (old self).labels_at_delimiter() == @labels_at_text() }
 
   start = @input.offset()
   is_optional = @input.next() == '['
@@ -211,7 +214,7 @@ fn Parser.phrase(edit self) -> Phrase {
   var wordings: List<Wording> = [@wording(first_of: id, may_be_always: is_optional)]
   proof first_wording_opens(old @unread(), id, wordings[0], @ahead())
   while @input.eat("|") {
-    invariant (old self).labels_at_mark() == @labels_at_mark()
+    invariant (old self).labels_at_delimiter() == @labels_at_delimiter()
     invariant wordings.size > 0 and every wording in wordings { have_text(wording.parts) }
     invariant old @ahead()
       == opened(id, is_optional, wordings) + moved_out(last_trail(wordings), @ahead())
@@ -248,7 +251,7 @@ fn Parser.wording(edit self, first_of: PhraseId? = none, may_be_always: Bool = f
   claim if succeeds { is_wording_of(result, old @unread(), old @next_id, @ahead()) }
 
   claim if succeeds {
-    @labels_at_mark()
+    @labels_at_delimiter()
       == old @labels
         + labels_of(old @unread(), first_of)
         + labels(after_space(after_heading(old @unread())), old @next_id)

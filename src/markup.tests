@@ -22,7 +22,7 @@ test "phrases nest, and have alternatives" {
   expect inner.wordings.map(wording => wording.score) == [2, 1]
 }
 
-test "white space that only lays the marks out isn't printed" {
+test "white space that only lays the markup out isn't printed" {
   expect full("\n a [ 2:\n  b  c \n | 1: d ]! \n") == "a b  c!"
   expect full("a[1: , b,] c") == "a, b, c"
 }
@@ -45,7 +45,7 @@ test "white space around a | isn't printed with the wording before it, even from
   expect full(`a{2: {1: b }| 1: {1:  x}}c`) == "abc"
 }
 
-test "a backslash escapes a mark, or joins two lines" {
+test "a backslash escapes a delimiter, or joins two lines" {
   expect full(`\[a\] \{b\} \| \\`) == `[a] {b} | \`
   expect full("a \\\nb") == "a b"
 }

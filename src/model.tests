@@ -1,7 +1,7 @@
 // A slow, plain model that writes out every version of a small, random notice. It calls none of the
 // program's code.
 import random
-import ./model_mending { as_margin, is_letter_or_digit, margin_marks, mended, without_edges }
+import ./model_mending { as_margin, is_letter_or_digit, margin_stand_ins, mended, without_edges }
 
 type Item = text(Text) | joined_line | marked(Marked)
 
@@ -93,7 +93,7 @@ fn Writer.one_of(edit self, texts: [Str]) -> Text {
   text
 }
 
-// One of the items is always plain words, as the marks require.
+// One of the items is always plain words, as the parser requires.
 fn Writer.items(edit self, most: Int) -> List<Item> {
   count = 1 + @rng.below(most)
   plain_at = @rng.below(count)
@@ -262,16 +262,16 @@ fn readings_of(items: [Item]) -> List<Reading> {
 fn readings_of_phrase(marked: Marked) -> List<Reading> {
   opening = in_full(marked.options[0])
   closing = in_full(marked.options[marked.options.size - 1])
-  full = opening.trim_chars(margin_marks)
+  full = opening.trim_chars(margin_stand_ins)
   entry = Entry { line: marked.line, text: mended(full) }
 
   var readings = List<Reading>()
   for index, option in marked.options {
     for inner in readings_of(option.items) {
       text = if index == 0 {
-        inner.text.trim_chars(margin_marks)
+        inner.text.trim_chars(margin_stand_ins)
       } else {
-        as_margin(option.lead) + inner.text.trim_end_chars(margin_marks)
+        as_margin(option.lead) + inner.text.trim_end_chars(margin_stand_ins)
       }
 
       reworded: List<Entry> = if index == 0 {
@@ -295,15 +295,15 @@ fn readings_of_phrase(marked: Marked) -> List<Reading> {
       name => marked.options.all(option => outsiders(option.audience).has(name))
     )
     readings.push(Reading {
-      text: "{sentence_mark(full)}{omission_of(full)}",
+      text: "{sentence_stand_in(full)}{omission_of(full)}",
       left_out: [Entry { ..entry, not_for }],
       barred: marked.always,
     })
   }
 
-  lead = opening[..opening.size - opening.trim_start_chars(margin_marks).size]
-  trail = closing[closing.trim_end_chars(margin_marks).size..]
-  start = if marked.is_optional { "" } else { start_mark(opening) }
+  lead = opening[..opening.size - opening.trim_start_chars(margin_stand_ins).size]
+  trail = closing[closing.trim_end_chars(margin_stand_ins).size..]
+  start = if marked.is_optional { "" } else { start_stand_in(opening) }
   readings.map(reading => Reading { ..reading, text: "{start}{lead}{reading.text}{trail}" })
 }
 
@@ -315,7 +315,7 @@ fn outsiders(audience: Audience) -> List<Text> {
   }
 }
 
-fn start_mark(opening: Str) -> Str {
+fn start_stand_in(opening: Str) -> Str {
   match without_edges(opening).char_list().first() {
     some('0'..='9') => "%"
     first if is_letter_or_digit(first) => "@"
@@ -335,7 +335,7 @@ fn omission_of(full: Str) -> Str {
   if is_enclosed or not typed[..space_at].any(c => is_letter_or_digit(c)) { "=" } else { "+" }
 }
 
-fn sentence_mark(full: Str) -> Str {
+fn sentence_stand_in(full: Str) -> Str {
   first = full.char_list().first_where(c => is_letter_or_digit(c))
   if without_edges(full).starts_with(",") or first is some('a'..='z' | 'é') { "&" } else { "" }
 }

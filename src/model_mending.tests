@@ -9,9 +9,9 @@
 //     &  before an omission that starts with a comma, or whose first letter or digit is lowercase
 //     @  before a required phrase that starts with a letter, and % before one with a digit
 
-pub const margin_marks = ascii_set("~^")
-const omission_marks = ascii_set("_=+")
-const run_marks = ascii_set(" \t\n,_=+&~^/@%")
+pub const margin_stand_ins = ascii_set("~^")
+const omission_stand_ins = ascii_set("_=+")
+const run_bytes = ascii_set(" \t\n,_=+&~^/@%")
 const closers = `)]}”"'`
 
 pub fn as_margin(space: Str) -> Text { space.replace(" ", "~").replace("\n", "^") }
@@ -24,16 +24,17 @@ pub fn is_letter_or_digit(char: Char?) -> Bool {
 }
 
 // `just_opened` is whether the last character that was printed is an opening bracket or quote.
-// `goes_on` is whether a left-out phrase has shown that the last mark didn't end its sentence.
+// `goes_on` is whether a left-out phrase has shown that the last punctuation didn't end its
+// sentence.
 type Nesting { just_opened: Bool = false, goes_on: Bool = false, open_quotes: Set<Char> = Set() }
 
 pub fn mended(text: Str) -> Text {
   var printed = "", nesting = Nesting {}, rest = text
   loop {
-    after_run = rest.trim_start_chars(run_marks)
+    after_run = rest.trim_start_chars(run_bytes)
     run = without_edges(rest[..rest.size - after_run.size])
-    is_plain = run.find_in(omission_marks) is none and run.find_in(margin_marks) is none
-    if may_end_sentence(printed) and run[..run.find_in_or_end(omission_marks)].has('&') {
+    is_plain = run.find_in(omission_stand_ins) is none and run.find_in(margin_stand_ins) is none
+    if may_end_sentence(printed) and run[..run.find_in_or_end(omission_stand_ins)].has('&') {
       nesting.goes_on = true
     }
 
@@ -57,7 +58,7 @@ pub fn mended(text: Str) -> Text {
 }
 
 fn mended_run(before: Str, run: Str, after: Str, nesting: Nesting) -> Text {
-  typed = run.replace("&", "").split_in(omission_marks).list()
+  typed = run.replace("&", "").split_in(omission_stand_ins).list()
   sides = List.filled_by(
     typed.size,
     at => without_padding(
@@ -110,17 +111,17 @@ fn mended_run(before: Str, run: Str, after: Str, nesting: Nesting) -> Text {
   if all.is_empty() and not is_parted_by_aside and not are_two_numbers { "" } else { " " }
 }
 
-// Straight after a sentence's mark, even “ is a closing quote.
+// Straight after a sentence's end, even “ is a closing quote.
 fn is_closer(c: Char) -> Bool { "{closers}“".contains("{c}") }
 
 fn may_end_sentence(text: Str) -> Bool {
-  mark = text.char_list().last_where(c => not is_closer(c))
-  mark == '.' or (mark is some('!' | '?') and not text.ends_with("!") and not text.ends_with("?"))
+  last = text.char_list().last_where(c => not is_closer(c))
+  last == '.' or (last is some('!' | '?') and not text.ends_with("!") and not text.ends_with("?"))
 }
 
 // A margin is padding before a comma and beside white space, so only one that ends the side counts.
 fn without_padding(side: Str, is_padded_at_start: Bool, is_padded_at_end: Bool) -> Text {
-  margin = side[side.trim_end_chars(margin_marks).size..]
+  margin = side[side.trim_end_chars(margin_stand_ins).size..]
   gap = side.replace("~", "").replace("^", "")
   is_padding = if gap.is_empty() { is_padded_at_start } else { not gap.ends_with(",") }
   if margin.is_empty() or is_padding or is_padded_at_end { return gap }

@@ -1,4 +1,9 @@
 // A notice as staff wrote it, with every phrase and wording that a version could use.
+//
+// Throughout the code, a "mark" is an `only`, `not` or `always` in a wording's heading. The
+// characters
+// [ ] { } | \ are "delimiters", and a period or a quote is "punctuation". A whole Notice is
+// `marked`.
 
 pub const separators = ascii_set(" \t\n,")
 

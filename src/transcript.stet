@@ -3,7 +3,7 @@
 import ./notice { ChannelMark, Dependency, MarkKind, Part, Wording }
 import ./pasted
 
-const marks = ascii_set(`[]{}|\`)
+const delimiters = ascii_set(`[]{}|\`)
 const digits = ascii_set("0123456789")
 const white_space = ascii_set(" \t\n")
 pub const name_ends = ascii_set(" \t\n#@:")
@@ -33,28 +33,28 @@ pub spec fn typed(text: [u8], count: Int) -> [Token] {
 
   run = run_of(text)
   rest = after_run(text)
-  if starts_phrase(rest) { return bytes(run) + from_mark(rest, count) }
+  if starts_phrase(rest) { return bytes(run) + from_delimiter(rest, count) }
 
   words = run.trim_end_chars(white_space)
-  bytes(words) + moved_out(margins(run[words.size..]), from_mark(rest, count))
+  bytes(words) + moved_out(margins(run[words.size..]), from_delimiter(rest, count))
 }
 
 pub spec fn starts_phrase(text: [u8]) -> Bool { text.first() is some('[' | '{') }
 
 // White space that starts a first wording stands before the bracket, and that of a later one stays
 // in its wording.
-pub spec fn from_mark(text: [u8], count: Int) -> [Token] {
+pub spec fn from_delimiter(text: [u8], count: Int) -> [Token] {
   decreases (text.size, 0)
 
-  mark = text.first() else return []
+  delimiter = text.first() else return []
   rest = text[1..]
-  if mark is ']' | '}' { return [Token.close] + typed(rest, count) }
+  if delimiter is ']' | '}' { return [Token.close] + typed(rest, count) }
 
-  body = typed_wording(rest, if mark == '|' { count } else { count + 1 })
+  body = typed_wording(rest, if delimiter == '|' { count } else { count + 1 })
   heading = [Token.wording(heading_of(rest))]
-  if mark == '|' { return heading + body }
+  if delimiter == '|' { return heading + body }
 
-  lead(body) + [Token.open(count, mark == '[')] + heading + without_lead(body)
+  lead(body) + [Token.open(count, delimiter == '[')] + heading + without_lead(body)
 }
 
 pub spec fn typed_wording(text: [u8], count: Int) -> [Token] {
@@ -73,11 +73,11 @@ pub spec fn moved_out(space: [Token], later: [Token]) -> [Token] {
   }
 }
 
-// The text up to the next mark that isn't escaped, as it's printed.
+// The text up to the next delimiter that isn't escaped, as it's printed.
 pub spec fn run_of(text: [u8]) -> [u8] {
   decreases text.size
 
-  end = text.find_in_or_end(marks)
+  end = text.find_in_or_end(delimiters)
   if end + 2 > text.size or text[end] != '\\' { return text[..end] }
   text[..end] + (if text[end + 1] == '\n' { [] } else { [text[end + 1]] }) + run_of(text[end + 2..])
 }
@@ -86,7 +86,7 @@ pub spec fn after_run(text: [u8]) -> [u8] {
   decreases text.size
   claim result.size <= text.size
 
-  end = text.find_in_or_end(marks)
+  end = text.find_in_or_end(delimiters)
   if end + 2 > text.size or text[end] != '\\' { text[end..] } else { after_run(text[end + 2..]) }
 }
 
@@ -169,16 +169,16 @@ pub const no_phrase = -1
 pub spec fn labels(text: [u8], count: Int) -> [Label] {
   decreases (text.size, 1)
 
-  labels_from_mark(after_run(text), count)
+  labels_from_delimiter(after_run(text), count)
 }
 
-pub spec fn labels_from_mark(text: [u8], count: Int) -> [Label] {
+pub spec fn labels_from_delimiter(text: [u8], count: Int) -> [Label] {
   decreases (text.size, 0)
 
-  mark = text.first() else return []
+  delimiter = text.first() else return []
   rest = text[1..]
   body = after_space(after_heading(rest))
-  match mark {
+  match delimiter {
     '[' | '{' => heading_labels(rest, count, false) + labels(body, count + 1)
     '|' => heading_labels(rest, no_phrase, false) + labels(body, count)
     else => labels(rest, count)

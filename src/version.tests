@@ -55,7 +55,7 @@ const deepest_nesting = 499  // Any deeper, and the notice is refused.
 type OpenPhrase { closer: Text, has_word: Bool = false }
 
 // Types a notice in which every word is "w", and white space comes between each word and the next.
-// Brackets and punctuation fall anywhere. A key that would break that, or the marks, is skipped.
+// Brackets and punctuation fall anywhere. A key that would break that, or the markup, is skipped.
 type Typist { source: Text = "", open: List<OpenPhrase> = [], needs_space: Bool = false }
 
 fn Typist.press(edit self, key: Key) {
@@ -186,9 +186,9 @@ test "no comma moves up to a period that ends a sentence" {
 }
 
 test "no comma moves up to other punctuation, whatever is left out" {
-  mark = each("!", "?", ";", "…", ":", "—")
+  punctuation = each("!", "?", ";", "…", ":", "—")
   for rest in ["a", ", a", "A"].flat_map(first => with_every_gap(first)) {
-    expect rest.starts_with(",") or not printed_after("Come{mark}", rest).has(',')
+    expect rest.starts_with(",") or not printed_after("Come{punctuation}", rest).has(',')
   }
 }
 
@@ -211,7 +211,7 @@ fn printed_after_closing(enclosed: Str, rest: Str) -> Text {
   printed_after("", enclosed + rest).trim_prefix(start)
 }
 
-test "after a sentence's mark and any closers, commas are mended as after a period" {
+test "after a sentence's end and any closers, commas are mended as after a period" {
   (open, close) = each(enclosures)
   end = each(".", "!", "?", "...", ". [1: Do.]", "![1:  a]", "[1:  a]?")
 
@@ -241,7 +241,7 @@ fn with_and_without_first(source: Str) -> List<Text> {
 }
 
 test "punctuation before a required phrase is mended as it is before the same letters" {
-  mark = each(".!?:;…)”’»\"'(“$-".char_list())
+  punctuation = each(".!?:;…)”’»\"'(“$-".char_list())
   (word, phrase) = each(
     ("5", `{1: 5 | 1: (}`),
     ("él", `{1: él}`),
@@ -252,19 +252,20 @@ test "punctuation before a required phrase is mended as it is before the same le
 
   for start in ["a", "4", `"a 'b`] {
     for first in ["[1: b ]", " [1: b]", "[1: , b,]", ", [1: b\n]", " [1: b] c"] {
-      for end in ["", "[1:  c ]{mark}."] {
-        expect with_and_without_first("{start}{first}{mark}{phrase}{end}")
-          == with_and_without_first("{start}{first}{mark}{word}{end}")
+      for end in ["", "[1:  c ]{punctuation}."] {
+        expect with_and_without_first("{start}{first}{punctuation}{phrase}{end}")
+          == with_and_without_first("{start}{first}{punctuation}{word}{end}")
       }
     }
   }
 }
 
 test "punctuation still closes before any other phrase" {
-  mark = each(".!?:;…)”’»".char_list())
+  punctuation = each(".!?:;…)”’»".char_list())
   for phrase in ["[1: 5]", ` {1: 5}`, `{1:  5}`, `{1: {1:  5}}`, `{1: (5) | 1: 5}`, `{1: , 5}`] {
-    [kept, left_out] = with_and_without_first("a [1: b ]{mark}{phrase}") else panic("there are two")
-    expect kept.starts_with("a b{mark}") and left_out.starts_with("a{mark}")
+    [kept, left_out] =
+      with_and_without_first("a [1: b ]{punctuation}{phrase}") else panic("there are two")
+    expect kept.starts_with("a b{punctuation}") and left_out.starts_with("a{punctuation}")
   }
 }
 

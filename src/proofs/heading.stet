@@ -19,7 +19,9 @@ spec fn are_recorded(typed_labels: [Label], named: Map<Text, PhraseId>, needs: [
 // All of a notice's labels: those that have been read, and those that are still to come.
 spec fn Parser.labels_at_text(self) -> [Label] { @labels + labels(@unread(), @next_id) }
 
-spec fn Parser.labels_at_mark(self) -> [Label] { @labels + labels_from_mark(@unread(), @next_id) }
+spec fn Parser.labels_at_delimiter(self) -> [Label] {
+  @labels + labels_from_delimiter(@unread(), @next_id)
+}
 
 spec fn labels_of(heading: [u8], first_of: PhraseId?) -> [Label] {
   heading_labels(heading, if first_of is some(id) { id } else { transcript.no_phrase }, false)

@@ -12,8 +12,8 @@ spec fn are_numbered(parts: [Part], first: Int, end: Int) -> Bool {
     and (first == end or reaches(parts, end - 1))
 }
 
-// The tokens that are still to come, when the parser is at a mark.
-spec fn Parser.ahead(self) -> [Token] { from_mark(@unread(), @next_id) }
+// The tokens that are still to come, when the parser is at a delimiter.
+spec fn Parser.ahead(self) -> [Token] { from_delimiter(@unread(), @next_id) }
 
 // Each part but a margin has at least one token.
 spec fn have_text(parts: [Part]) -> Bool {
@@ -128,7 +128,7 @@ proof fn reads_a_run(earlier: [Token], text: [u8], count: Int) {
   }
 
   spec space = run[words.size..]
-  spec later = from_mark(after_run(text), count)
+  spec later = from_delimiter(after_run(text), count)
   claim continued(earlier, typed(text, count))
     == continued(earlier + bytes(words) + margins(space), later)
 
@@ -148,7 +148,7 @@ proof fn reads_a_phrase(earlier: [Token], phrase: Phrase, later: [Token]) {
 
 proof fn first_wording_opens(text: [u8], id: Int, wording: Wording, later: [Token]) {
   require transcript.starts_phrase(text) and is_wording_of(wording, text[1..], id + 1, later)
-  claim from_mark(text, id)
+  claim from_delimiter(text, id)
     == opened(id, text[0] == '[', [wording]) + moved_out(last_trail([wording]), later)
 }
 
@@ -163,7 +163,7 @@ proof fn next_wording_follows(
 ) {
   require wordings.size > 0 and is_wording_of(wording, after_bar, count, later)
   claim opened(id, is_optional, wordings)
-      + moved_out(last_trail(wordings), from_mark(['|'] + after_bar, count))
+      + moved_out(last_trail(wordings), from_delimiter(['|'] + after_bar, count))
     == opened(id, is_optional, wordings + [wording])
       + moved_out(last_trail(wordings + [wording]), later)
 }

@@ -1,12 +1,7 @@
 import random
+import ./helpers { outcome_at, text_at, texts_in }
 import ./markup
 import ./model
-
-fn outcome_at(source: Str, limit: channel.Limit) -> Outcome {
-  fit(markup.parse(source), [Channel { name: "test", limit }])[0]
-}
-
-fn text_at(source: Str, limit: channel.Limit) -> Text { outcome_at(source, limit).version.text }
 
 test "two small phrases beat one that scores more than either" {
   source = "Go [5: aaaaaaa] [3: bbb] [3: ccc]"
@@ -144,11 +139,6 @@ test "what a required phrase needs counts toward the shortest version" {
   expect outcome_at(`[1 #a: aaaa] {1 needs #a: b}`, 2).excess() == 4
 }
 
-fn texts_in(source: Str, names: [Str], limit: channel.Limit = 99) -> List<Text> {
-  channels = names.map(name => Channel { name, limit })
-  fit(markup.parse(source, channels), channels).map(outcome => outcome.version.text)
-}
-
 test "a channel gets only the wordings that are for it" {
   source = `Go [2 only @flyer @sign: a] [2 not @text @sign: b] {3 only @flyer: c | 2: d}`
   expect texts_in(source, ["flyer", "sign", "text", "other"])
@@ -235,45 +225,43 @@ test "names that differ only in capitals are two channels if the marks name both
   expect texts_in("Go [1 only @Text: b]", ["Text", "text"]) fails MisspelledChannel { .. }
 }
 
-fn one_line_at(source: Str, limit: channel.Limit) -> Outcome {
-  fit(markup.parse(source), [Channel { name: "banner", limit, layout: :one_line }])[0]
-}
-
 test "the bars count toward the limit, whether or not the notice has marks" {
   source = "Go\nSat\n[1 {each("#a", "not @text")}: now]"
-  expect one_line_at(source, 14).version.text == "Go | Sat | now"
-  expect one_line_at(source, 13).version.text == "Go | Sat"
-  expect one_line_at(source, 7).excess() == 1
+  expect text_at(source, 14, :one_line) == "Go | Sat | now"
+  expect text_at(source, 13, :one_line) == "Go | Sat"
+  expect outcome_at(source, 7, :one_line).excess() == 1
 }
 
 test "the white space that a bar stands in for leaves room for more" {
   source = "Go \n\n    Sat [1: now]"
-  expect one_line_at(source, 12).version.text == "Go | Sat now"
+  expect text_at(source, 12, :one_line) == "Go | Sat now"
   expect text_at(source, 12) == "Go \n\n    Sat"
 }
 
 test "ties and the shortest version go by the length on one line" {
   source = "\{1: a\nb | 1: a, b}"
   limit = each(1, 99)
-  expect text_at(source, limit) == "a\nb" and one_line_at(source, limit).version.text == "a, b"
+  expect text_at(source, limit) == "a\nb" and text_at(source, limit, :one_line) == "a, b"
 }
 
 test "the comma that mending leaves decides between a bar and a space" {
-  expect one_line_at("bread, [1: fresh eggs]\nBring", 13).version.text == "bread | Bring"
-  expect one_line_at("bread [1: fresh eggs],\nmilk", 13).version.text == "bread, milk"
-  expect one_line_at("bread[1:  and eggs,]\nmilk", 99).version.text == "bread and eggs, milk"
-  expect one_line_at("bread[1:  and eggs,]\nmilk", 13).version.text == "bread | milk"
+  expect text_at("bread, [1: fresh eggs]\nBring", 13, :one_line) == "bread | Bring"
+  expect text_at("bread [1: fresh eggs],\nmilk", 13, :one_line) == "bread, milk"
+  expect text_at("bread[1:  and eggs,]\nmilk", 99, :one_line) == "bread and eggs, milk"
+  expect text_at("bread[1:  and eggs,]\nmilk", 13, :one_line) == "bread | milk"
 }
 
 test "a line break among the commas at either end is counted too" {
-  expect one_line_at(",\n,a\n, [1: b]\n,", 99).version.text == ", ,a | , b | ,"
-  expect one_line_at("a [1: b]\n,", 6).version.text == "a"
+  expect text_at(",\n,a\n, [1: b]\n,", 99, :one_line) == ", ,a | , b | ,"
+  expect text_at("a [1: b]\n,", 6, :one_line) == "a"
 }
 
 test "needs that can't be met are impossible on one line too" {
-  expect one_line_at(`{1: [1 #a: a] x | 1: [1 #b: b] y} {1 needs #a #b: z}`, 99) fails NoVersion {
-    channel: none,
-  }
+  expect outcome_at(
+    `{1: [1 #a: a] x | 1: [1 #b: b] y} {1 needs #a #b: z}`,
+    99,
+    :one_line,
+  ) fails NoVersion { channel: none }
 }
 
 fn expect_best(outcome: Outcome, readings: [model.Reading]) {
@@ -409,19 +397,19 @@ test "pasted line breaks, and pasted spaces beside them, change nothing that's p
 
   limit = 1 + rng.below(90)
   expect outcome_at(pasted, limit) == outcome_at(source, limit)
-  expect one_line_at(pasted, limit) == one_line_at(source, limit)
+  expect outcome_at(pasted, limit, :one_line) == outcome_at(source, limit, :one_line)
 }
 
 test "a pasted space between two words on a line is printed as it was typed" {
   space = each(unicode_spaces.char_list())
   line = "b{space}c,{space}d"
-  expect one_line_at("a\n{line}\u{2028}e", 99).version.text == "a | {line} | e"
+  expect text_at("a\n{line}\u{2028}e", 99, :one_line) == "a | {line} | e"
 }
 
 test "whatever might end a line is refused, or isn't in a one-line version" {
   line_break = each("\n\r\u{b}\u{c}\u{1c}\u{1d}\u{1e}\u{85}\u{2028}\u{2029}".char_list())
   place = each("a_b", "_a_", "a_[1: _b_c_]_d", "a\{1: b | 2: _c_d}", "a\\_b", "a,_,b", "a\r_b")
-  outcome = one_line_at(place.replace("_", "{line_break}"), 99) catch e {
+  outcome = outcome_at(place.replace("_", "{line_break}"), 99, :one_line) catch e {
     expect "{e}".contains("a control character can't be printed")
     return
   }

@@ -1,3 +1,5 @@
+import ./helpers { brackets, german_quotes, quotes }
+
 fn mended(text: Str) -> Text { join(pieces_in(text)) }
 
 // Reads a text in which each _ stands for an omission, each ~ for a margin of one space, and each ^
@@ -112,19 +114,8 @@ test "a margin stays outside a quotation, and is dropped just inside it" {
     == "{earlier}say {quote}{start.trim_chars(ascii_set("_~"))}it's{quote}{later}"
 }
 
-const quote_pairs = [
-  ("\"", "\""),
-  ("'", "'"),
-  ("“", "”"),
-  ("‘", "’"),
-  ("«", "»"),
-  ("„", "“"),
-  ("‚", "‘"),
-  ("»", "«"),
-]
-
 test "the space after a quotation stays, whatever its quotes are and however it ends" {
-  (open, close) = each(quote_pairs)
+  (open, close) = each(quotes + german_quotes)
   inside = each("a", "a b!", "4", "a,", "a_", "a ~b.")
   for space in ["~", "_ ", "~_", "_~", "_, "] {
     expect mended("say {open}{inside}{close}{space}now").ends_with(" now")
@@ -132,7 +123,7 @@ test "the space after a quotation stays, whatever its quotes are and however it 
 }
 
 test "no space is left inside a quotation, whatever leads up to it" {
-  (open, close) = each(quote_pairs[..5])
+  (open, close) = each(quotes)
   lead = each("", "a ", "a\n", "a (", "a [", "a—", "a--", "a:", "a—_", "¡", "a “")
   for space in ["~", "_ ", "~_", "_, "] {
     expect mended("{lead}{open}{space}b c~{close}") == "{lead.replace("_", "")}{open}b c{close}"
@@ -140,7 +131,7 @@ test "no space is left inside a quotation, whatever leads up to it" {
 }
 
 test "no white space is left before a closing quote or bracket that was typed with none" {
-  (open, close) = each(quote_pairs[..5] + [("(", ")"), ("[", "]"), ("\{", "}")])
+  (open, close) = each(quotes + brackets)
   last = each("", "a", "a.", "a!", "a:", "a—", "(a)")
   for gap in ["", " ", ",", ", ", "\t", "\n", ",\n  ", "~", "^", " _, "] {
     for end in ["_", "_,", "_~,", "_,~", "_, _,"] {

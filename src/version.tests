@@ -1,3 +1,4 @@
+import ./helpers { brackets, german_quotes, quotes, without_phrases }
 import ./markup
 
 // Phrase 0 holds phrase 1 in its full wording, and phrase 2 in its alternative.
@@ -109,8 +110,7 @@ test "leaving out a word never joins the two that were typed around it" {
   spaced = pairs.filter(((left, right)) => "{left}{right}".bytes.any(byte => byte.is_space()))
   (before, start) = each(spaced)
   for (end, after) in spaced {
-    marked = markup.parse("w{before}[1: {start}w{end}]{after}w")
-    expect not render(marked, "text", Selection()).text.contains("ww")
+    expect not without_phrases("w{before}[1: {start}w{end}]{after}w").contains("ww")
   }
 }
 
@@ -129,7 +129,7 @@ table Filler | text: Str {
 
 // Types an optional phrase straight between two texts, and returns what's printed without it.
 fn without(left: Str, phrase: Str, right: Str) -> Text {
-  render(markup.parse("{left}[1: {phrase}]{right}"), "text", Selection()).text
+  without_phrases("{left}[1: {phrase}]{right}")
 }
 
 test "a left-out phrase never makes one number of two, or lengthens a whole word" (
@@ -156,9 +156,7 @@ test "an aside leaves a space between anything that ends a word and anything tha
 }
 
 // Returns what's printed after `word`, when all the phrases that follow it are left out.
-fn printed_after(word: Str, rest: Str) -> Text {
-  render(markup.parse("{word}{rest}"), "text", Selection()).text.trim_prefix(word)
-}
+fn printed_after(word: Str, rest: Str) -> Text { without_phrases("{word}{rest}").trim_prefix(word) }
 
 // The first phrase is typed in every way beside a second, which never has a say.
 fn with_every_gap(first: Str) -> List<Text> {
@@ -192,18 +190,17 @@ test "no comma moves up to other punctuation, whatever is left out" {
   }
 }
 
-const enclosures = [
-  ("(", ")"),
-  ("\\[", "\\]"),
-  ("\\\{", "\\}"),
-  ("\"", "\""),
-  ("'", "'"),
-  ("“", "”"),
-  ("‘", "’"),
-  ("«", "»"),
-  ("„", "“"),
-  ("(\"", "\")"),
-]
+// Returns every pair of brackets or quotes, and one pair inside another, as they're typed in a
+// notice.
+fn typed_pairs() -> List<(Text, Text)> {
+  escaped = brackets.map(((open, close)) => if open == "(" {
+    (open, close)
+  } else {
+    ("\\{open}", "\\{close}")
+  })
+
+  escaped + quotes + german_quotes + [("(\"", "\")")]
+}
 
 // Returns what's printed after some text that ends with a closing quote or bracket.
 fn printed_after_closing(enclosed: Str, rest: Str) -> Text {
@@ -212,11 +209,12 @@ fn printed_after_closing(enclosed: Str, rest: Str) -> Text {
 }
 
 test "after a sentence's end and any closers, commas are mended as after a period" {
-  (open, close) = each(enclosures)
+  (open, close) = each(typed_pairs())
   end = each(".", "!", "?", "...", ". [1: Do.]", "![1:  a]", "[1:  a]?")
 
-  // A space stays before “, so a German quote isn't straight after the mark here.
-  if close == "“" and end is ". [1: Do.]" | "![1:  a]" { return }
+  // A space stays before a German closing quote, so here it isn't straight after the sentence's
+  // end.
+  if german_quotes.has((open, close)) and end is ". [1: Do.]" | "![1:  a]" { return }
 
   for rest in ["a", ", A", "A", "4th"].flat_map(first => with_every_gap(first)) {
     expect printed_after_closing("{open}Come{end}{close}", rest) == printed_after("Come.", rest)
@@ -224,7 +222,7 @@ test "after a sentence's end and any closers, commas are mended as after a perio
 }
 
 test "after any other closing quote or bracket, commas are mended as after a word" {
-  (open, close) = each(enclosures)
+  (open, close) = each(typed_pairs())
   end = each("", ";", "…", ".,", ". Now", "[1: !]", ";[1: A]", ".[1: , a]")
   for rest in with_every_gap("A") {
     expect printed_after_closing("{open}Come{end}{close}", rest) == printed_after("Come", rest)

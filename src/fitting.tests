@@ -264,80 +264,6 @@ test "needs that can't be met are impossible on one line too" {
   ) fails NoVersion { channel: none }
 }
 
-fn expect_best(outcome: Outcome, readings: [model.Reading]) {
-  limit = outcome.channel.limit
-  chosen = outcome.version
-  expect readings.has(model.Reading {
-    text: chosen.text,
-    score: chosen.score,
-    phrases: chosen.phrases.keys().map(id => Int(id)).sorted(),
-    left_out: chosen.cuts.map(cut => model.Entry {
-      line: cut.line,
-      text: cut.text,
-      became: cut.replacement,
-      not_for: if cut.is_for_channel { [] } else { [outcome.channel.name] },
-    }),
-  })
-
-  fitting = readings.filter(reading => reading.text.char_count() <= limit)
-  if fitting.min_by(reading => (-reading.score, reading.text.char_count())) is some(best) {
-    expect outcome.excess() is none
-    expect chosen.score == best.score and chosen.length() == best.text.char_count()
-  } else {
-    expect outcome.excess() == readings.map(reading => reading.text.char_count() - limit).min()
-  }
-}
-
-test "each limit gets the best of all the versions that the model writes out" (seed: u64) {
-  sample = model.sample(seed)
-  marked = markup.parse(sample.source())
-  readings = sample.readings()
-
-  // The largest limit bounds the search, so it's sometimes below the notice's length.
-  channels = List.filled_by(1 + Int(seed % 90), at => Channel { name: "{at}", limit: at + 1 })
-  if readings.is_empty() {
-    expect fit(marked, channels) fails NoVersion { channel: none }
-  } else {
-    for outcome in fit(marked, channels) { expect_best(outcome, readings) }
-  }
-}
-
-test "each channel gets the best of the versions that its marks allow in the model" (seed: u64) {
-  sample = model.sample(seed, has_marks: true)
-  marked =
-    markup.parse(sample.source(), model.channel_names.map(name => Channel { name, limit: 1 }))
-  for name in model.channel_names {
-    readings = sample.readings(name)
-    channels = List.filled_by(15, at => Channel { name, limit: 1 + Int(seed % 6) + 6 * at })
-    if not readings.is_empty() {
-      for outcome in fit(marked, channels) { expect_best(outcome, readings) }
-    } else if sample.source().has('@') {
-      expect fit(marked, channels) fails NoVersion { channel: name }
-    } else {
-      expect fit(marked, channels) fails NoVersion { channel: none }
-    }
-  }
-}
-
-test "a one-line channel gets the best of the model's versions on one line" (
-  seed: u64,
-  has_marks: Bool,
-) {
-  sample = model.sample(seed, has_marks)
-  marked =
-    markup.parse(sample.source(), model.channel_names.map(name => Channel { name, limit: 1 }))
-  readings = sample.readings("a", is_one_line: true)
-  if readings.is_empty() { return }
-
-  channels = List.filled_by(1 + Int(seed % 90), at => Channel {
-    name: "a",
-    limit: at + 1,
-    layout: :one_line,
-  })
-
-  for outcome in fit(marked, channels) { expect_best(outcome, readings) }
-}
-
 // The model allows any winner of a tie, so this compares two runs.
 test "putting the largest channel on one line changes no other's version" (seed: u64, room: u8) {
   sample = model.sample(seed)

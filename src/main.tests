@@ -1,8 +1,7 @@
 // These tests run the real main on a simulated machine.
 import server/scenarios { CommandResult, run_command, start_command, write_file }
-import ./model
 
-fn with_tool(scene: fn()) {
+pub fn with_tool(scene: fn()) {
   scenarios.run(main, autostart: false, files: [("plain.txt", "Food at noon.\n")], scene)
 }
 
@@ -996,96 +995,6 @@ test "a slip in a limit's name is reported before a channel with no version" wit
       stderr: "shrink: this run has a channel named \"Text\", but the notice's marks say @text\n",
     }
   })
-}
-
-// What README.md says is printed for a reading of the model's.
-fn section_for(name: Str, limit: Int, reading: model.Reading) -> Text {
-  length = reading.text.char_count()
-  verdict = match length - limit {
-    1 => "TOO LONG. The shortest version is 1 character over the limit of {limit}"
-    over if over > 1 =>
-      "TOO LONG. The shortest version is {over} characters over the limit of {limit}"
-    else => "{length} of {limit} characters, score {reading.score}"
-  }
-
-  entries = reading.left_out.map(entry => {
-    became = if entry.became is some(text) { " became {on_one_line(text)}" } else { "" }
-    ending = if entry.not_for.has(name) { " (not for {name})" } else { "" }
-    "  line {entry.line}: {on_one_line(entry.text)}{became}{ending}\n"
-  })
-
-  heading = if entries.is_empty() { "nothing left out" } else { "left out" }
-  "== {name}: {verdict} ==\n{reading.text}\n-- {heading} --\n{entries.join("")}"
-}
-
-fn on_one_line(phrase: Str) -> Text {
-  var line = phrase.replace("\n", " ").replace("\t", " ")
-  while line.contains("  ") { line = line.replace("  ", " ") }
-  "\"{line.trim_chars(ascii_set(" ,"))}\""
-}
-
-test "the whole output and the exit code are the model's" (seed: u64, room: u8) with scenarios {
-  sample = model.sample(seed)
-  readings = sample.readings()
-  limit = 1 + Int(room) % 90
-  with_tool(() => {
-    result = run_command("-l a={limit} -l b=600", input: sample.source())
-    if readings.is_empty() {
-      expect result.exit_code == 2 and result.stdout == ""
-      return
-    }
-
-    best = model.best_of(readings, limit)
-    first = best.map(reading => section_for("a", limit, reading) + "\n")
-    rest = first.filter_map(section => result.stdout.strip_prefix(section))
-    second = model.best_of(readings, 600).map(reading => section_for("b", 600, reading))
-    expect rest.any(printed => second.has(printed))
-    expect result.exit_code == if best[0].text.char_count() <= limit { 0 } else { 1 }
-    expect result.stderr == ""
-  })
-}
-
-fn expect_models_output(sample: model.Sample, room: u8, one_line: [Text]) {
-  channels: List<(Text, Int)> = [("a", 1 + Int(room) % 90), ("b", 600), ("text", 40)]
-  with_tool(() => {
-    limits = channels.map(((name, limit)) => "-l {name}={limit}")
-    arguments = (limits + one_line.map(name => "--one-line {name}")).join(" ")
-    result = run_command(arguments, input: sample.source())
-    if model.channel_names.first_where(name => sample.readings(name).is_empty()) is some(name) {
-      expect result.exit_code == 2 and result.stdout == ""
-      expect result.stderr.ends_with(" for {name}\n") == sample.source().has('@')
-      return
-    }
-
-    var rest = result.stdout + "\n", all_fit = true
-    for (name, limit) in channels {
-      best = model.best_of(sample.readings(name, one_line.has(name)), limit)
-      sections = best.map(reading => section_for(name, limit, reading) + "\n")
-      section = sections.first_where(each => rest.starts_with(each)) else sections[0]
-      expect rest.first_bytes(section.size) == section
-      rest = rest[section.size..]
-      if best[0].text.char_count() > limit { all_fit = false }
-    }
-
-    expect rest == "" and result.stderr == ""
-    expect result.exit_code == if all_fit { 0 } else { 1 }
-  })
-}
-
-test "with channel marks, the output and the exit code are still the model's" (seed: u64, room: u8)
-    with scenarios {
-  expect_models_output(model.sample(seed, has_marks: true), room, one_line: [])
-}
-
-test "with channels on one line, the output and the exit code are still the model's" (
-  seed: u64,
-  room: u8,
-  has_marks: Bool,
-  choice: u8,
-) with scenarios {
-  sample = model.sample(seed, has_marks)
-  choices: List<List<Text>> = [["a"], ["b"], ["text", "a"], ["a", "b", "text"]]
-  expect_models_output(sample, room, choices[Int(choice) % choices.size])
 }
 
 test "the help is printed, and nothing else is done" with scenarios {

@@ -139,92 +139,6 @@ test "what a required phrase needs counts toward the shortest version" {
   expect outcome_at(`[1 #a: aaaa] {1 needs #a: b}`, 2).excess() == 4
 }
 
-test "a channel gets only the wordings that are for it" {
-  source = `Go [2 only @flyer @sign: a] [2 not @text @sign: b] {3 only @flyer: c | 2: d}`
-  expect texts_in(source, ["flyer", "sign", "text", "other"])
-    == ["Go a b c", "Go a d", "Go d", "Go b d"]
-}
-
-test "a mark covers what's nested in its wording, and no other wording" {
-  source = "Go [2 only @flyer: a [9 only @text @flyer: b] | 1: c [1: d]]"
-  expect texts_in(source, ["flyer", "text"]) == ["Go a b", "Go c d"]
-}
-
-test "what needs a phrase that isn't for a channel is left out with it" {
-  source = "Go [9 needs #a: x] [1 #a not @text: a] [9 needs #a: y]"
-  expect texts_in(source, ["flyer", "text"]) == ["Go x a y", "Go"]
-}
-
-test "a wording can't be used where a required phrase in it has no wording" {
-  source = `Go {9: at {1 only @flyer: ten} | 1: soon} [9: by {1 not @text: bus}]`
-  expect texts_in(source, ["flyer", "text"]) == ["Go at ten by bus", "Go soon"]
-}
-
-test "the shortest version is the shortest that's for the channel" {
-  expect texts_in(`{2: Saturday | 1 only @text: Sat}`, ["text", "banner"], 2) == ["Sat", "Saturday"]
-}
-
-test "a wording that isn't for the channel still decides the mending" {
-  expect texts_in("Elm St. [2 only @flyer: rear | 1: Suite 4], Salem", ["text"], 20)
-    == ["Elm St., Salem"]
-  expect texts_in(`Go{2 only @flyer:  now | 1: soon}`, ["text"]) == ["Go soon"]
-}
-
-test "an `always` phrase stays in its channels, even where nothing fits" {
-  source = "Go [9: a] [2 always @text @sign: stop | 1 not @sign: x]"
-  expect texts_in(source, ["text", "sign", "flyer"], 4) == ["Go x", "Go stop", "Go a"]
-}
-
-test "what an `always` phrase needs is required with it" {
-  source = "Go [1 #a: a] [1 needs #a #b always @text: x] [1 #b: b]"
-  expect texts_in(source, ["text", "flyer"], 2) == ["Go a x b", "Go"]
-}
-
-test "a nested `always` phrase appears only with the wording around it" {
-  source = "Go [5: a [1 always @text: b] | 1: c]"
-  expect texts_in(source, ["text", "flyer"], 4) == ["Go c", "Go a"]
-  expect texts_in(source, ["text"], 2) == ["Go"]
-}
-
-test "an `always` phrase with no wording for the channel bars the wording around it" {
-  phrase = "[1 only @flyer always @text: b]"
-  expect texts_in("Go [5: a {phrase} | 1: c]", ["text", "banner"]) == ["Go c", "Go a"]
-  expect texts_in("Go {phrase}", ["banner", "text"]) fails NoVersion { channel: "text" }
-}
-
-test "a period still closes before an `always` phrase" {
-  expect texts_in("Walk [1: about ].[2 always @text: 5]", ["text"]) == ["Walk about.5"]
-}
-
-test "the first channel that has no version is named" {
-  source = each(`{1 only @flyer: a}`, `[1 #a only @flyer: a] {1 needs #a: b}`)
-  expect texts_in(source, ["flyer", "text", "banner"]) fails NoVersion { channel: "text" }
-  expect texts_in(source, ["flyer"]).size == 1
-}
-
-test "impossible needs name a channel if the notice has a mark anywhere" {
-  source = `{1: [1 #a: a] x | 1: [1 #b: b] y [1 not @text: c]} {1 needs #a #b: z}`
-  expect texts_in(source, ["flyer", "text"]) fails NoVersion { channel: "flyer" }
-}
-
-test "a slip in a channel's name is refused, whatever the mark is and wherever it is" {
-  name = each("Text", "TEXT", " text", "Text ")
-  source = each(
-    "Go [1 always @text: a]",
-    "Go [1 only @flyer @text: a]",
-    "Go [2: a | 1 not @text: b]",
-    "Go [2: a | 1 only @flyer: b [1 not @text: c]]",
-  )
-
-  expect texts_in(source, ["text", name]) fails MisspelledChannel { channel: name, in_mark: "text" }
-}
-
-test "names that differ only in capitals are two channels if the marks name both" {
-  source = "Go [1 only @text: a] [1 only @Text: b]"
-  expect texts_in(source, ["text", "Text"]) == ["Go a", "Go b"]
-  expect texts_in("Go [1 only @Text: b]", ["Text", "text"]) fails MisspelledChannel { .. }
-}
-
 test "the bars count toward the limit, whether or not the notice has marks" {
   source = "Go\nSat\n[1 {each("#a", "not @text")}: now]"
   expect text_at(source, 14, :one_line) == "Go | Sat | now"

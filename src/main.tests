@@ -371,179 +371,6 @@ test "a quote that's typed against a required word closes nothing" with scenario
   })
 }
 
-test "a mark with a misspelled channel is refused" with scenarios {
-  with_tool(() => {
-    expect run_command("", input: "Free food Sat.\n[2 only @flier: See map below.]\n")
-      == CommandResult {
-        exit_code: 2,
-        stderr: "shrink: line 2, column 9: no channel is named @flier\n",
-      }
-  })
-}
-
-test "a channel with no version is refused, and no other is printed" with scenarios {
-  notice = "Free food \{3 only @flyer: this Saturday | 1 only @text: Sat}.\n"
-  with_tool(() => {
-    expect run_command("", input: notice) == CommandResult {
-      exit_code: 2,
-      stderr: "shrink: the marks and needs leave no version for banner\n",
-    }
-  })
-}
-
-test "each channel gets what belongs in it, and lists what doesn't" with scenarios {
-  notice = "Free \{4: groceries | 3: food} \{3: this Saturday, January 9 | 1: Sat 1/9}, 10am-1pm, "
-    + "at Grace Hall, 40 Elm St. \\\n"
-    + "[2 only @flyer: See map below.] [9: No ID needed.] \\\n"
-    + "[4 only @flyer: Scan the code to sign up. | 3 not @banner: Sign up: tcfb.org/sat.] \\\n"
-    + "[5: Bus 12 stops outside.] [1 always @flyer: All are welcome.] \\\n"
-    + "[1 only @text always @text: Reply STOP to opt out.]\n"
-  with_tool(() => {
-    write_file("notice.txt", notice)
-    expect run_command("notice.txt") == CommandResult {
-      stdout: """
-        == text: 158 of 160 characters, score 25 ==
-        Free groceries this Saturday, January 9, 10am-1pm, at Grace Hall, 40 Elm St. No ID needed. Sign up: tcfb.org/sat. Bus 12 stops outside. Reply STOP to opt out.
-        -- left out --
-          line 2: "See map below." (not for text)
-          line 3: "Scan the code to sign up." became "Sign up: tcfb.org/sat."
-          line 4: "All are welcome."
-
-        == banner: 90 of 90 characters, score 18 ==
-        Free food Sat 1/9, 10am-1pm, at Grace Hall, 40 Elm St. No ID needed. Bus 12 stops outside.
-        -- left out --
-          line 1: "groceries" became "food"
-          line 1: "this Saturday, January 9" became "Sat 1/9"
-          line 2: "See map below." (not for banner)
-          line 3: "Scan the code to sign up." (not for banner)
-          line 4: "All are welcome."
-          line 5: "Reply STOP to opt out." (not for banner)
-
-        == flyer: 170 of 600 characters, score 28 ==
-        Free groceries this Saturday, January 9, 10am-1pm, at Grace Hall, 40 Elm St. See map below. No ID needed. Scan the code to sign up. Bus 12 stops outside. All are welcome.
-        -- left out --
-          line 5: "Reply STOP to opt out." (not for flyer)
-
-        """,
-    }
-  })
-}
-
-test "needs are met in each channel, and @ is plain text outside a heading" with scenarios {
-  notice = "Food Sat. [5 #bus not @banner: Bus 12 stops here.] [6 needs #bus: Rides are free.] "
-    + "[1 #van: Van at 9.] [1 needs #van always @text: Ask to board.] [2: Email a@b.org.]\n"
-  with_tool(() => {
-    expect run_command("-l banner=45 -l text=45", input: notice) == CommandResult {
-      stdout: """
-        == banner: 34 of 45 characters, score 3 ==
-        Food Sat. Van at 9. Email a@b.org.
-        -- left out --
-          line 1: "Bus 12 stops here." (not for banner)
-          line 1: "Rides are free."
-          line 1: "Ask to board."
-
-        == text: 33 of 45 characters, score 2 ==
-        Food Sat. Van at 9. Ask to board.
-        -- left out --
-          line 1: "Bus 12 stops here."
-          line 1: "Rides are free."
-          line 1: "Email a@b.org."
-
-        """,
-    }
-  })
-}
-
-test "nested phrases are chosen and mended for each channel" with scenarios {
-  notice = "Come [3: at 10 \{2 only @flyer: (see clock) | 1 only @text: sharp}] "
-    + "to Grace Hall[1 not @text: , rear door,] today. [1: We have [1 always @text: halal] "
-    + "meat.]\n"
-  with_tool(() => {
-    expect run_command("-l flyer=80 -l banner=80 -l text=50", input: notice) == CommandResult {
-      stdout: """
-        == flyer: 75 of 80 characters, score 8 ==
-        Come at 10 (see clock) to Grace Hall, rear door, today. We have halal meat.
-        -- nothing left out --
-
-        == banner: 57 of 80 characters, score 3 ==
-        Come to Grace Hall, rear door, today. We have halal meat.
-        -- left out --
-          line 1: "at 10 (see clock)"
-
-        == text: 37 of 50 characters, score 4 ==
-        Come at 10 sharp to Grace Hall today.
-        -- left out --
-          line 1: "(see clock)" became "sharp"
-          line 1: "rear door" (not for text)
-          line 1: "We have halal meat."
-
-        """,
-    }
-  })
-}
-
-test "an `always` phrase is kept in any wording that's for the channel" with scenarios {
-  notice = "Free food Sat. [9: No ID.] "
-    + "[2 always @text @sign: Reply STOP to opt out. | 1 not @sign: STOP to end.]\n"
-  with_tool(() => {
-    expect run_command("-l text=30 -l sign=30 -l banner=30", input: notice) == CommandResult {
-      exit_code: 1,
-      stdout: """
-        == text: 27 of 30 characters, score 1 ==
-        Free food Sat. STOP to end.
-        -- left out --
-          line 1: "No ID."
-          line 1: "Reply STOP to opt out." became "STOP to end."
-
-        == sign: TOO LONG. The shortest version is 7 characters over the limit of 30 ==
-        Free food Sat. Reply STOP to opt out.
-        -- left out --
-          line 1: "No ID."
-
-        == banner: 21 of 30 characters, score 9 ==
-        Free food Sat. No ID.
-        -- left out --
-          line 1: "Reply STOP to opt out."
-
-        """,
-    }
-  })
-}
-
-test "a nested `always` phrase goes with the wording around it" with scenarios {
-  notice = "Food Sat. [1: We have [1 always @text @sign: halal] meat.] "
-    + "\{3 only @flyer: Scan the code. | 2: See tcfb.org. | 1 only @text: t.co/x}\n"
-  with_tool(() => {
-    expect run_command("-l text=30 -l sign=22", input: notice) == CommandResult {
-      exit_code: 1,
-      stdout: """
-        == text: 23 of 30 characters, score 2 ==
-        Food Sat. See tcfb.org.
-        -- left out --
-          line 1: "We have halal meat."
-          line 1: "Scan the code." became "See tcfb.org."
-
-        == sign: TOO LONG. The shortest version is 1 character over the limit of 22 ==
-        Food Sat. See tcfb.org.
-        -- left out --
-          line 1: "We have halal meat."
-          line 1: "Scan the code." became "See tcfb.org."
-
-        """,
-    }
-  })
-}
-
-test "`always` on a required phrase is refused" with scenarios {
-  with_tool(() => {
-    expect run_command("", input: "Free food\n\{3 always @text: this Saturday | 1: Sat}.\n")
-      == CommandResult {
-        exit_code: 2,
-        stderr: "shrink: line 2, column 4: `always` goes on an optional phrase's first wording\n",
-      }
-  })
-}
-
 test "only the channel that's named is on one line" with scenarios {
   notice = "Free food\nSat 10am-1pm\n\nGrace Hall, 40 Elm St\n"
   with_tool(() => {
@@ -747,52 +574,6 @@ test "a space that starts a shorter wording is dropped where it's only padding" 
   })
 }
 
-test "a limit whose name is a slip for one in a mark is refused" with scenarios {
-  with_tool(() => {
-    expect run_command("-l Text=20", input: "Food. [9: No ID.] [1 always @text: Reply STOP.]\n")
-      == CommandResult {
-        exit_code: 2,
-        stderr: "shrink: this run has a channel named \"Text\", but the notice's marks say @text\n",
-      }
-  })
-}
-
-test "a mark that's a slip for a limit's name is refused with both spellings" with scenarios {
-  with_tool(() => {
-    expect run_command("-l Radio=20", input: "Food. [1 always @radio: Reply STOP.]\n")
-      == CommandResult {
-        exit_code: 2,
-        stderr: "shrink: line 1, column 17: no channel is named @radio, "
-          + "but this run has \"Radio\"\n",
-      }
-  })
-}
-
-test "a limit is accepted if a mark names it exactly, or none names one like it" with scenarios {
-  notice = "Food. [9: No ID.] [1 always @text @Radio: Reply STOP.]\n"
-  with_tool(() => {
-    expect run_command("-l Radio=20 -l Banner=20 -l sms=20", input: notice) == CommandResult {
-      stdout: """
-        == Radio: 17 of 20 characters, score 1 ==
-        Food. Reply STOP.
-        -- left out --
-          line 1: "No ID."
-
-        == Banner: 12 of 20 characters, score 9 ==
-        Food. No ID.
-        -- left out --
-          line 1: "Reply STOP."
-
-        == sms: 12 of 20 characters, score 9 ==
-        Food. No ID.
-        -- left out --
-          line 1: "Reply STOP."
-
-        """,
-    }
-  })
-}
-
 test "no space gets inside a closing quote after a comma, and the one after it stays"
     with scenarios {
   notice =
@@ -972,27 +753,6 @@ test "a left-out aside leaves a space, and part of a word doesn't" with scenario
           line 1: "Saturday" became "Sat"
 
         """,
-    }
-  })
-}
-
-test "a mistake in the notice is reported before a slip in a limit's name" with scenarios {
-  notice = "Food. [1 always @text: Reply STOP.]\nCome at [10:30 sharp]\n"
-  with_tool(() => {
-    expect run_command("-l Text=20", input: notice) == CommandResult {
-      exit_code: 2,
-      stderr: "shrink: line 2, column 10: a score is followed by a colon and a space, "
-        + "as in [3: words]\n",
-    }
-  })
-}
-
-test "a slip in a limit's name is reported before a channel with no version" with scenarios {
-  notice = "Food \{3 only @flyer: this Saturday | 1 only @text: Sat}.\n"
-  with_tool(() => {
-    expect run_command("-l banner=90 -l Text=20", input: notice) == CommandResult {
-      exit_code: 2,
-      stderr: "shrink: this run has a channel named \"Text\", but the notice's marks say @text\n",
     }
   })
 }

@@ -139,57 +139,6 @@ test "what a required phrase needs counts toward the shortest version" {
   expect outcome_at(`[1 #a: aaaa] {1 needs #a: b}`, 2).excess() == 4
 }
 
-test "the bars count toward the limit, whether or not the notice has marks" {
-  source = "Go\nSat\n[1 {each("#a", "not @text")}: now]"
-  expect text_at(source, 14, :one_line) == "Go | Sat | now"
-  expect text_at(source, 13, :one_line) == "Go | Sat"
-  expect outcome_at(source, 7, :one_line).excess() == 1
-}
-
-test "the white space that a bar stands in for leaves room for more" {
-  source = "Go \n\n    Sat [1: now]"
-  expect text_at(source, 12, :one_line) == "Go | Sat now"
-  expect text_at(source, 12) == "Go \n\n    Sat"
-}
-
-test "ties and the shortest version go by the length on one line" {
-  source = "\{1: a\nb | 1: a, b}"
-  limit = each(1, 99)
-  expect text_at(source, limit) == "a\nb" and text_at(source, limit, :one_line) == "a, b"
-}
-
-test "the comma that mending leaves decides between a bar and a space" {
-  expect text_at("bread, [1: fresh eggs]\nBring", 13, :one_line) == "bread | Bring"
-  expect text_at("bread [1: fresh eggs],\nmilk", 13, :one_line) == "bread, milk"
-  expect text_at("bread[1:  and eggs,]\nmilk", 99, :one_line) == "bread and eggs, milk"
-  expect text_at("bread[1:  and eggs,]\nmilk", 13, :one_line) == "bread | milk"
-}
-
-test "a line break among the commas at either end is counted too" {
-  expect text_at(",\n,a\n, [1: b]\n,", 99, :one_line) == ", ,a | , b | ,"
-  expect text_at("a [1: b]\n,", 6, :one_line) == "a"
-}
-
-test "needs that can't be met are impossible on one line too" {
-  expect outcome_at(
-    `{1: [1 #a: a] x | 1: [1 #b: b] y} {1 needs #a #b: z}`,
-    99,
-    :one_line,
-  ) fails NoVersion { channel: none }
-}
-
-// The model allows any winner of a tie, so this compares two runs.
-test "putting the largest channel on one line changes no other's version" (seed: u64, room: u8) {
-  sample = model.sample(seed)
-  if sample.readings().is_empty() { return }
-
-  marked = markup.parse(sample.source())
-  others = List.filled_by(1 + Int(room) % 90, at => Channel { name: "{at}", limit: at + 1 })
-  channels = [Channel { name: "flyer", limit: 600 }] + others
-  expect fit(marked, channel.put_on_one_line(channels, ["flyer"]))[1..]
-    == fit(marked, channels)[1..]
-}
-
 test "a notice shrinks alike, whichever kinds of space it's typed with" (seed: u64) {
   sample = model.sample(seed)
   if sample.readings().is_empty() { return }

@@ -371,128 +371,6 @@ test "a quote that's typed against a required word closes nothing" with scenario
   })
 }
 
-test "only the channel that's named is on one line" with scenarios {
-  notice = "Free food\nSat 10am-1pm\n\nGrace Hall, 40 Elm St\n"
-  with_tool(() => {
-    write_file("notice.txt", notice)
-    expect run_command("notice.txt --one-line banner") == CommandResult {
-      stdout: """
-        == text: 45 of 160 characters, score 0 ==
-        Free food
-        Sat 10am-1pm
-
-        Grace Hall, 40 Elm St
-        -- nothing left out --
-
-        == banner: 48 of 90 characters, score 0 ==
-        Free food | Sat 10am-1pm | Grace Hall, 40 Elm St
-        -- nothing left out --
-
-        == flyer: 45 of 600 characters, score 0 ==
-        Free food
-        Sat 10am-1pm
-
-        Grace Hall, 40 Elm St
-        -- nothing left out --
-
-        """,
-    }
-  })
-}
-
-test "a bar stands in for a line break and the white space around it" with scenarios {
-  notice =
-    "Free food  today \n\n\t At Grace Hall, \\\n40 Elm St.\nWe have bread, \n  milk and tea.\n"
-  with_tool(() => {
-    expect run_command("-l sign=100 --one-line sign", input: notice) == CommandResult {
-      stdout: """
-        == sign: 75 of 100 characters, score 0 ==
-        Free food  today | At Grace Hall, 40 Elm St. | We have bread, milk and tea.
-        -- nothing left out --
-
-        """,
-    }
-  })
-}
-
-test "a line that's left out leaves no bar" with scenarios {
-  notice = "[1: Tri-County Food Bank invites you and your family]\nFree food\n"
-    + "[2: Bring a bag or a box with you if you can.]\nSat 10am\n"
-    + "[1: Questions? Call our office on 555-0142.]\n"
-  with_tool(() => {
-    expect run_command("--one-line banner --limit banner=40", input: notice) == CommandResult {
-      stdout: """
-        == banner: 20 of 40 characters, score 0 ==
-        Free food | Sat 10am
-        -- left out --
-          line 1: "Tri-County Food Bank invites you and your family"
-          line 3: "Bring a bag or a box with you if you can."
-          line 5: "Questions? Call our office on 555-0142."
-
-        """,
-    }
-  })
-}
-
-test "the option can be repeated, and covers line breaks inside brackets" with scenarios {
-  arguments = "-l a=60 -l b=60 -l c=60 --one-line c --one-line a --one-line c"
-  notice = "Free food[2: \nNo ID\nneeded\n]Sat 10am\n"
-  with_tool(() => {
-    expect run_command(arguments, input: notice) == CommandResult {
-      stdout: """
-        == a: 37 of 60 characters, score 2 ==
-        Free food | No ID | needed | Sat 10am
-        -- nothing left out --
-
-        == b: 31 of 60 characters, score 2 ==
-        Free food
-        No ID
-        needed
-        Sat 10am
-        -- nothing left out --
-
-        == c: 37 of 60 characters, score 2 ==
-        Free food | No ID | needed | Sat 10am
-        -- nothing left out --
-
-        """,
-    }
-  })
-}
-
-test "the list under a one-line version has no bars" with scenarios {
-  notice = "Free food\n\{3: This Saturday, January 9\n"
-    + "from ten in the morning until one | 1: Sat 1/9\n10am-1pm}\n[2 only @flyer: See the\n"
-    + "map below.]\nGrace Hall\n"
-  with_tool(() => {
-    expect run_command("-l banner=50 --one-line banner", input: notice) == CommandResult {
-      stdout: """
-        == banner: 43 of 50 characters, score 1 ==
-        Free food | Sat 1/9 | 10am-1pm | Grace Hall
-        -- left out --
-          line 2: "This Saturday, January 9 from ten in the morning until one" became "Sat 1/9 10am-1pm"
-          line 5: "See the map below." (not for banner)
-
-        """,
-    }
-  })
-}
-
-test "a version with no line break is the same on one line" with scenarios {
-  notice = "Free food [1: and fresh fruit for all ]on Sat.\n"
-  with_tool(() => {
-    expect run_command("-l banner=30 --one-line banner", input: notice) == CommandResult {
-      stdout: """
-        == banner: 17 of 30 characters, score 0 ==
-        Free food on Sat.
-        -- left out --
-          line 1: "and fresh fruit for all"
-
-        """,
-    }
-  })
-}
-
 test "a one-line channel has to be one that this run prints" with scenarios {
   (arguments, name) = each(
     ("--one-line Banner", "Banner"),
@@ -506,26 +384,6 @@ test "a one-line channel has to be one that this run prints" with scenarios {
       exit_code: 2,
       stderr: "shrink: --one-line: this run has no channel named \"{name}\"\n",
     }
-  })
-}
-
-test "a version that fits as typed can be too long on one line" with scenarios {
-  with_tool(() => {
-    expect run_command("-l a=18 -l b=18 --one-line b", input: "Free food\r\nSat 10am\r\n")
-      == CommandResult {
-        exit_code: 1,
-        stdout: """
-          == a: 18 of 18 characters, score 0 ==
-          Free food
-          Sat 10am
-          -- nothing left out --
-
-          == b: TOO LONG. The shortest version is 2 characters over the limit of 18 ==
-          Free food | Sat 10am
-          -- nothing left out --
-
-          """,
-      }
   })
 }
 

@@ -1,3 +1,6 @@
+import server/scenarios { CommandResult, run_command }
+import ./main { with_tool }
+
 fn crowd_size(pairs: [(PhraseId, PhraseId)]) -> Int {
   largest_crowd(pairs.map(((phrase, needs)) => Dependency { phrase, needs })).size
 }
@@ -24,4 +27,17 @@ test "the search may grow without limit for 6 needs, far for 16, and a little fo
     each((6, none), (7, some(6_000_000)), (16, some(6_000_000)), (17, some(1_000_000)))
   needs = List.filled_by(count, at => Dependency { phrase: 100 + at, needs: at })
   expect max_search_size(largest_crowd(needs)) == size
+}
+
+test "too many needs are refused, with the line of one that's far from its phrase" with scenarios {
+  foods = List.filled_by(30, at => "[1 #p{at}: food]").join(" ")
+  translations = List.filled_by(30, at => "[1 needs #p{at}: pan]").join(" ")
+  notice = "[1 #bus: Bus] [1 needs #bus: 12]\n{foods}\n[1: Y\n{translations}]\n[1 needs #bus: Free]"
+  with_tool(() => {
+    expect run_command("", input: notice) == CommandResult {
+      exit_code: 2,
+      stderr: "shrink: line 4: too many needs span the same place. "
+        + "Move each phrase next to the one it needs\n",
+    }
+  })
 }

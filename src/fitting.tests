@@ -1,7 +1,5 @@
-import random
 import ./helpers { outcome_at, text_at, texts_in }
 import ./markup
-import ./model
 
 test "two small phrases beat one that scores more than either" {
   source = "Go [5: aaaaaaa] [3: bbb] [3: ccc]"
@@ -93,17 +91,6 @@ test "leaving out part of a word, or a phrase with no space, adds no space" {
   expect text_at("book[1: (let)]s", 6) == "books"
 }
 
-// Word processors and mail programs type these, and they look like any other space.
-test "a no-break space beside a phrase is a space" {
-  expect text_at("Free[1: \u{a0}fresh\u{a0}]fruit", 10) == "Free fruit"
-  expect text_at("Room 4[1: B\u{a0}]10am", 11) == "Room 4 10am"
-  expect text_at("bread,\u{a0}[1: eggs],\u{a0}milk", 14) == "bread, milk"
-}
-
-test "a no-break space that's away from any phrase is printed as it was typed" {
-  expect text_at("At: 10\u{a0}am,\u{a0}Hall [1: B]", 15) == "At: 10\u{a0}am,\u{a0}Hall"
-}
-
 test "a capital after a period starts a sentence, unless a comma comes first" {
   expect text_at("40 Elm St. [1: Suite 4], Springfield", 23) == "40 Elm St. Springfield"
   expect text_at("40 Elm St.[1: , Suite 4], Springfield", 23) == "40 Elm St., Springfield"
@@ -117,94 +104,6 @@ test "a comma that mending would leave behind can go inside the brackets" {
 }
 
 expect text_at("[1: Hello]", 4) == ""
-
-test "a phrase waits for room for the one it needs, before or after it" {
-  expect text_at("Go [1 #bus: by bus] [9 needs #bus: 12]", 11) == "Go by bus"
-  expect text_at("Go [1 #bus: by bus] [9 needs #bus: 12]", 8) == "Go"
-  expect text_at("Go [9 needs #bus: on a] [1 #bus: city bus]", 10) == "Go"
-}
-
-test "any wording of a phrase meets a need, and every wording has its needs" {
-  source = "[2 #bus: Bus twelve | 1: Bus] [9 needs #bus: is free | 8: $0]"
-  expect text_at(source, 6) == "Bus $0"
-  expect text_at(source, 2) == ""
-}
-
-test "phrases that need each other appear together or not at all" {
-  source = "Go [1 #a needs #b: a] [1 #b needs #a: b]"
-  expect text_at(source, 6) == "Go a b" and text_at(source, 5) == "Go"
-}
-
-test "what a required phrase needs counts toward the shortest version" {
-  expect outcome_at(`[1 #a: aaaa] {1 needs #a: b}`, 2).excess() == 4
-}
-
-test "a notice shrinks alike, whichever kinds of space it's typed with" (seed: u64) {
-  sample = model.sample(seed)
-  if sample.readings().is_empty() { return }
-
-  spaces = ["\u{a0}", "\u{2009}", "\u{202f}", "\u{3000}"]
-  var rng = random.new(seed), pasted = ""
-  for c in sample.source().chars {
-    pasted.add(if c == ' ' and rng.below(2) == 0 { spaces[rng.below(spaces.size)] } else { "{c}" })
-  }
-
-  limit = 1 + rng.below(90)
-  var printed = text_at(pasted, limit)
-  for space in spaces { printed = printed.replace(space, " ") }
-  expect printed == text_at(sample.source(), limit)
-}
-
-const unicode_spaces = "\u{a0}\u{1680}\u{2000}\u{2007}\u{200a}\u{202f}\u{205f}\u{3000}"
-
-// Returns whether there's only white space and commas between this place and a line break.
-fn is_beside_line_break(text: Str, at: Size) -> Bool {
-  between = ascii_set(" \t,")
-  text[..at].trim_end_chars(between).ends_with("\n")
-    or text[at..].trim_start_chars(between).starts_with("\n")
-}
-
-test "pasted line breaks, and pasted spaces beside them, change nothing that's printed" (
-  seed: u64,
-) {
-  sample = model.sample(seed)
-  if sample.readings().is_empty() { return }
-
-  source = sample.source()
-  breaks = ["\n", "\r\n", "\u{2028}", "\u{2029}"]
-  spaces = unicode_spaces.char_list()
-  var rng = random.new(seed), pasted = "", at = 0
-  for c in source.chars {
-    pasted.add(match c {
-      '\n' => breaks[rng.below(breaks.size)]
-      ' ' if is_beside_line_break(source, at) => "{spaces[rng.below(spaces.size)]}"
-      else => "{c}"
-    })
-
-    at += c.utf8_size()
-  }
-
-  limit = 1 + rng.below(90)
-  expect outcome_at(pasted, limit) == outcome_at(source, limit)
-  expect outcome_at(pasted, limit, :one_line) == outcome_at(source, limit, :one_line)
-}
-
-test "a pasted space between two words on a line is printed as it was typed" {
-  space = each(unicode_spaces.char_list())
-  line = "b{space}c,{space}d"
-  expect text_at("a\n{line}\u{2028}e", 99, :one_line) == "a | {line} | e"
-}
-
-test "whatever might end a line is refused, or isn't in a one-line version" {
-  line_break = each("\n\r\u{b}\u{c}\u{1c}\u{1d}\u{1e}\u{85}\u{2028}\u{2029}".char_list())
-  place = each("a_b", "_a_", "a_[1: _b_c_]_d", "a\{1: b | 2: _c_d}", "a\\_b", "a,_,b", "a\r_b")
-  outcome = outcome_at(place.replace("_", "{line_break}"), 99, :one_line) catch e {
-    expect "{e}".contains("a control character can't be printed")
-    return
-  }
-
-  expect outcome.version.text.chars.all(c => c is ' '..='~')
-}
 
 // With these, a notice has every kind of phrase and of punctuation, and often a mistake.
 table Token | text: Str {

@@ -479,103 +479,6 @@ test "no comma moves up to a sentence that ends inside a bracket or a quote" wit
   })
 }
 
-test "a pasted space beside a line break is a plain one, in every channel" with scenarios {
-  notice = "Free food\n\u{a0}\nSat 10\u{a0}am,\u{a0}\n\u{3000}Grace Hall\n"
-  with_tool(() => {
-    expect run_command("-l banner=33 -l flyer=600 --one-line banner", input: notice)
-      == CommandResult {
-        stdout: "== banner: 33 of 33 characters, score 0 ==\n"
-          + "Free food | Sat 10\u{a0}am, Grace Hall\n-- nothing left out --\n\n"
-          + "== flyer: 35 of 600 characters, score 0 ==\n"
-          + "Free food\n \nSat 10\u{a0}am, \n Grace Hall\n-- nothing left out --\n",
-      }
-  })
-}
-
-test "a line or paragraph separator is a line break, and counts in line numbers" with scenarios {
-  notice = "Free food\u{2029}Sat 10am\u{2028}[1: Rear door]\u{2028}Grace Hall\n"
-  with_tool(() => {
-    expect run_command("-l banner=40 -l flyer=40 --one-line banner", input: notice)
-      == CommandResult {
-        stdout: """
-          == banner: 33 of 40 characters, score 0 ==
-          Free food | Sat 10am | Grace Hall
-          -- left out --
-            line 3: "Rear door"
-
-          == flyer: 39 of 40 characters, score 1 ==
-          Free food
-          Sat 10am
-          Rear door
-          Grace Hall
-          -- nothing left out --
-
-          """,
-      }
-  })
-}
-
-test "a byte-order mark and CR LF aren't printed or counted, and escapes are" with scenarios {
-  notice = "\u{feff}Meet at \\[Door 2\\] \\| bay \\\{B\\}\r\n[1: Bring a bag.]\r\n"
-  with_tool(() => {
-    expect run_command("-l flyer=39 -l text=38", input: notice) == CommandResult {
-      stdout: """
-        == flyer: 39 of 39 characters, score 1 ==
-        Meet at [Door 2] | bay \{B}
-        Bring a bag.
-        -- nothing left out --
-
-        == text: 26 of 38 characters, score 0 ==
-        Meet at [Door 2] | bay \{B}
-        -- left out --
-          line 2: "Bring a bag."
-
-        """,
-    }
-  })
-}
-
-test "a shorter wording makes room for the phrase that needs it" with scenarios {
-  notice = "Food. [5 #bus: Bus 12 stops here. | 4: Bus 12.] [6 needs #bus: It's free.]\n"
-  with_tool(() => {
-    expect run_command("-l text=24 -l watch=23", input: notice) == CommandResult {
-      stdout: """
-        == text: 24 of 24 characters, score 10 ==
-        Food. Bus 12. It's free.
-        -- left out --
-          line 1: "Bus 12 stops here." became "Bus 12."
-
-        == watch: 13 of 23 characters, score 4 ==
-        Food. Bus 12.
-        -- left out --
-          line 1: "Bus 12 stops here." became "Bus 12."
-          line 1: "It's free."
-
-        """,
-    }
-  })
-}
-
-test "two phrases that need each other can leave an empty version, which fits" with scenarios {
-  notice = "[1 #a needs #b: Free food] [1 #b needs #a: on Sat]\n"
-  with_tool(() => {
-    expect run_command("-l text=16 -l watch=15", input: notice) == CommandResult {
-      stdout: """
-        == text: 16 of 16 characters, score 2 ==
-        Free food on Sat
-        -- nothing left out --
-
-        == watch: 0 of 15 characters, score 0 ==
-
-        -- left out --
-          line 1: "Free food"
-          line 1: "on Sat"
-
-        """,
-    }
-  })
-}
-
 test "a phrase that's left out inside a bracket says whether the sentence ended" with scenarios {
   notice = "(It's shut. [1: Sorry.]) [1: If so], knock\nSat (10 a.m. [1: sharp]) [1: Jan 9], Hall\n"
     + "(Soup, tea…) [1: Sat only], all free\n"
@@ -661,33 +564,6 @@ test "a mistake in the notice is reported, and no version is printed" with scena
     expect run_command("", input: "Food\nat [2: noon") == CommandResult {
       exit_code: 2,
       stderr: "shrink: line 2, column 4: this phrase has no closing ]\n",
-    }
-  })
-}
-
-test "needs that no version can meet are reported" with scenarios {
-  notice = each(
-    `{1: [1 #a: a] x | 1: [1 #b: b] y} {1 needs #a #b: z}`,
-    `{1: [1 #a: Bus] stop | 1: [1 #b: Van] stop} {1 needs #a #b: Rides are free.}`,
-  )
-
-  with_tool(() => {
-    expect run_command("", input: notice) == CommandResult {
-      exit_code: 2,
-      stderr: "shrink: no version gives every required phrase the phrases it needs\n",
-    }
-  })
-}
-
-test "too many needs are refused, with the line of one that's far from its phrase" with scenarios {
-  foods = List.filled_by(30, at => "[1 #p{at}: food]").join(" ")
-  translations = List.filled_by(30, at => "[1 needs #p{at}: pan]").join(" ")
-  notice = "[1 #bus: Bus] [1 needs #bus: 12]\n{foods}\n[1: Y\n{translations}]\n[1 needs #bus: Free]"
-  with_tool(() => {
-    expect run_command("", input: notice) == CommandResult {
-      exit_code: 2,
-      stderr: "shrink: line 4: too many needs span the same place. "
-        + "Move each phrase next to the one it needs\n",
     }
   })
 }

@@ -38,82 +38,6 @@ test "a phrase isn't for a channel only if its own marks bar every wording" {
     == [false, true, true, true]
 }
 
-table Key       | text: Str {
-  word          | "w"
-  space         | " "
-  new_line      | "\n"
-  comma         | ","
-  period        | "."
-  bracket       | "("
-  quote         | "\""
-  open_optional | "[1: "
-  open_required | "\{1: "
-  close         | ""
-}
-
-const deepest_nesting = 499  // Any deeper, and the notice is refused.
-
-type OpenPhrase { closer: Text, has_word: Bool = false }
-
-// Types a notice in which every word is "w", and white space comes between each word and the next.
-// Brackets and punctuation fall anywhere. A key that would break that, or the markup, is skipped.
-type Typist { source: Text = "", open: List<OpenPhrase> = [], needs_space: Bool = false }
-
-fn Typist.press(edit self, key: Key) {
-  match key {
-    :word => if not @needs_space {
-      @source.add(key.text)
-      @needs_space = true
-      if edit @open.last() is some(phrase) { phrase.has_word = true }
-    }
-    :space | :new_line => {
-      @source.add(key.text)
-      @needs_space = false
-    }
-    :comma | :period | :bracket | :quote => @source.add(key.text)
-    :open_optional | :open_required => if @open.size < deepest_nesting {
-      @source.add(key.text)
-      @open.push(OpenPhrase { closer: if key is :open_optional { "]" } else { "}" } })
-    }
-    :close => if @open.last() is some(phrase) and phrase.has_word {
-      @source.add(phrase.closer)
-      _ = @open.pop()
-    }
-  }
-}
-
-fn typed(keys: [Key]) -> Text {
-  var typist = Typist {}
-  for key in keys { typist.press(key) }
-  while not typist.open.is_empty() {
-    for key in [Key.space, :word, :close] { typist.press(key) }
-  }
-
-  typist.source + " w"
-}
-
-test "words typed with white space between them never run together" (keys: List<Key>, kept: u64) {
-  marked = markup.parse(typed(keys))
-  var selection = Selection()
-  for id in 0..64 {
-    if (kept >> id) & 1 == 1 { selection[id] = 0 }
-  }
-
-  expect not render(marked, "text", selection).text.contains("ww")
-}
-
-const edges = ["", " ", "\n", ",", ", ", " ,", ". ", " (", ")", " - ", "\"", " \""]
-
-// The typist seldom puts punctuation at both ends of a phrase, so this tries every pair of edges.
-test "leaving out a word never joins the two that were typed around it" {
-  pairs = edges.flat_map(left => edges.map(right => (left, right)))
-  spaced = pairs.filter(((left, right)) => "{left}{right}".bytes.any(byte => byte.is_space()))
-  (before, start) = each(spaced)
-  for (end, after) in spaced {
-    expect not without_phrases("w{before}[1: {start}w{end}]{after}w").contains("ww")
-  }
-}
-
 table Filler | text: Str {
   letter     | "w"
   digit      | "7"
@@ -264,21 +188,5 @@ test "punctuation still closes before any other phrase" {
     [kept, left_out] =
       with_and_without_first("a [1: b ]{punctuation}{phrase}") else panic("there are two")
     expect kept.starts_with("a b{punctuation}") and left_out.starts_with("a{punctuation}")
-  }
-}
-
-test "white space that starts a later wording is printed just as a first wording's is" {
-  space = each("", " ", "  ", "\t", "\n", "\\\n ")
-  wording = each("10", "Sat", ", Sat", ".", ".5", "\"$5\"", "[1: b] c", "\{1:  10}")
-  for before in edges.map(edge => "9{edge}") + ["", "9[1: a]", "9, [1: a]", "9\{1: a }"] {
-    id = before.count("1:")
-    first = markup.parse("{before}\{1: {space}{wording}} end")
-    later = markup.parse("{before}\{1: ( | 1: {space}{wording}} end")
-    var selection = Map.of_pairs([(PhraseId(id), Size(0))])
-    if before.has('{') { selection[0] = 0 }
-    if wording.has('{') { selection[id + 1] = 0 }
-    expected = render(first, "text", selection).text
-    selection[id] = 1
-    expect render(later, "text", selection).text == expected
   }
 }

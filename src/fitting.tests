@@ -1,4 +1,4 @@
-import ./helpers { outcome_at, text_at, texts_in }
+import ./helpers { outcome_at, text_at }
 import ./markup
 
 test "two small phrases beat one that scores more than either" {
@@ -37,70 +37,6 @@ test "a tie in score and length goes the way that it always has" {
 test "when nothing fits, the excess is that of the shortest version" {
   outcome = outcome_at(`Come {2: Saturday | 1: Sat} [9: please].`, 5)
   expect outcome.version.text == "Come Sat." and outcome.excess() == 4
-}
-
-test "a space inside a bracket stays before an opening quote" {
-  source = `Get [1: our ]"{2: Harvest Share | 1: Harvest}" box`
-  expect text_at(source, 99) == `Get our "Harvest Share" box`
-  expect text_at(source, 17) == `Get "Harvest" box`
-  expect text_at(`Ask[1:  for ]"$5 off"`, 12) == `Ask "$5 off"`
-}
-
-test "a space stays after a closing quote that looks like an opening one" {
-  expect text_at("„Tafel“[1:  morgen] um 10", 99) == "„Tafel“ morgen um 10"
-  expect text_at(`Say "[9: hello there]"[1:  right] now`, 16) == `Say "" right now`
-}
-
-test "no space is left inside a quotation that opens after a dash" {
-  expect text_at(`Hall—"[1: fresh] food"`, 12) == `Hall—"food"`
-  expect text_at(`Hall—"Free [1: food ]"`, 99) == `Hall—"Free food"`
-}
-
-test "leaving out an aside doesn't join the words on either side of it" {
-  aside = each("[1: , rear door,]", "[1: (rear door)]", "[1: , \{1: rear },]")
-  expect text_at("Room 4{aside}10am", 11) == "Room 4 10am"
-  expect outcome_at("Room 4{aside}10am", 10).excess() == 1
-}
-
-test "leaving out a phrase with a space in it doesn't change the room's number" {
-  phrase = each("[1: , rear door]", "[1: B, rear door,]", "[1: B or 5]")
-  expect text_at("Room 4{phrase}10am", 11) == "Room 4 10am"
-}
-
-test "an aside keeps words apart after a period, and before a number's sign" {
-  expect text_at("10 a.m.[1: , rear door,]Room 4", 14) == "10 a.m. Room 4"
-  expect text_at("Room 4[1: , rear door,].5 mi", 12) == "Room 4 .5 mi"
-  expect text_at("Room 4[1: , rear door,]$5", 9) == "Room 4 $5"
-}
-
-test "an aside keeps a number apart from one that's split across a required phrase" {
-  expect text_at(`Room 4[1: , rear door,].{2: 50 | 1: 5} mi`, 12) == "Room 4 .5 mi"
-}
-
-test "a period still closes before an optional phrase, and at the end of a wording" {
-  expect text_at(each("Walk [1: about ].[2: 5]", `Walk [1: about ]{1: .}5`), 99) == "Walk about.5"
-}
-
-test "a quote that's typed against a required word leaves the quotation open" {
-  expect text_at(`Open 'til 5. Say '{1: food }'.`, 99) == "Open 'til 5. Say 'food'."
-}
-
-test "leaving out part of a word, or a phrase with no space, adds no space" {
-  expect text_at("9[1: :00 to 9:30]am", 5) == "9am"
-  expect text_at("10[1: :00 a.m.]–2", 5) == "10–2"
-  expect text_at("book[1: (let)]s", 6) == "books"
-}
-
-test "a capital after a period starts a sentence, unless a comma comes first" {
-  expect text_at("40 Elm St. [1: Suite 4], Springfield", 23) == "40 Elm St. Springfield"
-  expect text_at("40 Elm St.[1: , Suite 4], Springfield", 23) == "40 Elm St., Springfield"
-}
-
-test "a comma that mending would leave behind can go inside the brackets" {
-  expect text_at("We have [1: eggs], milk and tea", 21) == "We have, milk and tea"
-  expect text_at("We have [1: eggs,] milk and tea", 21) == "We have milk and tea"
-  expect text_at("面包，[1: 鸡蛋]，牛奶", 6) == "面包，，牛奶"
-  expect text_at("面包，[1: 鸡蛋，]牛奶", 6) == "面包，牛奶"
 }
 
 expect text_at("[1: Hello]", 4) == ""

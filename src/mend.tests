@@ -1,4 +1,4 @@
-import ./helpers { brackets, german_quotes, quotes }
+import ./helpers { brackets, german_quotes, quotes, text_at }
 
 fn mended(text: Str) -> Text { join(pieces_in(text)) }
 
@@ -67,6 +67,13 @@ test "a comma follows other punctuation only if it was written there" {
   expect mended("Come._,bring bags") == "Come. bring bags"
   expect mended("Bring: _, bags") == "Bring: bags"
   expect mended("10 a.m., _, Main St") == "10 a.m., Main St"
+}
+
+test "a comma that mending would leave behind can go inside the brackets" {
+  expect text_at("We have [1: eggs], milk and tea", 21) == "We have, milk and tea"
+  expect text_at("We have [1: eggs,] milk and tea", 21) == "We have milk and tea"
+  expect text_at("面包，[1: 鸡蛋]，牛奶", 6) == "面包，，牛奶"
+  expect text_at("面包，[1: 鸡蛋，]牛奶", 6) == "面包，牛奶"
 }
 
 test "an omitted line leaves no blank, and paragraphs and indents stay" {

@@ -192,3 +192,19 @@ move each phrase next to the one it needs, as in `[2 #bread: bread] [1 needs #br
 Many phrases between far-apart needs can take minutes and gigabytes without being refused. Near the
 limit on needs, adding `--one-line`, another optional phrase or even a need on a required phrase can
 get a notice refused. NOTES.md gives the exact limit.
+
+## Finding your way in the code
+The modules in src/ share out these jobs, and a module's tests are in the .tests file beside it.
+
+| Job | Modules |
+|-|-|
+| Reading the options | main, channel |
+| Reading the notice | pasted, markup and markup/, channel_names, notice |
+| Choosing each version | fitting, channel_marks, crowding, search, dependencies |
+| Mending it | mend, gaps, punctuation, omissions |
+| Printing it | version, layout, report |
+
+transcript.stet says what a typed notice means, and spelling.stet says what mending may do. Those two,
+numbering.stet, rival.stet and proofs/ are for the claims. against_model.tests compares the program
+with the slow model. The claims' definitions and the model may look like copies of the code, but keep
+them apart from it, or one slip would change both.

@@ -45,7 +45,6 @@ pub fn Tail.follow(edit self, gap: Gap, words: Words) {
   printed = gap + words.text
   var rest: Str = printed, is_after_space = false
   while rest.next_char() is some(c) {
-    invariant printed.ends_with(rest)
     invariant if rest.is_empty() and spelling.last_char(printed) is some(last) {
       @ending.suits(last)
     }

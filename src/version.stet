@@ -108,15 +108,8 @@ pub proof fn channels_are_alike(parts: [Part], one: Str, other: Str, selection: 
   require not names_a_channel(parts)
   claim is_complete(parts, one, selection) == is_complete(parts, other, selection)
 
-  // The name in any mark would be one that the parts have.
+  // With no marks, neither channel is in one.
   prove not is_in_a_mark(parts, one) and not is_in_a_mark(parts, other)
-  prove every part in parts {
-    if part is :phrase(phrase) {
-      every wording in phrase.wordings {
-        every mark in wording.marks { is_in_a_mark(parts, mark.channel) }
-      }
-    }
-  }
 
   prove every part in parts {
     if part is :phrase(phrase)

@@ -108,7 +108,7 @@ banner has no room for the bag.
 ## What's proved and what's tested
 **These are proved** for any notice that's accepted, and any limits:
 - The notice is read as it was typed. No text, phrase, wording, score or mark is lost or made up, and
-  each need is tied to the phrase that it names. Only white space is moved, dropped or made plain.
+  each need is tied to the phrase that it names. White space may be moved, dropped or made plain.
 - A version is the unmarked text and the chosen wordings, each once, in order and word for word. It has
   every required phrase, and every phrase that's `always` for its channel, unless that's nested in a
   wording that isn't printed. It has no wording that isn't for its channel.
@@ -181,7 +181,7 @@ Mending has these known limits:
 
 ## Large notices and too many needs
 The search is exact, and its time grows with the number of phrases and the largest limit. 10,000
-phrases take about a second at a limit of 600, and 15 s at 5,000. One-line channels are searched apart
+phrases can take a second at a limit of 600, and 15 s at 5,000. One-line channels are searched apart
 from the others, and a notice with any mark is searched once for each channel.
 
 A need spans all that lies between its two phrases, and each one that spans the same place can double

@@ -1,9 +1,8 @@
 // A notice as staff wrote it, with every phrase and wording that a version could use.
 //
-// Throughout the code, a "mark" is an `only`, `not` or `always` in a wording's heading. The
-// characters
-// [ ] { } | \ are "delimiters", and a period or a quote is "punctuation". A whole Notice is
-// `marked`.
+// Throughout the code, a "mark" is an `only`, `not` or `always` in a wording's heading. A bracket,
+// a brace, a bar or a backslash is a "delimiter", and a period or a quote is "punctuation". A whole
+// Notice is called `marked`, as the spec calls it.
 
 pub const separators = ascii_set(" \t\n,")
 
